@@ -1,0 +1,144 @@
+// The animals file, which says who the animals are, what's known of them and what groups they form.
+import unicode
+import ./source { Line, Place }
+
+pub table Pronoun | subject: Str | object: Str | determiner: Str | possessive: Str
+    | reflexive: Str {
+  she  | "she"  | "her"  | "her"   | "hers"    | "herself"
+  he   | "he"   | "him"  | "his"   | "his"     | "himself"
+  it   | "it"   | "it"   | "its"   | "its own" | "itself"
+  they | "they" | "them" | "their" | "theirs"  | "themselves"
+}
+
+// `position` is the animal's place in the file, which is also the order that names are listed in.
+pub data Animal { position: Size, name: Text, pronoun: Pronoun }
+
+pub type Roster {
+  pub readonly animals: List<Animal> = [],
+  details: List<Map<Text, Text>> = [],       // by position
+  by_name: Map<Text, List<Animal>> = Map(),  // both animals and groups, by `unicode.name_key`
+}
+
+// One `[Name]` line and the details below it.
+type Section { place: Place, name: Text, details: Map<Text, Text> }
+
+// Notes use these words and characters to say who they're about.
+const reserved_names: List<Text> = ["each", "all", "together", "solo"]
+const reserved_characters = ascii_set(",:()[]\{}@|#")
+
+pub fn is_detail_character(c: Char) -> Bool { unicode.is_letter(c) or c.is_digit() or c == '_' }
+
+// Returns the key that a detail is filed under.
+pub fn detail_key(written: Str, place: Place) -> Text {
+  if written.is_empty() or not written.char_list().all(is_detail_character) {
+    fail place.mistake("a detail's name has only letters, digits and _, unlike \"{written}\"")
+  }
+
+  unicode.name_key(written)
+}
+
+fn check_name(name: Str, place: Place) {
+  if not name.char_list().any(c => unicode.is_letter(c) or c.is_digit()) {
+    fail place.mistake("a name needs a letter or a digit")
+  }
+
+  if name.bytes.any(byte => reserved_characters.has(byte)) {
+    fail place.mistake("a name can't have any of , : ( ) [ ] \{ } @ | # in it")
+  }
+
+  if reserved_names.has(unicode.name_key(name)) {
+    fail place.mistake("\"{name}\" has a meaning in notes, so it can't be a name")
+  }
+}
+
+fn sections(lines: [Line]) -> List<Section> {
+  var found = List<Section>()
+  for line in lines {
+    if line.text.is_empty() { continue }
+    if line.text.strip_prefix("[")?.strip_suffix("]") is some(name) {
+      found.push(Section { place: line.place, name: name.trim(), details: Map() })
+      continue
+    }
+
+    (written_key, some(value)) = line.text.cut(':')
+      else fail line.place.mistake("expected [Name], or a detail such as \"age: 2 years\"")
+    if found.is_empty() {
+      fail line.place.mistake("a detail has to come after its animal's [Name]")
+    }
+
+    edit section = found[found.size - 1]
+    key = detail_key(written_key.trim(), line.place)
+    if section.details.has(key) {
+      fail line.place.mistake("{section.name} already has \"{key}\"")
+    }
+
+    // A detail that's left blank, as on a form, isn't known.
+    if not value.is_blank() { section.details[key] = value.trim() }
+  }
+
+  found
+}
+
+fn Roster.add_animal(edit self, section: Section) {
+  check_name(section.name, section.place)
+  key = unicode.name_key(section.name)
+  if @by_name.has(key) {
+    fail section.place.mistake("two animals are called {section.name}")
+  }
+
+  pronoun = Pronoun.from_name((section.details.get("pronoun") else "").lower_ascii())
+    else fail section.place.mistake("{section.name} needs \"pronoun:\" with she, he, they or it")
+  animal = Animal { position: @animals.size, name: section.name, pronoun }
+  @animals.push(animal)
+  @details.push(section.details)
+  @by_name[key] = [animal]
+}
+
+pub fn parse(file: Str, contents: Str) -> Roster {
+  all_sections = sections(source.lines(file, contents))
+  if all_sections.is_empty() {
+    fail Place { file, line: 1 }.mistake("there are no animals here")
+  }
+
+  var roster = Roster {}
+  for section in all_sections { roster.add_animal(section) }
+
+  animal_names = Set.of(roster.by_name.keys())
+  for position, section in all_sections {
+    groups = section.details.get("groups") else continue
+    for group in source.comma_list(groups) {
+      check_name(group, section.place)
+      key = unicode.name_key(group)
+      if animal_names.has(key) {
+        fail section.place.mistake("{group} is an animal, not a group")
+      }
+
+      roster.by_name.get_or_insert(key, []).push(roster.animals[position])
+    }
+  }
+
+  roster
+}
+
+pub fn Roster.detail(self, animal: Animal, key: Str) -> Text? { @details[animal.position].get(key) }
+
+// Returns each of the animals once, in the file's order, so that equal groups are equal lists.
+pub fn in_order(animals: [Animal]) -> List<Animal> {
+  var ordered = animals.sorted_by(animal => animal.position)
+  ordered.dedup()
+  ordered
+}
+
+pub data UnknownName { name: Text }
+
+pub fn UnknownName.message(self) -> Text { "no animal or group is called \"{@name}\"" }
+
+// Returns the animals in a list of animals' and groups' names, such as "Luna, kittens".
+pub fn Roster.find(self, names: Str) -> List<Animal> {
+  var found = List<Animal>()
+  for name in source.comma_list(names) {
+    found.extend(@by_name.get(unicode.name_key(name)) else fail UnknownName { name })
+  }
+
+  in_order(found)
+}

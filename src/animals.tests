@@ -1,0 +1,51 @@
+import ./source { Mistake }
+
+const file = """
+  [Luna]
+  pronoun: She
+  Age: 3 years
+  groups: sisters, cats, sisters
+
+  [Mr. Zoë]
+  pronoun: they
+  age:
+  groups: cats
+  """
+
+fn names(list: Str) -> List<Text> { parse("f", file).find(list).map(animal => animal.name) }
+
+fn complaint(contents: Str) -> Text {
+  _ = parse("f", contents) catch Mistake(m) { return "{m.place.line}: {m.message}" }
+  "none"
+}
+
+test "an animal has its pronoun and its own details" {
+  roster = parse("f", file)
+  expect roster.animals.map(animal => animal.pronoun) == [:she, :they]
+  expect roster.detail(roster.animals[0], "age") == "3 years"
+  expect roster.detail(roster.animals[1], "age") is none
+}
+
+test "animals and groups are found in any case, once each, in the file's order" {
+  expect names("mr. ZOË, Luna") == ["Luna", "Mr. Zoë"]
+  expect names("Sisters") == ["Luna"]
+  expect names("cats,luna") == ["Luna", "Mr. Zoë"]
+  expect names("Luna, Lnua") fails UnknownName { name: "Lnua" }
+  expect names("") fails UnknownName { .. }
+}
+
+test "each mistake is reported with its line" {
+  expect complaint("# empty") == "1: there are no animals here"
+  expect complaint("age: 2") == "1: a detail has to come after its animal's [Name]"
+  expect complaint("[A]\nshy") == "2: expected [Name], or a detail such as \"age: 2 years\""
+  expect complaint("[A]") == "1: A needs \"pronoun:\" with she, he, they or it"
+  expect complaint("[A]\npronoun: her") == "1: A needs \"pronoun:\" with she, he, they or it"
+  expect complaint("[A]\nage: 1\nAGE: 2") == "3: A already has \"age\""
+  expect complaint("[A]\nlikes dogs: no")
+    == "2: a detail's name has only letters, digits and _, unlike \"likes dogs\""
+  expect complaint("[A]\npronoun: he\n[a]") == "3: two animals are called a"
+  expect complaint("[A]\npronoun: he\ngroups: a") == "1: a is an animal, not a group"
+  expect complaint("[]") == "1: a name needs a letter or a digit"
+  expect complaint("[A, B]").starts_with("1: a name can't have")
+  expect complaint("[All]") == "1: \"All\" has a meaning in notes, so it can't be a name"
+}

@@ -1,0 +1,41 @@
+// What the input files have in common: numbered lines, comments, and mistakes that say where they
+// are.
+import unicode
+
+pub data Place { file: Text, line: Int }
+
+// Something that the user has to mend in one of their files.
+pub data Mistake { place: Place, message: Text }
+
+pub fn Place.mistake(self, message: Str) -> Mistake { Mistake { place: self, message } }
+
+// `text` has no space at either end, and single spaces between its words.
+pub data Line { place: Place, text: Text, is_indented: Bool }
+
+// Returns a file's lines without its comments. Blank lines are kept.
+pub fn lines(file: Str, contents: Str) -> List<Line> {
+  var kept = List<Line>()
+  for index, written in contents.lines() {
+    place = Place { file, line: index + 1 }
+    text = unicode.words(written).join(" ")
+    if text.starts_with("#") { continue }
+    if text.has_controls() {
+      fail place.mistake("this line has a control character in it")
+    }
+
+    kept.push(Line { place, text, is_indented: written.char_list().first()?.is_space() else false })
+  }
+
+  kept
+}
+
+// Returns the items of a list such as "Luna, Mia".
+pub fn comma_list(text: Str) -> List<Str> { text.split(',').map(item => item.trim()) }
+
+test "comments are left out, and the other lines keep their numbers" {
+  found = lines("f", "\u{feff}a\r\n  # note\n\n\tb \u{a0} c ")
+  expect found.map(line => (line.place.line, "{line.text}", line.is_indented))
+    == [(1, "a", false), (3, "", false), (4, "b c", true)]
+}
+
+expect lines("f", "a\nb\u{1b}[2J") fails Mistake { place: Place { line: 2, .. }, .. }
