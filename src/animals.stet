@@ -142,3 +142,8 @@ pub fn Roster.find(self, names: Str) -> List<Animal> {
 
   in_order(found)
 }
+
+// Like `find`, for names that were written in a file.
+pub fn Roster.find_at(self, names: Str, place: Place) -> List<Animal> {
+  @find(names) catch unknown { fail place.mistake(unknown.message()) }
+}

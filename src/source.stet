@@ -7,6 +7,10 @@ pub data Place { file: Text, line: Int }
 // Something that the user has to mend in one of their files.
 pub data Mistake { place: Place, message: Text }
 
+pub Mistake is Shown {
+  fn text(self) -> Text { "{@place.file}:{@place.line}: {@message}" }
+}
+
 pub fn Place.mistake(self, message: Str) -> Mistake { Mistake { place: self, message } }
 
 // `text` has no space at either end, and single spaces between its words.

@@ -1,0 +1,69 @@
+// The notes files. A note says who it's about, and then has a colon and its wording.
+import ./animals { Animal, Roster }
+import ./marks { Part }
+import ./source { Line, Place }
+
+pub type Who =
+  | each      // every animal in the profile, one by one
+  | all       // the profile's animals as a whole, however many there are
+  | together  // the same, if there are two or more
+  | solo      // the same, if there's only one
+  | named(List<Animal>)
+
+// `paragraph` is the place of the first note in this one's paragraph.
+pub data Note { place: Place, paragraph: Place, who: Who, parts: List<Part> }
+
+fn parse_who(written: Str, roster: Roster, place: Place) -> Who {
+  match written.lower_ascii() {
+    "each" => :each
+    "all" => :all
+    "together" => :together
+    "solo" => :solo
+    else => :named(roster.find_at(written, place))
+  }
+}
+
+fn says_who(part: Part, who: Who) -> Bool {
+  :mark(mark) = part else return false
+  mark.tied_to is none or (mark.tied_to is some(tied) and who == :named(tied))
+}
+
+fn parse_note(line: Line, paragraph: Place, roster: Roster) -> Note {
+  place = line.place
+  (head, some(wording)) = line.text.cut(':')
+    else fail place.mistake("a note begins with who it's about, as in \"Luna:\" or \"each:\"")
+  who = parse_who(head.trim(), roster, place)
+  parts = marks.parse(wording.trim(), roster, place)
+  if parts.is_empty() { fail place.mistake("there's nothing after the colon") }
+
+  // A bare "Needs insulin." would read as true of everyone in a group's profile.
+  if who is :each | :named(_) and not parts.any(part => says_who(part, who)) {
+    fail place.mistake("a reader couldn't tell who this is about, so give it a \{name}")
+  }
+
+  Note { place, paragraph, who, parts }
+}
+
+// Adds each indented line to the note above it.
+fn unfolded(lines: [Line]) -> List<Line> {
+  var whole = List<Line>()
+  for line in lines {
+    follows_note = whole.last() is some(above) and not above.text.is_empty()
+    if follows_note and line.is_indented and not line.text.is_empty() {
+      whole[whole.size - 1].text.add(" {line.text}")
+    } else {
+      whole.push(line)
+    }
+  }
+
+  whole
+}
+
+pub fn parse(file: Str, contents: Str, roster: Roster) -> List<Note> {
+  var notes = List<Note>()
+  for lines in unfolded(source.lines(file, contents)).split_where(line => line.text.is_empty()) {
+    for line in lines { notes.push(parse_note(line, lines[0].place, roster)) }
+  }
+
+  notes
+}

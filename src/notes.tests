@@ -1,0 +1,41 @@
+import ./shelter { profile }
+
+test "a note is about the animals that it begins with" {
+  lines = [`all: Meet {name}!`, `together: A set.`, `SOLO: A single.`, `Gus: Ask for {name}.`]
+  expect profile("Luna", lines) == "Meet Luna! A single."
+  expect profile("sisters", lines) == "Meet Luna and Mia! A set."
+  expect profile("litter", lines) == "Meet Luna, Mia and Gus! A set. Ask for Gus."
+  expect profile("Pip", [`each: Hello, {name}.`]) == "Hello, Pip."
+}
+
+test "a note about several is kept whole when only one of them is featured" {
+  expect profile("Mia", [`Gus, Mia: {name} share a bed.`]) == "Mia and Gus share a bed."
+}
+
+test "a mark can be tied to other animals" {
+  expect profile("Pip", [`Pip: {name} met {name @ sisters}.`]) == "Pip met Luna and Mia."
+  expect profile("Pip", [`Pip: Meet {name@Pip}.`]) == "Meet Pip."
+}
+
+test "blank lines make paragraphs, and an indented line continues a note" {
+  lines = ["", "all: One", "# aside", "  two.", " ", "", "solo: No.", "", "  all: Three: 3.", ""]
+  expect profile("sisters", lines) == "One two.\n\nThree: 3."
+}
+
+expect profile("Pip", [`all: {{é}} $5 @home`]) == `{é} $5 @home`
+
+test "a mistake is reported even in a note that this profile leaves out" {
+  expect profile("Pip", ["", "Hello"])
+    == "notes:2: a note begins with who it's about, as in \"Luna:\" or \"each:\""
+  expect profile("Pip", [`Lnua: {name}`]) == "notes:1: no animal or group is called \"Lnua\""
+  expect profile("Pip", [`Mia: {name@Rex}`]) == "notes:1: no animal or group is called \"Rex\""
+  expect profile("Pip", [`Mia:`]) == "notes:1: there's nothing after the colon"
+  expect profile("Pip", [`Mia: {nmae}`]).starts_with(`notes:1: {nmae} isn't a mark`)
+  expect profile("Pip", [each(`Mia: {name`, `Mia: {name {name}`)]) == `notes:1: a { is never closed`
+  expect profile("Pip", [`Mia: name}`]) == `notes:1: a } has no { before it`
+}
+
+test "a note that may be about only some of the animals has to say which" {
+  note = each(`Mia: Needs insulin.`, `each: Needs insulin.`, `Mia: Afraid of {name@Gus}.`)
+  expect profile("litter", [note]).starts_with("notes:1: a reader couldn't tell who this is about")
+}

@@ -1,0 +1,36 @@
+// The animals that the tests share, and a way to write their profiles without files.
+import ./animals
+import ./notes
+import ./prose
+import ./source { Mistake }
+import ./statements
+
+pub const shelter = """
+  [Luna]
+  pronoun: she
+  groups: sisters, litter
+
+  [Mia]
+  pronoun: she
+  groups: sisters, litter
+
+  [Gus]
+  pronoun: he
+  groups: litter
+
+  [Pip]
+  pronoun: they
+  """
+
+// Returns the profile without its last newline, or else the mistake in `lines`.
+pub fn profile(featured: Str, lines: [Str]) -> Text {
+  roster = animals.parse("animals", shelter)
+  text = {
+    all_notes = notes.parse("notes", lines.join("\n"), roster)
+    prose.write(statements.select(all_notes, roster.find(featured)))
+  } catch Mistake(mistake) {
+    return "{mistake}"
+  }
+
+  text.trim_suffix("\n")
+}

@@ -1,0 +1,31 @@
+// What a profile has to say, and of whom, before any words are chosen.
+import ./animals { Animal }
+import ./marks { Part }
+import ./notes { Note, Who }
+import ./source { Place }
+
+pub data Statement { animals: List<Animal>, parts: List<Part>, paragraph: Place }
+
+// Returns the animals, or groups of them, that a note speaks of in a profile of `featured`. A note
+// about several is kept whole even if only some are featured, since it may only be true of them
+// all.
+fn subjects(who: Who, featured: [Animal]) -> List<List<Animal>> {
+  match who {
+    :each => featured.map(animal => [animal])
+    :all => [featured]
+    :together => if featured.size > 1 { [featured] } else { [] }
+    :solo => if featured.size == 1 { [featured] } else { [] }
+    :named(named) => if named.any(animal => featured.has(animal)) { [named] } else { [] }
+  }
+}
+
+pub fn select(all_notes: [Note], featured: [Animal]) -> List<Statement> {
+  var selected = List<Statement>()
+  for note in all_notes {
+    for subject in subjects(note.who, featured) {
+      selected.push(Statement { animals: subject, parts: note.parts, paragraph: note.paragraph })
+    }
+  }
+
+  selected
+}
