@@ -1,5 +1,6 @@
 // The animals file, which says who the animals are, what's known of them and what groups they form.
 import unicode
+import ./letters
 import ./source { Line, Place }
 
 pub table Pronoun | subject: Str | object: Str | determiner: Str | possessive: Str
@@ -26,7 +27,7 @@ type Section { place: Place, name: Text, details: Map<Text, Text> }
 const reserved_names: List<Text> = ["each", "all", "together", "solo"]
 const reserved_characters = ascii_set(",:()[]\{}@|#")
 
-pub fn is_detail_character(c: Char) -> Bool { unicode.is_letter(c) or c.is_digit() or c == '_' }
+pub fn is_detail_character(c: Char) -> Bool { letters.is_word_character(c) or c == '_' }
 
 // Returns the key that a detail is filed under.
 pub fn detail_key(written: Str, place: Place) -> Text {
@@ -38,9 +39,7 @@ pub fn detail_key(written: Str, place: Place) -> Text {
 }
 
 fn check_name(name: Str, place: Place) {
-  if not name.char_list().any(c => unicode.is_letter(c) or c.is_digit()) {
-    fail place.mistake("a name needs a letter or a digit")
-  }
+  if not letters.has_word(name) { fail place.mistake("a name needs a letter or a digit") }
 
   if name.bytes.any(byte => reserved_characters.has(byte)) {
     fail place.mistake("a name can't have any of , : ( ) [ ] \{ } @ | # in it")

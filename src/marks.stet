@@ -1,26 +1,43 @@
 // A note's wording: plain text, and marks in braces that tie a word to particular animals.
 import ./animals { Animal, Roster }
+import ./letters
 import ./source { Place }
 
-pub type Word = name
+// The forms of a pronoun, each called by the mark that asks for it.
+pub type Case = they | them | their | theirs | themselves
+
+pub type Word =
+  | name
+  | pronoun(Case)  // printed as a name wherever the pronoun would confuse
 
 // `tied_to` is none for a mark that's about the note's own animals.
-pub data Mark { word: Word, tied_to: List<Animal>? }
+pub data Mark { word: Word, tied_to: List<Animal>?, is_capital: Bool }
 
 pub type Part = plain(Text) | mark(Mark)
 
 pub fn Mark.about(self, own: [Animal]) -> List<Animal> { @tied_to else own }
 
 fn parse_word(written: Str, place: Place) -> Word {
-  if written.lower_ascii() == "name" { return :name }
+  keyword = written.lower_ascii()
+  if keyword == "name" { return :name }
+  if Case.from_name(keyword) is some(case) { return :pronoun(case) }
 
   fail place.mistake("\{{written}} isn't a mark")
 }
 
-fn parse_mark(inside: Str, roster: Roster, place: Place) -> Mark {
-  (written, names) = inside.cut('@')
+fn parse_mark(inside: Str, begins_note: Bool, roster: Roster, place: Place) -> Mark {
+  (written, names) = inside.trim().cut('@')
+  word = parse_word(written.trim(), place)
   tied_to = if names is some(list) { roster.find_at(list, place) } else { none }
-  Mark { word: parse_word(written.trim(), place), tied_to }
+
+  // A name is always spelled as it is in the animals file.
+  is_capital = word is not :name and (begins_note or letters.starts_with_capital(written))
+  Mark { word, tied_to, is_capital }
+}
+
+fn starts_with_contraction(text: Str) -> Bool {
+  var rest = text
+  rest.next_char() is some('\'' | '’') and rest.next_char() is some('a'..='z')
 }
 
 // A doubled brace stands for itself.
@@ -38,8 +55,14 @@ pub fn parse(wording: Str, roster: Roster, place: Place) -> List<Part> {
       (inside, some(after)) = rest.cut('}') else fail place.mistake("a \{ is never closed")
       if inside.has('{') { fail place.mistake("a \{ is never closed") }
 
+      begins_note = parts.is_empty() and not letters.has_word(plain)
+      mark = parse_mark(inside, begins_note, roster, place)
+      if mark.word is :pronoun(_) and starts_with_contraction(after) {
+        fail place.mistake("a contraction can't be made to agree, so write the verb in full")
+      }
+
       if not plain.is_empty() { parts.push(:plain(replace(edit plain, ""))) }
-      parts.push(:mark(parse_mark(inside, roster, place)))
+      parts.push(:mark(mark))
       rest = after
     }
   }

@@ -25,7 +25,8 @@ fn parse_who(written: Str, roster: Roster, place: Place) -> Who {
 
 fn says_who(part: Part, who: Who) -> Bool {
   :mark(mark) = part else return false
-  mark.tied_to is none or (mark.tied_to is some(tied) and who == :named(tied))
+  is_own = mark.tied_to is none or (mark.tied_to is some(tied) and who == :named(tied))
+  is_own and mark.word is :name | :pronoun(:they | :them | :their | :theirs)
 }
 
 fn parse_note(line: Line, paragraph: Place, roster: Roster) -> Note {
@@ -38,7 +39,9 @@ fn parse_note(line: Line, paragraph: Place, roster: Roster) -> Note {
 
   // A bare "Needs insulin." would read as true of everyone in a group's profile.
   if who is :each | :named(_) and not parts.any(part => says_who(part, who)) {
-    fail place.mistake("a reader couldn't tell who this is about, so give it a \{name}")
+    fail place.mistake(
+      "a reader couldn't tell who this is about, so give it a \{name} or a \{they}"
+    )
   }
 
   Note { place, paragraph, who, parts }
