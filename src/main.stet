@@ -40,7 +40,7 @@ fn write_profile(options: Options) -> Text {
   said = statements.select(all_notes, featured)
   if said.is_empty() { fail NothingToSay {} }
 
-  prose.write(said)
+  prose.write(said, roster.animals)
 }
 
 fn report(exit_code: u8, message: Str) -> u8 {

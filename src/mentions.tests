@@ -76,3 +76,11 @@ test "a reflexive doesn't introduce an animal" {
   expect profile("Luna", [`Luna: Left by {themselves}, {they} cried.`])
     == "Left by herself, Luna cried."
 }
+
+test "a name without a mark rules out a pronoun, but never allows one" {
+  expect profile("Luna", [`Luna: {They} chased mia.`, `Luna: {They} won.`])
+    == "Luna chased mia. Luna won."
+  expect profile("Luna", [`Luna: {They} chased Gus.`, `Luna: {They} won.`])
+    == "Luna chased Gus. She won."
+  expect profile("Pip", [`all: Pip pip!`, `Pip: {They} won.`]) == "Pip pip! Pip won."
+}

@@ -3,6 +3,7 @@ import ./animals { Animal, Pronoun }
 import ./letters
 import ./marks { Case, Mark, Part }
 import ./mentions { Memory, Mention }
+import ./name_finder { NameFinder }
 import ./statements { Statement }
 
 // Returns "Luna", "Luna and Mia" or "Luna, Mia and Pip".
@@ -67,10 +68,16 @@ fn Sentence.could_point_ahead(self, at: Size, meant: [Animal]) -> Bool {
 }
 
 // Returns whether each part is printed as a pronoun, and adds the sentence's mentions to `memory`.
-fn Sentence.choose_pronouns(self, edit memory: Memory) -> List<Bool> {
+fn Sentence.choose_pronouns(self, finder: NameFinder, edit memory: Memory) -> List<Bool> {
   memory.start_sentence()
   var is_pronoun = List.filled(@parts.size, false)
   for at, part in @parts {
+    if part is :plain(text) {
+      for animal in finder.find(text) {
+        memory.add(Mention { animals: [animal], is_passing: true })
+      }
+    }
+
     :mark(mark) = part else continue
     meant = mark.about(@own)
     is_pronoun[at] = match mark.word {
@@ -98,8 +105,8 @@ fn Sentence.write_mark(self, at: Size, mark: Mark, is_pronoun: [Bool]) -> Text {
   if mark.is_capital { letters.capitalized(words) } else { words }
 }
 
-fn Sentence.write(self, edit memory: Memory) -> Text {
-  is_pronoun = @choose_pronouns(edit memory)
+fn Sentence.write(self, finder: NameFinder, edit memory: Memory) -> Text {
+  is_pronoun = @choose_pronouns(finder, edit memory)
   var text = ""
   for at, part in @parts {
     match part {
@@ -112,20 +119,21 @@ fn Sentence.write(self, edit memory: Memory) -> Text {
 }
 
 // Each paragraph begins with nobody in mind.
-fn write_paragraph(paragraph: [Statement]) -> Text {
+fn write_paragraph(paragraph: [Statement], finder: NameFinder) -> Text {
   var memory = Memory.new(), text = ""
   for statement in paragraph {
     if not text.is_empty() { text.push(' ') }
-    for sentence in sentences(statement) { text.add(sentence.write(edit memory)) }
+    for sentence in sentences(statement) { text.add(sentence.write(finder, edit memory)) }
   }
 
   text
 }
 
-pub fn write(said: [Statement]) -> Text {
+pub fn write(said: [Statement], known: [Animal]) -> Text {
+  finder = NameFinder.new(known)
   var paragraphs = List<Text>()
   for paragraph in said.chunks_by(statement => statement.paragraph) {
-    paragraphs.push("{write_paragraph(paragraph)}\n")
+    paragraphs.push("{write_paragraph(paragraph, finder)}\n")
   }
 
   paragraphs.join("\n")

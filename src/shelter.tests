@@ -27,7 +27,7 @@ pub fn profile(featured: Str, lines: [Str]) -> Text {
   roster = animals.parse("animals", shelter)
   text = {
     all_notes = notes.parse("notes", lines.join("\n"), roster)
-    prose.write(statements.select(all_notes, roster.find(featured)))
+    prose.write(statements.select(all_notes, roster.find(featured)), roster.animals)
   } catch Mistake(mistake) {
     return "{mistake}"
   }

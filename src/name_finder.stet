@@ -1,0 +1,43 @@
+// Finds animals' names in plain text. A volunteer may write "Mia" without a mark, and a "she" that
+// follows could still be taken to mean her.
+import unicode
+import ./animals { Animal }
+import ./letters
+
+type Spelling { words: List<Text>, animal: Animal }
+
+pub type NameFinder { by_first_word: Map<Text, List<Spelling>> }
+
+// Case is ignored. Taking "honey" for Honey only costs a name where a pronoun would have done.
+fn words(text: Str) -> List<Text> {
+  folded = unicode.name_key(text)
+  unicode
+    .split_where(folded, c => not letters.is_word_character(c))
+    .filter_map(word => if word.is_empty() { none } else { "{word}" })
+}
+
+pub fn NameFinder.new(known: [Animal]) -> NameFinder {
+  spellings = known.map(animal => Spelling { words: words(animal.name), animal })
+  NameFinder { by_first_word: spellings.group_by(spelling => spelling.words[0]) }
+}
+
+pub fn NameFinder.find(self, text: Str) -> List<Animal> {
+  written = words(text)
+  var found = List<Animal>()
+  for at, word in written {
+    for spelling in @by_first_word.get(word) else continue {
+      if written[at..].first_items(spelling.words.size) == spelling.words {
+        found.push(spelling.animal)
+      }
+    }
+  }
+
+  found
+}
+
+test "a name is found as whole words, in any case" {
+  roster = animals.parse("f", "[Mr. Zoë]\npronoun: he\n[Mr. Big]\npronoun: he\n[Mia]\npronoun: she")
+  finder = NameFinder.new(roster.animals)
+  expect finder.find("MIA's pal (mr zoe\u{308})").map(animal => animal.name) == ["Mia", "Mr. Zoë"]
+  expect finder.find("Big in Miami, Mr.").is_empty()
+}
