@@ -1,5 +1,7 @@
 // The forms of English words: a table of the irregular ones, and rules for the rest.
 import unicode
+import ./animals { Animal }
+import ./letters
 import ./source { Line }
 
 // A word's form for one animal, and for several.
@@ -9,8 +11,15 @@ pub fn Pair.choose(self, is_plural: Bool) -> Text {
   if is_plural { @several } else { @one }
 }
 
+data Gendered { she: Text, he: Text }
+
 // The keys come from `key`.
-pub type Forms { verbs: Map<Text, Pair> = Map() }
+pub type Forms {
+  verbs: Map<Text, Pair> = Map(),
+  plurals: Map<Text, Text> = Map(),
+  gendered: Map<Text, Gendered> = Map(),
+  articles: Map<Text, Text> = Map(),
+}
 
 const built_in_rows: [u8] = embed "forms.txt"
 
@@ -21,7 +30,12 @@ fn Forms.add_row(edit self, line: Line) {
   match line.text.words().list() {
     [] => {}
     ["verb", one, several] => @verbs[key(several)] = Pair { one, several }
-    else => fail line.place.mistake("expected a row such as \"verb has have\"")
+    ["noun", one, several] => @plurals[key(one)] = several
+    ["gendered", anyone, she, he] => @gendered[key(anyone)] = Gendered { she, he }
+    [article, word] if article is "a" | "an" => @articles[key(word)] = article
+    else => fail line.place.mistake(
+      `expected a row such as "verb has have", "noun mouse mice", "gendered kid girl boy" or "an hour"`
+    )
   }
 }
 
@@ -70,4 +84,44 @@ pub fn Forms.verb(self, written: Str) -> Pair? {
   }
 
   Pair { one, several: word }
+}
+
+// Returns a word from the table, with a capital if the one that it replaces had one.
+fn in_place_of(written: Str, listed: Str) -> Text {
+  if letters.starts_with_capital(written) { letters.capitalized(listed) } else { listed }
+}
+
+fn Forms.with_gender(self, word: Str, group: [Animal]) -> Text {
+  listed = @gendered.get(key(word)) else return word
+  if group.all(animal => animal.pronoun == :she) { return in_place_of(word, listed.she) }
+  if group.all(animal => animal.pronoun == :he) { return in_place_of(word, listed.he) }
+
+  word
+}
+
+fn Forms.plural(self, word: Str) -> Text {
+  if @plurals.get(key(word)) is some(listed) { in_place_of(word, listed) } else { with_s(word) }
+}
+
+// Makes the last word of a phrase such as "playful sibling" fit `group`.
+pub fn Forms.noun(self, phrase: Str, group: [Animal]) -> Text {
+  (start, last) = unicode.split_suffix_where(phrase, c => c is not ' ' | '-')
+  word = @with_gender(last, group)
+  if group.size == 1 { "{start}{word}" } else { "{start}{@plural(word)}" }
+}
+
+// Eight, eighty, eleven and eighteen begin with a vowel.
+fn is_said_with_vowel(digits: Str) -> Bool {
+  digits.starts_with("8") or (digits.size % 3 == 2 and digits.first_bytes(2) is "11" | "18")
+}
+
+// Returns "a" or "an", whichever goes before `phrase`.
+pub fn Forms.article(self, phrase: Str) -> Text {
+  (_, from_word) = unicode.split_prefix_where(phrase, c => not letters.is_word_character(c))
+  (word, _) = unicode.split_prefix_where(from_word, letters.is_word_character)
+  if @articles.get(key(word)) is some(listed) { return listed }
+
+  (digits, _) = unicode.split_prefix_where(word, c => c.is_digit())
+  begins_with_vowel = unicode.nfd(word).get(0) is some(first) and is_vowel(first)
+  if begins_with_vowel or is_said_with_vowel(digits) { "an" } else { "a" }
 }

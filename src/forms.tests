@@ -1,3 +1,4 @@
+import ./animals { Animal, Pronoun }
 import ./source { Mistake }
 
 fn after_she(verbs: Str, forms: Forms = built_in()) -> Text {
@@ -29,4 +30,35 @@ test "a later row replaces an earlier one, and leaves the others" {
 test "a row that doesn't fit is refused" {
   var forms = built_in()
   expect forms.add_rows("mine", each("verb has", "verb a b c", "word a b")) fails Mistake { .. }
+}
+
+fn nouns(phrases: Str, pronouns: [Pronoun], forms: Forms = built_in()) -> Text {
+  group = pronouns.map(pronoun => Animal { position: 0, name: "A", pronoun })
+  phrases.split(',').map(phrase => forms.noun(phrase, group)).join(",")
+}
+
+test "only the last word of a phrase is made plural" {
+  expect nouns("tabby cat,Husky,lab mix,calico,toy,field-mouse,Siamese,Goose", [:she, :he])
+    == "tabby cats,Huskies,lab mixes,calicos,toys,field-mice,Siamese,Geese"
+  expect nouns("field mouse", [:they]) == "field mouse"
+}
+
+test "a gendered word is used only if it fits every animal" {
+  expect nouns("big sibling,Kid", [:she]) == "big sister,Girl"
+  expect nouns("sibling", [:he, :he]) == "brothers"
+  expect nouns("sibling", [:she, each(:he, :they, :it)]) == "siblings"
+}
+
+test "\"a\" or \"an\" goes by the sound" {
+  expect built_in().article(
+    each("owl", "Élan", "\"easy\"", "honest dog", "FIV+ cat", "8-year-old", "11", "18kg")
+  ) == "an"
+  expect built_in().article(each("cat", "one-eyed cat", "European", "1-year-old", "110", "")) == "a"
+}
+
+test "nouns and articles can be changed too" {
+  var forms = built_in()
+  forms.add_rows("mine", "noun fish fishes\ngendered rabbit doe buck\nan herb\na hour")
+  expect nouns("fish,rabbit", [:he, :he], forms) == "fishes,bucks"
+  expect forms.article("herb") == "an" and forms.article("hour") == "a"
 }

@@ -54,3 +54,74 @@ verb  slept       slept
 verb  spent       spent
 verb  took        took
 verb  went        went
+
+# noun, one, several
+noun  buffalo     buffaloes
+noun  calf        calves
+noun  child       children
+noun  elf         elves
+noun  foot        feet
+noun  gentleman   gentlemen
+noun  goose       geese
+noun  half        halves
+noun  hero        heroes
+noun  hoof        hooves
+noun  life        lives
+noun  loaf        loaves
+noun  man         men
+noun  mouse       mice
+noun  ox          oxen
+noun  person      people
+noun  potato      potatoes
+noun  self        selves
+noun  stomach     stomachs
+noun  superhero   superheroes
+noun  thief       thieves
+noun  tooth       teeth
+noun  wolf        wolves
+noun  woman       women
+noun  balinese    balinese
+noun  burmese     burmese
+noun  deer        deer
+noun  fish        fish
+noun  goldfish    goldfish
+noun  havanese    havanese
+noun  koi         koi
+noun  maltese     maltese
+noun  manx        manx
+noun  pekingese   pekingese
+noun  sheep       sheep
+noun  siamese     siamese
+noun  sphynx      sphynx
+noun  tonkinese   tonkinese
+
+# gendered, the word for anyone, for animals that all go by "she", and by "he"
+gendered  sibling     sister      brother
+gendered  parent      mother      father
+gendered  kid         girl        boy
+
+# Words whose first letter is a poor guide to "a" or "an".
+an  FeLV
+an  FIV
+an  heir
+an  honest
+an  honorable
+an  honorary
+an  honourable
+an  hour
+an  SPCA
+an  XL
+a   European
+a   ewe
+a   once
+a   one
+a   unicorn
+a   uniform
+a   unique
+a   uniquely
+a   united
+a   universal
+a   used
+a   useful
+a   usual
+a   usually

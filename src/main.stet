@@ -1,10 +1,12 @@
-// profile ANIMALS NOTES... [--for NAMES]
+// profile ANIMALS NOTES... [--for NAMES] [--forms FILE]
 //
 // Reads the files, and prints the profile only once all of it has been written.
 import cli
 import io
 import system
 import ./animals { Animal, Roster, UnknownName }
+import ./forms { Forms }
+import ./marks { Vocabulary }
 import ./notes { Note }
 import ./prose
 import ./source { Mistake }
@@ -12,9 +14,10 @@ import ./statements
 
 // Prints the adoption profile of one pet or a bonded group, with its words made to agree.
 data Options {
-  animals: cli.File,     // the animals' details
-  notes: NoteFiles,      // stock sentences and volunteers' notes, in the order to print them
-  featured: List<Text>,  // the animals or groups to describe, if not everyone in ANIMALS
+  animals: cli.File,      // the animals' details
+  notes: NoteFiles,       // stock sentences and volunteers' notes, in the order to print them
+  featured: List<Text>,   // the animals or groups to describe, if not everyone in ANIMALS
+  forms: List<cli.File>,  // a table of irregular forms, to add to the built-in one
 }
 
 Options is cli.Cli {
@@ -29,18 +32,25 @@ fn featured_animals(roster: Roster, names: [Text]) -> List<Animal> {
   if names.is_empty() { roster.animals } else { roster.find(names.join(",")) }
 }
 
+fn read_forms(files: [cli.File]) -> Forms {
+  var known = forms.built_in()
+  for file in files { known.add_rows(file.text(), io.read_text(file.path())) }
+  known
+}
+
 fn write_profile(options: Options) -> Text {
   roster = animals.parse(options.animals.text(), io.read_text(options.animals.path()))
   featured = featured_animals(roster, options.featured)
+  vocabulary = Vocabulary { roster, forms: read_forms(options.forms) }
   var all_notes = List<Note>()
   for file in options.notes {
-    all_notes.append(notes.parse(file.text(), io.read_text(file.path()), roster))
+    all_notes.append(notes.parse(file.text(), io.read_text(file.path()), vocabulary))
   }
 
   said = statements.select(all_notes, featured)
   if said.is_empty() { fail NothingToSay {} }
 
-  prose.write(said, roster.animals)
+  prose.write(said, vocabulary)
 }
 
 fn report(exit_code: u8, message: Str) -> u8 {

@@ -26,6 +26,17 @@ test "--for chooses the animals, and each file begins a paragraph" with scenario
   })
 }
 
+test "--forms adds to the built-in table" with scenarios {
+  with_tool(() => {
+    write_file("notes", `all: {They} {verb are} glad {they} {verb have} toys.`)
+    write_file("table", "verb hath have")
+    expect run_command("animals notes --for Gus --forms table")
+      == CommandResult { stdout: "Gus is glad he hath toys.\n" }
+    expect run_command("animals notes --forms notes").stderr
+      .starts_with("profile: notes:1: expected")
+  })
+}
+
 test "a run that fails says why, and prints no profile" with scenarios {
   with_tool(() => {
     write_file("bad", "all: Fine.\nall:")

@@ -1,5 +1,6 @@
 // A note's wording: plain text, and marks in braces that tie a word to particular animals.
 import ./animals { Animal, Roster }
+import ./forms { Forms, Pair }
 import ./letters
 import ./source { Place }
 
@@ -9,6 +10,10 @@ pub type Case = they | them | their | theirs | themselves
 pub type Word =
   | name
   | pronoun(Case)  // printed as a name wherever the pronoun would confuse
+  | verb(Pair)
+  | noun(Text)
+  | a_noun(Text)  // with "a" or "an" before it, if it's singular
+  | choice(Pair)  // both forms are written out in the mark
 
 // `tied_to` is none for a mark that's about the note's own animals.
 pub data Mark { word: Word, tied_to: List<Animal>?, is_capital: Bool }
@@ -17,21 +22,40 @@ pub type Part = plain(Text) | mark(Mark)
 
 pub fn Mark.about(self, own: [Animal]) -> List<Animal> { @tied_to else own }
 
-fn parse_word(written: Str, place: Place) -> Word {
-  keyword = written.lower_ascii()
-  if keyword == "name" { return :name }
-  if Case.from_name(keyword) is some(case) { return :pronoun(case) }
+// The animals and the words that a mark can draw on.
+pub data Vocabulary { roster: Roster, forms: Forms }
 
-  fail place.mistake("\{{written}} isn't a mark")
+fn parse_verb(written: Str, known: Forms, place: Place) -> Pair {
+  known.verb(written) else fail place.mistake(
+    "write \"{written}\" as the one word that would follow \"they\", or add it to the table"
+  )
 }
 
-fn parse_mark(inside: Str, begins_note: Bool, roster: Roster, place: Place) -> Mark {
-  (written, names) = inside.trim().cut('@')
-  word = parse_word(written.trim(), place)
-  tied_to = if names is some(list) { roster.find_at(list, place) } else { none }
+fn parse_word(written: Str, known: Forms, place: Place) -> Word {
+  if written.split('|').list() is [one, several] { return :choice(Pair { one, several }) }
+  if written.has('|') {
+    fail place.mistake("a choice has just two forms, as in \{this|these}")
+  }
+
+  (first, rest) = written.trim().cut(' ')
+  keyword = first.lower_ascii()
+  match (keyword[..], rest) {
+    ("name", none) => :name
+    ("verb", some(verb)) => :verb(parse_verb(verb, known, place))
+    ("noun", some(phrase)) => :noun(phrase)
+    ("a" | "an", some(phrase)) => :a_noun(phrase)
+    (_, none) if Case.from_name(keyword) is some(case) => :pronoun(case)
+    else => fail place.mistake("\{{written}} isn't a mark")
+  }
+}
+
+fn parse_mark(inside: Str, begins_note: Bool, vocabulary: Vocabulary, place: Place) -> Mark {
+  (written, names) = inside.cut('@')
+  word = parse_word(written, vocabulary.forms, place)
+  tied_to = if names is some(list) { vocabulary.roster.find_at(list, place) } else { none }
 
   // A name is always spelled as it is in the animals file.
-  is_capital = word is not :name and (begins_note or letters.starts_with_capital(written))
+  is_capital = word is not :name and (begins_note or letters.starts_with_capital(written.trim()))
   Mark { word, tied_to, is_capital }
 }
 
@@ -41,7 +65,7 @@ fn starts_with_contraction(text: Str) -> Bool {
 }
 
 // A doubled brace stands for itself.
-pub fn parse(wording: Str, roster: Roster, place: Place) -> List<Part> {
+pub fn parse(wording: Str, vocabulary: Vocabulary, place: Place) -> List<Part> {
   var parts = List<Part>(), plain = "", rest = wording
   while rest.next_char() is some(c) {
     if c is not '{' | '}' {
@@ -56,7 +80,7 @@ pub fn parse(wording: Str, roster: Roster, place: Place) -> List<Part> {
       if inside.has('{') { fail place.mistake("a \{ is never closed") }
 
       begins_note = parts.is_empty() and not letters.has_word(plain)
-      mark = parse_mark(inside, begins_note, roster, place)
+      mark = parse_mark(inside, begins_note, vocabulary, place)
       if mark.word is :pronoun(_) and starts_with_contraction(after) {
         fail place.mistake("a contraction can't be made to agree, so write the verb in full")
       }

@@ -84,3 +84,8 @@ test "a name without a mark rules out a pronoun, but never allows one" {
     == "Luna chased Gus. She won."
   expect profile("Pip", [`all: Pip pip!`, `Pip: {They} won.`]) == "Pip pip! Pip won."
 }
+
+test "a noun that's tied to another animal is a mention of that animal" {
+  expect profile("Luna", [`Luna: {They} met {their} {noun sibling@Mia}.`, `Luna: {They} ran.`])
+    == "Luna met her sister. Luna ran."
+}

@@ -1,6 +1,6 @@
 // The notes files. A note says who it's about, and then has a colon and its wording.
 import ./animals { Animal, Roster }
-import ./marks { Part }
+import ./marks { Part, Vocabulary }
 import ./source { Line, Place }
 
 pub type Who =
@@ -29,12 +29,12 @@ fn says_who(part: Part, who: Who) -> Bool {
   is_own and mark.word is :name | :pronoun(:they | :them | :their | :theirs)
 }
 
-fn parse_note(line: Line, paragraph: Place, roster: Roster) -> Note {
+fn parse_note(line: Line, paragraph: Place, vocabulary: Vocabulary) -> Note {
   place = line.place
   (head, some(wording)) = line.text.cut(':')
     else fail place.mistake("a note begins with who it's about, as in \"Luna:\" or \"each:\"")
-  who = parse_who(head.trim(), roster, place)
-  parts = marks.parse(wording.trim(), roster, place)
+  who = parse_who(head.trim(), vocabulary.roster, place)
+  parts = marks.parse(wording.trim(), vocabulary, place)
   if parts.is_empty() { fail place.mistake("there's nothing after the colon") }
 
   // A bare "Needs insulin." would read as true of everyone in a group's profile.
@@ -62,10 +62,10 @@ fn unfolded(lines: [Line]) -> List<Line> {
   whole
 }
 
-pub fn parse(file: Str, contents: Str, roster: Roster) -> List<Note> {
+pub fn parse(file: Str, contents: Str, vocabulary: Vocabulary) -> List<Note> {
   var notes = List<Note>()
   for lines in unfolded(source.lines(file, contents)).split_where(line => line.text.is_empty()) {
-    for line in lines { notes.push(parse_note(line, lines[0].place, roster)) }
+    for line in lines { notes.push(parse_note(line, lines[0].place, vocabulary)) }
   }
 
   notes

@@ -1,7 +1,9 @@
 // Turns statements into the paragraphs that are printed.
+import ./agreement
 import ./animals { Animal, Pronoun }
+import ./forms { Forms }
 import ./letters
-import ./marks { Case, Mark, Part }
+import ./marks { Case, Mark, Part, Vocabulary }
 import ./mentions { Memory, Mention }
 import ./name_finder { NameFinder }
 import ./statements { Statement }
@@ -67,51 +69,70 @@ fn Sentence.could_point_ahead(self, at: Size, meant: [Animal]) -> Bool {
   })
 }
 
+fn Sentence.suits_pronoun(self, at: Size, case: Case, meant: [Animal], memory: Memory) -> Bool {
+  // No name can stand in for a reflexive, and grammar ties it to its clause's subject.
+  if case == :themselves { return true }
+
+  memory.allows_pronoun(meant)
+    and (memory.is_in_this_sentence(meant) or not @could_point_ahead(at, meant))
+    and not (case == :they and agreement.would_leave_verb_in_doubt(@parts, @own, at, meant))
+}
+
 // Returns whether each part is printed as a pronoun, and adds the sentence's mentions to `memory`.
 fn Sentence.choose_pronouns(self, finder: NameFinder, edit memory: Memory) -> List<Bool> {
   memory.start_sentence()
   var is_pronoun = List.filled(@parts.size, false)
   for at, part in @parts {
-    if part is :plain(text) {
-      for animal in finder.find(text) {
-        memory.add(Mention { animals: [animal], is_passing: true })
+    match part {
+      :plain(text) => memory.add_in_passing(finder.find(text))
+      :mark(mark) => {
+        meant = mark.about(@own)
+        match mark.word {
+          :name => memory.add(Mention { animals: meant })
+          :pronoun(case) => {
+            is_pronoun[at] = @suits_pronoun(at, case, meant, memory)
+            memory.add(Mention { animals: meant, is_passing: case == :themselves })
+          }
+          // "Her sister" brings the sister to mind.
+          :noun(phrase) | :a_noun(phrase) => {
+            memory.add(Mention { animals: meant, is_passing: true })
+            memory.add_in_passing(finder.find(phrase))
+          }
+          :choice(pair) => memory.add_in_passing(finder.find(pair.choose(meant.size > 1)))
+          :verb(_) => {}
+        }
       }
     }
-
-    :mark(mark) = part else continue
-    meant = mark.about(@own)
-    is_pronoun[at] = match mark.word {
-      :name => false
-      // No name can stand in for a reflexive, and grammar ties it to its clause's subject.
-      :pronoun(:themselves) => true
-      :pronoun(_) => memory.allows_pronoun(meant)
-        and (memory.is_in_this_sentence(meant) or not @could_point_ahead(at, meant))
-    }
-
-    memory.add(Mention { animals: meant, is_passing: mark.word is :pronoun(:themselves) })
   }
 
   is_pronoun
 }
 
-fn Sentence.write_mark(self, at: Size, mark: Mark, is_pronoun: [Bool]) -> Text {
+fn Sentence.write_mark(self, at: Size, mark: Mark, is_pronoun: [Bool], known: Forms) -> Text {
   group = mark.about(@own)
   words: Text = match mark.word {
     :pronoun(case) if is_pronoun[at] => pronoun_form(mentions.pronoun_for(group), case)
     :pronoun(:their | :theirs) => return "{names(group)}'s"
     :pronoun(_) | :name => return names(group)
+    :verb(verb) => verb.choose(agreement.is_plural(@parts, @own, at, group, is_pronoun))
+    :a_noun(phrase) if group.size == 1 => {
+      noun = known.noun(phrase, group)
+      "{known.article(noun)} {noun}"
+    }
+    :noun(phrase) | :a_noun(phrase) => known.noun(phrase, group)
+    :choice(pair) => pair.choose(group.size > 1)
   }
 
   if mark.is_capital { letters.capitalized(words) } else { words }
 }
 
-fn Sentence.write(self, finder: NameFinder, edit memory: Memory) -> Text {
+fn Sentence.write(self, known: Forms, finder: NameFinder, edit memory: Memory) -> Text {
   is_pronoun = @choose_pronouns(finder, edit memory)
   var text = ""
   for at, part in @parts {
     match part {
       :plain(plain) => text.add(plain)
-      :mark(mark) => text.add(@write_mark(at, mark, is_pronoun))
+      :mark(mark) => text.add(@write_mark(at, mark, is_pronoun, known))
     }
   }
 
@@ -119,21 +140,21 @@ fn Sentence.write(self, finder: NameFinder, edit memory: Memory) -> Text {
 }
 
 // Each paragraph begins with nobody in mind.
-fn write_paragraph(paragraph: [Statement], finder: NameFinder) -> Text {
+fn write_paragraph(paragraph: [Statement], known: Forms, finder: NameFinder) -> Text {
   var memory = Memory.new(), text = ""
   for statement in paragraph {
     if not text.is_empty() { text.push(' ') }
-    for sentence in sentences(statement) { text.add(sentence.write(finder, edit memory)) }
+    for sentence in sentences(statement) { text.add(sentence.write(known, finder, edit memory)) }
   }
 
   text
 }
 
-pub fn write(said: [Statement], known: [Animal]) -> Text {
-  finder = NameFinder.new(known)
+pub fn write(said: [Statement], vocabulary: Vocabulary) -> Text {
+  finder = NameFinder.new(vocabulary.roster.animals)
   var paragraphs = List<Text>()
   for paragraph in said.chunks_by(statement => statement.paragraph) {
-    paragraphs.push("{write_paragraph(paragraph, finder)}\n")
+    paragraphs.push("{write_paragraph(paragraph, vocabulary.forms, finder)}\n")
   }
 
   paragraphs.join("\n")

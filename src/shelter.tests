@@ -1,5 +1,7 @@
 // The animals that the tests share, and a way to write their profiles without files.
 import ./animals
+import ./forms
+import ./marks { Vocabulary }
 import ./notes
 import ./prose
 import ./source { Mistake }
@@ -25,9 +27,10 @@ pub const shelter = """
 // Returns the profile without its last newline, or else the mistake in `lines`.
 pub fn profile(featured: Str, lines: [Str]) -> Text {
   roster = animals.parse("animals", shelter)
+  vocabulary = Vocabulary { roster, forms: forms.built_in() }
   text = {
-    all_notes = notes.parse("notes", lines.join("\n"), roster)
-    prose.write(statements.select(all_notes, roster.find(featured)), roster.animals)
+    all_notes = notes.parse("notes", lines.join("\n"), vocabulary)
+    prose.write(statements.select(all_notes, roster.find(featured)), vocabulary)
   } catch Mistake(mistake) {
     return "{mistake}"
   }

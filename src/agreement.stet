@@ -1,0 +1,63 @@
+// Finds each verb's subject in a sentence about `own`, and says which form the verb takes.
+//
+// Mostly the number of animals settles it. The hard case is one animal that goes by "they", since
+// "Pip is" but "they are".
+import ./animals { Animal }
+import ./marks { Part }
+
+// The verbs that come before their subject in a question.
+const auxiliaries: List<Text> = [
+  "are", "aren't", "were", "weren't", "do", "don't", "have", "haven't",
+]
+
+fn could_be_subject(part: Part, group: [Animal], own: [Animal]) -> Bool {
+  :mark(mark) = part else return false
+  mark.word is :name | :pronoun(:they) | :noun(_) | :a_noun(_) and mark.about(own) == group
+}
+
+fn is_space(part: Part) -> Bool { part is :plain(text) and text.is_blank() }
+
+// Returns the subject that's right beside the verb at `at`, as in "they are" or "are they".
+fn adjacent_subject(parts: [Part], own: [Animal], at: Size) -> Size? {
+  :mark(mark) = parts[at] else return none
+  group = mark.about(own)
+  if at >= 2 and is_space(parts[at - 1]) and could_be_subject(parts[at - 2], group, own) {
+    return at - 2
+  }
+
+  // Only a pronoun's form shows that it's the subject. In "also have Pip on a tag", a name isn't.
+  is_auxiliary = mark.word is :verb(verb) and auxiliaries.has(verb.several)
+  [gap, :mark(next), ..] = parts[at + 1..] else return none
+  is_subject = next.word is :pronoun(:they) and next.about(own) == group
+  if is_auxiliary and is_space(gap) and is_subject { at + 2 } else { none }
+}
+
+// Returns true if the verb at `at`, which is tied to `group`, takes the form that follows "they".
+pub fn is_plural(
+  parts: [Part],
+  own: [Animal],
+  at: Size,
+  group: [Animal],
+  is_pronoun: [Bool],
+) -> Bool {
+  [animal] = group else return true
+  subject = adjacent_subject(parts, own, at)
+    else parts[..at].find_last_where(part => could_be_subject(part, group, own))
+  animal.pronoun == :they and subject is some(found) and is_pronoun[found]
+}
+
+// In "Pip likes toys they can chase and loves naps", the marks don't show whether "loves" goes with
+// "Pip" or "they". Returns true if printing a singular "they" at `at` would leave such a verb, so
+// that the name can be printed and the verb is right either way.
+pub fn would_leave_verb_in_doubt(parts: [Part], own: [Animal], at: Size, group: [Animal]) -> Bool {
+  if not (group is [animal] and animal.pronoun == :they) { return false }
+  if parts.count(part => could_be_subject(part, group, own)) == 1 { return false }
+
+  for later in at + 1..parts.size {
+    :mark(mark) = parts[later] else continue
+    is_its_verb = mark.word is :verb(_) and mark.about(own) == group
+    if is_its_verb and adjacent_subject(parts, own, later) is none { return true }
+  }
+
+  false
+}

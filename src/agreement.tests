@@ -1,0 +1,72 @@
+import ./shelter { profile }
+
+test "one sentence fits one animal, two or a litter" {
+  lines = [`all: {They} {verb are} shy and {verb don't} bite.`, `all: {They} {verb carry} toys.`]
+  expect profile("Luna", lines) == "Luna is shy and doesn't bite. She carries toys."
+  expect profile("sisters", lines) == "Luna and Mia are shy and don't bite. They carry toys."
+  expect profile("litter", lines) == "Luna, Mia and Gus are shy and don't bite. They carry toys."
+  expect profile("Pip", lines) == "Pip is shy and doesn't bite. They carry toys."
+}
+
+test "each verb agrees with the animals that it's tied to" {
+  expect profile("Gus", [`Gus: {They}, whom {they@sisters} {verb adore@sisters}, {verb purr}.`])
+    == "Gus, whom Luna and Mia adore, purrs."
+}
+
+test "a verb follows a singular \"they\" or its name, whichever is printed" {
+  expect profile("Pip", [`Pip: {They} {verb are} shy, but {they} {verb warm} up.`])
+    == "Pip is shy, but they warm up."
+  expect profile("Pip", [
+    `Pip: Meet {name}, who {verb purr}. {They} often {verb nap} and {verb snore}.`,
+  ]) == "Meet Pip, who purrs. They often nap and snore."
+  expect profile("Pip", [`Pip: {They} {verb think} {they} {verb are} a lion.`])
+    == "Pip thinks they are a lion."
+}
+
+test "a question's verb agrees with the subject after it" {
+  lines = [
+    `all: {verb do} {they} bite?`,
+    `all: {Verb are} {they} shy?`,
+    `all: Why {verb are} {name} here?`,
+  ]
+  expect profile("Pip", lines) == "Does Pip bite? Are they shy? Why is Pip here?"
+  expect profile("Pip", [`all: {They} {verb are} sweet, {verb aren't} {they}?`])
+    == "Pip is sweet, aren't they?"
+}
+
+test "a singular \"they\" gives way to the name when a verb could go with either" {
+  lines = [`all: {They} {verb like} toys {they} can chase and {verb love} naps.`]
+  expect profile("Pip", lines) == "Pip likes toys Pip can chase and loves naps."
+  expect profile("Mia", lines) == "Mia likes toys she can chase and loves naps."
+  expect profile("Pip", [`all: Hi, {name}.`, `all: {They} {verb hear} "{name}" and {verb come}.`])
+    == "Hi, Pip. Pip hears \"Pip\" and comes."
+  expect profile("Pip", [`all: Hi, {name}.`, `all: {They} also {verb have} {name} on a tag.`])
+    == "Hi, Pip. Pip also has Pip on a tag."
+}
+
+test "a verb isn't a mention" {
+  expect profile("Mia", [`all: The cat {verb purr}.`, `all: {They} {verb nap}.`])
+    == "The cat purrs. Mia naps."
+}
+
+expect profile("Mia", [`all: {They} {verb loves} it.`])
+  == `notes:1: write "loves" as the one word that would follow "they", or add it to the table`
+
+test "nouns and choices agree with the number of animals" {
+  lines = [`all: {this|these} {noun kid} {verb are} {a eager sibling}, at 4 kg{| each}.`]
+  expect profile("Luna", lines) == "This girl is an eager sister, at 4 kg."
+  expect profile("sisters", lines) == "These girls are eager sisters, at 4 kg each."
+  expect profile("litter", lines) == "These kids are eager siblings, at 4 kg each."
+  expect profile("Pip", lines) == "This kid is an eager sibling, at 4 kg."
+  expect profile("Gus", [`all: {a cat}. {A cat@sisters}.`]) == "A cat. Cats."
+  expect profile("Gus", [`all: {a|b|c}`]).starts_with("notes:1: a choice has just two forms")
+}
+
+test "a noun can be a subject, and stays singular beside a singular \"they\"" {
+  expect profile("Pip", [`all: Hi, {name}.`, `all: {They} {verb are} {a cat} who {verb purr}.`])
+    == "Hi, Pip. Pip is a cat who purrs."
+  expect profile("Pip", [
+    `all: Hi, {name}.`,
+    `all: {They} {verb say} {their} {noun bed} {verb are} soft.`,
+  ]) == "Hi, Pip. They say their bed is soft."
+}
