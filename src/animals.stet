@@ -27,15 +27,21 @@ type Section { place: Place, name: Text, details: Map<Text, Text> }
 const reserved_names: List<Text> = ["each", "all", "together", "solo"]
 const reserved_characters = ascii_set(",:()[]\{}@|#")
 
-pub fn is_detail_character(c: Char) -> Bool { letters.is_word_character(c) or c == '_' }
-
-// Returns the key that a detail is filed under.
-pub fn detail_key(written: Str, place: Place) -> Text {
-  if written.is_empty() or not written.char_list().all(is_detail_character) {
-    fail place.mistake("a detail's name has only letters, digits and _, unlike \"{written}\"")
+// If `text` begins with a detail's name, returns the key that it's filed under, and what follows.
+pub fn split_detail_key(text: Str) -> (Text, Str)? {
+  (name, rest) = unicode.split_prefix_where(text, c => letters.is_word_character(c) or c == '_')
+  if unicode.is_letter(try name.char_list().first()) {
+    (unicode.name_key(name), rest)
+  } else {
+    none
   }
+}
 
-  unicode.name_key(written)
+pub fn detail_key(written: Str, place: Place) -> Text {
+  some((key, "")) = split_detail_key(written) else fail place.mistake(
+    "a detail's name is one word, such as good_with_dogs, not \"{written}\""
+  )
+  key
 }
 
 fn check_name(name: Str, place: Place) {

@@ -42,7 +42,7 @@ test "each mistake is reported with its line" {
   expect complaint("[A]\npronoun: her") == "1: A needs \"pronoun:\" with she, he, they or it"
   expect complaint("[A]\nage: 1\nAGE: 2") == "3: A already has \"age\""
   expect complaint("[A]\nlikes dogs: no")
-    == "2: a detail's name has only letters, digits and _, unlike \"likes dogs\""
+    == "2: a detail's name is one word, such as good_with_dogs, not \"likes dogs\""
   expect complaint("[A]\npronoun: he\n[a]") == "3: two animals are called a"
   expect complaint("[A]\npronoun: he\ngroups: a") == "1: a is an animal, not a group"
   expect complaint("[]") == "1: a name needs a letter or a digit"

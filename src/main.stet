@@ -47,7 +47,7 @@ fn write_profile(options: Options) -> Text {
     all_notes.append(notes.parse(file.text(), io.read_text(file.path()), vocabulary))
   }
 
-  said = statements.select(all_notes, featured)
+  said = statements.select(all_notes, featured, roster)
   if said.is_empty() { fail NothingToSay {} }
 
   prose.write(said, vocabulary)

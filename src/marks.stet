@@ -14,6 +14,7 @@ pub type Word =
   | noun(Text)
   | a_noun(Text)  // with "a" or "an" before it, if it's singular
   | choice(Pair)  // both forms are written out in the mark
+  | detail(Text)
 
 // `tied_to` is none for a mark that's about the note's own animals.
 pub data Mark { word: Word, tied_to: List<Animal>?, is_capital: Bool }
@@ -36,6 +37,8 @@ fn parse_word(written: Str, known: Forms, place: Place) -> Word {
   if written.has('|') {
     fail place.mistake("a choice has just two forms, as in \{this|these}")
   }
+
+  if written.trim().starts_with("$") { return :detail(written.trim()) }
 
   (first, rest) = written.trim().cut(' ')
   keyword = first.lower_ascii()

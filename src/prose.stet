@@ -99,6 +99,7 @@ fn Sentence.choose_pronouns(self, finder: NameFinder, edit memory: Memory) -> Li
             memory.add_in_passing(finder.find(phrase))
           }
           :choice(pair) => memory.add_in_passing(finder.find(pair.choose(meant.size > 1)))
+          :detail(text) => memory.add_in_passing(finder.find(text))
           :verb(_) => {}
         }
       }
@@ -121,6 +122,7 @@ fn Sentence.write_mark(self, at: Size, mark: Mark, is_pronoun: [Bool], known: Fo
     }
     :noun(phrase) | :a_noun(phrase) => known.noun(phrase, group)
     :choice(pair) => pair.choose(group.size > 1)
+    :detail(text) => text
   }
 
   if mark.is_capital { letters.capitalized(words) } else { words }

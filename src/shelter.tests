@@ -10,14 +10,21 @@ import ./statements
 pub const shelter = """
   [Luna]
   pronoun: she
+  species: cat
+  age: 3
+  friend: Mia
   groups: sisters, litter
 
   [Mia]
   pronoun: she
+  species: cat
+  age: 3
   groups: sisters, litter
 
   [Gus]
   pronoun: he
+  species: puppy
+  age: 8
   groups: litter
 
   [Pip]
@@ -30,7 +37,7 @@ pub fn profile(featured: Str, lines: [Str]) -> Text {
   vocabulary = Vocabulary { roster, forms: forms.built_in() }
   text = {
     all_notes = notes.parse("notes", lines.join("\n"), vocabulary)
-    prose.write(statements.select(all_notes, roster.find(featured)), vocabulary)
+    prose.write(statements.select(all_notes, roster.find(featured), roster), vocabulary)
   } catch Mistake(mistake) {
     return "{mistake}"
   }

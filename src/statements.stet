@@ -1,5 +1,6 @@
 // What a profile has to say, and of whom, before any words are chosen.
-import ./animals { Animal }
+import ./animals { Animal, Roster }
+import ./details
 import ./marks { Part }
 import ./notes { Note, Who }
 import ./source { Place }
@@ -19,11 +20,12 @@ fn subjects(who: Who, featured: [Animal]) -> List<List<Animal>> {
   }
 }
 
-pub fn select(all_notes: [Note], featured: [Animal]) -> List<Statement> {
+pub fn select(all_notes: [Note], featured: [Animal], roster: Roster) -> List<Statement> {
   var selected = List<Statement>()
   for note in all_notes {
     for subject in subjects(note.who, featured) {
-      selected.push(Statement { animals: subject, parts: note.parts, paragraph: note.paragraph })
+      parts = details.fill(note.parts, subject, roster, note.place)
+      selected.push(Statement { animals: subject, parts, paragraph: note.paragraph })
     }
   }
 

@@ -1,0 +1,25 @@
+import ./shelter { profile }
+
+test "a detail can stand alone or be part of a noun" {
+  expect profile("Gus", [`Gus: {They} {verb are} {a $Age-year-old $species}, and {$age}.`])
+    == "Gus is an 8-year-old puppy, and 8."
+  expect profile("sisters", [`all: {$species} lovers, meet {a $age-year-old $species}.`])
+    == "Cat lovers, meet 3-year-old cats."
+}
+
+test "a detail can be another animal's" {
+  expect profile("Gus", [`Gus: {They} {verb know} {a $species@Mia}.`]) == "Gus knows a cat."
+}
+
+expect profile("Gus", [`all: There's {a $50 fee}, or $age.`]) == "There's a $50 fee, or $age."
+
+test "a name in a detail counts as a mention" {
+  expect profile("Luna", [`all: {They} {verb adore} {$friend}.`, `all: {They} {verb purr}.`])
+    == "Luna adores Mia. Luna purrs."
+}
+
+test "a detail that's missing, or isn't true of everyone, is never guessed" {
+  expect profile("Pip", [`all: {They} {verb are} {$age}.`]) == `notes:1: Pip has no "age"`
+  expect profile("litter", [`all: {They} {verb are} {$age}.`])
+    == `notes:1: Luna and Gus differ in "age", so this can't be said of both`
+}
