@@ -77,8 +77,7 @@ fn sections(lines: [Line]) -> List<Section> {
       fail line.place.mistake("{section.name} already has \"{key}\"")
     }
 
-    // A detail that's left blank, as on a form, isn't known.
-    if not value.is_blank() { section.details[key] = value.trim() }
+    section.details[key] = value.trim()
   }
 
   found
@@ -125,7 +124,14 @@ pub fn parse(file: Str, contents: Str) -> Roster {
   roster
 }
 
-pub fn Roster.detail(self, animal: Animal, key: Str) -> Text? { @details[animal.position].get(key) }
+// A detail that's left blank, as on a form, isn't known.
+pub fn Roster.detail(self, animal: Animal, key: Str) -> Text? {
+  value = try @details[animal.position].get(key)
+  if value.is_empty() { none } else { value }
+}
+
+// Returns true if any animal has a line for this detail, even a blank one.
+pub fn Roster.lists_detail(self, key: Str) -> Bool { @details.any(listed => listed.has(key)) }
 
 // Returns each of the animals once, in the file's order, so that equal groups are equal lists.
 pub fn in_order(animals: [Animal]) -> List<Animal> {

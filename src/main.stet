@@ -38,6 +38,19 @@ fn read_forms(files: [cli.File]) -> Forms {
   known
 }
 
+// A misspelled condition would drop its note without a word. It's only a warning, because a file
+// of stock sentences may well ask about more than these animals' file records.
+fn warn_of_unlisted_details(all_notes: [Note], roster: Roster) {
+  for note in all_notes {
+    for condition in note.conditions {
+      if roster.lists_detail(condition.key) { continue }
+
+      warning = note.place.mistake("no animal has \"{condition.key}\", so this note is left out")
+      Log.line("profile: warning: {system.unquoted_line(warning.text())}")
+    }
+  }
+}
+
 fn write_profile(options: Options) -> Text {
   roster = animals.parse(options.animals.text(), io.read_text(options.animals.path()))
   featured = featured_animals(roster, options.featured)
@@ -47,6 +60,7 @@ fn write_profile(options: Options) -> Text {
     all_notes.append(notes.parse(file.text(), io.read_text(file.path()), vocabulary))
   }
 
+  warn_of_unlisted_details(all_notes, roster)
   said = statements.select(all_notes, featured, roster)
   if said.is_empty() { fail NothingToSay {} }
 

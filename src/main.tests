@@ -37,6 +37,16 @@ test "--forms adds to the built-in table" with scenarios {
   })
 }
 
+test "a condition on a detail that no animal lists gets a warning" with scenarios {
+  with_tool(() => {
+    write_file("notes", "all (if shy): Shy.\nall (if vacinated): Done.")
+    expect run_command("animals stock notes --for Gus") == CommandResult {
+      stdout: "Meet Gus!\n",
+      stderr: "profile: warning: notes:2: no animal has \"vacinated\", so this note is left out\n",
+    }
+  })
+}
+
 test "a run that fails says why, and prints no profile" with scenarios {
   with_tool(() => {
     write_file("bad", "all: Fine.\nall:")

@@ -1,5 +1,6 @@
 // The notes files. A note says who it's about, and then has a colon and its wording.
 import ./animals { Animal, Roster }
+import ./conditions { Condition }
 import ./marks { Part, Vocabulary }
 import ./source { Line, Place }
 
@@ -11,7 +12,13 @@ pub type Who =
   | named(List<Animal>)
 
 // `paragraph` is the place of the first note in this one's paragraph.
-pub data Note { place: Place, paragraph: Place, who: Who, parts: List<Part> }
+pub data Note {
+  place: Place,
+  paragraph: Place,
+  who: Who,
+  conditions: List<Condition>,
+  parts: List<Part>,
+}
 
 fn parse_who(written: Str, roster: Roster, place: Place) -> Who {
   match written.lower_ascii() {
@@ -21,6 +28,17 @@ fn parse_who(written: Str, roster: Roster, place: Place) -> Who {
     "solo" => :solo
     else => :named(roster.find_at(written, place))
   }
+}
+
+// Reads what follows the bracket in "each (if shy, if not vaccinated)".
+fn parse_conditions(written: Str, place: Place) -> List<Condition> {
+  inside =
+    written.trim().strip_suffix(")") else fail place.mistake("expected a ) just before the colon")
+  source.comma_list(inside).map(item => {
+    condition = item.strip_prefix("if ")
+      else fail place.mistake("expected a condition such as \"if shy\", not \"{item}\"")
+    conditions.parse(condition, place)
+  })
 }
 
 fn says_who(part: Part, who: Who) -> Bool {
@@ -33,7 +51,9 @@ fn parse_note(line: Line, paragraph: Place, vocabulary: Vocabulary) -> Note {
   place = line.place
   (head, some(wording)) = line.text.cut(':')
     else fail place.mistake("a note begins with who it's about, as in \"Luna:\" or \"each:\"")
-  who = parse_who(head.trim(), vocabulary.roster, place)
+  (names, bracketed) = head.cut('(')
+  who = parse_who(names.trim(), vocabulary.roster, place)
+  limits = if bracketed is some(written) { parse_conditions(written, place) } else { [] }
   parts = marks.parse(wording.trim(), vocabulary, place)
   if parts.is_empty() { fail place.mistake("there's nothing after the colon") }
 
@@ -44,7 +64,7 @@ fn parse_note(line: Line, paragraph: Place, vocabulary: Vocabulary) -> Note {
     )
   }
 
-  Note { place, paragraph, who, parts }
+  Note { place, paragraph, who, conditions: limits, parts }
 }
 
 // Adds each indented line to the note above it.

@@ -13,22 +13,28 @@ pub const shelter = """
   species: cat
   age: 3
   friend: Mia
+  vaccinated: yes
   groups: sisters, litter
 
   [Mia]
   pronoun: she
   species: cat
   age: 3
+  friend: None
+  vaccinated: No
   groups: sisters, litter
 
   [Gus]
   pronoun: he
   species: puppy
   age: 8
+  vaccinated: yes
   groups: litter
 
   [Pip]
   pronoun: they
+  vaccinated: unknown
+  shy:
   """
 
 // Returns the profile without its last newline, or else the mistake in `lines`.

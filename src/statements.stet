@@ -20,10 +20,18 @@ fn subjects(who: Who, featured: [Animal]) -> List<List<Animal>> {
   }
 }
 
+fn is_true_of(note: Note, subject: [Animal], roster: Roster) -> Bool {
+  note.conditions.all(
+    condition => subject.all(animal => condition.holds(animal, roster, note.place))
+  )
+}
+
 pub fn select(all_notes: [Note], featured: [Animal], roster: Roster) -> List<Statement> {
   var selected = List<Statement>()
   for note in all_notes {
     for subject in subjects(note.who, featured) {
+      if not is_true_of(note, subject, roster) { continue }
+
       parts = details.fill(note.parts, subject, roster, note.place)
       selected.push(Statement { animals: subject, parts, paragraph: note.paragraph })
     }

@@ -1,0 +1,32 @@
+import ./shelter { profile }
+
+fn chosen(conditions: Str) -> Text { profile("litter, Pip", ["each ({conditions}): \{name}"]) }
+
+test "a condition picks out the animals that it's known to be true of" {
+  expect chosen("if vaccinated") == "Luna Gus"
+  expect chosen("if not vaccinated") == "Mia"
+  expect chosen("if Species = Cat") == "Luna Mia"
+  expect chosen("if species!=cat") == "Gus"
+  expect chosen("if has friend") == "Luna"
+  expect chosen("if vaccinated, if age = 3") == "Luna"
+  expect chosen(each("if shy", "if not shy", "if has shy", "if shy != yes")) == ""
+}
+
+test "a note about a group needs its condition to hold for every one of them" {
+  expect profile("Luna, Gus", [`all (if vaccinated): Shots are done.`]) == "Shots are done."
+  expect profile("litter", [each(`all (if vaccinated): Done.`, `all (if not vaccinated): Due.`)])
+    == ""
+}
+
+test "a note that's left out doesn't need its details" {
+  expect profile("litter, Pip", [`each (if species = puppy): {They} {verb are} {$age}.`])
+    == "Gus is 8."
+}
+
+test "a condition that can't be settled is a mistake" {
+  expect chosen("if age") == `notes:1: Luna's "age" has to be yes, no or unknown, not "3"`
+  expect chosen("if age =") == "notes:1: there's nothing after the ="
+  expect chosen("if very shy").starts_with("notes:1: a detail's name is one word")
+  expect chosen(each("shy", "")).starts_with("notes:1: expected a condition")
+  expect profile("Gus", [`each (if shy: {name}`]) == "notes:1: expected a ) just before the colon"
+}
