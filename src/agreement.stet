@@ -3,12 +3,14 @@
 // Mostly the number of animals settles it. The hard case is one animal that goes by "they", since
 // "Pip is" but "they are".
 import ./animals { Animal }
-import ./marks { Part }
+import ./marks { Mark, Part }
 
 // The verbs that come before their subject in a question.
 const auxiliaries: List<Text> = [
   "are", "aren't", "were", "weren't", "do", "don't", "have", "haven't",
 ]
+
+const punctuation = ascii_set(".,;:!?")
 
 fn could_be_subject(part: Part, group: [Animal], own: [Animal]) -> Bool {
   :mark(mark) = part else return false
@@ -57,6 +59,28 @@ pub fn would_leave_verb_in_doubt(parts: [Part], own: [Animal], at: Size, group: 
     :mark(mark) = parts[later] else continue
     is_its_verb = mark.word is :verb(_) and mark.about(own) == group
     if is_its_verb and adjacent_subject(parts, own, later) is none { return true }
+  }
+
+  false
+}
+
+fn looks_singular(word: Str) -> Bool {
+  bare = word.trim_end_chars(punctuation).replace("’", "'")
+  bare.ends_with("s") or bare.ends_with("sn't")
+}
+
+// Returns true for wording like "{name} really loves string", which is only right for one animal.
+pub fn may_have_unmarked_verb(parts: [Part]) -> Bool {
+  if parts.any(part => part is :mark(Mark { word: :verb(_), tied_to: none, .. })) { return false }
+
+  for at in 1..parts.size {
+    follows_subject =
+      parts[at - 1] is :mark(Mark { word: :name | :pronoun(:they), tied_to: none, .. })
+    if follows_subject
+        and parts[at] is :plain(text)
+        and text.words().list().first_items(2).any(looks_singular) {
+      return true
+    }
   }
 
   false

@@ -3,9 +3,9 @@ import ./shelter { profile }
 fn chosen(conditions: Str) -> Text { profile("litter, Pip", ["each ({conditions}): \{name}"]) }
 
 test "a condition picks out the animals that it's known to be true of" {
-  expect chosen("if vaccinated") == "Luna Gus"
+  expect chosen("if vaccinated") == "Luna and Gus"
   expect chosen("if not vaccinated") == "Mia"
-  expect chosen("if Species = Cat") == "Luna Mia"
+  expect chosen("if Species = Cat") == "Luna and Mia"
   expect chosen("if species!=cat") == "Gus"
   expect chosen("if has friend") == "Luna"
   expect chosen("if vaccinated, if age = 3") == "Luna"

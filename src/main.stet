@@ -6,6 +6,7 @@ import io
 import system
 import ./animals { Animal, Roster, UnknownName }
 import ./forms { Forms }
+import ./joining
 import ./marks { Vocabulary }
 import ./notes { Note }
 import ./prose
@@ -64,7 +65,7 @@ fn write_profile(options: Options) -> Text {
   said = statements.select(all_notes, featured, roster)
   if said.is_empty() { fail NothingToSay {} }
 
-  prose.write(said, vocabulary)
+  prose.write(joining.join(said), vocabulary)
 }
 
 fn report(exit_code: u8, message: Str) -> u8 {

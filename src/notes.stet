@@ -1,4 +1,5 @@
 // The notes files. A note says who it's about, and then has a colon and its wording.
+import ./agreement
 import ./animals { Animal, Roster }
 import ./conditions { Condition }
 import ./marks { Part, Vocabulary }
@@ -17,6 +18,7 @@ pub data Note {
   paragraph: Place,
   who: Who,
   conditions: List<Condition>,
+  is_apart: Bool,  // never to be joined with a companion's
   parts: List<Part>,
 }
 
@@ -30,15 +32,18 @@ fn parse_who(written: Str, roster: Roster, place: Place) -> Who {
   }
 }
 
-// Reads what follows the bracket in "each (if shy, if not vaccinated)".
-fn parse_conditions(written: Str, place: Place) -> List<Condition> {
+// Returns the items that follow the bracket in "each (if shy, apart)".
+fn options(written: Str, place: Place) -> List<Str> {
   inside =
     written.trim().strip_suffix(")") else fail place.mistake("expected a ) just before the colon")
-  source.comma_list(inside).map(item => {
-    condition = item.strip_prefix("if ")
-      else fail place.mistake("expected a condition such as \"if shy\", not \"{item}\"")
-    conditions.parse(condition, place)
-  })
+  source.comma_list(inside)
+}
+
+fn parse_condition(option: Str, place: Place) -> Condition {
+  written = option.strip_prefix("if ") else fail place.mistake(
+    "expected a condition such as \"if shy\", or \"apart\", not \"{option}\""
+  )
+  conditions.parse(written, place)
 }
 
 fn says_who(part: Part, who: Who) -> Bool {
@@ -53,7 +58,8 @@ fn parse_note(line: Line, paragraph: Place, vocabulary: Vocabulary) -> Note {
     else fail place.mistake("a note begins with who it's about, as in \"Luna:\" or \"each:\"")
   (names, bracketed) = head.cut('(')
   who = parse_who(names.trim(), vocabulary.roster, place)
-  limits = if bracketed is some(written) { parse_conditions(written, place) } else { [] }
+  chosen = if bracketed is some(written) { options(written, place) } else { [] }
+  limits = chosen.filter(option => option != "apart").map(option => parse_condition(option, place))
   parts = marks.parse(wording.trim(), vocabulary, place)
   if parts.is_empty() { fail place.mistake("there's nothing after the colon") }
 
@@ -64,7 +70,8 @@ fn parse_note(line: Line, paragraph: Place, vocabulary: Vocabulary) -> Note {
     )
   }
 
-  Note { place, paragraph, who, conditions: limits, parts }
+  is_apart = chosen.has("apart") or agreement.may_have_unmarked_verb(parts)
+  Note { place, paragraph, who, conditions: limits, is_apart, parts }
 }
 
 // Adds each indented line to the note above it.

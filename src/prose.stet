@@ -11,7 +11,7 @@ import ./statements { Statement }
 // Returns "Luna", "Luna and Mia" or "Luna, Mia and Pip".
 fn names(group: [Animal]) -> Text {
   var listed = ""
-  for index, animal in animals.in_order(group) {
+  for index, animal in group {
     if index > 0 {
       listed.add(if index == group.size - 1 { " and " } else { ", " })
     }

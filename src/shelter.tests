@@ -1,6 +1,7 @@
 // The animals that the tests share, and a way to write their profiles without files.
 import ./animals
 import ./forms
+import ./joining
 import ./marks { Vocabulary }
 import ./notes
 import ./prose
@@ -43,7 +44,8 @@ pub fn profile(featured: Str, lines: [Str]) -> Text {
   vocabulary = Vocabulary { roster, forms: forms.built_in() }
   text = {
     all_notes = notes.parse("notes", lines.join("\n"), vocabulary)
-    prose.write(statements.select(all_notes, roster.find(featured), roster), vocabulary)
+    said = statements.select(all_notes, roster.find(featured), roster)
+    prose.write(joining.join(said), vocabulary)
   } catch Mistake(mistake) {
     return "{mistake}"
   }

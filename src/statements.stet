@@ -5,7 +5,7 @@ import ./marks { Part }
 import ./notes { Note, Who }
 import ./source { Place }
 
-pub data Statement { animals: List<Animal>, parts: List<Part>, paragraph: Place }
+pub data Statement { animals: List<Animal>, parts: List<Part>, paragraph: Place, is_apart: Bool }
 
 // Returns the animals, or groups of them, that a note speaks of in a profile of `featured`. A note
 // about several is kept whole even if only some are featured, since it may only be true of them
@@ -33,7 +33,12 @@ pub fn select(all_notes: [Note], featured: [Animal], roster: Roster) -> List<Sta
       if not is_true_of(note, subject, roster) { continue }
 
       parts = details.fill(note.parts, subject, roster, note.place)
-      selected.push(Statement { animals: subject, parts, paragraph: note.paragraph })
+      selected.push(Statement {
+        animals: subject,
+        parts,
+        paragraph: note.paragraph,
+        is_apart: note.is_apart,
+      })
     }
   }
 
