@@ -20,15 +20,14 @@ fn could_be_subject(part: Part, group: [Animal], own: [Animal]) -> Bool {
 fn is_space(part: Part) -> Bool { part is :plain(text) and text.is_blank() }
 
 // Returns the subject that's right beside the verb at `at`, as in "they are" or "are they".
-fn adjacent_subject(parts: [Part], own: [Animal], at: Size) -> Size? {
-  :mark(mark) = parts[at] else return none
-  group = mark.about(own)
+fn adjacent_subject(parts: [Part], own: [Animal], at: Size, group: [Animal]) -> Size? {
   if at >= 2 and is_space(parts[at - 1]) and could_be_subject(parts[at - 2], group, own) {
     return at - 2
   }
 
   // Only a pronoun's form shows that it's the subject. In "also have Pip on a tag", a name isn't.
-  is_auxiliary = mark.word is :verb(verb) and auxiliaries.has(verb.several)
+  is_auxiliary =
+    parts[at] is :mark(Mark { word: :verb(verb), .. }) and auxiliaries.has(verb.several)
   [gap, :mark(next), ..] = parts[at + 1..] else return none
   is_subject = next.word is :pronoun(:they) and next.about(own) == group
   if is_auxiliary and is_space(gap) and is_subject { at + 2 } else { none }
@@ -42,8 +41,25 @@ pub fn is_plural(
   group: [Animal],
   is_pronoun: [Bool],
 ) -> Bool {
+  require is_pronoun.size == parts.size
+  claim if group.size > 1 { result }
+
+  // One animal takes a plural verb only if it goes by "they", and the sentence prints that word.
+  claim if group is [one] and result {
+    one.pronoun == :they and any i in 0..parts.size {
+      is_pronoun[i] and parts[i] is :mark(mark) and mark.about(own) == group
+    }
+  }
+
+  // Straight after a singular "they" mark, the verb follows what's printed: "they are", "Pip is".
+  claim if group is [one] and one.pronoun == :they and at >= 2 and parts[at - 1] == :plain(" ") {
+    if parts[at - 2] is :mark(mark) and mark.word == :pronoun(:they) and mark.about(own) == group {
+      result == is_pronoun[at - 2]
+    }
+  }
+
   [animal] = group else return true
-  subject = adjacent_subject(parts, own, at)
+  subject = adjacent_subject(parts, own, at, group)
     else parts[..at].find_last_where(part => could_be_subject(part, group, own))
   animal.pronoun == :they and subject is some(found) and is_pronoun[found]
 }
@@ -58,7 +74,7 @@ pub fn would_leave_verb_in_doubt(parts: [Part], own: [Animal], at: Size, group: 
   for later in at + 1..parts.size {
     :mark(mark) = parts[later] else continue
     is_its_verb = mark.word is :verb(_) and mark.about(own) == group
-    if is_its_verb and adjacent_subject(parts, own, later) is none { return true }
+    if is_its_verb and adjacent_subject(parts, own, later, group) is none { return true }
   }
 
   false

@@ -135,6 +135,9 @@ pub fn Roster.lists_detail(self, key: Str) -> Bool { @details.any(listed => list
 
 // Returns each of the animals once, in the file's order, so that equal groups are equal lists.
 pub fn in_order(animals: [Animal]) -> List<Animal> {
+  claim every animal in result { animals.has(animal) }
+  claim every animal in animals { result.has(animal) }
+
   var ordered = animals.sorted_by(animal => animal.position)
   ordered.dedup()
   ordered

@@ -29,6 +29,15 @@ pub fn parse(written: Str, place: Place) -> Condition {
 
 // What isn't known meets no condition, not even a negative one.
 pub fn Condition.holds(self, animal: Animal, roster: Roster, place: Place) -> Bool {
+  claim if roster.detail(animal, @key) is none { succeeds and not result }
+  claim if succeeds and roster.detail(animal, @key) is some(recorded) {
+    if @test == :yes { result == (unicode.name_key(recorded) == "yes") }
+  }
+
+  claim if succeeds and roster.detail(animal, @key) is some(recorded) {
+    if @test == :no { result == (unicode.name_key(recorded) == "no") }
+  }
+
   written = roster.detail(animal, @key) else return false
   value = unicode.name_key(written)
   if value == "unknown" { return false }

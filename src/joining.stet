@@ -1,16 +1,76 @@
 // Joins matching statements about companions.
-import ./animals
+import ./animals { Animal }
 import ./marks { Part }
 import ./statements { Statement }
 
 // What's said of a group may only be true of that very group, as "share a bed" is.
 fn can_join(statement: Statement) -> Bool { statement.animals.size == 1 and not statement.is_apart }
 
+spec fn says_of(said: [Statement], parts: [Part], animal: Animal) -> Bool {
+  any statement in said { statement.parts == parts and statement.animals.has(animal) }
+}
+
+// Returns true if it's said of this animal on its own, in a way that may be joined.
+spec fn says_of_one(said: [Statement], parts: [Part], animal: Animal) -> Bool {
+  any statement in said {
+    statement.parts == parts and statement.animals == [animal] and not statement.is_apart
+  }
+}
+
 // Statements match if their parts are equal, with the details filled in. The joined statement takes
-// the place of the first.
+// the place of the first, and lists its animals as they came, even if one comes twice.
 pub fn join(said: [Statement]) -> List<Statement> {
+  // Nothing is made up, and nothing is lost.
+  claim every statement in result {
+    every animal in statement.animals { says_of(said, statement.parts, animal) }
+  }
+
+  claim every statement in said {
+    every animal in statement.animals { says_of(result, statement.parts, animal) }
+  }
+
+  // A statement is either left as it was, or was said of each of its animals separately.
+  claim every statement in result {
+    said.has(statement)
+      or every animal in statement.animals { says_of_one(said, statement.parts, animal) }
+  }
+
+  // Whatever can be joined is.
+  claim every first in said {
+    every second in said {
+      if first.animals is [a]
+          and second.animals is [b]
+          and first.parts == second.parts
+          and not first.is_apart
+          and not second.is_apart {
+        any both in result {
+          both.parts == first.parts and both.animals.has(a) and both.animals.has(b)
+        }
+      }
+    }
+  }
+
   var joined = List<Statement>(), positions = Map<List<Part>, Size>()
-  for statement in said {
+  for at, statement in said {
+    invariant every parts, position in positions {
+      position < joined.size
+        and joined[position].parts == parts
+        and every animal in joined[position].animals { says_of_one(said, parts, animal) }
+    }
+
+    invariant every made in joined {
+      said.has(made) or every animal in made.animals { says_of_one(said, made.parts, animal) }
+    }
+
+    invariant every done in said[..at] {
+      if can_join(done) {
+        positions.get(done.parts) is some(position)
+          and joined[position].animals.has(done.animals[0])
+      } else {
+        any i in 0..joined.size { joined[i] == done and positions.get(done.parts) != i }
+      }
+    }
+
     if not can_join(statement) {
       joined.push(statement)
     } else if positions.get(statement.parts) is some(position) {
@@ -21,5 +81,5 @@ pub fn join(said: [Statement]) -> List<Statement> {
     }
   }
 
-  joined.map(statement => Statement { ..statement, animals: animals.in_order(statement.animals) })
+  joined
 }

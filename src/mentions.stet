@@ -19,7 +19,7 @@ pub fn is_rival(other: [Animal], meant: [Animal]) -> Bool {
 }
 
 // A passing mention can make a pronoun confusing, but isn't enough for one to refer back to.
-pub data Mention { animals: List<Animal>, is_passing: Bool = false }
+pub data Mention { animals: List<Animal>, is_passing: Bool = false } where animals.size > 0
 
 // The mentions in the previous sentence, and in the current one so far.
 pub type Memory { previous: List<Mention> = [], current: List<Mention> = [] }
@@ -38,7 +38,44 @@ pub fn Memory.is_in_this_sentence(self, meant: [Animal]) -> Bool {
   @current.has(Mention { animals: meant })
 }
 
+spec fn introduces(mention: Mention, meant: [Animal]) -> Bool {
+  mention.animals == meant and not mention.is_passing
+}
+
+spec fn Memory.just_mentioned(self, meant: [Animal]) -> [Mention] {
+  if any mention in @current { introduces(mention, meant) } {
+    @current
+  } else {
+    @previous + @current
+  }
+}
+
 pub fn Memory.allows_pronoun(self, meant: [Animal]) -> Bool {
+  spec recent = @just_mentioned(meant)
+
+  // A pronoun has something to refer back to.
+  claim if result {
+    any mention in recent { introduces(mention, meant) }
+  }
+
+  // No other animal that was just mentioned goes by the same pronoun.
+  claim if result and meant is [one] {
+    every mention in recent {
+      every other in mention.animals { other == one or other.pronoun != one.pronoun }
+    }
+  }
+
+  // "They" can't be read as taking in an outsider, or as a part of the group that's also "they".
+  claim if result and (meant.size > 1 or (meant is [one] and one.pronoun == :they)) {
+    every mention in recent {
+      mention.animals == meant
+        or (mention.animals is [member] and meant.has(member) and member.pronoun != :they)
+    }
+  }
+
+  // A name isn't repeated when nobody else has come up.
+  claim if recent.size > 0 and every mention in recent { introduces(mention, meant) } { result }
+
   if @current.any(other => is_rival(other.animals, meant)) { return false }
 
   // Once a sentence has mentioned an animal, the reader doesn't look further back.

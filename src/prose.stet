@@ -46,18 +46,17 @@ fn ends_sentence(text: Str) -> Bool {
 
 // A full stop may only be an abbreviation's, so it takes a capital pronoun to begin a new sentence.
 // Missing a break is safe, since it only keeps more animals in the reader's mind.
-fn sentences(statement: Statement) -> List<Sentence> {
-  parts = statement.parts[..]
+fn sentences(parts: [Part], own: [Animal]) -> List<Sentence> {
   var found = List<Sentence>(), start = 0
   for at in 1..parts.size {
     is_opening = parts[at] is :mark(Mark { word: :pronoun(_), is_capital: true, .. })
     if is_opening and parts[at - 1] is :plain(before) and ends_sentence(before) {
-      found.push(Sentence { parts: parts[start..at], own: statement.animals })
+      found.push(Sentence { parts: parts[start..at], own })
       start = at
     }
   }
 
-  found.push(Sentence { parts: parts[start..], own: statement.animals })
+  found.push(Sentence { parts: parts[start..], own })
   found
 }
 
@@ -146,7 +145,10 @@ fn write_paragraph(paragraph: [Statement], known: Forms, finder: NameFinder) -> 
   var memory = Memory.new(), text = ""
   for statement in paragraph {
     if not text.is_empty() { text.push(' ') }
-    for sentence in sentences(statement) { text.add(sentence.write(known, finder, edit memory)) }
+    own = animals.in_order(statement.animals)
+    for sentence in sentences(statement.parts, own) {
+      text.add(sentence.write(known, finder, edit memory))
+    }
   }
 
   text
