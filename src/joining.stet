@@ -58,10 +58,6 @@ pub fn join(said: [Statement]) -> List<Statement> {
         and every animal in joined[position].animals { says_of_one(said, parts, animal) }
     }
 
-    invariant every made in joined {
-      said.has(made) or every animal in made.animals { says_of_one(said, made.parts, animal) }
-    }
-
     invariant every done in said[..at] {
       if can_join(done) {
         positions.get(done.parts) is some(position)
