@@ -41,3 +41,12 @@ test "a name is found as whole words, in any case" {
   expect finder.find("MIA's pal (mr zoe\u{308})").map(animal => animal.name) == ["Mia", "Mr. Zoë"]
   expect finder.find("Big in Miami, Mr.").is_empty()
 }
+
+test "whatever letter or digit a name is, it has a word to be found by" {
+  set_time_limit(120s)
+  for code in 0..0x3_0000 {
+    if Char.of(u32(code)) is some(c) and letters.is_word_character(c) {
+      expect not words("{c}").is_empty()
+    }
+  }
+}
