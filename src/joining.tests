@@ -52,3 +52,8 @@ test "a note whose verb has no mark isn't joined into bad grammar" {
   expect profile("sisters", [`each: {They} came from farms.`]) == "Luna and Mia came from farms."
   expect profile("sisters", [`each: {They} always {verb purr}.`]) == "Luna and Mia always purr."
 }
+
+test "a note about the whole profile can be repeated, even for one animal" {
+  lines = [`all: Call us.`, "", `all: Call us.`]
+  expect profile(each("Luna", "sisters"), lines) == "Call us.\n\nCall us."
+}

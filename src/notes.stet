@@ -70,7 +70,9 @@ fn parse_note(line: Line, paragraph: Place, vocabulary: Vocabulary) -> Note {
     )
   }
 
-  is_apart = chosen.has("apart") or agreement.may_have_unmarked_verb(parts)
+  is_apart = chosen.has("apart")
+    or who is :all | :together | :solo
+    or agreement.may_have_unmarked_verb(parts)
   Note { place, paragraph, who, conditions: limits, is_apart, parts }
 }
 
