@@ -23,6 +23,7 @@ data Options {
 
 Options is cli.Cli {
   animals as "ANIMALS", notes as "NOTES", featured as "--for NAMES"
+  forms as "--forms FILE"
 }
 
 type NoteFiles = List<cli.File> where it.size > 0

@@ -23,6 +23,8 @@ pub type Part = plain(Text) | mark(Mark)
 
 pub fn Mark.about(self, own: [Animal]) -> List<Animal> { @tied_to else own }
 
+const every_mark = `{name}, {they}, {them}, {their}, {theirs}, {themselves}, {verb love}, {noun cat}, {a cat}, {$age} and {this|these}`
+
 // The animals and the words that a mark can draw on.
 pub data Vocabulary { roster: Roster, forms: Forms }
 
@@ -48,7 +50,7 @@ fn parse_word(written: Str, known: Forms, place: Place) -> Word {
     ("noun", some(phrase)) => :noun(phrase)
     ("a" | "an", some(phrase)) => :a_noun(phrase)
     (_, none) if Case.from_name(keyword) is some(case) => :pronoun(case)
-    else => fail place.mistake("\{{written}} isn't a mark")
+    else => fail place.mistake("\{{written}} isn't a mark. The marks are {every_mark}")
   }
 }
 

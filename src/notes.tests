@@ -31,6 +31,7 @@ test "a mistake is reported even in a note that this profile leaves out" {
   expect profile("Pip", [`Mia: {name@Rex}`]) == "notes:1: no animal or group is called \"Rex\""
   expect profile("Pip", [`Mia:`]) == "notes:1: there's nothing after the colon"
   expect profile("Pip", [`Mia: {nmae}`]).starts_with(`notes:1: {nmae} isn't a mark`)
+  expect profile("Pip", [`Mia: {she}`]).contains(`The marks are {name}, {they},`)
   expect profile("Pip", [each(`Mia: {name`, `Mia: {name {name}`)]) == `notes:1: a { is never closed`
   expect profile("Pip", [`Mia: name}`]) == `notes:1: a } has no { before it`
 }
