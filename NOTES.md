@@ -5,6 +5,11 @@
 - **How far back is "just mentioned"?** SPEC.md doesn't say. Here it's the sentence so far, and the
   sentence before it as well until this one has mentioned the animal. So after "Mia is bold." comes
   "Luna loves her bed.", where a stricter reading would print "Luna loves Luna's bed."
+- **Is "they" clear for a group that has a member who goes by "they"?** Here it is, straight after
+  the group was mentioned, unless that member was also mentioned alone.
+- **When are matching sentences true of everyone?** Here, whenever each was said of one animal. The
+  program can't tell that "weighs 4 kg" changes its meaning when joined, so the writer has to add
+  `{| each}` or `(apart)`.
 
 ## Rules that must always hold
 
@@ -15,3 +20,28 @@
 4. A verb agrees with its subject as that's printed: "Pip is", but "they are".
 5. A form that I put in the table is the form that's printed.
 6. A mistake in my files is pointed out by its line, and no half-right profile is printed.
+
+## Other rules
+
+- Names are listed in the order of the animals file, and printed as they're spelled there.
+- Names, details' names and the values in conditions match in any case.
+- No animal or group can be called each, all, together or solo, or have `, : ( ) [ ] { } @ | #` in
+  its name. A detail's name is one word that begins with a letter, so `$50` is a price.
+- A paragraph names an animal before it uses a pronoun, and is printed as one line.
+- A name without a mark, a name in a detail, and a noun that's tied to an animal can rule out a
+  pronoun, but never allow one.
+- A pronoun that could point ahead to another animal becomes a name: "When Luna naps, Mia purrs."
+- A singular "they" becomes a name if a later verb could go with either: "Pip is a cat who purrs."
+- Within a note, only a capital pronoun mark after `.`, `!` or `?` counts as a new sentence.
+- A note for `each` or for named animals is refused unless it has their name or pronoun as a mark.
+- A contraction such as `{they}'re` is refused, and so is a verb mark such as `{verb loves}`.
+- A note that seems to have an unmarked singular verb, as in `{name} loves string`, isn't joined.
+- Notes for `all`, `together` and `solo` are never joined. A note that could be joined, and is said
+  twice of one animal, is printed once.
+- A condition on a group has to hold for every member. A detail that's missing, blank or `unknown`
+  meets no condition, and `no` and `none` don't meet `if has`.
+- `if` and `if not` refuse any value but yes, no or unknown.
+- A condition on a detail that no animal lists gets a warning. A blank `detail:` line quiets it.
+- A note that applies is refused if a detail that it prints is missing, or differs within its group.
+- A gendered noun goes by the animals' pronouns, and stays neutral unless they're all she or all he.
+- Files are UTF-8. Runs of spaces count as one, and control characters are refused.

@@ -71,3 +71,17 @@ test "a reader that goes away ends the tool with 141" with scenarios {
     expect process.wait_for_exit(1m) == 141
   })
 }
+
+const example: [(Str, [u8])] = embed "../example/"
+
+test "the example in README.md" with scenarios {
+  scenarios.run(main, autostart: false, files: example, () => {
+    expect run_command("animals.txt stock.txt notes.txt --for sisters").stdout.lines() == [
+      "Meet Luna and Mia! They are 3-year-old cats. They must be adopted together. "
+        + "Luna has had her shots. Mia still needs her shots.",
+      "",
+      "Luna and Mia are sisters from one farm. They love string. Luna grooms Mia every night. "
+        + "Luna is shy at first, but she warms up.",
+    ]
+  })
+}

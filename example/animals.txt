@@ -1,0 +1,39 @@
+[Luna]
+pronoun: she
+species: cat
+age: 3
+vaccinated: yes
+groups: sisters
+
+[Mia]
+pronoun: she
+species: cat
+age: 3
+vaccinated: no
+groups: sisters
+
+[Pip]
+pronoun: they
+species: mouse
+age: 1
+
+[Otis]
+pronoun: he
+species: puppy
+age: 1
+vaccinated: yes
+groups: litter
+
+[Bean]
+pronoun: she
+species: puppy
+age: 1
+vaccinated: yes
+groups: litter
+
+[Moss]
+pronoun: he
+species: puppy
+age: 1
+vaccinated: no
+groups: litter
