@@ -34,6 +34,7 @@
 - A singular "they" becomes a name if a later verb could go with either: "Pip is a cat who purrs."
 - Within a note, only a capital pronoun mark after `.`, `!` or `?` counts as a new sentence.
 - A note for `each` or for named animals is refused unless it has their name or pronoun as a mark.
+- An indented line under a note is refused if it begins like a note itself, as `Mia:` does.
 - A contraction such as `{they}'re` is refused, and so is a verb mark such as `{verb loves}`.
 - A note that seems to have an unmarked singular verb, as in `{name} loves string`, isn't joined.
 - Notes for `all`, `together` and `solo` are never joined. A note that could be joined, and is said

@@ -76,12 +76,23 @@ fn parse_note(line: Line, paragraph: Place, vocabulary: Vocabulary) -> Note {
   Note { place, paragraph, who, conditions: limits, is_apart, parts }
 }
 
+fn begins_like_note(line: Line, roster: Roster) -> Bool {
+  (head, some(_)) = line.text.cut(':') else return false
+  _ = parse_who(head.cut('(').0.trim(), roster, line.place) catch _ { return false }
+  true
+}
+
 // Adds each indented line to the note above it.
-fn unfolded(lines: [Line]) -> List<Line> {
+fn unfolded(lines: [Line], roster: Roster) -> List<Line> {
   var whole = List<Line>()
   for line in lines {
     follows_note = whole.last() is some(above) and not above.text.is_empty()
     if follows_note and line.is_indented and not line.text.is_empty() {
+      // A stray space before "Mia:" would have her note said of the animal above.
+      if begins_like_note(line, roster) {
+        fail line.place.mistake("this looks like a new note, so it can't be indented")
+      }
+
       whole[whole.size - 1].text.add(" {line.text}")
     } else {
       whole.push(line)
@@ -93,7 +104,8 @@ fn unfolded(lines: [Line]) -> List<Line> {
 
 pub fn parse(file: Str, contents: Str, vocabulary: Vocabulary) -> List<Note> {
   var notes = List<Note>()
-  for lines in unfolded(source.lines(file, contents)).split_where(line => line.text.is_empty()) {
+  whole = unfolded(source.lines(file, contents), vocabulary.roster)
+  for lines in whole.split_where(line => line.text.is_empty()) {
     for line in lines { notes.push(parse_note(line, lines[0].place, vocabulary)) }
   }
 

@@ -40,3 +40,10 @@ test "a note that may be about only some of the animals has to say which" {
   note = each(`Mia: Needs insulin.`, `each: Needs insulin.`, `Mia: Afraid of {name@Gus}.`)
   expect profile("litter", [note]).starts_with("notes:1: a reader couldn't tell who this is about")
 }
+
+test "a note that's indented by mistake isn't said of the animal above" {
+  stray = each(` Mia: {They} {verb need} insulin.`, ` each (if shy): {They} {verb hide}.`)
+  expect profile("sisters", [`Luna: {They} {verb purr}.`, stray])
+    == "notes:2: this looks like a new note, so it can't be indented"
+  expect profile("Luna", [`Luna: {They} {verb purr}.`, ` Tip: sing.`]) == "Luna purrs. Tip: sing."
+}
