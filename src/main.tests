@@ -78,7 +78,7 @@ test "the example in README.md" with scenarios {
   scenarios.run(main, autostart: false, files: example, () => {
     expect run_command("animals.txt stock.txt notes.txt --for sisters").stdout.lines() == [
       "Meet Luna and Mia! They are 3-year-old cats. They must be adopted together. "
-        + "Luna has had her shots. Mia still needs her shots.",
+        + "Luna has had her shots. Mia still needs Mia's shots.",
       "",
       "Luna and Mia are sisters from one farm. They love string. Luna grooms Mia every night. "
         + "Luna is shy at first, but she warms up.",

@@ -29,9 +29,103 @@ test "a pronoun gives way to a name only when another animal shares it" {
     == "Luna led Mia to Luna's bed."
 }
 
-test "a sentence that has named its animal can go on with a pronoun" {
-  expect profile("sisters", [`Mia: {They} hid.`, `Luna: {They} ate {their} dinner.`])
-    == "Mia hid. Luna ate her dinner."
+test "a sentence that has named its animal can go on with a pronoun that fits nobody else" {
+  dinner = `Luna: {They} ate {their} dinner.`
+  expect profile("litter", [`Gus: {They} hid.`, dinner]) == "Gus hid. Luna ate her dinner."
+  expect profile("litter", [`sisters: {They} hid.`, dinner])
+    == "Luna and Mia hid. Luna ate her dinner."
+  expect profile("litter", [`Mia: {They} hid.`, "", dinner]) == "Mia hid.\n\nLuna ate her dinner."
+  expect profile("litter", [`Mia: {They} hid.`, dinner]) == "Mia hid. Luna ate Luna's dinner."
+}
+
+test "a pronoun that fits an animal in the sentence before becomes a name, unless it's reflexive" {
+  expect profile("sisters", [
+    `Mia: {They} {verb have} a heated bed.`,
+    `Luna: {They} {verb sleep} in {their} bed.`,
+    `Luna: {They} {verb wash} {their} face.`,
+    "",
+    `Mia: {They} {verb snore}.`,
+    `Luna: {They} {verb keep} {themselves} busy.`,
+    "",
+    `all: Ask about Mia.`,
+    `Luna: {They} {verb hide} when {they} {verb eat}.`,
+  ]).lines()
+    == [
+      "Mia has a heated bed. Luna sleeps in Luna's bed. She washes her face.",
+      "",
+      "Mia snores. Luna keeps herself busy.",
+      "",
+      "Ask about Mia. Luna hides when Luna eats.",
+    ]
+  expect profile("Luna", [`Luna: {They} met {a sibling@Mia}. {They} ate {their} dinner.`])
+    == "Luna met a sister. Luna ate Luna's dinner."
+}
+
+const two_pairs = """
+  [Luna]
+  pronoun: she
+  groups: sisters
+  [Mia]
+  pronoun: she
+  groups: sisters
+  [Gus]
+  pronoun: he
+  groups: boys
+  [Otis]
+  pronoun: he
+  groups: boys
+  [Pip]
+  pronoun: they
+  """
+
+test "\"they\" becomes a name after another group, or an animal that goes by it" {
+  lines = [
+    `sisters: {They} {verb have} a heated bed.`,
+    `Pip: {They} {verb nap} when {they} {verb are} full.`,
+    `boys: {They} {verb guard} {their} bowl.`,
+    `sisters: {They} {verb guard} {their} toys.`,
+    "",
+    `Gus: {They} {verb bark}.`,
+    `sisters: {They} {verb love} {their} tree.`,
+  ]
+  expect profile("sisters, boys, Pip", lines, two_pairs).lines() == [
+    "Luna and Mia have a heated bed. Pip naps when Pip is full. "
+      + "Gus and Otis guard Gus and Otis's bowl. Luna and Mia guard Luna and Mia's toys.",
+    "",
+    "Gus barks. Luna and Mia love their tree.",
+  ]
+}
+
+test "a group and a member who goes by \"they\" count against each other" {
+  expect profile("Pip", [`Gus, Pip: {They} hid.`, `Pip: {They} ate {their} dinner.`])
+    == "Gus and Pip hid. Pip ate Pip's dinner."
+  expect profile("Pip", [`Pip: {They} hid.`, `Gus, Pip: {They} ate {their} dinner.`])
+    == "Pip hid. Gus and Pip ate Gus and Pip's dinner."
+  expect profile("Pip", [`Gus, Pip: {They} hid.`, `Gus, Pip: {They} ate {their} dinner.`])
+    == "Gus and Pip hid. They ate their dinner."
+}
+
+test "groups that share an animal don't count against each other" {
+  puppies = """
+    [Otis]
+    pronoun: he
+    vaccinated: yes
+    [Bean]
+    pronoun: she
+    vaccinated: yes
+    [Moss]
+    pronoun: he
+    vaccinated: no
+    """
+  lines = [
+    `all: Meet {name}!`,
+    `each (if vaccinated): {They} {verb have} had {their} shots.`,
+    `each (if not vaccinated): {They} still {verb need} {their} shots.`,
+    `Bean: {They} {verb love} {their} ball.`,
+  ]
+  expect profile("Otis, Bean, Moss", lines, puppies)
+    == "Meet Otis, Bean and Moss! Otis and Bean have had their shots. "
+      + "Moss still needs his shots. Bean loves her ball."
 }
 
 test "\"they\" is kept for a group that stands alone" {

@@ -39,8 +39,8 @@ pub const shelter = """
   """
 
 // Returns the profile without its last newline, or else the mistake in `lines`.
-pub fn profile(featured: Str, lines: [Str]) -> Text {
-  roster = animals.parse("animals", shelter)
+pub fn profile(featured: Str, lines: [Str], animals_file: Str = shelter) -> Text {
+  roster = animals.parse("animals", animals_file)
   vocabulary = Vocabulary { roster, forms: forms.built_in() }
   text = {
     all_notes = notes.parse("notes", lines.join("\n"), vocabulary)
