@@ -50,6 +50,15 @@ spec fn Memory.just_mentioned(self, meant: [Animal]) -> [Mention] {
   }
 }
 
+// Returns true if a reader could take the pronoun for `meant` to be `other`, a sentence earlier.
+spec fn could_be_taken_for(other: [Animal], meant: [Animal]) -> Bool {
+  other != meant and match (other, meant) {
+    ([a], [b]) => a.pronoun == b.pronoun
+    ([one], _) | (_, [one]) => one.pronoun == :they
+    else => every animal in other { not meant.has(animal) }
+  }
+}
+
 pub fn Memory.allows_pronoun(self, meant: [Animal]) -> Bool {
   spec recent = @just_mentioned(meant)
 
@@ -73,8 +82,14 @@ pub fn Memory.allows_pronoun(self, meant: [Animal]) -> Bool {
     }
   }
 
-  // A name isn't repeated when nobody else has come up.
-  claim if recent.size > 0 and every mention in recent { introduces(mention, meant) } { result }
+  // Even if this sentence has mentioned `meant`, the pronoun fits nobody in the one before.
+  spec fits_earlier = any mention in @previous { could_be_taken_for(mention.animals, meant) }
+  claim if result { not fits_earlier }
+
+  // Short of that, a name isn't repeated when nobody else has come up.
+  claim if recent.size > 0 and every mention in recent { introduces(mention, meant) } {
+    result or fits_earlier
+  }
 
   if @current.any(other => is_rival(other.animals, meant)) { return false }
 

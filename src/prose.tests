@@ -72,6 +72,14 @@ fn readings(pronoun: Str, mentioned: [List<Pet>]) -> List<List<Pet>> {
   found
 }
 
+// Returns true if `pronoun` fits `party`, who came up a sentence ago, as well as it fits `nearer`.
+// A group that overlaps the nearer one is taken for the same animals still being talked about.
+fn lingers(pronoun: Str, party: [Pet], nearer: [Pet]) -> Bool {
+  if party is [pet] { return pet.goes_by == pronoun }
+
+  pronoun == "they" and (nearer.size == 1 or not party.any(pet => nearer.has(pet)))
+}
+
 type Reader { previous: List<List<Pet>> = [], current: List<List<Pet>> = [] }
 
 // Returns who a list of names or a pronoun means, and fails the test if that takes a guess.
@@ -80,6 +88,7 @@ fn Reader.resolve(edit self, words: [Str]) -> List<Pet> {
     nearby = readings(pronoun, @current)
     possible = if nearby.is_empty() { readings(pronoun, @previous + @current) } else { nearby }
     expect possible.size == 1
+    expect @previous.all(party => party == possible[0] or not lingers(pronoun, party, possible[0]))
     possible[0]
   } else {
     Pet.all.filter(pet => words.any(word => word.starts_with(pet.written)))
@@ -128,6 +137,7 @@ test "the same holds for every pair of sentences" {
     :one(:pip),
     :two(:luna, :mia),
     :two(:luna, :pip),
+    :two(:gus, :pip),
   ]
   var steps = List<Step>()
   for party in parties {
