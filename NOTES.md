@@ -2,18 +2,13 @@
 
 ## Open questions
 
-- **How far back is "just mentioned"?** SPEC.md doesn't say. Here it's the sentence so far, and the
-  sentence before it as well until this one has mentioned the animal. So after "Mia is bold." comes
-  "Luna loves her bed.", where a stricter reading would print "Luna loves Luna's bed."
-- **Is "they" clear for a group that has a member who goes by "they"?** Here it is, straight after
-  the group was mentioned, unless that member was also mentioned alone.
-- **When are matching sentences true of everyone?** Here, whenever each was said of one animal. The
-  program can't tell that "weighs 4 kg" changes its meaning when joined, so the writer has to add
-  `{| each}` or `(apart)`.
+- **Do two names make a group?** Names without a mark count one by one, as do animals that are
+  mentioned separately. So after "Ask about Gus and Otis." comes "Luna and Mia love their tree.",
+  where `{name@Gus, Otis}` would give "Luna and Mia's tree".
 
 ## Rules that must always hold
 
-1. A pronoun never leaves me guessing which of the animals just mentioned it means.
+1. A pronoun never leaves me guessing between animals of its own sentence and the one before.
 2. The profile never says something of an animal that no note says of that animal. Sentences are
    joined only when they're true of everyone named.
 3. Nothing that a note says of an animal in the profile is lost.
@@ -28,6 +23,10 @@
 - No animal or group can be called each, all, together or solo, or have `, : ( ) [ ] { } @ | #` in
   its name. A detail's name is one word that begins with a letter, so `$50` is a price.
 - A paragraph names an animal before it uses a pronoun, and is printed as one line.
+- Even once a sentence has mentioned its animal, a pronoun becomes a name if the sentence before
+  mentioned somebody else whom it fits: an animal on its own that goes by it, or for "they", another
+  group. Two groups that share an animal don't count against each other in this.
+- "They" is clear straight after a group, even if a member goes by "they".
 - A name without a mark, a name in a detail, and a noun that's tied to an animal can rule out a
   pronoun, but never allow one.
 - A pronoun that could point ahead to another animal becomes a name: "When Luna naps, Mia purrs."

@@ -7,9 +7,9 @@ wherever a pronoun would confuse.
 Build it with `stet build`, and then:
 
     $ tmp/main example/animals.txt example/stock.txt example/notes.txt --for sisters
-    Meet Luna and Mia! They are 3-year-old cats. They must be adopted together. Luna has had her shots. Mia still needs her shots.
+    Meet Luna and Mia! They are 3-year-old cats. They must be adopted together. Luna has had her shots. Mia still needs Mia's shots.
 
-    Luna and Mia are sisters from one farm. They love string. Luna grooms Mia every night. Luna is shy at first, but she warms up.
+    Luna and Mia are sisters from one farm. They love string. Luna grooms Mia every night. Luna is shy at first, but Luna warms up.
 
 The first file has the animals, and the rest have notes. Try `--for Pip`, `--for litter` or
 `--for Otis,Bean` too. Without `--for`, the profile is of every animal in the file.
@@ -83,10 +83,12 @@ in a file of your own and name it with `--forms`:
 
 Proved, for every input:
 
-- **Pronouns.** Given who was just mentioned, a pronoun is allowed only if its animals are among
-  them, and no other of them goes by that pronoun or could be taken in by a "they". Collecting the
-  mentions from the sentences, and printing what was decided, are only tested. `{themselves}` is
-  outside this rule, and is always a pronoun.
+- **Pronouns.** Given who was mentioned in a sentence so far and in the one before, a pronoun is
+  allowed only if its animals are among them, and no other of them goes by that pronoun or could be
+  taken in by a "they". Once the sentence has mentioned its animals, less counts from the one before:
+  another animal on its own that goes by the pronoun, or for "they" another group, unless both are
+  groups and share an animal. Collecting the mentions from the sentences, and printing what was
+  decided, are only tested. `{themselves}` is outside this rule, and is always a pronoun.
 - **Joining** gives no animal a sentence that it didn't have, and takes none away. A joined sentence
   names only animals that it was said of one by one, in notes that aren't kept apart, and all such
   matches are joined. Choosing the notes that apply, and those to keep apart, is only tested.

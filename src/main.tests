@@ -81,7 +81,7 @@ test "the example in README.md" with scenarios {
         + "Luna has had her shots. Mia still needs Mia's shots.",
       "",
       "Luna and Mia are sisters from one farm. They love string. Luna grooms Mia every night. "
-        + "Luna is shy at first, but she warms up.",
+        + "Luna is shy at first, but Luna warms up.",
     ]
   })
 }

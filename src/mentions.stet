@@ -18,6 +18,15 @@ pub fn is_rival(other: [Animal], meant: [Animal]) -> Bool {
   pronoun_for(other) == :they or other.any(animal => not meant.has(animal))
 }
 
+// Like `is_rival`, for a mention in the sentence before one that has mentioned `meant` itself. From
+// that far back, only somebody whom the very same pronoun fits can draw it away.
+fn is_distant_rival(other: [Animal], meant: [Animal]) -> Bool {
+  if other == meant or pronoun_for(other) != pronoun_for(meant) { return false }
+
+  // Groups that share an animal don't count against each other.
+  other.size == 1 or meant.size == 1 or not Set.of(other).has_any(Set.of(meant))
+}
+
 // A passing mention can make a pronoun confusing, but isn't enough for one to refer back to.
 pub data Mention { animals: List<Animal>, is_passing: Bool = false } where animals.size > 0
 
@@ -93,8 +102,9 @@ pub fn Memory.allows_pronoun(self, meant: [Animal]) -> Bool {
 
   if @current.any(other => is_rival(other.animals, meant)) { return false }
 
-  // Once a sentence has mentioned an animal, the reader doesn't look further back.
-  if @is_in_this_sentence(meant) { return true }
+  if @is_in_this_sentence(meant) {
+    return not @previous.any(other => is_distant_rival(other.animals, meant))
+  }
 
   @previous.has(Mention { animals: meant })
     and not @previous.any(other => is_rival(other.animals, meant))
