@@ -57,3 +57,49 @@ test "a note about the whole profile can be repeated, even for one animal" {
   lines = [`all: Call us.`, "", `all: Call us.`]
   expect profile(each("Luna", "sisters"), lines) == "Call us.\n\nCall us."
 }
+
+test "a note with \"it\" stays with the note that it leans on" {
+  expect profile("sisters", [
+    `Luna: {They} {verb take} insulin.`,
+    `Luna: {They} {verb get} it twice a day.`,
+    `Mia: {They} {verb take} fish oil.`,
+    `Mia: {They} {verb get} it twice a day.`,
+  ]) == "Luna takes insulin. She gets it twice a day. Mia takes fish oil. She gets it twice a day."
+}
+
+test "the note just above one with \"them\" isn't moved away from it" {
+  expect profile("sisters", [
+    `Luna: {They} {verb sit} with visitors.`,
+    `Luna: {They} {verb love} toy mice.`,
+    "",
+    `Mia: {They} {verb sit} with visitors.`,
+    `Mia: {They} {verb meet} dogs.`,
+    `Mia: {They} {verb love} toy mice.`,
+    `Mia: {They} {verb chew} THEM.`,
+  ]).lines()
+    == [
+      "Luna and Mia sit with visitors. Luna loves toy mice.",
+      "",
+      "Mia meets dogs. She loves toy mice. She chews THEM.",
+    ]
+}
+
+test "only the whole word \"it\" or \"them\", outside a mark, keeps a note apart" {
+  for leaning in ["It", "(them)", "if it's up", "if IT’S up", "to them.", "all\n  of it"] {
+    expect profile("sisters", ["each: \{They} ran {leaning}"]).starts_with("Luna ran")
+  }
+
+  for other in ["its", "a bit", "items", "themes", "anthem", "ité", `{it|them}`, `{them@Gus}`] {
+    expect profile("sisters", ["each: \{They} ran {other}"]).starts_with("Luna and Mia ran")
+  }
+}
+
+test "the note above is the one written there, whoever either is about" {
+  mice = `each: {They} chased mice.`
+  expect profile("sisters", [mice, "# aside", `Gus: {They} saw it.`])
+    == "Luna chased mice. Mia chased mice."
+  expect profile("sisters", [mice, `Gus: {They} hid.`, `all: We saw it.`])
+    == "Luna and Mia chased mice. We saw it."
+  expect profile("sisters", [mice, "", `all: We saw it.`])
+    == "Luna and Mia chased mice.\n\nWe saw it."
+}
