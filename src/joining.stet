@@ -17,6 +17,18 @@ spec fn says_of_one(said: [Statement], parts: [Part], animal: Animal) -> Bool {
   }
 }
 
+// Counts the statements before `at`, taking those that are joined as one.
+spec fn sentences_before(said: [Statement], at: Int) -> Int {
+  if not (0 < at <= said.size) { return 0 }
+
+  last = said[at - 1]
+  is_repeat = last.animals.size == 1 and not last.is_apart and any earlier in said[..at - 1] {
+    earlier.parts == last.parts and earlier.animals.size == 1 and not earlier.is_apart
+  }
+
+  sentences_before(said, at - 1) + if is_repeat { 0 } else { 1 }
+}
+
 // Statements match if their parts are equal, with the details filled in. The joined statement takes
 // the place of the first, and lists its animals as they came, even if one comes twice.
 pub fn join(said: [Statement]) -> List<Statement> {
@@ -33,6 +45,11 @@ pub fn join(said: [Statement]) -> List<Statement> {
   claim every statement in result {
     said.has(statement)
       or every animal in statement.animals { says_of_one(said, statement.parts, animal) }
+  }
+
+  // A statement that's kept apart is left as it was, straight after the sentences that came before.
+  claim every at in 0..said.size {
+    if said[at].is_apart { result.get(sentences_before(said, at)) == said[at] }
   }
 
   // Whatever can be joined is.
@@ -64,6 +81,18 @@ pub fn join(said: [Statement]) -> List<Statement> {
           and joined[position].animals.has(done.animals[0])
       } else {
         any i in 0..joined.size { joined[i] == done and positions.get(done.parts) != i }
+      }
+    }
+
+    invariant joined.size == sentences_before(said, at)
+    invariant every parts, _ in positions {
+      any done in said[..at] { done.parts == parts and can_join(done) }
+    }
+
+    invariant every done in 0..at {
+      place = sentences_before(said, done)
+      if said[done].is_apart {
+        joined.get(place) == said[done] and positions.get(said[done].parts) != place
       }
     }
 

@@ -10,7 +10,7 @@ table Pet | written: Str | goes_by: Str {
 }
 
 type Party = one(Pet) | two(Pet, Pet)
-type Deed = purr | chase(Party) | guard_bed(Party)
+type Deed = purr | enjoy_it | chase(Party) | guard_bed(Party)
 type Step = note(Party, Deed) | paragraph
 
 // One animal does `verb`, to `others` if there are any.
@@ -29,6 +29,7 @@ fn line(step: Step) -> Text {
   :note(party, deed) = step else return ""
   wording = match deed {
     :purr => `{verb purr}`
+    :enjoy_it => `{verb enjoy} it`
     :chase(other) => "\{verb chase} \{them@{listed(other)}}"
     :guard_bed(other) => "\{verb guard} \{their@{listed(other)}} bed"
   }
@@ -40,6 +41,7 @@ fn facts_in(step: Step) -> List<Fact> {
   :note(party, deed) = step else return []
   members(party).map(pet => match deed {
     :purr => Fact { pet, verb: "purr", others: [] }
+    :enjoy_it => Fact { pet, verb: "enjoy", others: [] }
     :chase(other) => Fact { pet, verb: "chase", others: members(other) }
     :guard_bed(other) => Fact { pet, verb: "guard", others: members(other) }
   })
@@ -100,8 +102,8 @@ fn Reader.resolve(edit self, words: [Str]) -> List<Pet> {
 
 fn Reader.read_sentence(edit self, sentence: Str) -> List<Fact> {
   @previous = replace(edit @current, [])
-  words = sentence.trim_suffix(" bed").words().list()
-  at = words.find_where(word => word.trim_suffix("s") is "purr" | "chase" | "guard")
+  words = sentence.trim_suffix(" bed").trim_suffix(" it").words().list()
+  at = words.find_where(word => word.trim_suffix("s") is "purr" | "enjoy" | "chase" | "guard")
     else panic("every sentence has a verb")
   expect words[at].ends_with("s") == (at == 1 and words[0] != "They")
 
@@ -110,18 +112,31 @@ fn Reader.read_sentence(edit self, sentence: Str) -> List<Fact> {
   subjects.map(pet => Fact { pet, verb: words[at].trim_suffix("s"), others })
 }
 
+// "It" is whatever the sentence before told of, so this returns each sentence with "it" together
+// with that one. A sentence is a list of facts, and an empty one stands for a paragraph break.
+fn meanings_of_it(told: [List<Fact>]) -> List<List<Fact>> {
+  var found = List<List<Fact>>(), before = List<Fact>()
+  for facts in told {
+    if facts.any(fact => fact.verb == "enjoy") { found.push(before + facts) }
+    before = facts
+  }
+
+  found
+}
+
 fn check_read_back(steps: [Step]) {
   written = steps.map(line)
   printed = profile("litter, Pip", written.map(text => text[..]))
-  var understood = Set<Fact>()
+  var understood = List<List<Fact>>()
   for paragraph in printed.lines() {
     var reader = Reader {}
     for sentence in paragraph.split('.') {
-      if not sentence.is_blank() { understood.extend(reader.read_sentence(sentence)) }
+      understood.push(if sentence.is_blank() { [] } else { reader.read_sentence(sentence) })
     }
   }
 
-  expect understood == Set.of(steps.flat_map(facts_in))
+  expect Set.of(understood.flat_map(facts => facts)) == Set.of(steps.flat_map(facts_in))
+  expect meanings_of_it(understood) == meanings_of_it(steps.map(facts_in))
 }
 
 test "a reader learns just what the notes say, with no guessing" (steps: List<Step>) {
@@ -148,6 +163,16 @@ test "the same holds for every pair of sentences" {
   for first in steps {
     for second in steps { check_read_back([first, second]) }
   }
+}
+
+test "the same holds for any four notes about two animals, some with \"it\"" {
+  set_time_limit(120s)
+  var steps: List<Step> = [:paragraph]
+  for pet in [Pet.luna, :mia] {
+    for deed in [Deed.purr, :enjoy_it] { steps.push(:note(:one(pet), deed)) }
+  }
+
+  check_read_back([each(steps), each(steps), each(steps), each(steps)])
 }
 
 test "damaged notes are written or refused, without a panic" (position: u16, new_byte: u8?) {
