@@ -2,6 +2,11 @@
 
 ## Open questions
 
+- **Should an `each` note with "it" be paired with the one above, animal by animal?** Today both stay
+  in their places. So `each: {They} {verb take} {$medication}.` and then `each: {They} {verb get} it
+  twice a day.` give "Luna takes insulin. Mia takes fish oil. Luna gets it twice a day. Mia gets it
+  twice a day.", which can be misread. The writer has to put both sentences in one note. The same
+  goes for a note with "it" that applies when the one above it doesn't.
 - **Do two names make a group?** Names without a mark count one by one, as do animals that are
   mentioned separately. So after "Ask about Gus and Otis." comes "Luna and Mia love their tree.",
   where `{name@Gus, Otis}` would give "Luna and Mia's tree".
@@ -15,6 +20,7 @@
 4. A verb agrees with its subject as that's printed: "Pip is", but "they are".
 5. A form that I put in the table is the form that's printed.
 6. A mistake in my files is pointed out by its line, and no half-right profile is printed.
+7. A note that's kept apart is never joined, and stays in its place.
 
 ## Other rules
 
@@ -36,6 +42,8 @@
 - An indented line under a note is refused if it begins like a note itself, as `Mia:` does.
 - A contraction such as `{they}'re` is refused, and so is a verb mark such as `{verb loves}`.
 - A note that seems to have an unmarked singular verb, as in `{name} loves string`, isn't joined.
+- "It" and "them" match in any case, and keep the note above apart even if this profile leaves out
+  the note that has them.
 - Notes for `all`, `together` and `solo` are never joined. A note that could be joined, and is said
   twice of one animal, is printed once.
 - A condition on a group has to hold for every member. A detail that's missing, blank or `unknown`

@@ -69,6 +69,14 @@ If joining would change the meaning, write `4 kg{| each}`, or keep the note apar
 
     each (apart): {They} {verb need} a room of {their} own.
 
+A note that's kept apart is never joined, and stays in its place. A note with the word "it" or
+"them" outside its marks ("it's" counts) is kept apart without your asking, and so is the note
+written just above it in its paragraph. Other ways of leaning on an earlier note, such as "the
+pills" or an "it" from two notes up, aren't noticed. An `each` note is said of every animal before
+the next note begins, so there the sentence with "it" still belongs in the same note:
+
+    each: {They} {verb take} {$medication}. {They} {verb get} it twice a day.
+
 ## Irregular forms
 
 The table is [src/forms.txt](src/forms.txt). To add or replace rows without building again, put them
@@ -91,7 +99,8 @@ Proved, for every input:
   decided, are only tested. `{themselves}` is outside this rule, and is always a pronoun.
 - **Joining** gives no animal a sentence that it didn't have, and takes none away. A joined sentence
   names only animals that it was said of one by one, in notes that aren't kept apart, and all such
-  matches are joined. Choosing the notes that apply, and those to keep apart, is only tested.
+  matches are joined. A note that's kept apart is left as it was, in its place. Choosing the notes
+  that apply, and those to keep apart, is only tested.
 - **Verbs.** The plural is chosen for several animals, and the singular for one that goes by she, he
   or it. Straight after a singular `{they}`, the choice follows whether that's printed as a name or
   a pronoun. Finding a subject that's further off, and spelling the verb, are only tested.

@@ -86,11 +86,11 @@ test "the note just above one with \"them\" isn't moved away from it" {
 
 test "only the whole word \"it\" or \"them\", outside a mark, keeps a note apart" {
   for leaning in ["It", "(them)", "if it's up", "if IT’S up", "to them.", "all\n  of it"] {
-    expect profile("sisters", ["each: \{They} ran {leaning}"]).starts_with("Luna ran")
+    expect profile("sisters", ["each: \{They} \{verb ran} {leaning}"]).starts_with("Luna ran")
   }
 
   for other in ["its", "a bit", "items", "themes", "anthem", "ité", `{it|them}`, `{them@Gus}`] {
-    expect profile("sisters", ["each: \{They} ran {other}"]).starts_with("Luna and Mia ran")
+    expect profile("sisters", ["each: \{They} \{verb ran} {other}"]).starts_with("Luna and Mia ran")
   }
 }
 

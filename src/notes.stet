@@ -1,7 +1,9 @@
 // The notes files. A note says who it's about, and then has a colon and its wording.
+import unicode
 import ./agreement
 import ./animals { Animal, Roster }
 import ./conditions { Condition }
+import ./letters
 import ./marks { Part, Vocabulary }
 import ./source { Line, Place }
 
@@ -102,11 +104,32 @@ fn unfolded(lines: [Line], roster: Roster) -> List<Line> {
   whole
 }
 
+// Returns true for wording like "{They} {verb get} it twice a day", which needs the note above.
+fn leans_on_note_above(note: Note) -> Bool {
+  note.parts.any(part => {
+    :plain(text) = part else return false
+    words = unicode.split_where(text, c => not letters.is_word_character(c))
+    words.any(word => word.equals_no_case_ascii("it") or word.equals_no_case_ascii("them"))
+  })
+}
+
+// Joining either of two such notes could put another sentence before the "it".
+fn keep_leaning_notes_apart(edit paragraph: [Note]) {
+  for at in 0..paragraph.size {
+    if not leans_on_note_above(paragraph[at]) { continue }
+
+    paragraph[at].is_apart = true
+    if at > 0 { paragraph[at - 1].is_apart = true }
+  }
+}
+
 pub fn parse(file: Str, contents: Str, vocabulary: Vocabulary) -> List<Note> {
   var notes = List<Note>()
   whole = unfolded(source.lines(file, contents), vocabulary.roster)
   for lines in whole.split_where(line => line.text.is_empty()) {
+    start = notes.size
     for line in lines { notes.push(parse_note(line, lines[0].place, vocabulary)) }
+    keep_leaning_notes_apart(edit notes[start..])
   }
 
   notes
