@@ -64,6 +64,32 @@ test "a run that fails says why, and prints no profile" with scenarios {
   })
 }
 
+test "a detail that's unknown is refused by the note that would print it" with scenarios {
+  with_tool(() => {
+    write_file(
+      "cats",
+      """
+        [Luna]
+        pronoun: she
+        species: cat
+        age: Unknown
+        [Mia]
+        pronoun: she
+        species: cat
+        age: 3
+        """,
+    )
+    write_file(
+      "notes",
+      """
+        each (if has age): \{They} \{verb are} \{$age}.
+        each: \{They} \{verb are} \{a $age-year-old $species}.
+        """,
+    )
+    expect run_command("cats notes") == refusal(1, "notes:2: Luna has no \"age\"")
+  })
+}
+
 test "a reader that goes away ends the tool with 141" with scenarios {
   with_tool(() => {
     process = start_command("animals stock")
