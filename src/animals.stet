@@ -126,6 +126,14 @@ pub fn parse(file: Str, contents: Str) -> Roster {
 
 // A detail that's left blank, as on a form, isn't known.
 pub fn Roster.detail(self, animal: Animal, key: Str) -> Text? {
+  // Other modules have no other way to a detail, so none of them can print one that isn't known.
+  claim if result is some(known) { not known.is_empty() and unicode.name_key(known) != "unknown" }
+
+  // Any other value is given as it was written.
+  claim if @details[animal.position].get(key) is some(written) {
+    result == written or written.is_empty() or unicode.name_key(written) == "unknown"
+  }
+
   value = try @details[animal.position].get(key)
   if value.is_empty() { none } else { value }
 }

@@ -23,3 +23,19 @@ test "a detail that's missing, or isn't true of everyone, is never guessed" {
   expect profile("litter", [`all: {They} {verb are} {$age}.`])
     == `notes:1: Luna and Gus differ in "age", so this can't be said of both`
 }
+
+fn with_age(line: Str) -> Text { "[Luna]\npronoun: she\n{line}\n[Gus]\npronoun: he\n{line}" }
+
+test "no mark prints a detail that isn't known, of any animal" {
+  file = with_age(each("", "age:", "age: unknown", "age: UNKNOWN", "Age:  Unknown "))
+  mark = each(`{$age}`, `{noun $age cat}`, `{a $age-year-old}`, `{a cat of $age}`, `{$age@Luna}`)
+  who = each("all", "each", "Luna")
+  expect profile("Luna, Gus", ["all: Hi.", "{who}: \{name} {mark}"], file)
+    == `notes:2: Luna has no "age"`
+  expect profile("Luna, Gus", ["all: Hi.", "{who} (if has age): \{name} {mark}"], file) == "Hi."
+}
+
+test "a detail that only has \"unknown\" in it is printed" {
+  expect profile("Luna", [`all: Age: {$age}.`], with_age("age: unknown, but young"))
+    == "Age: unknown, but young."
+}
