@@ -21,6 +21,7 @@
 5. A form that I put in the table is the form that's printed.
 6. A mistake in my files is pointed out by its line, and no half-right profile is printed.
 7. A note that's kept apart is never joined, and stays in its place.
+8. A profile never prints a detail that isn't known.
 
 ## Other rules
 
@@ -50,6 +51,6 @@
   meets no condition, and `no` and `none` don't meet `if has`.
 - `if` and `if not` refuse any value but yes, no or unknown.
 - A condition on a detail that no animal lists gets a warning. A blank `detail:` line quiets it.
-- A note that applies is refused if a detail that it prints is missing, or differs within its group.
+- A note that applies is refused if a detail that it prints differs within its group.
 - A gendered noun goes by the animals' pronouns, and stays neutral unless they're all she or all he.
 - Files are UTF-8. Runs of spaces count as one, and control characters are refused.

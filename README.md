@@ -27,7 +27,9 @@ can't be read, and 3 if output was lost. In every file, a line that begins with 
     groups: sisters
 
 Each animal needs a `pronoun`: she, he, they or it. `groups` lists names that can stand for all
-their members. The other details are yours to choose.
+their members. The other details are yours to choose. One that's missing, blank or `unknown` (in any
+case) is never printed: a note that would print it is refused, unless a condition such as
+`if has age` leaves the note out.
 
 ## The notes
 
@@ -104,9 +106,10 @@ Proved, for every input:
 - **Verbs.** The plural is chosen for several animals, and the singular for one that goes by she, he
   or it. Straight after a singular `{they}`, the choice follows whether that's printed as a name or
   a pronoun. Finding a subject that's further off, and spelling the verb, are only tested.
-- **Details.** A value is found for a group only if every member has that same value. A missing
-  detail meets no condition, and only yes meets `if`, and only no meets `if not`. Putting the value
-  in the sentence, and leaving out a note whose condition isn't met, are only tested.
+- **Details.** A detail that's blank or `unknown` counts as missing. A value is found for a group
+  only if every member has that same value. A missing detail meets no condition, and only yes meets
+  `if`, and only no meets `if not`. Putting the value in the sentence, and leaving out a note whose
+  condition isn't met, are only tested.
 
 Reading the files, nouns, the table and the messages are only tested too. One test writes profiles
 from generated notes and reads them back, to see that a reader learns just what the notes say. The

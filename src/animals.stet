@@ -124,10 +124,12 @@ pub fn parse(file: Str, contents: Str) -> Roster {
   roster
 }
 
-// A detail that's left blank, as on a form, isn't known.
+// A detail isn't known if it's left blank, as on a form, or if it says "unknown".
 pub fn Roster.detail(self, animal: Animal, key: Str) -> Text? {
   // Other modules have no other way to a detail, so none of them can print one that isn't known.
-  claim if result is some(known) { not known.is_empty() and unicode.name_key(known) != "unknown" }
+  claim if result is some(known) {
+    not known.is_empty() and unicode.name_key(known) != "unknown"
+  }
 
   // Any other value is given as it was written.
   claim if @details[animal.position].get(key) is some(written) {
@@ -135,7 +137,7 @@ pub fn Roster.detail(self, animal: Animal, key: Str) -> Text? {
   }
 
   value = try @details[animal.position].get(key)
-  if value.is_empty() { none } else { value }
+  if value.is_empty() or unicode.name_key(value) == "unknown" { none } else { value }
 }
 
 // Returns true if any animal has a line for this detail, even a blank one.

@@ -40,8 +40,6 @@ pub fn Condition.holds(self, animal: Animal, roster: Roster, place: Place) -> Bo
 
   written = roster.detail(animal, @key) else return false
   value = unicode.name_key(written)
-  if value == "unknown" { return false }
-
   if @test is :yes | :no and value is not "yes" | "no" {
     fail place.mistake("{animal.name}'s \"{@key}\" has to be yes, no or unknown, not \"{written}\"")
   }
