@@ -70,3 +70,22 @@ test "a noun can be a subject, and stays singular beside a singular \"they\"" {
     `all: {They} {verb say} {their} {noun bed} {verb are} soft.`,
   ]) == "Hi, Pip. They say their bed is soft."
 }
+
+test "a noun with \"of\" or \"with\" changes the word before that" {
+  mice = "[Luna]\npronoun: she\nspecies: mouse\nage: unknown\n[Mia]\npronoun: she\nspecies: mouse\nage: 2"
+  lines = [
+    `all: {They} {verb are} {a ball of energy}.`,
+    `all: {They} {verb are} {a $species with a love of seeds}.`,
+    `Luna: {They} {verb are} {a proud parent of four}.`,
+    `each (if has age): {They} {verb are} {$age}.`,
+  ]
+  expect profile("Luna, Mia", lines, mice)
+    == "Luna and Mia are balls of energy. They are mice with a love of seeds. "
+      + "Luna is a proud mother of four. Mia is 2."
+  expect profile("sisters", [`all: {a cat with three legs}`]) == "Cats with three legs"
+}
+
+test "the \"of\" can come from a detail" {
+  dogs = "[A]\npronoun: he\nbreed: hound of Artois\n[B]\npronoun: he\nbreed: hound of Artois"
+  expect profile("A, B", [`all: Two {noun $breed}.`], dogs) == "Two hounds of Artois."
+}
