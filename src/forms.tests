@@ -32,15 +32,38 @@ test "a row that doesn't fit is refused" {
   expect forms.add_rows("mine", each("verb has", "verb a b c", "word a b")) fails Mistake { .. }
 }
 
-fn nouns(phrases: Str, pronouns: [Pronoun], forms: Forms = built_in()) -> Text {
-  group = pronouns.map(pronoun => Animal { position: 0, name: "A", pronoun })
-  phrases.split(',').map(phrase => forms.noun(phrase, group)).join(",")
+fn going_by(pronouns: [Pronoun]) -> List<Animal> {
+  pronouns.map(pronoun => Animal { position: 0, name: "A", pronoun })
 }
 
-test "only the last word of a phrase is made plural" {
+fn nouns(phrases: Str, pronouns: [Pronoun], forms: Forms = built_in()) -> Text {
+  phrases.split(',').map(phrase => forms.noun(phrase, going_by(pronouns))).join(",")
+}
+
+test "without an \"of\" or a \"with\", only the last word of a phrase is made plural" {
   expect nouns("tabby cat,Husky,lab mix,calico,toy,field-mouse,Siamese,Goose", [:she, :he])
     == "tabby cats,Huskies,lab mixes,calicos,toys,field-mice,Siamese,Geese"
   expect nouns("field mouse", [:they]) == "field mouse"
+}
+
+test "the main noun takes the number and the gender, and the words around it stay as they are" {
+  (written, one_she, two_hes) =
+    each(("cat", "cat", "cats"), ("Mouse", "Mouse", "Mice"), ("parent", "mother", "fathers"))
+  before = each("", "soft woof ", "out-of-town ", "half-", "with ", "never without ")
+  after = each(
+    "",
+    " of four",
+    " with a sibling",
+    " with a love of seeds",
+    " of a kid with toys",
+    " Of Joy",
+    " WITH toys",
+    ", with toys",
+    " - with toys",
+  )
+  phrase = "{before}{written}{after}"
+  expect built_in().noun(phrase, going_by([:she])) == "{before}{one_she}{after}"
+  expect built_in().noun(phrase, going_by([:he, :he])) == "{before}{two_hes}{after}"
 }
 
 test "a gendered word is used only if it fits every animal" {
@@ -60,5 +83,7 @@ test "nouns and articles can be changed too" {
   var forms = built_in()
   forms.add_rows("mine", "noun fish fishes\ngendered rabbit doe buck\nan herb\na hour")
   expect nouns("fish,rabbit", [:he, :he], forms) == "fishes,bucks"
+  expect nouns("fish of gold,rabbit with spots", [:he, :he], forms)
+    == "fishes of gold,bucks with spots"
   expect forms.article("herb") == "an" and forms.article("hour") == "a"
 }
