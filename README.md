@@ -59,11 +59,16 @@ yes or no, `if has medication`, `if species = cat` and `if species != cat`.
 | `{verb love}` `{verb are}` | loves, is | love, are |
 | `{noun puppy}` `{noun sibling}` | puppy, sister | puppies, sisters |
 | `{a eager $species}` | an eager cat | eager cats |
+| `{a ball of energy}` | a ball of energy | balls of energy |
 | `{$age}` | 3 | 3, if they all are |
 | `{this\|these}` | this | these |
 
 Write a verb as it would follow "they". A mark is about the note's own animals, unless it's tied to
 others, as in `{them@Mia}` or `{verb love@sisters}`. `{They}` gives a capital, and `{{` a brace.
+
+One word of a noun mark takes the number and the gender. Once the details are filled in, it's the
+word before the first "of" or "with" that has a space on both sides, or else the last word. No other
+phrasing is understood, so write `{a cat} in a hat`, and not `{a cat in a hat}`.
 
 Notes about single animals are joined if they're the same once the details are filled in. The joined
 sentence stands where the first one did, so keep sentences that depend on each other in one note.

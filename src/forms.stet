@@ -103,11 +103,20 @@ fn Forms.plural(self, word: Str) -> Text {
   if @plurals.get(key(word)) is some(listed) { in_place_of(word, listed) } else { with_s(word) }
 }
 
-// Makes the last word of a phrase such as "playful sibling" fit `group`.
+// Returns a phrase as far as its main noun: the word before the first "of" or "with", if it has
+// one.
+fn through_main_noun(phrase: Str) -> Str {
+  lower = phrase.lower_ascii()
+  at = [" of ", " with "].filter_map(word => lower.find_bytes(word)).min() else return phrase
+  unicode.split_suffix_where(phrase[..at], c => c is ' ' | ',' | '-' | '–' | '—').0
+}
+
+// Makes the main noun of a phrase such as "playful sibling" or "ball of energy" fit `group`.
 pub fn Forms.noun(self, phrase: Str, group: [Animal]) -> Text {
-  (start, last) = unicode.split_suffix_where(phrase, c => c is not ' ' | '-')
-  word = @with_gender(last, group)
-  if group.size == 1 { "{start}{word}" } else { "{start}{@plural(word)}" }
+  front = through_main_noun(phrase)
+  (start, main_noun) = unicode.split_suffix_where(front, c => c is not ' ' | '-')
+  word = @with_gender(main_noun, group)
+  "{start}{if group.size == 1 { word } else { @plural(word) }}{phrase[front.size..]}"
 }
 
 // Eight, eighty, eleven and eighteen begin with a vowel.
