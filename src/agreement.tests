@@ -44,6 +44,14 @@ test "a singular \"they\" gives way to the name when a verb could go with either
     == "Hi, Pip. Pip also has Pip on a tag."
 }
 
+test "an irregular past form is printed as it was written" {
+  expect profile("Luna", [
+    `Luna: {They} {verb hid} under the bed, {verb sat} still and {verb kept} quiet.`,
+    `Luna: {They} {verb stole} our hearts, and now {verb hide} toys.`,
+  ])
+    == "Luna hid under the bed, sat still and kept quiet. She stole our hearts, and now hides toys."
+}
+
 test "a verb isn't a mention" {
   expect profile("Mia", [`all: The cat {verb purr}.`, `all: {They} {verb nap}.`])
     == "The cat purrs. Mia naps."
