@@ -17,6 +17,19 @@ test "irregular verbs come from the table" {
 
 expect after_she("can won't loved slept") == "can won't loved slept"
 
+const past_forms = "began bit broke brought caught chose drank dug fell felt fought heard held hid "
+  + "kept said sat saw stole stood taught thought told woke won agreed ate became came did found "
+  + "gave got grew had knew left lost made met peed ran slept spent took went"
+
+test "a past form never changes, unless a row of one's own says so" {
+  past = each(past_forms.words().list())
+  var forms = built_in()
+  expect forms.verb(each(past, past.upper_ascii())) == Pair { one: past, several: past }
+
+  forms.add_rows("mine", "verb {past}s {past}")
+  expect forms.verb(past) == Pair { one: "{past}s", several: past }
+}
+
 test "a verb that isn't written as it follows \"they\" is refused" {
   expect built_in().verb(each("loves", "is", "has", "doesn't", "be", "warm up", "")) is none
 }
