@@ -94,6 +94,10 @@ in a file of your own and name it with `--forms`:
     gendered  rabbit  doe  buck
     an        herb
 
+The table has common past forms, such as hid, sat and kept, and these never change. Any other
+irregular past form needs a row, as in `verb swam swam`, or no mark. Otherwise `{verb swam}` is taken
+for a present form, and gives "swams".
+
 ## What's proved, and what's tested
 
 Proved, for every input:

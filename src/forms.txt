@@ -38,11 +38,26 @@ verb  hadn't      hadn't
 verb  agreed      agreed
 verb  ate         ate
 verb  became      became
+verb  began       began
+verb  bit         bit
+verb  broke       broke
+verb  brought     brought
 verb  came        came
+verb  caught      caught
+verb  chose       chose
+verb  drank       drank
+verb  dug         dug
+verb  fell        fell
+verb  felt        felt
+verb  fought      fought
 verb  found       found
 verb  gave        gave
 verb  got         got
 verb  grew        grew
+verb  heard       heard
+verb  held        held
+verb  hid         hid
+verb  kept        kept
 verb  knew        knew
 verb  left        left
 verb  lost        lost
@@ -50,10 +65,20 @@ verb  made        made
 verb  met         met
 verb  peed        peed
 verb  ran         ran
+verb  said        said
+verb  sat         sat
+verb  saw         saw
 verb  slept       slept
 verb  spent       spent
+verb  stole       stole
+verb  stood       stood
+verb  taught      taught
+verb  thought     thought
+verb  told        told
 verb  took        took
 verb  went        went
+verb  woke        woke
+verb  won         won
 
 # noun, one, several
 noun  buffalo     buffaloes
