@@ -19,6 +19,9 @@ pub type Roster {
   details: List<Map<Text, Text>> = [],       // by position
   by_name: Map<Text, List<Animal>> = Map(),  // both animals and groups, by `unicode.name_key`
 }
+  // An animal's position leads to details of its own.
+  claim @details.size == @animals.size
+  claim every at, animal in @animals { animal.position == at }
 
 // One `[Name]` line and the details below it.
 type Section { place: Place, name: Text, details: Map<Text, Text> }

@@ -12,6 +12,25 @@ test "a condition picks out the animals that it's known to be true of" {
   expect chosen(each("if shy", "if not shy", "if has shy", "if shy != yes")) == ""
 }
 
+// Returns the conditions that are met by an animal whose "meds" are written as `value`.
+fn met_with(value: Str) -> List<Text> {
+  file = "[Luna]\npronoun: she\nmeds: {value}"
+  written: List<Text> = ["has meds", "meds = fish oil", "meds != FISH OIL", "meds=no"]
+  written.filter(condition => profile("Luna", ["all (if {condition}): Yes."], file) == "Yes.")
+}
+
+test met_with {
+  "fish oil"   => ["has meds", "meds = fish oil"]
+  "Fish  Oil " => ["has meds", "meds = fish oil"]
+  "fish"       => ["has meds", "meds != FISH OIL"]
+  "fish oils"  => ["has meds", "meds != FISH OIL"]
+  "nose drops" => ["has meds", "meds != FISH OIL"]
+  "No"         => ["meds != FISH OIL", "meds=no"]
+  "NONE"       => ["meds != FISH OIL"]
+  "Unknown"    => []
+  ""           => []
+}
+
 test "a note about a group needs its condition to hold for every one of them" {
   expect profile("Luna, Gus", [`all (if vaccinated): Shots are done.`]) == "Shots are done."
   expect profile("litter", [each(`all (if vaccinated): Done.`, `all (if not vaccinated): Due.`)])
