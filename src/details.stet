@@ -1,13 +1,22 @@
 // Fills the animals' details into a note's marks, wherever they have a `$key`.
 import ./animals { Animal, Roster }
 import ./marks { Mark, Part, Word }
-import ./source { Place }
+import ./source { Mistake, Place }
+
+spec fn is_shared(key: Str, group: [Animal], roster: Roster) -> Bool {
+  every animal in group {
+    roster.detail(animal, key) is some(value) and roster.detail(group[0], key) == value
+  }
+}
 
 // Returns a detail that's the same for every animal in `group`, as it must be to be said of them.
 fn shared_value(key: Str, group: [Animal], roster: Roster, place: Place) -> Text {
   claim if succeeds {
     every animal in group { roster.detail(animal, key) == result }
   }
+
+  claim succeeds == is_shared(key, group, roster)
+  claim if fails Mistake(mistake) { mistake.place == place }
 
   values = group.map(animal => {
     roster.detail(animal, key) else fail place.mistake("{animal.name} has no \"{key}\"")
@@ -22,7 +31,33 @@ fn shared_value(key: Str, group: [Animal], roster: Roster, place: Place) -> Text
   values[0]
 }
 
+// Returns how the text after one `$` reads for `animal`.
+spec fn piece_for(piece: Str, animal: Animal, roster: Roster) -> [u8] {
+  (key, rest) = animals.split_detail_key(piece) else return "$".bytes + piece.bytes
+  (roster.detail(animal, key) else "").bytes + rest.bytes
+}
+
+// Returns true if `filled` is `text` with each animal's own details in it.
+spec fn is_text_for(filled: Str, text: Str, group: [Animal], roster: Roster) -> Bool {
+  pieces = text.split('$').list()
+  every animal in group {
+    filled.bytes
+      == pieces[0].bytes + pieces[1..].flat_map(piece => piece_for(piece, animal, roster))
+  }
+}
+
+// Returns true if every detail that `text` asks for is known, and the same for all of `group`.
+spec fn can_fill_text(text: Str, group: [Animal], roster: Roster) -> Bool {
+  every piece in text.split('$').list()[1..] {
+    if animals.split_detail_key(piece) is some((key, _)) { is_shared(key, group, roster) }
+  }
+}
+
 fn fill_text(text: Str, group: [Animal], roster: Roster, place: Place) -> Text {
+  claim if succeeds { is_text_for(result, text, group, roster) }
+  claim succeeds == can_fill_text(text, group, roster)
+  claim if fails Mistake(mistake) { mistake.place == place }
+
   pieces = text.split('$').list()
   var filled = "{pieces[0]}"
   for piece in pieces[1..] {
@@ -36,7 +71,35 @@ fn fill_text(text: Str, group: [Animal], roster: Roster, place: Place) -> Text {
   filled
 }
 
+// Returns true if `filled` is `part`, changed in nothing but the details of the animals it's about.
+spec fn is_part_for(filled: Part, part: Part, own: [Animal], roster: Roster) -> Bool {
+  (:mark(now), :mark(was)) = (filled, part) else return filled == part
+  now.tied_to == was.tied_to and now.is_capital == was.is_capital and match (now.word, was.word) {
+    (:detail(after), :detail(text))
+      | (:noun(after), :noun(text))
+      | (:a_noun(after), :a_noun(text)) => is_text_for(after, text, was.about(own), roster)
+    else => now.word == was.word
+  }
+}
+
+pub spec fn is_filled(filled: [Part], parts: [Part], own: [Animal], roster: Roster) -> Bool {
+  filled.size == parts.size
+    and every at, part in parts { is_part_for(filled[at], part, own, roster) }
+}
+
+pub spec fn can_fill(parts: [Part], own: [Animal], roster: Roster) -> Bool {
+  every part in parts {
+    if part is :mark(mark) and mark.word is :detail(text) | :noun(text) | :a_noun(text) {
+      can_fill_text(text, mark.about(own), roster)
+    }
+  }
+}
+
 pub fn fill(parts: [Part], own: [Animal], roster: Roster, place: Place) -> List<Part> {
+  claim if succeeds { is_filled(result, parts, own, roster) }
+  claim succeeds == can_fill(parts, own, roster)
+  claim if fails Mistake(mistake) { mistake.place == place }
+
   parts.map(part => {
     :mark(mark) = part else return part
     group = mark.about(own)
