@@ -33,6 +33,8 @@ fn shared_value(key: Str, group: [Animal], roster: Roster, place: Place) -> Text
 
 // Returns how the text after one `$` reads for `animal`.
 spec fn piece_for(piece: Str, animal: Animal, roster: Roster) -> [u8] {
+  if piece.size > Size.max_items() { return [] }  // Only a proof's text can be that long.
+
   (key, rest) = animals.split_detail_key(piece) else return "$".bytes + piece.bytes
   (roster.detail(animal, key) else "").bytes + rest.bytes
 }
@@ -40,7 +42,7 @@ spec fn piece_for(piece: Str, animal: Animal, roster: Roster) -> [u8] {
 // Returns true if `filled` is `text` with each animal's own details in it.
 spec fn is_text_for(filled: Str, text: Str, group: [Animal], roster: Roster) -> Bool {
   pieces = text.split('$').list()
-  every animal in group {
+  pieces.size > 0 and every animal in group {
     filled.bytes
       == pieces[0].bytes + pieces[1..].flat_map(piece => piece_for(piece, animal, roster))
   }
