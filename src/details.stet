@@ -85,6 +85,7 @@ spec fn is_part_for(filled: Part, part: Part, own: [Animal], roster: Roster) -> 
 }
 
 pub spec fn is_filled(filled: [Part], parts: [Part], own: [Animal], roster: Roster) -> Bool {
+  opaque
   filled.size == parts.size
     and every at, part in parts { is_part_for(filled[at], part, own, roster) }
 }

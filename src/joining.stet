@@ -1,6 +1,8 @@
 // Joins matching statements about companions.
-import ./animals { Animal }
+import ./animals { Animal, Roster }
+import ./details
 import ./marks { Part }
+import ./notes { Note }
 import ./statements { Statement }
 
 // What's said of a group may only be true of that very group, as "share a bed" is.
@@ -107,4 +109,52 @@ pub fn join(said: [Statement]) -> List<Statement> {
   }
 
   joined
+}
+
+// Returns true if a note that applies says `parts` of this animal, or of a group that it's in.
+spec fn notes_say_of(
+  all_notes: [Note],
+  featured: [Animal],
+  roster: Roster,
+  parts: [Part],
+  animal: Animal,
+) -> Bool {
+  any note in all_notes {
+    any subject: List<Animal> {
+      subject.has(animal)
+        and statements.applies(note, subject, featured, roster)
+        and details.is_filled(parts, note.parts, subject, roster)
+    }
+  }
+}
+
+// Choosing the notes and then joining them makes nothing up.
+pub proof fn makes_nothing_up(all_notes: [Note], featured: [Animal], roster: Roster) {
+  claim if statements.select(all_notes, featured, roster) returns said {
+    every statement in join(said) {
+      every animal in statement.animals {
+        notes_say_of(all_notes, featured, roster, statement.parts, animal)
+      }
+    }
+  }
+}
+
+// Nor does it lose anything: a note that applies to `subject` is said of each of its animals.
+pub proof fn loses_nothing(
+  all_notes: [Note],
+  featured: [Animal],
+  roster: Roster,
+  note: Note,
+  subject: List<Animal>,
+  animal: Animal,
+) {
+  require all_notes.has(note) and statements.applies(note, subject, featured, roster)
+  require subject.has(animal)
+
+  claim if statements.select(all_notes, featured, roster) returns said {
+    any statement in join(said) {
+      statement.animals.has(animal)
+        and details.is_filled(statement.parts, note.parts, subject, roster)
+    }
+  }
 }
