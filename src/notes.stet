@@ -105,8 +105,8 @@ fn unfolded(lines: [Line], roster: Roster) -> List<Line> {
 }
 
 // Returns true for wording like "{They} {verb get} it twice a day", which needs the note above.
-fn leans_on_note_above(note: Note) -> Bool {
-  note.parts.any(part => {
+fn leans_on_note_above(parts: [Part]) -> Bool {
+  parts.any(part => {
     :plain(text) = part else return false
     words = unicode.split_where(text, c => not letters.is_word_character(c))
     words.any(word => word.equals_no_case_ascii("it") or word.equals_no_case_ascii("them"))
@@ -115,8 +115,22 @@ fn leans_on_note_above(note: Note) -> Bool {
 
 // Joining either of two such notes could put another sentence before the "it".
 fn keep_leaning_notes_apart(edit paragraph: [Note]) {
+  // Just those notes and the ones above them are newly kept apart, and nothing else changes.
+  spec written = old paragraph
+  claim every at, note in written {
+    is_leaned_on = at + 1 < written.size and leans_on_note_above(written[at + 1].parts)
+    paragraph[at]
+      == Note { ..note, is_apart: note.is_apart or leans_on_note_above(note.parts) or is_leaned_on }
+  }
+
   for at in 0..paragraph.size {
-    if not leans_on_note_above(paragraph[at]) { continue }
+    invariant every done, note in written {
+      leans = done < at and leans_on_note_above(note.parts)
+      is_leaned_on = done + 1 < at and leans_on_note_above(written[done + 1].parts)
+      paragraph[done] == Note { ..note, is_apart: note.is_apart or leans or is_leaned_on }
+    }
+
+    if not leans_on_note_above(paragraph[at].parts) { continue }
 
     paragraph[at].is_apart = true
     if at > 0 { paragraph[at - 1].is_apart = true }
