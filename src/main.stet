@@ -54,6 +54,19 @@ fn warn_of_unlisted_details(all_notes: [Note], roster: Roster) {
 }
 
 fn write_profile(options: Options) -> Text {
+  // No mistake in a file is passed over.
+  claim if succeeds {
+    animals.parse never failed
+      and Forms.add_rows never failed
+      and notes.parse never failed
+      and statements.select never failed
+  }
+
+  // What's written is the notes that were chosen, once they're joined.
+  claim before prose.write(joined, _) {
+    any statements.select(_, _, _) returned chosen { joined == joining.join(chosen) }
+  }
+
   roster = animals.parse(options.animals.text(), io.read_text(options.animals.path()))
   featured = featured_animals(roster, options.featured)
   vocabulary = Vocabulary { roster, forms: read_forms(options.forms) }
@@ -74,6 +87,11 @@ fn report(exit_code: u8, message: Str) -> u8 {
 }
 
 fn main() -> u8 {
+  // No half-right profile is printed: output begins only once every note has been written.
+  claim before io.with_stdout(_) { write_profile returned _ }
+  claim never uses Stdout except [io.with_stdout, cli.read, cli.report]
+  claim if write_profile failed _ { result != 0 }
+
   options = cli.read<Options>("profile") catch e { return cli.report(e) }
   profile = write_profile(options) catch failure {
     return match failure {

@@ -64,6 +64,29 @@ test "a run that fails says why, and prints no profile" with scenarios {
   })
 }
 
+test "every kind of mistake in a note gives that note's line, and stops the whole profile"
+    with scenarios {
+  mistakes = [
+    `Hello`,
+    `Rex: {name}`,
+    `each (if very shy): {name}`,
+    `each (if age): {name}`,
+    `each: Needs insulin.`,
+    `all: {nmae}`,
+    `all: {verb loves}`,
+    `all: {They}'re shy.`,
+    `all: {$age@litter}`,
+    "all: Aged\n  \{$age@Pip}.",
+  ]
+  with_tool(
+    () => for mistake in mistakes {
+      write_file("bad", "# aside\r\nall: One\r\n  two.\n\n{mistake}\nall: Fine.")
+      run = run_command("animals stock bad gus")
+      expect run.exit_code == 1 and run.stdout == "" and run.stderr.starts_with("profile: bad:5: ")
+    }
+  )
+}
+
 test "a detail that's unknown is refused by the note that would print it" with scenarios {
   with_tool(() => {
     write_file(

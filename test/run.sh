@@ -6,6 +6,13 @@ printf '[Luna]\npronoun: she\n[Gus]\npronoun: he\n' > animals
 printf 'all: Meet {name}!\n' > notes
 [ "$("$PROGRAM" animals notes)" = 'Meet Luna and Gus!' ]
 
+if [ -w /dev/full ]; then
+  code=0
+  "$PROGRAM" animals notes > /dev/full 2> err || code=$?
+  [ "$code" = 3 ]
+  grep -qF 'profile: the output is incomplete' err
+fi
+
 printf 'Rex: Meet {name}!\n' >> notes
 code=0
 "$PROGRAM" animals notes > out 2> err || code=$?
