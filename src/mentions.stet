@@ -47,6 +47,12 @@ pub fn Memory.is_in_this_sentence(self, meant: [Animal]) -> Bool {
   @current.has(Mention { animals: meant })
 }
 
+// After "Luna chases Mia", "they" would be taken for those two, and not for their whole litter.
+fn Memory.has_singled_out_some(self, meant: [Animal]) -> Bool {
+  singled_out = meant.count(animal => @current.any(mention => mention.animals == [animal]))
+  2 <= singled_out < meant.size
+}
+
 spec fn introduces(mention: Mention, meant: [Animal]) -> Bool {
   mention.animals == meant and not mention.is_passing
 }
@@ -95,6 +101,10 @@ pub fn Memory.allows_pronoun(self, meant: [Animal]) -> Bool {
   spec fits_earlier = any mention in @previous { could_be_taken_for(mention.animals, meant) }
   claim if result { not fits_earlier }
 
+  // If this sentence has mentioned two of a group, "they" stands for nobody whom it hasn't.
+  spec heard = meant.count(animal => any mention in @current { mention.animals.has(animal) })
+  claim if result { heard < 2 or heard == meant.size }
+
   // Short of that, a name isn't repeated when nobody else has come up.
   claim if recent.size > 0 and every mention in recent { introduces(mention, meant) } {
     result or fits_earlier
@@ -102,10 +112,21 @@ pub fn Memory.allows_pronoun(self, meant: [Animal]) -> Bool {
 
   if @current.any(other => is_rival(other.animals, meant)) { return false }
 
+  spec is_whole = any mention in @current { mention.animals == meant }
+  prove if is_whole { heard == meant.size }
+  prove if not is_whole and meant.size > 1 {
+    every mention in @current { mention.animals.size == 1 }
+  }
+
+  prove if not is_whole and meant.size > 1 {
+    heard == meant.count(animal => @current.any(mention => mention.animals == [animal]))
+  }
+
   if @is_in_this_sentence(meant) {
     return not @previous.any(other => is_distant_rival(other.animals, meant))
   }
 
   @previous.has(Mention { animals: meant })
     and not @previous.any(other => is_rival(other.animals, meant))
+    and not @has_singled_out_some(meant)
 }

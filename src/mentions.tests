@@ -139,6 +139,16 @@ test "\"they\" is kept for a group that stands alone" {
     == "Luna and Mia ran. Mia took their bed."
 }
 
+test "\"they\" isn't used for a group once the sentence has singled out two of it" {
+  ran = `all: {They} ran.`
+  expect profile("litter", [ran, `Luna: {They} chased {them@Mia}, and {they@litter} fell.`])
+    == "Luna, Mia and Gus ran. Luna chased Mia, and Luna, Mia and Gus fell."
+  expect profile("litter", [ran, `Luna: {They} tripped, and {they@litter} fell.`])
+    == "Luna, Mia and Gus ran. Luna tripped, and they fell."
+  expect profile("sisters", [ran, `Luna: {They} chased {them@Mia}, and {they@sisters} fell.`])
+    == "Luna and Mia ran. Luna chased Mia, and they fell."
+}
+
 test "a singular \"they\" is never mistaken for a group, or a group for it" {
   expect profile("Pip", [`Pip: {They} chased {them@Gus}.`, `Pip: {They} won.`])
     == "Pip chased Gus. Pip won."
