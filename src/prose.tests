@@ -1,17 +1,37 @@
 // Writes profiles from generated notes, and reads them back as a visitor would, knowing only the
-// animals' names and pronouns. The reader shares no code with the program.
+// animals' names, pronouns and species. The reader shares no code with the program.
 import ./shelter { profile }
 
-table Pet | written: Str | goes_by: Str {
-  luna    | "Luna"       | "she"
-  mia     | "Mia"        | "she"
-  gus     | "Gus"        | "he"
-  pip     | "Pip"        | "they"
+table Pet | written: Str | goes_by: Str | species: Str {
+  luna    | "Luna"       | "she"        | "cat"
+  mia     | "Mia"        | "she"        | "rat"
+  gus     | "Gus"        | "he"         | "dog"
+  pip     | "Pip"        | "they"       | "mouse"
+  dot     | "Dot"        | "it"         | "snail"
+  zed     | "Zed"        | "it"         | "crab"
 }
 
-type Party = one(Pet) | two(Pet, Pet)
-type Deed = purr | enjoy_it | chase(Party) | guard_bed(Party)
-type Step = note(Party, Deed) | paragraph
+fn animals_file() -> Text {
+  Pet.all.map(pet => "[{pet.written}]\npronoun: {pet.goes_by}\nspecies: {pet.species}").join("\n")
+}
+
+type Party = one(Pet) | two(Pet, Pet) | three(Pet, Pet, Pet)
+
+type Deed =
+  | purr
+  | enjoy_it
+  | chase(Party)      // by {them}
+  | guard_bed(Party)  // by {their}
+  | borrow(Party)     // by {theirs}
+  | groom_self
+  | follow(Pet)  // by a name without a mark
+  | meet(Pet)    // by a tied noun
+
+// A second clause, which may have a subject of its own.
+type Sequel = yet(Deed) | while_they(Deed) | while_others(Party, Deed)
+
+data Wording { deed: Deed, is_often: Bool = false, sequel: Sequel? = none }
+type Step = note(Party, Wording) | paragraph
 
 // One animal does `verb`, to `others` if there are any.
 data Fact { pet: Pet, verb: Text, others: List<Pet> }
@@ -20,38 +40,88 @@ fn members(party: Party) -> List<Pet> {
   match party {
     :one(only) => [only]
     :two(a, b) => Pet.all.filter(pet => pet == a or pet == b)
+    :three(a, b, c) => Pet.all.filter(pet => [a, b, c].has(pet))
   }
 }
 
 fn listed(party: Party) -> Text { members(party).map(pet => pet.written).join(", ") }
 
-fn line(step: Step) -> Text {
-  :note(party, deed) = step else return ""
-  wording = match deed {
-    :purr => `{verb purr}`
-    :enjoy_it => `{verb enjoy} it`
-    :chase(other) => "\{verb chase} \{them@{listed(other)}}"
-    :guard_bed(other) => "\{verb guard} \{their@{listed(other)}} bed"
+// `tie` is empty if it's the note's own animals that do it.
+fn marked_deed(deed: Deed, tie: Str = "") -> Text {
+  match deed {
+    :purr => "\{verb purr{tie}}"
+    :enjoy_it => "\{verb enjoy{tie}} it"
+    :chase(other) => "\{verb chase{tie}} \{them@{listed(other)}}"
+    :guard_bed(other) => "\{verb guard{tie}} \{their@{listed(other)}} bed"
+    :borrow(other) => "\{verb borrow{tie}} \{theirs@{listed(other)}}"
+    :groom_self => "\{verb groom{tie}} \{themselves{tie}}"
+    :follow(pet) => "\{verb follow{tie}} {pet.written}"
+    :meet(pet) => "\{verb meet{tie}} \{a $species@{pet.written}}"
   }
-
-  "{listed(party)}: \{They} {wording}."
 }
 
-fn facts_in(step: Step) -> List<Fact> {
-  :note(party, deed) = step else return []
-  members(party).map(pet => match deed {
+fn marked(wording: Wording) -> Text {
+  sequel: Text = match wording.sequel {
+    none => ""
+    some(:yet(deed)) => " yet {marked_deed(deed)}"
+    some(:while_they(deed)) => " while \{they} {marked_deed(deed)}"
+    some(:while_others(party, deed)) => {
+      tie = "@{listed(party)}"
+      " while \{they{tie}} {marked_deed(deed, tie)}"
+    }
+  }
+
+  "\{They} {if wording.is_often { "often " } else { "" }}{marked_deed(wording.deed)}{sequel}."
+}
+
+fn line(step: Step) -> Text {
+  :note(party, wording) = step else return ""
+  "{listed(party)}: {marked(wording)}"
+}
+
+// Returns who does what, in a sentence about `own`.
+fn clauses(wording: Wording, own: [Pet]) -> List<(List<Pet>, Deed)> {
+  var found: List<(List<Pet>, Deed)> = [(own, wording.deed)]
+  match wording.sequel {
+    none => {}
+    some(:yet(deed) | :while_they(deed)) => found.push((own, deed))
+    some(:while_others(party, deed)) => found.push((members(party), deed))
+  }
+
+  found
+}
+
+fn fact(pet: Pet, deed: Deed) -> Fact {
+  match deed {
     :purr => Fact { pet, verb: "purr", others: [] }
     :enjoy_it => Fact { pet, verb: "enjoy", others: [] }
     :chase(other) => Fact { pet, verb: "chase", others: members(other) }
     :guard_bed(other) => Fact { pet, verb: "guard", others: members(other) }
-  })
+    :borrow(other) => Fact { pet, verb: "borrow", others: members(other) }
+    :groom_self => Fact { pet, verb: "groom", others: [] }
+    :follow(other) => Fact { pet, verb: "follow", others: [other] }
+    :meet(other) => Fact { pet, verb: "meet", others: [other] }
+  }
+}
+
+fn facts_in(step: Step) -> List<Fact> {
+  :note(party, wording) = step else return []
+  clauses(wording, members(party)).flat_map(((pets, deed)) => pets.map(pet => fact(pet, deed)))
 }
 
 table subject_form(word: Str) -> Str? {
-  "She" or "her"              => "she"
-  "He" or "him" or "his"      => "he"
-  "They" or "them" or "their" => "they"
-  else                        => none
+  "She" or "she" or "her" or "hers" => "she"
+  "He" or "he" or "him" or "his"    => "he"
+  "It" or "it" or "its"             => "it"
+  "They" or "they" or "them" or "their" or "theirs" => "they"
+  else                              => none
+}
+
+table reflexive(pronoun: Str) -> Str {
+  "she" => "herself"
+  "he"  => "himself"
+  "it"  => "itself"
+  else  => "themselves"
 }
 
 // Returns everyone whom `pronoun` could mean, after these mentions.
@@ -82,34 +152,67 @@ fn lingers(pronoun: Str, party: [Pet], nearer: [Pet]) -> Bool {
   pronoun == "they" and (nearer.size == 1 or not party.any(pet => nearer.has(pet)))
 }
 
-type Reader { previous: List<List<Pet>> = [], current: List<List<Pet>> = [] }
+// What one sentence has brought to mind, and which of those a pronoun may refer back to.
+data Heard { everyone: List<List<Pet>> = [], introduced: List<List<Pet>> = [] }
+
+type Reader { previous: Heard = Heard {}, current: Heard = Heard {} }
+
+fn named_in(words: [Str]) -> List<Pet> {
+  Pet.all.filter(pet => words.any(word => word.starts_with(pet.written) or word == pet.species))
+}
 
 // Returns who a list of names or a pronoun means, and fails the test if that takes a guess.
 fn Reader.resolve(edit self, words: [Str]) -> List<Pet> {
   meant = if subject_form(words[0]) is some(pronoun) {
-    nearby = readings(pronoun, @current)
-    possible = if nearby.is_empty() { readings(pronoun, @previous + @current) } else { nearby }
+    (before, now) = (@previous.everyone, @current.everyone)
+    nearby = readings(pronoun, now)
+    possible = if nearby.is_empty() { readings(pronoun, before + now) } else { nearby }
     expect possible.size == 1
-    expect @previous.all(party => party == possible[0] or not lingers(pronoun, party, possible[0]))
+    expect before.all(party => party == possible[0] or not lingers(pronoun, party, possible[0]))
+    expect (@previous.introduced + @current.introduced).has(possible[0])
     possible[0]
   } else {
-    Pet.all.filter(pet => words.any(word => word.starts_with(pet.written)))
+    named_in(words)
   }
 
-  @current.push(meant)
+  @current.everyone.push(meant)
+  @current.introduced.push(meant)
   meant
 }
 
-fn Reader.read_sentence(edit self, sentence: Str) -> List<Fact> {
-  @previous = replace(edit @current, [])
-  words = sentence.trim_suffix(" bed").trim_suffix(" it").words().list()
-  at = words.find_where(word => word.trim_suffix("s") is "purr" | "enjoy" | "chase" | "guard")
-    else panic("every sentence has a verb")
-  expect words[at].ends_with("s") == (at == 1 and words[0] != "They")
+// Returns the other animals that `words` tell of, after `verb`.
+fn Reader.read_object(edit self, subjects: [Pet], verb: Str, words: [Str]) -> List<Pet> {
+  match verb {
+    "chase" | "guard" | "borrow" => return @resolve(words)
+    "follow" | "meet" => @current.everyone.push(named_in(words))
+    "groom" => expect words == [reflexive(if subjects is [one] { one.goes_by } else { "they" })]
+    else => {}
+  }
 
-  subjects = @resolve(words[..at])
-  others = if at + 1 < words.size { @resolve(words[at + 1..]) } else { [] }
-  subjects.map(pet => Fact { pet, verb: words[at].trim_suffix("s"), others })
+  named_in(words)
+}
+
+const verbs: List<Text> = ["purr", "enjoy", "chase", "guard", "borrow", "groom", "follow", "meet"]
+
+fn Reader.read_sentence(edit self, sentence: Str) -> List<Fact> {
+  @previous = replace(edit @current, Heard {})
+  var facts = List<Fact>(), subjects = List<Pet>(), is_singular = false
+  for clause in sentence.words().list().split_where(word => word is "yet" | "while") {
+    at = clause.find_where(word => verbs.has(word.trim_suffix("s")))
+      else panic("every clause has a verb")
+    subject = clause[..at].filter(word => word != "often")
+    if not subject.is_empty() {
+      subjects = @resolve(subject)
+      is_singular = subject is [word] and word is not "They" | "they"
+    }
+
+    expect clause[at].ends_with("s") == is_singular
+    verb = clause[at].trim_suffix("s")
+    others = @read_object(subjects, verb, clause[at + 1..])
+    for pet in subjects { facts.push(Fact { pet, verb, others }) }
+  }
+
+  facts
 }
 
 // "It" is whatever the sentence before told of, so this returns each sentence with "it" together
@@ -126,7 +229,7 @@ fn meanings_of_it(told: [List<Fact>]) -> List<List<Fact>> {
 
 fn check_read_back(steps: [Step]) {
   written = steps.map(line)
-  printed = profile("litter, Pip", written.map(text => text[..]))
+  printed = profile("Luna, Mia, Gus, Pip, Dot, Zed", written.map(text => text[..]), animals_file())
   var understood = List<List<Fact>>()
   for paragraph in printed.lines() {
     var reader = Reader {}
@@ -156,8 +259,10 @@ test "the same holds for every pair of sentences" {
   ]
   var steps = List<Step>()
   for party in parties {
-    steps.push(:note(party, :purr))
-    for other in parties { steps.push(:note(party, :guard_bed(other))) }
+    steps.push(:note(party, Wording { deed: :purr }))
+    for other in parties {
+      steps.push(:note(party, Wording { deed: :guard_bed(other) }))
+    }
   }
 
   for first in steps {
@@ -165,11 +270,26 @@ test "the same holds for every pair of sentences" {
   }
 }
 
+test "the same holds for a sentence of two clauses, after one about any of its animals" {
+  set_time_limit(120s)
+  parties: List<Party> = [
+    :one(:luna),
+    :one(:pip),
+    :one(:dot),
+    :two(:luna, :mia),
+    :three(:luna, :mia, :gus),
+  ]
+  pet = each([Pet.mia, :pip, :zed])
+  deeds: List<Deed> = [:chase(:one(pet)), :follow(pet), :meet(pet)]
+  wording = Wording { deed: each(deeds), sequel: :while_others(each(parties), :groom_self) }
+  check_read_back([:note(each(parties), Wording { deed: :purr }), :note(each(parties), wording)])
+}
+
 test "the same holds for any four notes about two animals, some with \"it\"" {
   set_time_limit(120s)
   var steps: List<Step> = [:paragraph]
   for pet in [Pet.luna, :mia] {
-    for deed in [Deed.purr, :enjoy_it] { steps.push(:note(:one(pet), deed)) }
+    for deed in [Deed.purr, :enjoy_it] { steps.push(:note(:one(pet), Wording { deed })) }
   }
 
   check_read_back([each(steps), each(steps), each(steps), each(steps)])
