@@ -2,17 +2,17 @@
 // animals' names, pronouns and species. The reader shares no code with the program.
 import ./shelter { profile }
 
-table Pet | written: Str | goes_by: Str | species: Str {
-  luna    | "Luna"       | "she"        | "cat"
-  mia     | "Mia"        | "she"        | "rat"
-  gus     | "Gus"        | "he"         | "dog"
-  pip     | "Pip"        | "they"       | "mouse"
-  dot     | "Dot"        | "it"         | "snail"
-  zed     | "Zed"        | "it"         | "crab"
+table Pet | written: Str | goes_by: Str | species: Str | shy: Str  | food: Str {
+  luna    | "Luna"       | "she"        | "cat"        | "yes"     | "fish"
+  mia     | "Mia"        | "she"        | "rat"        | "no"      | "fish"
+  gus     | "Gus"        | "he"         | "dog"        | "yes"     | "kibble"
+  pip     | "Pip"        | "they"       | "mouse"      | "unknown" | "kibble"
+  dot     | "Dot"        | "it"         | "snail"      | "no"      | "unknown"
+  zed     | "Zed"        | "it"         | "crab"       | ""        | "fish"
 }
 
-fn animals_file() -> Text {
-  Pet.all.map(pet => "[{pet.written}]\npronoun: {pet.goes_by}\nspecies: {pet.species}").join("\n")
+fn entry(pet: Pet) -> Text {
+  "[{pet.written}]\npronoun: {pet.goes_by}\nspecies: {pet.species}\nshy: {pet.shy}\nfood: {pet.food}"
 }
 
 type Party = one(Pet) | two(Pet, Pet) | three(Pet, Pet, Pet)
@@ -26,15 +26,29 @@ type Deed =
   | groom_self
   | follow(Pet)  // by a name without a mark
   | meet(Pet)    // by a tied noun
+  | eat_food     // by a detail
 
 // A second clause, which may have a subject of its own.
 type Sequel = yet(Deed) | while_they(Deed) | while_others(Party, Deed)
 
 data Wording { deed: Deed, is_often: Bool = false, sequel: Sequel? = none }
-type Step = note(Party, Wording) | paragraph
+
+table Limit | written: Str {
+  shy       | "if shy"
+  bold      | "if not shy"
+  fed       | "if has food"
+  on_fish   | "if food = Fish"
+  off_fish  | "if food != fish"
+}
+
+type Who = named(Party) | each | all | together | solo
+data Heading { who: Who, limits: [Limit?; 2] = [none, none], is_apart: Bool = false }
+type Step = note(Heading, Wording) | paragraph
+
+fn note(party: Party, wording: Wording) -> Step { :note(Heading { who: :named(party) }, wording) }
 
 // One animal does `verb`, to `others` if there are any.
-data Fact { pet: Pet, verb: Text, others: List<Pet> }
+data Fact { pet: Pet, verb: Text, others: List<Pet>, food: Text = "" }
 
 fn members(party: Party) -> List<Pet> {
   match party {
@@ -57,6 +71,7 @@ fn marked_deed(deed: Deed, tie: Str = "") -> Text {
     :groom_self => "\{verb groom{tie}} \{themselves{tie}}"
     :follow(pet) => "\{verb follow{tie}} {pet.written}"
     :meet(pet) => "\{verb meet{tie}} \{a $species@{pet.written}}"
+    :eat_food => "\{verb eat{tie}} \{$food{tie}}"
   }
 }
 
@@ -75,8 +90,12 @@ fn marked(wording: Wording) -> Text {
 }
 
 fn line(step: Step) -> Text {
-  :note(party, wording) = step else return ""
-  "{listed(party)}: {marked(wording)}"
+  :note(heading, wording) = step else return ""
+  who: Text = if heading.who is :named(party) { listed(party) } else { "{heading.who}" }
+  var options = heading.limits.filter_map(limit => limit?.written)
+  if heading.is_apart { options.push("apart") }
+  brackets: Text = if options.is_empty() { "" } else { " ({options.join(", ")})" }
+  "{who}{brackets}: {marked(wording)}"
 }
 
 // Returns who does what, in a sentence about `own`.
@@ -101,12 +120,90 @@ fn fact(pet: Pet, deed: Deed) -> Fact {
     :groom_self => Fact { pet, verb: "groom", others: [] }
     :follow(other) => Fact { pet, verb: "follow", others: [other] }
     :meet(other) => Fact { pet, verb: "meet", others: [other] }
+    :eat_food => Fact { pet, verb: "eat", others: [], food: pet.food }
   }
 }
 
-fn facts_in(step: Step) -> List<Fact> {
-  :note(party, wording) = step else return []
-  clauses(wording, members(party)).flat_map(((pets, deed)) => pets.map(pet => fact(pet, deed)))
+fn meets(pet: Pet, limit: Limit?) -> Bool {
+  chosen = limit else return true
+  match chosen {
+    :shy => pet is :luna | :gus
+    :bold => pet is :mia | :dot
+    :fed => pet != :dot
+    :on_fish => pet is :luna | :mia | :zed
+    :off_fish => pet is :gus | :pip
+  }
+}
+
+// Returns the animals, or groups of them, that a note is to be said of.
+fn said_of(heading: Heading, featured: [Pet]) -> List<List<Pet>> {
+  groups: List<List<Pet>> = match heading.who {
+    :named(party) if featured.any(pet => members(party).has(pet)) => [members(party)]
+    :each => featured.map(pet => [pet])
+    :all => [featured]
+    :together if featured.size != 1 => [featured]
+    :solo if featured.size == 1 => [featured]
+    else => []
+  }
+
+  groups.filter(group => group.all(pet => heading.limits.all(limit => meets(pet, limit))))
+}
+
+// Returns true if the note would print a food that isn't known, or isn't everyone's.
+fn is_faulty(step: Step, featured: [Pet]) -> Bool {
+  :note(heading, wording) = step else return false
+  said_of(heading, featured).flat_map(own => clauses(wording, own)).any(((pets, deed)) => {
+    deed == :eat_food and pets.any(pet => pet.food == "unknown" or pet.food != pets[0].food)
+  })
+}
+
+// A sentence that the profile ought to have.
+data Planned { own: List<Pet>, wording: Wording, can_join: Bool }
+
+fn facts_in(sentence: Planned) -> List<Fact> {
+  clauses(sentence.wording, sentence.own)
+    .flat_map(((pets, deed)) => pets.map(pet => fact(pet, deed)))
+}
+
+fn has_it(step: Step) -> Bool { line(step).contains("} it") }
+
+// Returns each paragraph's sentences, as they'd be if none were joined.
+fn plan(steps: [Step], featured: [Pet]) -> List<List<Planned>> {
+  steps.split_where(step => step == :paragraph).map(notes => {
+    var planned = List<Planned>()
+    for at, step in notes {
+      :note(heading, wording) = step else continue
+      is_free = heading.who is :each | :named(_)
+        and not heading.is_apart
+        and not notes[at..].first_items(2).any(has_it)
+      for own in said_of(heading, featured) {
+        planned.push(Planned { own, wording, can_join: is_free and own.size == 1 })
+      }
+    }
+
+    planned
+  })
+}
+
+fn is_match(a: Planned, b: Planned) -> Bool {
+  a.can_join
+    and b.can_join
+    and marked(a.wording).replace(`{$food}`, a.own[0].food)
+      == marked(b.wording).replace(`{$food}`, b.own[0].food)
+}
+
+// Has the first of some matching sentences speak for them all.
+fn joined(paragraphs: [List<Planned>]) -> List<List<Planned>> {
+  whole = paragraphs.flat_map(sentences => sentences)
+  var earlier = List<Planned>()
+  paragraphs.map(sentences => sentences.filter_map(sentence => {
+    if earlier.any(other => is_match(other, sentence)) { return none }
+
+    earlier.push(sentence)
+    everyone =
+      sentence.own + whole.filter(other => is_match(other, sentence)).flat_map(other => other.own)
+    some(Planned { ..sentence, own: Pet.all.filter(pet => everyone.has(pet)) })
+  }))
 }
 
 table subject_form(word: Str) -> Str? {
@@ -192,7 +289,9 @@ fn Reader.read_object(edit self, subjects: [Pet], verb: Str, words: [Str]) -> Li
   named_in(words)
 }
 
-const verbs: List<Text> = ["purr", "enjoy", "chase", "guard", "borrow", "groom", "follow", "meet"]
+const verbs: List<Text> = [
+  "purr", "enjoy", "chase", "guard", "borrow", "groom", "follow", "meet", "eat",
+]
 
 fn Reader.read_sentence(edit self, sentence: Str) -> List<Fact> {
   @previous = replace(edit @current, Heard {})
@@ -209,41 +308,105 @@ fn Reader.read_sentence(edit self, sentence: Str) -> List<Fact> {
     expect clause[at].ends_with("s") == is_singular
     verb = clause[at].trim_suffix("s")
     others = @read_object(subjects, verb, clause[at + 1..])
-    for pet in subjects { facts.push(Fact { pet, verb, others }) }
+    food = if verb == "eat" { clause[at + 1] } else { "" }
+    for pet in subjects { facts.push(Fact { pet, verb, others, food }) }
   }
 
   facts
 }
 
 // "It" is whatever the sentence before told of, so this returns each sentence with "it" together
-// with that one. A sentence is a list of facts, and an empty one stands for a paragraph break.
-fn meanings_of_it(told: [List<Fact>]) -> List<List<Fact>> {
+// with that one. A sentence is a list of facts.
+fn meanings_of_it(paragraph: [List<Fact>]) -> List<List<Fact>> {
   var found = List<List<Fact>>(), before = List<Fact>()
-  for facts in told {
-    if facts.any(fact => fact.verb == "enjoy") { found.push(before + facts) }
+  for facts in paragraph {
+    if facts.any(told => told.verb == "enjoy") { found.push(before + facts) }
     before = facts
   }
 
   found
 }
 
-fn check_read_back(steps: [Step]) {
-  written = steps.map(line)
-  printed = profile("Luna, Mia, Gus, Pip, Dot, Zed", written.map(text => text[..]), animals_file())
-  var understood = List<List<Fact>>()
-  for paragraph in printed.lines() {
-    var reader = Reader {}
-    for sentence in paragraph.split('.') {
-      understood.push(if sentence.is_blank() { [] } else { reader.read_sentence(sentence) })
-    }
-  }
-
-  expect Set.of(understood.flat_map(facts => facts)) == Set.of(steps.flat_map(facts_in))
-  expect meanings_of_it(understood) == meanings_of_it(steps.map(facts_in))
+fn all_facts(paragraphs: [List<List<Fact>>]) -> Set<Fact> {
+  Set.of(paragraphs.flat_map(paragraph => paragraph.flat_map(facts => facts)))
 }
 
-test "a reader learns just what the notes say, with no guessing" (steps: List<Step>) {
+fn printed(steps: [Step], featured: [Pet]) -> Text {
+  names = featured.map(pet => pet.written).join(",")
+  profile(names, [steps.map(line).join("\n")], Pet.all.map(entry).join("\n"))
+}
+
+fn read_paragraph(paragraph: Str) -> List<List<Fact>> {
+  var reader = Reader {}
+  paragraph.trim_suffix(".").split('.').map(sentence => reader.read_sentence(sentence))
+}
+
+fn check_read_back(steps: [Step], featured: [Pet] = Pet.all) {
+  text = printed(steps, featured)
+  if steps.find_where(step => is_faulty(step, featured)) is some(at) {
+    expect text.starts_with("notes:{at + 1}: ")
+    return check_read_back(steps.filter(step => not is_faulty(step, featured)), featured)
+  }
+
+  understood = text.lines().filter(paragraph => not paragraph.is_empty()).map(read_paragraph)
+  planned = plan(steps, featured)
+  noted = planned.map(paragraph => paragraph.map(facts_in))
+  expect all_facts(understood) == all_facts(noted)
+
+  // An "it" has no meaning to keep if the note above is left out, which NOTES.md asks about.
+  has_stray_it = any at in 1..steps.size {
+    has_it(steps[at]) and steps[at - 1] is :note(above, _) and said_of(above, featured).is_empty()
+  }
+
+  if not has_stray_it {
+    expect understood.flat_map(told => meanings_of_it(told))
+      == noted.flat_map(told => meanings_of_it(told))
+  }
+
+  // Sentence by sentence, it's joined where it should be and nowhere else.
+  expected = joined(planned).filter(paragraph => not paragraph.is_empty())
+  expect understood == expected.map(paragraph => paragraph.map(facts_in))
+}
+
+test "a reader learns just what the notes say, with no guessing" (
+  steps: List<Step>,
+  featured: Party,
+) {
   check_read_back(steps)
+  check_read_back(steps, members(featured))
+}
+
+test "the same holds when many notes share two wordings" (
+  first: Wording,
+  second: Wording,
+  notes: List<(Heading, Bool)?>,
+) {
+  check_read_back(notes.map(chosen => {
+    (heading, is_first) = chosen else return Step.paragraph
+    :note(heading, if is_first { first } else { second })
+  }))
+}
+
+test "the same holds for every heading and condition, in profiles of every size" {
+  set_time_limit(120s)
+  whos: List<Who> = [
+    :each,
+    :all,
+    :together,
+    :solo,
+    :named(:one(:luna)),
+    :named(:two(:luna, :gus)),
+    :named(:two(:mia, :zed)),
+  ]
+  limits = [none] + Limit.all.map(limit => some(limit))
+  heading = Heading { who: each(whos), limits: [each(limits), none], is_apart: each(false, true) }
+  wording = Wording { deed: each([Deed.purr, :eat_food]) }
+  for size in 1..=Pet.all.size {
+    check_read_back(
+      [:note(heading, wording), :paragraph, note(:one(:mia), wording)],
+      Pet.all[..size],
+    )
+  }
 }
 
 test "the same holds for every pair of sentences" {
@@ -259,10 +422,8 @@ test "the same holds for every pair of sentences" {
   ]
   var steps = List<Step>()
   for party in parties {
-    steps.push(:note(party, Wording { deed: :purr }))
-    for other in parties {
-      steps.push(:note(party, Wording { deed: :guard_bed(other) }))
-    }
+    steps.push(note(party, Wording { deed: :purr }))
+    for other in parties { steps.push(note(party, Wording { deed: :guard_bed(other) })) }
   }
 
   for first in steps {
@@ -282,14 +443,14 @@ test "the same holds for a sentence of two clauses, after one about any of its a
   pet = each([Pet.mia, :pip, :zed])
   deeds: List<Deed> = [:chase(:one(pet)), :follow(pet), :meet(pet)]
   wording = Wording { deed: each(deeds), sequel: :while_others(each(parties), :groom_self) }
-  check_read_back([:note(each(parties), Wording { deed: :purr }), :note(each(parties), wording)])
+  check_read_back([note(each(parties), Wording { deed: :purr }), note(each(parties), wording)])
 }
 
 test "the same holds for any four notes about two animals, some with \"it\"" {
   set_time_limit(120s)
   var steps: List<Step> = [:paragraph]
   for pet in [Pet.luna, :mia] {
-    for deed in [Deed.purr, :enjoy_it] { steps.push(:note(:one(pet), Wording { deed })) }
+    for deed in [Deed.purr, :enjoy_it] { steps.push(note(:one(pet), Wording { deed })) }
   }
 
   check_read_back([each(steps), each(steps), each(steps), each(steps)])
