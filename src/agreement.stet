@@ -4,6 +4,7 @@
 // "Pip is" but "they are".
 import ./animals { Animal }
 import ./marks { Mark, Part }
+import ./name_finder { NameFinder }
 
 // The verbs that come before their subject in a question.
 const auxiliaries: List<Text> = [
@@ -12,25 +13,40 @@ const auxiliaries: List<Text> = [
 
 const punctuation = ascii_set(".,;:!?")
 
-fn could_be_subject(part: Part, group: [Animal], own: [Animal]) -> Bool {
+fn is_subject_mark(part: Part, group: [Animal], own: [Animal]) -> Bool {
   :mark(mark) = part else return false
   mark.word is :name | :pronoun(:they) | :noun(_) | :a_noun(_) and mark.about(own) == group
 }
 
+fn could_be_subject(part: Part, group: [Animal], own: [Animal]) -> Bool {
+  :plain(text) = part else return is_subject_mark(part, group, own)
+  not NameFinder.new(group).find(text).is_empty()
+}
+
 fn is_space(part: Part) -> Bool { part is :plain(text) and text.is_blank() }
 
-// Returns the subject that's right beside the verb at `at`, as in "they are" or "are they".
-fn adjacent_subject(parts: [Part], own: [Animal], at: Size, group: [Animal]) -> Size? {
-  if at >= 2 and is_space(parts[at - 1]) and could_be_subject(parts[at - 2], group, own) {
-    return at - 2
-  }
+// Returns true if the verb at `at` comes straight after a subject, as in "they are".
+fn follows_subject(parts: [Part], own: [Animal], at: Size, group: [Animal]) -> Bool {
+  at >= 2 and is_space(parts[at - 1]) and is_subject_mark(parts[at - 2], group, own)
+}
+
+// Returns true if there's a verb at `at` that comes before its subject, as in "aren't they".
+fn opens_question(parts: [Part], own: [Animal], at: Size, group: [Animal]) -> Bool {
+  [:mark(first), :plain(gap), :mark(next), ..] = parts[at..] else return false
+  is_auxiliary = first.word is :verb(verb) and auxiliaries.has(verb.several)
 
   // Only a pronoun's form shows that it's the subject. In "also have Pip on a tag", a name isn't.
-  is_auxiliary =
-    parts[at] is :mark(Mark { word: :verb(verb), .. }) and auxiliaries.has(verb.several)
-  [gap, :mark(next), ..] = parts[at + 1..] else return none
-  is_subject = next.word is :pronoun(:they) and next.about(own) == group
-  if is_auxiliary and is_space(gap) and is_subject { at + 2 } else { none }
+  is_auxiliary
+    and gap.trim() is "" | "n't" | "n’t" | "not"
+    and next.word is :pronoun(:they)
+    and next.about(own) == group
+}
+
+// Returns the subject that's right beside the verb at `at`.
+fn adjacent_subject(parts: [Part], own: [Animal], at: Size, group: [Animal]) -> Size? {
+  if follows_subject(parts, own, at, group) { return at - 2 }
+
+  if opens_question(parts, own, at, group) { at + 2 } else { none }
 }
 
 // Returns true if the verb at `at`, which is tied to `group`, takes the form that follows "they".
@@ -59,9 +75,11 @@ pub fn is_plural(
   }
 
   [animal] = group else return true
+  if animal.pronoun != :they { return false }
+
   subject = adjacent_subject(parts, own, at, group)
-    else parts[..at].find_last_where(part => could_be_subject(part, group, own))
-  animal.pronoun == :they and subject is some(found) and is_pronoun[found]
+    else parts[..at].find_last_where(part => is_subject_mark(part, group, own))
+  subject is some(found) and is_pronoun[found]
 }
 
 // In "Pip likes toys they can chase and loves naps", the marks don't show whether "loves" goes with
@@ -69,12 +87,20 @@ pub fn is_plural(
 // that the name can be printed and the verb is right either way.
 pub fn would_leave_verb_in_doubt(parts: [Part], own: [Animal], at: Size, group: [Animal]) -> Bool {
   if not (group is [animal] and animal.pronoun == :they) { return false }
-  if parts.count(part => could_be_subject(part, group, own)) == 1 { return false }
+
+  // "What kind of cat are they?" has the same marks as "Whatever the cat has they share."
+  if at >= 2
+      and opens_question(parts, own, at - 2, group)
+      and follows_subject(parts, own, at - 2, group) {
+    if parts[at - 4] is not :mark(Mark { word: :pronoun(:they), .. }) { return true }
+  }
 
   for later in at + 1..parts.size {
     :mark(mark) = parts[later] else continue
     is_its_verb = mark.word is :verb(_) and mark.about(own) == group
-    if is_its_verb and adjacent_subject(parts, own, later, group) is none { return true }
+    if is_its_verb and adjacent_subject(parts, own, later, group) is none {
+      return any other, part in parts { other != at and could_be_subject(part, group, own) }
+    }
   }
 
   false
@@ -90,9 +116,9 @@ pub fn may_have_unmarked_verb(parts: [Part]) -> Bool {
   if parts.any(part => part is :mark(Mark { word: :verb(_), tied_to: none, .. })) { return false }
 
   for at in 1..parts.size {
-    follows_subject =
+    is_after_subject =
       parts[at - 1] is :mark(Mark { word: :name | :pronoun(:they), tied_to: none, .. })
-    if follows_subject
+    if is_after_subject
         and parts[at] is :plain(text)
         and text.words().list().first_items(2).any(looks_singular) {
       return true

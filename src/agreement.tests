@@ -44,6 +44,28 @@ test "a singular \"they\" gives way to the name when a verb could go with either
     == "Hi, Pip. Pip also has Pip on a tag."
 }
 
+test "a question never prints \"is they\"" {
+  hello = `all: Hi, {name}.`
+  expect profile("Pip", [hello, `all: What kind of {noun cat} {verb are} {they}?`])
+    == "Hi, Pip. What kind of cat is Pip?"
+  expect profile("Mia", [hello, `all: What kind of {noun cat} {verb are} {they}?`])
+    == "Hi, Mia. What kind of cat is she?"
+  expect profile("Pip", [hello, `all: What {they} {verb have} {they} {verb share}.`])
+    == "Hi, Pip. What they have they share."
+
+  negative = each("n't", "n’t", " not")
+  expect profile("Pip", [hello, "all: \{verb are}{negative} \{they} sweet?"])
+    == "Hi, Pip. Are{negative} they sweet?"
+}
+
+test "a name without a mark can be a verb's subject" {
+  hello = `all: Hi, {name}.`
+  expect profile("Pip", [hello, `all: {They} {verb are} shy, but Pip {verb love} naps.`])
+    == "Hi, Pip. Pip is shy, but Pip loves naps."
+  expect profile("Pip", [hello, `all: {They} {verb climb} pipes and {verb love} naps.`])
+    == "Hi, Pip. They climb pipes and love naps."
+}
+
 test "an irregular past form is printed as it was written" {
   expect profile("Luna", [
     `Luna: {They} {verb hid} under the bed, {verb sat} still and {verb kept} quiet.`,

@@ -39,10 +39,6 @@ pub fn Memory.start_sentence(edit self) { @previous = replace(edit @current, [])
 
 pub fn Memory.add(edit self, take mention: Mention) { @current.push_unique(mention) }
 
-pub fn Memory.add_in_passing(edit self, named: [Animal]) {
-  for animal in named { @add(Mention { animals: [animal], is_passing: true }) }
-}
-
 pub fn Memory.is_in_this_sentence(self, meant: [Animal]) -> Bool {
   @current.has(Mention { animals: meant })
 }

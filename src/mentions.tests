@@ -163,6 +163,16 @@ test "a pronoun isn't used where it could point ahead to another animal" {
     == "Luna hid. When she slept, Gus purred."
 }
 
+test "nor where it could point ahead to a name without a mark, a detail or a tied noun" {
+  (written, printed) = each(("Mia", "Mia"), (`{$friend}`, "Mia"), (`{a cat@Mia}`, "a cat"))
+  expect profile("Luna", [`Luna: {They} hid.`, "Luna: When \{they} slept, {written} purred."])
+    == "Luna hid. When Luna slept, {printed} purred."
+  expect profile("Luna", [`Luna: {They} hid.`, `Luna: When {they} slept, Gus purred.`])
+    == "Luna hid. When she slept, Gus purred."
+  expect profile("Luna", [`Luna: {They} hid.`, `Luna: Then {they} chased {them@Mia}.`])
+    == "Luna hid. Then she chased Mia."
+}
+
 test "a long note is followed sentence by sentence" {
   expect profile("Luna", [`Luna: {They} met {them@Mia}. {They} ran. {They} hid.`])
     == "Luna met Mia. Luna ran. She hid."
@@ -187,6 +197,13 @@ test "a name without a mark rules out a pronoun, but never allows one" {
   expect profile("Luna", [`Luna: {They} chased Gus.`, `Luna: {They} won.`])
     == "Luna chased Gus. She won."
   expect profile("Pip", [`all: Pip pip!`, `Pip: {They} won.`]) == "Pip pip! Pip won."
+}
+
+test "a name inside a noun or a choice is a mention, if it's printed" {
+  won = `Luna: {They} won.`
+  mark = each(`{a fan of Mia}`, `{noun Mia fan}`, `{Mia's pal|pals}`)
+  expect profile("Luna", ["Luna: \{They} became {mark}.", won]).ends_with(" Luna won.")
+  expect profile("Luna", [`Luna: {They} became {a pal|Mia's pals}.`, won]).ends_with(" She won.")
 }
 
 test "a noun that's tied to another animal is a mention of that animal" {

@@ -60,20 +60,46 @@ fn sentences(parts: [Part], own: [Animal]) -> List<Sentence> {
   found
 }
 
+fn in_passing(named: [Animal]) -> List<Mention> {
+  named.map(animal => Mention { animals: [animal], is_passing: true })
+}
+
+fn mentions_in(part: Part, own: [Animal], finder: NameFinder) -> List<Mention> {
+  match part {
+    :plain(text) => in_passing(finder.find(text))
+    :mark(mark) => match mark.word {
+      :name => [Mention { animals: mark.about(own) }]
+      :pronoun(case) => [Mention { animals: mark.about(own), is_passing: case == :themselves }]
+      // "Her sister" brings the sister to mind.
+      :noun(phrase) | :a_noun(phrase) =>
+        [Mention { animals: mark.about(own), is_passing: true }] + in_passing(finder.find(phrase))
+      :choice(pair) => in_passing(finder.find(pair.choose(mark.about(own).size > 1)))
+      :detail(text) => in_passing(finder.find(text))
+      :verb(_) => []
+    }
+  }
+}
+
 // In "When she naps, Mia purrs", the pronoun would be taken to point ahead to Mia.
-fn Sentence.could_point_ahead(self, at: Size, meant: [Animal]) -> Bool {
+fn Sentence.could_point_ahead(self, at: Size, meant: [Animal], finder: NameFinder) -> Bool {
   at > 0 and @parts[at + 1..].any(part => {
-    :mark(later) = part else return false
-    later.word is :name | :pronoun(:they) and mentions.is_rival(later.about(@own), meant)
+    // These marks show that they aren't a clause's subject.
+    if part is :mark(Mark { word: :pronoun(case), .. }) and case != :they { return false }
+
+    mentions_in(part, @own, finder).any(later => mentions.is_rival(later.animals, meant))
   })
 }
 
-fn Sentence.suits_pronoun(self, at: Size, case: Case, meant: [Animal], memory: Memory) -> Bool {
+fn Sentence.suits_pronoun(self, at: Size, finder: NameFinder, memory: Memory) -> Bool {
+  :mark(mark) = @parts[at] else return false
+  :pronoun(case) = mark.word else return false
+
   // No name can stand in for a reflexive, and grammar ties it to its clause's subject.
   if case == :themselves { return true }
 
+  meant = mark.about(@own)
   memory.allows_pronoun(meant)
-    and (memory.is_in_this_sentence(meant) or not @could_point_ahead(at, meant))
+    and (memory.is_in_this_sentence(meant) or not @could_point_ahead(at, meant, finder))
     and not (case == :they and agreement.would_leave_verb_in_doubt(@parts, @own, at, meant))
 }
 
@@ -82,27 +108,8 @@ fn Sentence.choose_pronouns(self, finder: NameFinder, edit memory: Memory) -> Li
   memory.start_sentence()
   var is_pronoun = List.filled(@parts.size, false)
   for at, part in @parts {
-    match part {
-      :plain(text) => memory.add_in_passing(finder.find(text))
-      :mark(mark) => {
-        meant = mark.about(@own)
-        match mark.word {
-          :name => memory.add(Mention { animals: meant })
-          :pronoun(case) => {
-            is_pronoun[at] = @suits_pronoun(at, case, meant, memory)
-            memory.add(Mention { animals: meant, is_passing: case == :themselves })
-          }
-          // "Her sister" brings the sister to mind.
-          :noun(phrase) | :a_noun(phrase) => {
-            memory.add(Mention { animals: meant, is_passing: true })
-            memory.add_in_passing(finder.find(phrase))
-          }
-          :choice(pair) => memory.add_in_passing(finder.find(pair.choose(meant.size > 1)))
-          :detail(text) => memory.add_in_passing(finder.find(text))
-          :verb(_) => {}
-        }
-      }
-    }
+    is_pronoun[at] = @suits_pronoun(at, finder, memory)
+    for mention in take mentions_in(part, @own, finder) { memory.add(mention) }
   }
 
   is_pronoun
