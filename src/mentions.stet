@@ -31,13 +31,24 @@ fn is_distant_rival(other: [Animal], meant: [Animal]) -> Bool {
 pub data Mention { animals: List<Animal>, is_passing: Bool = false } where animals.size > 0
 
 // The mentions in the previous sentence, and in the current one so far.
-pub type Memory { previous: List<Mention> = [], current: List<Mention> = [] }
+pub type Memory {
+  pub readonly previous: List<Mention> = [],
+  pub readonly current: List<Mention> = [],
+}
 
 pub fn Memory.new() -> Memory { Memory {} }
 
 pub fn Memory.start_sentence(edit self) { @previous = replace(edit @current, []) }
 
-pub fn Memory.add(edit self, take mention: Mention) { @current.push_unique(mention) }
+pub fn Memory.add(edit self, take made: List<Mention>) {
+  claim @previous == old @previous and are_same(@current, old @current + old made)
+
+  for at, mention in take made {
+    invariant are_same(@current, old @current + (old made)[..at])
+
+    @current.push_unique(mention)
+  }
+}
 
 pub fn Memory.is_in_this_sentence(self, meant: [Animal]) -> Bool {
   @current.has(Mention { animals: meant })
@@ -53,12 +64,8 @@ spec fn introduces(mention: Mention, meant: [Animal]) -> Bool {
   mention.animals == meant and not mention.is_passing
 }
 
-spec fn Memory.just_mentioned(self, meant: [Animal]) -> [Mention] {
-  if any mention in @current { introduces(mention, meant) } {
-    @current
-  } else {
-    @previous + @current
-  }
+spec fn just_mentioned(previous: [Mention], current: [Mention], meant: [Animal]) -> [Mention] {
+  if any mention in current { introduces(mention, meant) } { current } else { previous + current }
 }
 
 // Returns true if a reader could take the pronoun for `meant` to be `other`, a sentence earlier.
@@ -70,44 +77,76 @@ spec fn could_be_taken_for(other: [Animal], meant: [Animal]) -> Bool {
   }
 }
 
-pub fn Memory.allows_pronoun(self, meant: [Animal]) -> Bool {
-  spec recent = @just_mentioned(meant)
+spec fn count_heard(made: [Mention], meant: [Animal]) -> Int {
+  meant.count(animal => any mention in made { mention.animals.has(animal) })
+}
+
+// Rule 1: the pronoun for `meant` leaves no guessing, after the mentions of the previous sentence
+// and those of the current one so far.
+pub spec fn is_clear(previous: [Mention], current: [Mention], meant: [Animal]) -> Bool {
+  opaque
+  recent = just_mentioned(previous, current, meant)
 
   // A pronoun has something to refer back to.
-  claim if result {
-    any mention in recent { introduces(mention, meant) }
-  }
+  refers_back = any mention in recent { introduces(mention, meant) }
 
   // No other animal that was just mentioned goes by the same pronoun.
-  claim if result and meant is [one] {
-    every mention in recent {
-      every other in mention.animals { other == one or other.pronoun != one.pronoun }
-    }
+  is_shared = meant is [one] and any mention in recent {
+    any other in mention.animals { other != one and other.pronoun == one.pronoun }
   }
 
   // "They" can't be read as taking in an outsider, or as a part of the group that's also "they".
-  claim if result and (meant.size > 1 or (meant is [one] and one.pronoun == :they)) {
-    every mention in recent {
-      mention.animals == meant
-        or (mention.animals is [member] and meant.has(member) and member.pronoun != :they)
-    }
+  is_they = meant.size > 1 or (meant is [one] and one.pronoun == :they)
+  stands_alone = every mention in recent {
+    mention.animals == meant
+      or (mention.animals is [member] and meant.has(member) and member.pronoun != :they)
   }
 
   // Even if this sentence has mentioned `meant`, the pronoun fits nobody in the one before.
-  spec fits_earlier = any mention in @previous { could_be_taken_for(mention.animals, meant) }
-  claim if result { not fits_earlier }
+  fits_earlier = any mention in previous { could_be_taken_for(mention.animals, meant) }
 
   // If this sentence has mentioned two of a group, "they" stands for nobody whom it hasn't.
-  spec heard = meant.count(animal => any mention in @current { mention.animals.has(animal) })
-  claim if result { heard < 2 or heard == meant.size }
+  heard = count_heard(current, meant)
+
+  refers_back
+    and not is_shared
+    and (stands_alone or not is_they)
+    and not fits_earlier
+    and (heard < 2 or heard == meant.size)
+}
+
+pub spec fn are_same(these: [Mention], those: [Mention]) -> Bool {
+  (every mention in these { those.has(mention) }) and every mention in those { these.has(mention) }
+}
+
+// A Memory keeps each mention once, which loses nothing that matters.
+pub proof fn repeats_are_ignored(
+  previous: [Mention],
+  kept: [Mention],
+  made: [Mention],
+  meant: [Animal],
+) {
+  require are_same(kept, made)
+
+  claim if is_clear(previous, kept, meant) { is_clear(previous, made, meant) }
+
+  prove count_heard(kept, meant) == count_heard(made, meant)
+  prove are_same(just_mentioned(previous, kept, meant), just_mentioned(previous, made, meant))
+}
+
+pub fn Memory.allows_pronoun(self, meant: [Animal]) -> Bool {
+  claim if result { is_clear(@previous, @current, meant) }
 
   // Short of that, a name isn't repeated when nobody else has come up.
+  spec recent = just_mentioned(@previous, @current, meant)
+  spec fits_earlier = any mention in @previous { could_be_taken_for(mention.animals, meant) }
   claim if recent.size > 0 and every mention in recent { introduces(mention, meant) } {
     result or fits_earlier
   }
 
   if @current.any(other => is_rival(other.animals, meant)) { return false }
 
+  spec heard = count_heard(@current, meant)
   spec is_whole = any mention in @current { mention.animals == meant }
   prove if is_whole { heard == meant.size }
   prove if not is_whole and meant.size > 1 {

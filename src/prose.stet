@@ -64,7 +64,39 @@ fn in_passing(named: [Animal]) -> List<Mention> {
   named.map(animal => Mention { animals: [animal], is_passing: true })
 }
 
+// Returns the writer's own words in a part, where a name may stand without a mark.
+spec fn free_text(part: Part, own: [Animal]) -> Text? {
+  match part {
+    :plain(text) => text
+    :mark(mark) => match mark.word {
+      :noun(text) | :a_noun(text) | :detail(text) => text
+      :choice(pair) => if mark.about(own).size > 1 { pair.several } else { pair.one }
+      :name | :pronoun(_) | :verb(_) => none
+    }
+  }
+}
+
 fn mentions_in(part: Part, own: [Animal], finder: NameFinder) -> List<Mention> {
+  // Every name, pronoun and noun is a mention of its animals.
+  claim if part is :mark(mark) and mark.word is :name | :pronoun(_) | :noun(_) | :a_noun(_) {
+    any mention in result { mention.animals == mark.about(own) }
+  }
+
+  // So is every name that's found without a mark.
+  claim if free_text(part, own) is some(text) {
+    every animal in finder.find(text) {
+      any mention in result { mention.animals == [animal] }
+    }
+  }
+
+  // A pronoun can only refer back to a mark that would print those animals' names if it had to.
+  claim every mention in result {
+    mention.is_passing
+      or (part is :mark(mark)
+        and mark.word is :name | :pronoun(:they | :them | :their | :theirs)
+        and mention.animals == mark.about(own))
+  }
+
   match part {
     :plain(text) => in_passing(finder.find(text))
     :mark(mark) => match mark.word {
@@ -103,13 +135,51 @@ fn Sentence.suits_pronoun(self, at: Size, finder: NameFinder, memory: Memory) ->
     and not (case == :they and agreement.would_leave_verb_in_doubt(@parts, @own, at, meant))
 }
 
+spec fn Sentence.mentions_before(self, end: Int, finder: NameFinder) -> [Mention] {
+  if not (0 < end <= @parts.size) { return [] }
+
+  @mentions_before(end - 1, finder) + mentions_in(@parts[end - 1], @own, finder)
+}
+
+// Returns true if the part at `at` may be printed as a pronoun, after a sentence with the mentions
+// in `previous`.
+spec fn Sentence.may_be_pronoun(self, at: Int, previous: [Mention], finder: NameFinder) -> Bool {
+  some(:mark(mark)) = @parts.get(at) else return false
+  :pronoun(case) = mark.word else return false
+  case == :themselves or mentions.is_clear(previous, @mentions_before(at, finder), mark.about(@own))
+}
+
 // Returns whether each part is printed as a pronoun, and adds the sentence's mentions to `memory`.
 fn Sentence.choose_pronouns(self, finder: NameFinder, edit memory: Memory) -> List<Bool> {
+  spec previous = (old memory).current
+  claim result.size == @parts.size
+  claim mentions.are_same(memory.current, @mentions_before(@parts.size, finder))
+  claim every at in 0..result.size {
+    if result[at] { @may_be_pronoun(at, previous, finder) }
+  }
+
   memory.start_sentence()
   var is_pronoun = List.filled(@parts.size, false)
   for at, part in @parts {
+    invariant memory.previous == previous and is_pronoun.size == @parts.size
+    invariant mentions.are_same(memory.current, @mentions_before(at, finder))
+    invariant every done in 0..at {
+      if is_pronoun[done] { @may_be_pronoun(done, previous, finder) }
+    }
+
+    proof {
+      if part is :mark(mark) {
+        mentions.repeats_are_ignored(
+          previous,
+          memory.current,
+          @mentions_before(at, finder),
+          mark.about(@own),
+        )
+      }
+    }
+
     is_pronoun[at] = @suits_pronoun(at, finder, memory)
-    for mention in take mentions_in(part, @own, finder) { memory.add(mention) }
+    memory.add(mentions_in(part, @own, finder))
   }
 
   is_pronoun
