@@ -149,14 +149,22 @@ spec fn Sentence.may_be_pronoun(self, at: Int, previous: [Mention], finder: Name
   case == :themselves or mentions.is_clear(previous, @mentions_before(at, finder), mark.about(@own))
 }
 
+spec fn Sentence.allows_pronouns(
+  self,
+  is_pronoun: [Bool],
+  previous: [Mention],
+  finder: NameFinder,
+) -> Bool {
+  is_pronoun.size == @parts.size and every at in 0..is_pronoun.size {
+    if is_pronoun[at] { @may_be_pronoun(at, previous, finder) }
+  }
+}
+
 // Returns whether each part is printed as a pronoun, and adds the sentence's mentions to `memory`.
 fn Sentence.choose_pronouns(self, finder: NameFinder, edit memory: Memory) -> List<Bool> {
   spec previous = (old memory).current
-  claim result.size == @parts.size
+  claim @allows_pronouns(result, previous, finder)
   claim mentions.are_same(memory.current, @mentions_before(@parts.size, finder))
-  claim every at in 0..result.size {
-    if result[at] { @may_be_pronoun(at, previous, finder) }
-  }
 
   memory.start_sentence()
   var is_pronoun = List.filled(@parts.size, false)
@@ -185,7 +193,24 @@ fn Sentence.choose_pronouns(self, finder: NameFinder, edit memory: Memory) -> Li
   is_pronoun
 }
 
+spec fn is_printed_as(word: Str, mark: Mark, printed: Str) -> Bool {
+  if mark.is_capital { printed == letters.capitalized(word) } else { printed == word }
+}
+
 fn Sentence.write_mark(self, at: Size, mark: Mark, is_pronoun: [Bool], known: Forms) -> Text {
+  // Where a pronoun wasn't chosen, the names are printed.
+  claim if mark.word is :name { result == names(mark.about(@own)) }
+  claim if mark.word is :pronoun(case) and not is_pronoun[at] {
+    result.bytes
+      == names(mark.about(@own)).bytes + if case is :their | :theirs { "'s".bytes } else { [] }
+  }
+
+  // Where one was, it's the one that its animals go by.
+  claim if mark.word is :pronoun(case) and is_pronoun[at] {
+    pronoun: Pronoun = if mark.about(@own) is [one] { one.pronoun } else { :they }
+    is_printed_as(pronoun_form(pronoun, case), mark, result)
+  }
+
   group = mark.about(@own)
   words: Text = match mark.word {
     :pronoun(case) if is_pronoun[at] => pronoun_form(mentions.pronoun_for(group), case)
@@ -204,10 +229,29 @@ fn Sentence.write_mark(self, at: Size, mark: Mark, is_pronoun: [Bool], known: Fo
   if mark.is_capital { letters.capitalized(words) } else { words }
 }
 
+spec fn Sentence.text_before(self, end: Int, is_pronoun: List<Bool>, known: Forms) -> [u8] {
+  if not (0 < end <= @parts.size) { return [] }
+
+  @text_before(end - 1, is_pronoun, known) + match @parts[end - 1] {
+    :plain(plain) => plain.bytes
+    :mark(mark) => @write_mark(end - 1, mark, is_pronoun, known).bytes
+  }
+}
+
 fn Sentence.write(self, known: Forms, finder: NameFinder, edit memory: Memory) -> Text {
+  // Every part is printed, in order, with a pronoun only where one is clear.
+  claim any chosen: List<Bool> {
+    @allows_pronouns(chosen, (old memory).current, finder)
+      and result.bytes == @text_before(@parts.size, chosen, known)
+  }
+
+  claim mentions.are_same(memory.current, @mentions_before(@parts.size, finder))
+
   is_pronoun = @choose_pronouns(finder, edit memory)
   var text = ""
   for at, part in @parts {
+    invariant text.bytes == @text_before(at, is_pronoun, known)
+
     match part {
       :plain(plain) => text.add(plain)
       :mark(mark) => text.add(@write_mark(at, mark, is_pronoun, known))
@@ -219,6 +263,20 @@ fn Sentence.write(self, known: Forms, finder: NameFinder, edit memory: Memory) -
 
 // Each paragraph begins with nobody in mind.
 fn write_paragraph(paragraph: [Statement], known: Forms, finder: NameFinder) -> Text {
+  // Each sentence is written with just the mentions of the one before it in mind.
+  claim before Sentence.write(_, _, used, remembered) {
+    identical(used, finder)
+      and if Sentence.write called {
+        last Sentence.write(earlier, _, _, _) returned _
+          and mentions.are_same(
+            remembered.current,
+            earlier.mentions_before(earlier.parts.size, finder),
+          )
+      } else {
+        remembered.current.is_empty()
+      }
+  }
+
   var memory = Memory.new(), text = ""
   for statement in paragraph {
     if not text.is_empty() { text.push(' ') }
