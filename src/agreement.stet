@@ -3,7 +3,7 @@
 // Mostly the number of animals settles it. The hard case is one animal that goes by "they", since
 // "Pip is" but "they are".
 import ./animals { Animal }
-import ./marks { Mark, Part }
+import ./marks { Mark, Part, Word }
 import ./name_finder { NameFinder }
 
 // The verbs that come before their subject in a question.
@@ -49,6 +49,44 @@ fn adjacent_subject(parts: [Part], own: [Animal], at: Size, group: [Animal]) -> 
   if opens_question(parts, own, at, group) { at + 2 } else { none }
 }
 
+// Returns the word of the mark at `at`, if there's one there that's about `group`.
+spec fn word_at(parts: [Part], own: [Animal], at: Int, group: [Animal]) -> Word? {
+  if parts.get(at) is some(:mark(mark)) and mark.about(own) == group { mark.word } else { none }
+}
+
+spec fn is_subject_word(word: Word?) -> Bool {
+  word is some(:name | :pronoun(:they) | :noun(_) | :a_noun(_))
+}
+
+// Returns true if a reader could take the part at `subject` for the subject of the verb at `verb`.
+// That's one beside it, or else any that came before.
+pub spec fn may_govern(
+  parts: [Part],
+  own: [Animal],
+  subject: Size,
+  verb: Size,
+  group: [Animal],
+) -> Bool {
+  if subject >= parts.size or verb >= parts.size { return false }
+
+  before = word_at(parts, own, verb - 2, group)
+  has_one_before =
+    is_subject_word(before) and parts.get(verb - 1) is some(:plain(space)) and space.is_blank()
+  has_one_after = parts[verb] is :mark(Mark { word: :verb(pair), .. })
+    and auxiliaries.has(pair.several)
+    and parts.get(verb + 1) is some(:plain(gap))
+    and gap.trim() is "" | "n't" | "n’t" | "not"
+    and word_at(parts, own, verb + 2, group) is some(:pronoun(:they))
+    and not (has_one_before and before is some(:pronoun(:they)))
+  if has_one_before or has_one_after {
+    (has_one_before and subject == verb - 2) or (has_one_after and subject == verb + 2)
+  } else if parts[subject] is :plain(text) {
+    subject < verb and NameFinder.new(group).find(text).size > 0
+  } else {
+    subject < verb and is_subject_word(word_at(parts, own, subject, group))
+  }
+}
+
 // Returns true if the verb at `at`, which is tied to `group`, takes the form that follows "they".
 pub fn is_plural(
   parts: [Part],
@@ -57,7 +95,7 @@ pub fn is_plural(
   group: [Animal],
   is_pronoun: [Bool],
 ) -> Bool {
-  require is_pronoun.size == parts.size
+  require at < parts.size and is_pronoun.size == parts.size
   claim if group.size > 1 { result }
 
   // One animal takes a plural verb only if it goes by "they", and the sentence prints that word.
@@ -74,6 +112,13 @@ pub fn is_plural(
     }
   }
 
+  // With no "they" that could be its subject, one animal's verb is singular.
+  claim if group.size == 1 and result {
+    any subject in 0..parts.size {
+      is_pronoun[subject] and may_govern(parts, own, subject, at, group)
+    }
+  }
+
   [animal] = group else return true
   if animal.pronoun != :they { return false }
 
@@ -82,10 +127,32 @@ pub fn is_plural(
   subject is some(found) and is_pronoun[found]
 }
 
+// Returns true unless there's a singular "they" mark at `at` that shares a verb with another
+// possible subject.
+pub spec fn has_verbs_to_itself(parts: [Part], own: [Animal], at: Size) -> Bool {
+  some(:mark(mark)) = parts.get(at) else return true
+  group = mark.about(own)
+  if not (mark.word == :pronoun(:they) and group is [one] and one.pronoun == :they) { return true }
+
+  every verb, part in parts {
+    is_its_verb = part is :mark(later) and later.word is :verb(_) and later.about(own) == group
+    if is_its_verb and may_govern(parts, own, at, verb, group) {
+      every other in 0..parts.size {
+        other == at or not may_govern(parts, own, other, verb, group)
+      }
+    }
+  }
+}
+
 // In "Pip likes toys they can chase and loves naps", the marks don't show whether "loves" goes with
 // "Pip" or "they". Returns true if printing a singular "they" at `at` would leave such a verb, so
 // that the name can be printed and the verb is right either way.
 pub fn would_leave_verb_in_doubt(parts: [Part], own: [Animal], at: Size, group: [Animal]) -> Bool {
+  require at < parts.size
+  claim if not result and parts[at] is :mark(mark) and mark.about(own) == group {
+    has_verbs_to_itself(parts, own, at)
+  }
+
   if not (group is [animal] and animal.pronoun == :they) { return false }
 
   // "What kind of cat are they?" has the same marks as "Whatever the cat has they share."
@@ -104,6 +171,36 @@ pub fn would_leave_verb_in_doubt(parts: [Part], own: [Animal], at: Size, group: 
   }
 
   false
+}
+
+// Returns true if only pronoun marks are printed as pronouns, and none that leaves a verb in doubt.
+pub spec fn leaves_no_doubt(parts: [Part], own: [Animal], is_pronoun: [Bool]) -> Bool {
+  is_pronoun.size == parts.size and every at, part in parts {
+    if is_pronoun[at] {
+      part is :mark(Mark { word: :pronoun(_), .. }) and has_verbs_to_itself(parts, own, at)
+    }
+  }
+}
+
+// Whichever word is taken for its subject, the verb of an animal that goes by "they" agrees with
+// it.
+pub proof fn agrees_with_every_subject(
+  parts: List<Part>,
+  own: List<Animal>,
+  verb: Size,
+  group: List<Animal>,
+  is_pronoun: List<Bool>,
+) {
+  require verb < parts.size and group is [one] and one.pronoun == :they
+  require parts[verb] is :mark(mark) and mark.word is :verb(_) and mark.about(own) == group
+  require NameFinder.new(group) returns _  // The animals file has no name without a word in it.
+  require leaves_no_doubt(parts, own, is_pronoun)
+
+  claim every subject in 0..parts.size {
+    if may_govern(parts, own, subject, verb, group) {
+      is_plural(parts, own, verb, group, is_pronoun) == is_pronoun[subject]
+    }
+  }
 }
 
 fn looks_singular(word: Str) -> Bool {

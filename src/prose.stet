@@ -123,6 +123,8 @@ fn Sentence.could_point_ahead(self, at: Size, meant: [Animal], finder: NameFinde
 }
 
 fn Sentence.suits_pronoun(self, at: Size, finder: NameFinder, memory: Memory) -> Bool {
+  claim if result { agreement.has_verbs_to_itself(@parts, @own, at) }
+
   :mark(mark) = @parts[at] else return false
   :pronoun(case) = mark.word else return false
 
@@ -155,7 +157,7 @@ spec fn Sentence.allows_pronouns(
   previous: [Mention],
   finder: NameFinder,
 ) -> Bool {
-  is_pronoun.size == @parts.size and every at in 0..is_pronoun.size {
+  agreement.leaves_no_doubt(@parts, @own, is_pronoun) and every at in 0..is_pronoun.size {
     if is_pronoun[at] { @may_be_pronoun(at, previous, finder) }
   }
 }
@@ -172,7 +174,10 @@ fn Sentence.choose_pronouns(self, finder: NameFinder, edit memory: Memory) -> Li
     invariant memory.previous == previous and is_pronoun.size == @parts.size
     invariant mentions.are_same(memory.current, @mentions_before(at, finder))
     invariant every done in 0..at {
-      if is_pronoun[done] { @may_be_pronoun(done, previous, finder) }
+      if is_pronoun[done] {
+        @may_be_pronoun(done, previous, finder)
+          and agreement.has_verbs_to_itself(@parts, @own, done)
+      }
     }
 
     proof {
@@ -211,6 +216,12 @@ fn Sentence.write_mark(self, at: Size, mark: Mark, is_pronoun: [Bool], known: Fo
     is_printed_as(pronoun_form(pronoun, case), mark, result)
   }
 
+  // A verb is printed in the form that its subject calls for.
+  claim if mark.word is :verb(verb) {
+    is_plural = agreement.is_plural(@parts, @own, at, mark.about(@own), is_pronoun)
+    is_printed_as(if is_plural { verb.several } else { verb.one }, mark, result)
+  }
+
   group = mark.about(@own)
   words: Text = match mark.word {
     :pronoun(case) if is_pronoun[at] => pronoun_form(mentions.pronoun_for(group), case)
@@ -239,7 +250,8 @@ spec fn Sentence.text_before(self, end: Int, is_pronoun: List<Bool>, known: Form
 }
 
 fn Sentence.write(self, known: Forms, finder: NameFinder, edit memory: Memory) -> Text {
-  // Every part is printed, in order, with a pronoun only where one is clear.
+  // Every part is printed, in order, with a pronoun only where it's clear and puts no verb in
+  // doubt.
   claim any chosen: List<Bool> {
     @allows_pronouns(chosen, (old memory).current, finder)
       and result.bytes == @text_before(@parts.size, chosen, known)
