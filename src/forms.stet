@@ -91,16 +91,27 @@ fn in_place_of(written: Str, listed: Str) -> Text {
   if letters.starts_with_capital(written) { letters.capitalized(listed) } else { listed }
 }
 
+// Splits off the part of a word that changes: all of it if it has a row, as "sister-in-law" may,
+// and otherwise what follows its last hyphen.
+fn split_word<Row>(word: Str, rows: Map<Text, Row>) -> (Str, Str) {
+  if not word.has('-') or rows.has(key(word)) { return ("", word) }
+
+  unicode.split_suffix_where(word, c => c != '-')
+}
+
 fn Forms.with_gender(self, word: Str, group: [Animal]) -> Text {
-  listed = @gendered.get(key(word)) else return word
-  if group.all(animal => animal.pronoun == :she) { return in_place_of(word, listed.she) }
-  if group.all(animal => animal.pronoun == :he) { return in_place_of(word, listed.he) }
+  (prefix, last) = split_word(word, @gendered)
+  listed = @gendered.get(key(last)) else return word
+  if group.all(animal => animal.pronoun == :she) { return prefix + in_place_of(last, listed.she) }
+  if group.all(animal => animal.pronoun == :he) { return prefix + in_place_of(last, listed.he) }
 
   word
 }
 
 fn Forms.plural(self, word: Str) -> Text {
-  if @plurals.get(key(word)) is some(listed) { in_place_of(word, listed) } else { with_s(word) }
+  (prefix, last) = split_word(word, @plurals)
+  prefix
+    + if @plurals.get(key(last)) is some(listed) { in_place_of(last, listed) } else { with_s(last) }
 }
 
 // Returns a phrase as far as its main noun: the word before the first "of" or "with", if it has
@@ -114,7 +125,7 @@ fn through_main_noun(phrase: Str) -> Str {
 // Makes the main noun of a phrase such as "playful sibling" or "ball of energy" fit `group`.
 pub fn Forms.noun(self, phrase: Str, group: [Animal]) -> Text {
   front = through_main_noun(phrase)
-  (start, main_noun) = unicode.split_suffix_where(front, c => c is not ' ' | '-')
+  (start, main_noun) = unicode.split_suffix_where(front, c => c != ' ')
   word = @with_gender(main_noun, group)
   "{start}{if group.size == 1 { word } else { @plural(word) }}{phrase[front.size..]}"
 }
@@ -126,6 +137,8 @@ fn is_said_with_vowel(digits: Str) -> Bool {
 
 // Returns "a" or "an", whichever goes before `phrase`.
 pub fn Forms.article(self, phrase: Str) -> Text {
+  if @articles.get(key(phrase.cut(' ').0)) is some(listed) { return listed }
+
   (_, from_word) = unicode.split_prefix_where(phrase, c => not letters.is_word_character(c))
   (word, _) = unicode.split_prefix_where(from_word, letters.is_word_character)
   if @articles.get(key(word)) is some(listed) { return listed }

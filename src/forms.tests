@@ -100,3 +100,13 @@ test "nouns and articles can be changed too" {
     == "fishes of gold,bucks with spots"
   expect forms.article("herb") == "an" and forms.article("hour") == "a"
 }
+
+test "a row is used even if its word has a hyphen or dots in it" {
+  var forms = built_in()
+  forms.add_rows("mine", "noun sister-in-law sisters-in-law\ngendered barn-cat barn-woman barn-man")
+  forms.add_rows("mine", "an X-ray\na U.S.")
+  expect nouns("shy Sister-in-law,barn-cat,field-mouse", [:she, :she], forms)
+    == "shy Sisters-in-law,barn-women,field-mice"
+  expect forms.article("x-ray fan") == "an" and forms.article("U.S. native") == "a"
+  expect forms.article("honest-to-goodness cat") == "an"
+}
