@@ -26,7 +26,45 @@ const built_in_rows: [u8] = embed "forms.txt"
 // Word processors curl apostrophes.
 fn key(word: Str) -> Text { unicode.name_key(word).replace("’", "'") }
 
+// Returns the kind of row that's on a line, and the word that it's for.
+spec fn heading(line: Line) -> (Text, Text)? {
+  match line.text.words().list() {
+    ["verb", _, word] => ("verb", key(word))
+    ["noun", word, _] => ("noun", key(word))
+    ["gendered", word, _, _] => ("gendered", key(word))
+    ["a" | "an", word] => ("article", key(word))
+    else => none
+  }
+}
+
+spec fn Forms.has_row(self, line: Line) -> Bool {
+  match line.text.words().list() {
+    [] => true
+    ["verb", one, several] =>
+      @verbs.get(key(several)) is some(pair) and pair.one == one and pair.several == several
+    ["noun", one, several] => @plurals.get(key(one)) == several
+    ["gendered", anyone, she, he] =>
+      @gendered.get(key(anyone)) is some(pair) and pair.she == she and pair.he == he
+    [article, word] if article is "a" | "an" => @articles.get(key(word)) == article
+    else => false
+  }
+}
+
+// Returns true if each of the first `count` lines is in the table, or replaced by a later one.
+spec fn Forms.has_rows(self, lines: [Line], count: Int) -> Bool {
+  count <= lines.size and every at in 0..count {
+    @has_row(lines[at])
+      or any later in at + 1..count { heading(lines[later]) == heading(lines[at]) }
+  }
+}
+
 fn Forms.add_row(edit self, line: Line) {
+  claim if succeeds { @has_row(line) }
+  claim if heading(line) is not none { succeeds }
+  claim every other: Line {
+    if (old self).has_row(other) and heading(other) != heading(line) { @has_row(other) }
+  }
+
   match line.text.words().list() {
     [] => {}
     ["verb", one, several] => @verbs[key(several)] = Pair { one, several }
@@ -41,7 +79,30 @@ fn Forms.add_row(edit self, line: Line) {
 
 // A row replaces any earlier one for the same word.
 pub fn Forms.add_rows(edit self, file: Str, contents: Str) {
-  for line in source.lines(file, contents) { @add_row(line) }
+  claim if succeeds {
+    source.lines(file, contents) returns rows and @has_rows(rows, rows.size)
+  }
+
+  // Rows for other words, such as those of an earlier file, stay.
+  claim if succeeds and source.lines(file, contents) returns rows {
+    every other: Line {
+      if (old self).has_row(other) {
+        @has_row(other) or any row in rows { heading(row) == heading(other) }
+      }
+    }
+  }
+
+  lines = source.lines(file, contents)
+  for at, line in lines {
+    invariant @has_rows(lines, at)
+    invariant every other: Line {
+      if (old self).has_row(other) {
+        @has_row(other) or any row in lines { heading(row) == heading(other) }
+      }
+    }
+
+    @add_row(line)
+  }
 }
 
 pub fn built_in() -> Forms {
@@ -67,6 +128,8 @@ fn with_s(word: Str) -> Text {
 // Takes a verb as it follows "they". Returns none for what seems to be some other form, such as
 // "loves", rather than make "loveses" of it.
 pub fn Forms.verb(self, written: Str) -> Pair? {
+  claim if @verbs.get(key(written)) is some(row) { result == row }
+
   word = key(written)
   if @verbs.get(word) is some(listed) { return listed }
 
@@ -88,6 +151,8 @@ pub fn Forms.verb(self, written: Str) -> Pair? {
 
 // Returns a word from the table, with a capital if the one that it replaces had one.
 fn in_place_of(written: Str, listed: Str) -> Text {
+  claim result == listed or result == letters.capitalized(listed)
+
   if letters.starts_with_capital(written) { letters.capitalized(listed) } else { listed }
 }
 
@@ -100,6 +165,16 @@ fn split_word<Row>(word: Str, rows: Map<Text, Row>) -> (Str, Str) {
 }
 
 fn Forms.with_gender(self, word: Str, group: [Animal]) -> Text {
+  claim if @gendered.get(key(word)) is some(row) and group.size > 0 {
+    if every animal in group { animal.pronoun == :she } {
+      result == in_place_of(word, row.she)
+    } else if every animal in group { animal.pronoun == :he } {
+      result == in_place_of(word, row.he)
+    } else {
+      result == word
+    }
+  }
+
   (prefix, last) = split_word(word, @gendered)
   listed = @gendered.get(key(last)) else return word
   if group.all(animal => animal.pronoun == :she) { return prefix + in_place_of(last, listed.she) }
@@ -109,6 +184,8 @@ fn Forms.with_gender(self, word: Str, group: [Animal]) -> Text {
 }
 
 fn Forms.plural(self, word: Str) -> Text {
+  claim if @plurals.get(key(word)) is some(row) { result == in_place_of(word, row) }
+
   (prefix, last) = split_word(word, @plurals)
   prefix
     + if @plurals.get(key(last)) is some(listed) { in_place_of(last, listed) } else { with_s(last) }
@@ -122,12 +199,28 @@ fn through_main_noun(phrase: Str) -> Str {
   unicode.split_suffix_where(phrase[..at], c => c is ' ' | ',' | '-' | '–' | '—').0
 }
 
-// Makes the main noun of a phrase such as "playful sibling" or "ball of energy" fit `group`.
-pub fn Forms.noun(self, phrase: Str, group: [Animal]) -> Text {
+// Returns the words before a phrase's main noun, that noun, and the words after it.
+fn split_phrase(phrase: Str) -> (Str, Str, Str) {
   front = through_main_noun(phrase)
   (start, main_noun) = unicode.split_suffix_where(front, c => c != ' ')
+  (start, main_noun, phrase[front.size..])
+}
+
+// Makes the main noun of a phrase such as "playful sibling" or "ball of energy" fit `group`.
+pub fn Forms.noun(self, phrase: Str, group: [Animal]) -> Text {
+  spec pieces = split_phrase(phrase)
+  spec for_one = @with_gender(pieces.1, group)
+  claim if group.size == 1 {
+    result.bytes == pieces.0.bytes + for_one.bytes + pieces.2.bytes
+  }
+
+  claim if group.size > 1 and @plurals.get(key(for_one)) is some(row) {
+    result.bytes == pieces.0.bytes + in_place_of(for_one, row).bytes + pieces.2.bytes
+  }
+
+  (start, main_noun, rest) = split_phrase(phrase)
   word = @with_gender(main_noun, group)
-  "{start}{if group.size == 1 { word } else { @plural(word) }}{phrase[front.size..]}"
+  "{start}{if group.size == 1 { word } else { @plural(word) }}{rest}"
 }
 
 // Eight, eighty, eleven and eighteen begin with a vowel.
@@ -135,9 +228,13 @@ fn is_said_with_vowel(digits: Str) -> Bool {
   digits.starts_with("8") or (digits.size % 3 == 2 and digits.first_bytes(2) is "11" | "18")
 }
 
+fn first_word(phrase: Str) -> Str { phrase.cut(' ').0 }
+
 // Returns "a" or "an", whichever goes before `phrase`.
 pub fn Forms.article(self, phrase: Str) -> Text {
-  if @articles.get(key(phrase.cut(' ').0)) is some(listed) { return listed }
+  claim if @articles.get(key(first_word(phrase))) is some(row) { result == row }
+
+  if @articles.get(key(first_word(phrase))) is some(listed) { return listed }
 
   (_, from_word) = unicode.split_prefix_where(phrase, c => not letters.is_word_character(c))
   (word, _) = unicode.split_prefix_where(from_word, letters.is_word_character)

@@ -37,6 +37,18 @@ test "--forms adds to the built-in table" with scenarios {
   })
 }
 
+test "every kind of row reaches the profile, and a later file's row wins" with scenarios {
+  with_tool(() => {
+    write_file("notes", `all: {They} {verb have} fun as {a kid}. {Noun mouse}!`)
+    write_file("first", "verb hath have\ngendered kid lass lad\nnoun mouse mouses")
+    write_file("second", "noun lass lassies\nan lad\nnoun Mouse meeces")
+    expect run_command("animals notes --forms first --forms second --for Gus")
+      == CommandResult { stdout: "Gus hath fun as an lad. Mouse!\n" }
+    expect run_command("animals notes --forms first --forms second --for sisters")
+      == CommandResult { stdout: "Luna and Mia have fun as lassies. Meeces!\n" }
+  })
+}
+
 test "a condition on a detail that no animal lists gets a warning" with scenarios {
   with_tool(() => {
     write_file("notes", "all (if shy): Shy.\nall (if vacinated): Done.")

@@ -29,6 +29,8 @@ const every_mark = `{name}, {they}, {them}, {their}, {theirs}, {themselves}, {ve
 pub data Vocabulary { roster: Roster, forms: Forms }
 
 fn parse_verb(written: Str, known: Forms, place: Place) -> Pair {
+  claim if known.verb(written) is some(pair) { succeeds and result == pair } else { fails }
+
   known.verb(written) else fail place.mistake(
     "write \"{written}\" as the one word that would follow \"they\", or add it to the table"
   )

@@ -198,6 +198,12 @@ fn Sentence.choose_pronouns(self, finder: NameFinder, edit memory: Memory) -> Li
   is_pronoun
 }
 
+fn with_article(noun: Str, known: Forms) -> Text {
+  claim result.bytes == known.article(noun).bytes + " ".bytes + noun.bytes
+
+  "{known.article(noun)} {noun}"
+}
+
 spec fn is_printed_as(word: Str, mark: Mark, printed: Str) -> Bool {
   if mark.is_capital { printed == letters.capitalized(word) } else { printed == word }
 }
@@ -222,16 +228,20 @@ fn Sentence.write_mark(self, at: Size, mark: Mark, is_pronoun: [Bool], known: Fo
     is_printed_as(if is_plural { verb.several } else { verb.one }, mark, result)
   }
 
+  // A noun and its article are printed as the table and the spelling rules give them.
+  claim if mark.word is :noun(phrase) | :a_noun(phrase) {
+    form = known.noun(phrase, mark.about(@own))
+    has_article = mark.word is :a_noun(_) and mark.about(@own).size == 1
+    is_printed_as(if has_article { with_article(form, known) } else { form }, mark, result)
+  }
+
   group = mark.about(@own)
   words: Text = match mark.word {
     :pronoun(case) if is_pronoun[at] => pronoun_form(mentions.pronoun_for(group), case)
     :pronoun(:their | :theirs) => return "{names(group)}'s"
     :pronoun(_) | :name => return names(group)
     :verb(verb) => verb.choose(agreement.is_plural(@parts, @own, at, group, is_pronoun))
-    :a_noun(phrase) if group.size == 1 => {
-      noun = known.noun(phrase, group)
-      "{known.article(noun)} {noun}"
-    }
+    :a_noun(phrase) if group.size == 1 => with_article(known.noun(phrase, group), known)
     :noun(phrase) | :a_noun(phrase) => known.noun(phrase, group)
     :choice(pair) => pair.choose(group.size > 1)
     :detail(text) => text
