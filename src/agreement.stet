@@ -115,7 +115,9 @@ pub fn is_plural(
   // With no "they" that could be its subject, one animal's verb is singular.
   claim if group.size == 1 and result {
     any subject in 0..parts.size {
-      is_pronoun[subject] and may_govern(parts, own, subject, at, group)
+      parts[subject] is :mark(_)
+        and is_pronoun[subject]
+        and may_govern(parts, own, subject, at, group)
     }
   }
 
