@@ -43,11 +43,7 @@ pub fn Memory.start_sentence(edit self) { @previous = replace(edit @current, [])
 pub fn Memory.add(edit self, take made: List<Mention>) {
   claim @previous == old @previous and are_same(@current, old @current + old made)
 
-  for at, mention in take made {
-    invariant are_same(@current, old @current + (old made)[..at])
-
-    @current.push_unique(mention)
-  }
+  for mention in take made { @current.push_unique(mention) }
 }
 
 pub fn Memory.is_in_this_sentence(self, meant: [Animal]) -> Bool {
