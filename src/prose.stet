@@ -113,16 +113,15 @@ fn mentions_in(part: Part, own: [Animal], finder: NameFinder) -> List<Mention> {
 }
 
 // In "When she naps, Mia purrs", the pronoun would be taken to point ahead to Mia.
-fn Sentence.could_point_ahead(self, at: Size, meant: [Animal], finder: NameFinder) -> Bool {
-  at > 0 and @parts[at + 1..].any(part => {
-    // These marks show that they aren't a clause's subject.
-    if part is :mark(Mark { word: :pronoun(case), .. }) and case != :they { return false }
-
-    mentions_in(part, @own, finder).any(later => mentions.is_rival(later.animals, meant))
-  })
+// `unread` has the mentions in each part that's still to come.
+fn Sentence.could_point_ahead(self, at: Size, meant: [Animal], unread: [List<Mention>]) -> Bool {
+  at > 0 and any later in at + 1..@parts.size {
+    cannot_be_subject = @parts[later] is :mark(Mark { word: :pronoun(case), .. }) and case != :they
+    not cannot_be_subject and unread[later].any(other => mentions.is_rival(other.animals, meant))
+  }
 }
 
-fn Sentence.suits_pronoun(self, at: Size, finder: NameFinder, memory: Memory) -> Bool {
+fn Sentence.suits_pronoun(self, at: Size, unread: [List<Mention>], memory: Memory) -> Bool {
   claim if result { agreement.has_verbs_to_itself(@parts, @own, at) }
 
   :mark(mark) = @parts[at] else return false
@@ -133,7 +132,7 @@ fn Sentence.suits_pronoun(self, at: Size, finder: NameFinder, memory: Memory) ->
 
   meant = mark.about(@own)
   memory.allows_pronoun(meant)
-    and (memory.is_in_this_sentence(meant) or not @could_point_ahead(at, meant, finder))
+    and (memory.is_in_this_sentence(meant) or not @could_point_ahead(at, meant, unread))
     and not (case == :they and agreement.would_leave_verb_in_doubt(@parts, @own, at, meant))
 }
 
@@ -170,7 +169,13 @@ fn Sentence.choose_pronouns(self, finder: NameFinder, edit memory: Memory) -> Li
 
   memory.start_sentence()
   var is_pronoun = List.filled(@parts.size, false)
+  var unread = @parts.map(part => mentions_in(part, @own, finder))
   for at, part in @parts {
+    invariant unread.size == @parts.size
+    invariant every later in at..@parts.size {
+      unread[later] == mentions_in(@parts[later], @own, finder)
+    }
+
     invariant memory.previous == previous and is_pronoun.size == @parts.size
     invariant mentions.are_same(memory.current, @mentions_before(at, finder))
     invariant every done in 0..at {
@@ -191,8 +196,8 @@ fn Sentence.choose_pronouns(self, finder: NameFinder, edit memory: Memory) -> Li
       }
     }
 
-    is_pronoun[at] = @suits_pronoun(at, finder, memory)
-    memory.add(mentions_in(part, @own, finder))
+    is_pronoun[at] = @suits_pronoun(at, unread, memory)
+    memory.add(replace(edit unread[at], []))
   }
 
   is_pronoun
