@@ -44,6 +44,12 @@ test "a singular \"they\" gives way to the name when a verb could go with either
     == "Hi, Pip. Pip also has Pip on a tag."
 }
 
+test "every auxiliary can open a question" {
+  verb = each("are", "aren't", "were", "weren't", "do", "don't", "have", "haven't")
+  expect profile("Pip", [`all: Hi, {name}.`, "all: Why \{verb {verb}} \{they}?"])
+    == "Hi, Pip. Why {verb} they?"
+}
+
 test "a question never prints \"is they\"" {
   hello = `all: Hi, {name}.`
   expect profile("Pip", [hello, `all: What kind of {noun cat} {verb are} {they}?`])

@@ -5,6 +5,7 @@ test "every form of each pronoun" {
   expect profile("Luna", lines) == "Luna: she, her, her, hers, Herself."
   expect profile("Gus", lines) == "Gus: he, him, his, his, Himself."
   expect profile("Pip", lines) == "Pip: they, them, their, theirs, Themselves."
+  expect profile("Dot", lines, "[Dot]\npronoun: it") == "Dot: it, it, its, its own, Itself."
   expect profile("sisters", lines) == "Luna and Mia: they, them, their, theirs, Themselves."
 }
 
@@ -178,6 +179,35 @@ test "a long note is followed sentence by sentence" {
     == "Luna met Mia. Luna ran. She hid."
   expect profile("Luna", [`Luna: {They@Mia} met Dr. Lee, and {they} lost {their} toy.`])
     == "Mia met Dr. Lee, and Luna lost Luna's toy."
+}
+
+// Gus is only "he" if what's between leaves him no more than one sentence back.
+fn begins_sentence(between: Str, mark: Str) -> Bool {
+  lines = [`Gus: {They} hid.`, "Luna: \{They} ran{between}{mark} saw \{them@Gus}."]
+  profile("litter", lines).ends_with(" saw Gus.")
+}
+
+test begins_sentence {
+  ". ", `{They}`          => true
+  "! ", `{They}`          => true
+  "? ", `{They}`          => true
+  `." "`, `{They}`        => true
+  ".’” “", `{They}`       => true
+  ".') (", `{They}`       => true
+  ", ", `{They}`          => false
+  `: "`, `{They}`         => false
+  " at 5 a.m. ", `{they}` => false
+  " to Dr. ", `{name}`    => false
+}
+
+test "a pronoun that opens its sentence can't point ahead" {
+  expect profile("Luna", [`Luna: {They} hid.`, `Luna: {They} ran when {name@Mia} came.`])
+    == "Luna hid. She ran when Mia came."
+}
+
+test "a name keeps its spelling at the start of a sentence" {
+  expect profile("iPaw", [each(`all: {They} ran.`, `all: {Name} ran.`)], "[iPaw]\npronoun: he")
+    == "iPaw ran."
 }
 
 test "a contraction is refused, but a closing quote isn't" {

@@ -42,6 +42,11 @@ test "a name is found as whole words, in any case" {
   expect finder.find("Big in Miami, Mr.").is_empty()
 }
 
+test "names that begin alike are all found" {
+  roster = animals.parse("f", "[Mia]\npronoun: she\n[Mia Bella]\npronoun: they")
+  expect NameFinder.new(roster.animals).find("Mia Bella") == roster.animals
+}
+
 test "whatever letter or digit a name is, it has a word to be found by" {
   set_time_limit(120s)
   for code in 0..0x3_0000 {

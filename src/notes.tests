@@ -37,7 +37,12 @@ test "a mistake is reported even in a note that this profile leaves out" {
 }
 
 test "a note that may be about only some of the animals has to say which" {
-  note = each(`Mia: Needs insulin.`, `each: Needs insulin.`, `Mia: Afraid of {name@Gus}.`)
+  note = each(
+    `Mia: Needs insulin.`,
+    `each: Needs insulin.`,
+    `Mia: Afraid of {name@Gus}.`,
+    `Mia: Best by {themselves}.`,
+  )
   expect profile("litter", [note]).starts_with("notes:1: a reader couldn't tell who this is about")
 }
 
