@@ -142,6 +142,7 @@ pub fn Memory.allows_pronoun(self, meant: [Animal]) -> Bool {
 
   if @current.any(other => is_rival(other.animals, meant)) { return false }
 
+  // With no rival, this sentence has mentioned the whole group, or else only single members.
   spec heard = count_heard(@current, meant)
   spec is_whole = any mention in @current { mention.animals == meant }
   prove if is_whole { heard == meant.size }

@@ -47,8 +47,15 @@ fn ends_sentence(text: Str) -> Bool {
 // A full stop may only be an abbreviation's, so it takes a capital pronoun to begin a new sentence.
 // Missing a break is safe, since it only keeps more animals in the reader's mind.
 fn sentences(parts: [Part], own: [Animal]) -> List<Sentence> {
+  // No word is lost or repeated, or said of anyone else.
+  claim result.flat_map(sentence => sentence.parts) == parts
+  claim every sentence in result { sentence.own == own }
+
   var found = List<Sentence>(), start = 0
   for at in 1..parts.size {
+    invariant start <= at and start <= parts.size
+    invariant found.flat_map(sentence => sentence.parts) == parts[..start]
+
     is_opening = parts[at] is :mark(Mark { word: :pronoun(_), is_capital: true, .. })
     if is_opening and parts[at - 1] is :plain(before) and ends_sentence(before) {
       found.push(Sentence { parts: parts[start..at], own })
