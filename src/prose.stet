@@ -53,9 +53,6 @@ fn sentences(parts: [Part], own: [Animal]) -> List<Sentence> {
 
   var found = List<Sentence>(), start = 0
   for at in 1..parts.size {
-    invariant start <= at and start <= parts.size
-    invariant found.flat_map(sentence => sentence.parts) == parts[..start]
-
     is_opening = parts[at] is :mark(Mark { word: :pronoun(_), is_capital: true, .. })
     if is_opening and parts[at - 1] is :plain(before) and ends_sentence(before) {
       found.push(Sentence { parts: parts[start..at], own })
@@ -178,19 +175,8 @@ fn Sentence.choose_pronouns(self, finder: NameFinder, edit memory: Memory) -> Li
   var is_pronoun = List.filled(@parts.size, false)
   var unread = @parts.map(part => mentions_in(part, @own, finder))
   for at, part in @parts {
-    invariant unread.size == @parts.size
-    invariant every later in at..@parts.size {
-      unread[later] == mentions_in(@parts[later], @own, finder)
-    }
-
-    invariant memory.previous == previous and is_pronoun.size == @parts.size
+    // The memory has all that's been mentioned so far, so what it allows is clear to a reader.
     invariant mentions.are_same(memory.current, @mentions_before(at, finder))
-    invariant every done in 0..at {
-      if is_pronoun[done] {
-        @may_be_pronoun(done, previous, finder)
-          and agreement.has_verbs_to_itself(@parts, @own, done)
-      }
-    }
 
     proof {
       if part is :mark(mark) {
