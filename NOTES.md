@@ -10,6 +10,10 @@
 - **Do two names make a group?** Names without a mark count one by one, as do animals that are
   mentioned separately. So after "Ask about Gus and Otis." comes "Luna and Mia love their tree.",
   where `{name@Gus, Otis}` would give "Luna and Mia's tree".
+- **Should a singular "they" become a name before any verb that isn't beside it?** Today it's kept
+  if nothing else in the sentence stands for the animal, as in "They often nap and snore." But a
+  subject that's an unmarked noun isn't seen, so `{They} {verb are} a cat who {verb purr}.` can give
+  "They are a cat who purr." The writer has to mark it, as `{a cat}`.
 
 ## Rules that must always hold
 
@@ -33,16 +37,21 @@
 - Even once a sentence has mentioned its animal, a pronoun becomes a name if the sentence before
   mentioned somebody else whom it fits: an animal on its own that goes by it, or for "they", another
   group. Two groups that share an animal don't count against each other in this.
-- "They" is clear straight after a group, even if a member goes by "they".
+- "They" is clear straight after a group, even if a member goes by "they". But it becomes names
+  if its sentence has only mentioned some of the group, and two or more of them.
 - A name without a mark, a name in a detail, and a noun that's tied to an animal can rule out a
   pronoun, but never allow one.
 - A pronoun that could point ahead to another animal becomes a name: "When Luna naps, Mia purrs."
-- A singular "they" becomes a name if a later verb could go with either: "Pip is a cat who purrs."
+  Any later mention counts, except a `{them}`, `{their}`, `{theirs}` or `{themselves}`. A pronoun that
+  opens its sentence doesn't point ahead.
+- A singular "they" becomes a name if a verb could go with either it or the animal's noun mark or
+  name, marked or not: "Pip is a cat who purrs.", "What kind of cat is Pip?"
 - Within a note, only a capital pronoun mark after `.`, `!` or `?` counts as a new sentence.
 - A note for `each` or for named animals is refused unless it has their name or pronoun as a mark.
 - An indented line under a note is refused if it begins like a note itself, as `Mia:` does.
 - A contraction such as `{they}'re` is refused, and so is a verb mark such as `{verb loves}`.
-- A note that seems to have an unmarked singular verb, as in `{name} loves string`, isn't joined.
+- A note that seems to have an unmarked singular verb, as in `{name} loves string`, isn't joined,
+  unless it also has a verb mark of its own.
 - "It" and "them" match in any case, and keep the note above apart even if this profile leaves out
   the note that has them.
 - Notes for `all`, `together` and `solo` are never joined. A note that could be joined, and is said

@@ -94,32 +94,52 @@ in a file of your own and name it with `--forms`:
     gendered  rabbit  doe  buck
     an        herb
 
+A word with a hyphen can have a row of its own, as in `noun sister-in-law sisters-in-law`. Without
+one, a noun goes by its last part, and an article by its first.
+
 The table has common past forms, such as hid, sat and kept, and these never change. Any other
 irregular past form needs a row, as in `verb swam swam`, or no mark. Otherwise `{verb swam}` is taken
 for a present form, and gives "swams".
 
 ## What's proved, and what's tested
 
-Proved, for every input:
+The proofs begin once the files are read into animals, notes and marks, and end at the text of each
+sentence. They hold for every input, but don't rule out a crash.
 
-- **Pronouns.** Given who was mentioned in a sentence so far and in the one before, a pronoun is
-  allowed only if its animals are among them, and no other of them goes by that pronoun or could be
-  taken in by a "they". Once the sentence has mentioned its animals, less counts from the one before:
-  another animal on its own that goes by the pronoun, or for "they" another group, unless both are
-  groups and share an animal. Collecting the mentions from the sentences, and printing what was
-  decided, are only tested. `{themselves}` is outside this rule, and is always a pronoun.
-- **Joining** gives no animal a sentence that it didn't have, and takes none away. A joined sentence
-  names only animals that it was said of one by one, in notes that aren't kept apart, and all such
-  matches are joined. A note that's kept apart is left as it was, in its place. Choosing the notes
-  that apply, and those to keep apart, is only tested.
-- **Verbs.** The plural is chosen for several animals, and the singular for one that goes by she, he
-  or it. Straight after a singular `{they}`, the choice follows whether that's printed as a name or
-  a pronoun. Finding a subject that's further off, and spelling the verb, are only tested.
-- **Details.** A detail that's blank or `unknown` counts as missing. A value is found for a group
-  only if every member has that same value. A missing detail meets no condition, and only yes meets
-  `if`, and only no meets `if not`. Putting the value in the sentence, and leaving out a note whose
-  condition isn't met, are only tested.
+- **Which notes apply.** A note is said of just the animals that its heading and conditions pick,
+  no more often than it applies, and in the order that the notes were written. Each kind of condition
+  means what NOTES.md and this page say, a missing detail meets none, and no animal meets both a
+  condition and its opposite. Finding the animals that a name or `--for` stands for is only tested.
+- **Details.** A detail that's blank or `unknown` counts as missing. A mark is filled in with the
+  value that every one of its animals has, and nothing else in the note changes. If there's no such
+  value, the note is refused by its line. Where a detail's name ends in a mark is only tested.
+- **Joining** gives no animal a sentence that no note says of it, and takes none away. A joined
+  sentence names only animals that it was said of one by one, in notes that aren't kept apart, and all
+  such matches are joined. A note that's kept apart is left as it was, in its place. One that's found
+  to have "it" or "them" is kept apart, with the one above. Spotting those words, `(apart)` and
+  unmarked verbs is only tested.
+- **Pronouns.** Every name, pronoun and noun mark counts as a mention, and so does every name that's
+  found without a mark. A pronoun is printed only if its animals were mentioned by a name or pronoun
+  mark, earlier in its sentence or in the one before, and nobody else mentioned there goes by that
+  pronoun or could be taken in by a "they". Otherwise the names are printed. Once the sentence has
+  mentioned its animals, less counts from the one before: another animal on its own that goes by the
+  pronoun, or for "they" another group, unless both are groups and share an animal. Once a sentence
+  has mentioned two of a group, "they" stands for nobody whom it hasn't. `{themselves}` is outside
+  these rules. Only tested are finding unmarked names and the ends of sentences, that a pronoun
+  doesn't point ahead, and that a pronoun is printed at all where it may be.
+- **Verbs.** The plural is printed for several animals, and the singular for one that goes by she, he
+  or it. For one that goes by "they", the verb agrees with every word that could be its subject: a
+  mark right beside it, or else each earlier `{they}`, name or noun mark for that animal in the
+  sentence. With none of those it's singular. An unmarked noun, as in "this cat", isn't seen.
+- **The table.** Every row of a file is kept, unless a later one for the same word replaces it. A
+  verb, a main noun or an article's first word that has a row gets that row's form, apart from a
+  capital, and its mark prints the form that it got. Only tested are reading a verb out of its mark,
+  finding the main noun, matching words in any case or by a part, and the regular spelling rules.
+- **Mistakes.** If one is found, none of the profile is printed, and the exit code isn't 0. Finding
+  the mistakes in a file, numbering its lines and wording the messages are only tested.
 
-Reading the files, nouns, the table and the messages are only tested too. One test writes profiles
-from generated notes and reads them back, to see that a reader learns just what the notes say. The
-program doesn't know English beyond its marks, so it prints unmarked words as they were written.
+Spelling the pronouns and the lists of names, and putting the sentences together in paragraphs, are
+only tested too. The tests in src/prose.tests write profiles from generated notes and read them back,
+to see that a reader learns just what the notes say. They draw on all four pronouns, every heading
+and kind of condition, details, `(apart)`, unmarked names, tied nouns and second clauses. The program
+doesn't know English beyond its marks, so it prints unmarked words as they were written.
