@@ -128,9 +128,10 @@ sentence. They hold for every input, but don't rule out a crash.
   these rules. Only tested are finding unmarked names and the ends of sentences, that a pronoun
   doesn't point ahead, and that a pronoun is printed at all where it may be.
 - **Verbs.** The plural is printed for several animals, and the singular for one that goes by she, he
-  or it. For one that goes by "they", the verb agrees with every word that could be its subject: a
-  mark right beside it, or else each earlier `{they}`, name or noun mark for that animal in the
-  sentence. With none of those it's singular. An unmarked noun, as in "this cat", isn't seen.
+  or it. For one that goes by "they", the verb agrees with every word that could be its subject.
+  That's a `{they}`, name or noun mark just before it, or a question's `{they}` just after it, or else
+  each such mark or unmarked name earlier in the sentence. With none of those it's singular. An
+  unmarked noun, as in "this cat", isn't seen.
 - **The table.** Every row of a file is kept, unless a later one for the same word replaces it. A
   verb, a main noun or an article's first word that has a row gets that row's form, apart from a
   capital, and its mark prints the form that it got. Only tested are reading a verb out of its mark,
