@@ -150,6 +150,13 @@ test "\"they\" isn't used for a group once the sentence has singled out two of i
     == "Luna and Mia ran. Luna chased Mia, and they fell."
 }
 
+test "nor if the sentence that singles them out has named the whole group too" {
+  expect profile("litter", [`all: {They} ran, but Luna chased Mia until {they} fell.`])
+    == "Luna, Mia and Gus ran, but Luna chased Mia until Luna, Mia and Gus fell."
+  expect profile("litter", [`all: {They} ran, and Luna chased Mia.`, `all: {They} fell.`])
+    == "Luna, Mia and Gus ran, and Luna chased Mia. Luna, Mia and Gus fell."
+}
+
 test "a singular \"they\" is never mistaken for a group, or a group for it" {
   expect profile("Pip", [`Pip: {They} chased {them@Gus}.`, `Pip: {They} won.`])
     == "Pip chased Gus. Pip won."
