@@ -77,6 +77,12 @@ spec fn count_heard(made: [Mention], meant: [Animal]) -> Int {
   meant.count(animal => any mention in made { mention.animals.has(animal) })
 }
 
+// Returns true if two of `meant` have each come up on their own, and a third hasn't.
+spec fn splits(made: [Mention], meant: [Animal]) -> Bool {
+  left_out = meant.count(animal => every mention in made { mention.animals != [animal] })
+  0 < left_out <= meant.size - 2
+}
+
 // Rule 1: the pronoun for `meant` leaves no guessing, after the mentions of the previous sentence
 // and those of the current one so far.
 pub spec fn is_clear(previous: [Mention], current: [Mention], meant: [Animal]) -> Bool {
@@ -104,7 +110,12 @@ pub spec fn is_clear(previous: [Mention], current: [Mention], meant: [Animal]) -
   // If this sentence has mentioned two of a group, "they" stands for nobody whom it hasn't.
   heard = count_heard(current, meant)
 
+  // Nor has this sentence, or the one that it refers back to, told of just some of the group.
+  is_named_here = any mention in current { introduces(mention, meant) }
+  is_split = splits(current, meant) or (not is_named_here and splits(previous, meant))
+
   refers_back
+    and not is_split
     and not is_shared
     and (stands_alone or not is_they)
     and not fits_earlier
@@ -127,6 +138,7 @@ pub proof fn repeats_are_ignored(
   claim if is_clear(previous, kept, meant) { is_clear(previous, made, meant) }
 
   prove count_heard(kept, meant) == count_heard(made, meant)
+  prove splits(kept, meant) == splits(made, meant)
   prove are_same(just_mentioned(previous, kept, meant), just_mentioned(previous, made, meant))
 }
 
