@@ -38,7 +38,8 @@
   mentioned somebody else whom it fits: an animal on its own that goes by it, or for "they", another
   group. Two groups that share an animal don't count against each other in this.
 - "They" is clear straight after a group, even if a member goes by "they". But it becomes names
-  if its sentence has only mentioned some of the group, and two or more of them.
+  if its sentence, or the one that it refers back to, has singled out two or more of the group and
+  not the rest.
 - A name without a mark, a name in a detail, and a noun that's tied to an animal can rule out a
   pronoun, but never allow one.
 - A pronoun that could point ahead to another animal becomes a name: "When Luna naps, Mia purrs."

@@ -51,8 +51,10 @@ pub fn Memory.is_in_this_sentence(self, meant: [Animal]) -> Bool {
 }
 
 // After "Luna chases Mia", "they" would be taken for those two, and not for their whole litter.
-fn Memory.has_singled_out_some(self, meant: [Animal]) -> Bool {
-  singled_out = meant.count(animal => @current.any(mention => mention.animals == [animal]))
+fn singles_out_some(made: [Mention], meant: [Animal]) -> Bool {
+  claim result == splits(made, meant)
+
+  singled_out = meant.count(animal => made.any(mention => mention.animals == [animal]))
   2 <= singled_out < meant.size
 }
 
@@ -153,6 +155,7 @@ pub fn Memory.allows_pronoun(self, meant: [Animal]) -> Bool {
   }
 
   if @current.any(other => is_rival(other.animals, meant)) { return false }
+  if singles_out_some(@current, meant) { return false }
 
   // With no rival, this sentence has mentioned the whole group, or else only single members.
   spec heard = count_heard(@current, meant)
@@ -172,5 +175,5 @@ pub fn Memory.allows_pronoun(self, meant: [Animal]) -> Bool {
 
   @previous.has(Mention { animals: meant })
     and not @previous.any(other => is_rival(other.animals, meant))
-    and not @has_singled_out_some(meant)
+    and not singles_out_some(@previous, meant)
 }
