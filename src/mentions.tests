@@ -188,6 +188,16 @@ test "a long note is followed sentence by sentence" {
     == "Mia met Dr. Lee, and Luna lost Luna's toy."
 }
 
+test "a sentence needn't begin with a pronoun to count as one" {
+  expect profile("litter", [
+    `all: Meet {name}! Luna grooms Mia. Gus naps. {They} {verb need} pills.`,
+  ]).ends_with(" Gus naps. Luna, Mia and Gus need pills.")
+  expect profile("Luna", [`Luna: {They} hid. When {they} slept, Mia purred.`])
+    == "Luna hid. When Luna slept, Mia purred."
+  expect profile("Luna", [`Luna: {They} hid. Our own cat is old. We love {them}.`])
+    == "Luna hid. Our own cat is old. We love Luna."
+}
+
 // Gus is only "he" if what's between leaves him no more than one sentence back.
 fn begins_sentence(between: Str, mark: Str) -> Bool {
   lines = [`Gus: {They} hid.`, "Luna: \{They} ran{between}{mark} saw \{them@Gus}."]
