@@ -1,0 +1,69 @@
+// A visitor can't see how a profile's notes were laid out or marked. So where two ways of writing
+// it give the same words, a pronoun that's ruled out by one is ruled out by the other.
+import ./shelter { profile }
+
+table Party | tie: Str  | written: Str {
+  luna      | "Luna"    | "Luna"
+  mia       | "Mia"     | "Mia"
+  gus       | "Gus"     | "Gus"
+  pip       | "Pip"     | "Pip"
+  sisters   | "sisters" | "Luna and Mia"
+  litter    | "litter"  | "Luna, Mia and Gus"
+}
+
+// X and Y stand for ties, and Z for Y's names without a mark. A ~ follows each pronoun mark.
+table Shape | wording: Str {
+  pronoun   | `{They@X}~ saw {them@Y}~ run`
+  name      | `{name@X} ate {their@Y}~ food`
+  unmarked  | `Z saw {them@X}~ run`
+  adverb    | `Then {they@X}~ ran`
+  clause    | `When {they@X}~ ran, {name@Y} hid`
+  number    | `3 dogs saw {them@X}~ run`
+  aside     | `Call us`
+}
+
+table Ending | written: Str {
+  stop       | "."
+  cry        | "!"
+  question   | "?"
+  quote      | ".”"
+  ellipsis   | "…"
+  emoji      | "! 😻"
+}
+
+data Said { shape: Shape, first: Party, second: Party, ending: Ending = :stop }
+
+fn Said.written(self) -> Text {
+  @shape.wording.replace("X", @first.tie).replace("Y", @second.tie).replace("Z", @second.written)
+    + @ending.written
+}
+
+// Returns whether each pronoun mark is printed as a name.
+fn are_names(wordings: [Text]) -> List<Bool> {
+  text = profile("litter, Pip", [wordings.map(wording => "all: {wording}").join("\n")])
+  expect not text.starts_with("notes:")
+  text.split('~')
+    .map(piece => Party.all.any(party => piece.trim_suffix("'s").ends_with(party.written)))
+}
+
+fn check_one_note(said: [Said]) {
+  wordings = said.map(sentence => sentence.written())
+  in_one_note = are_names([wordings.join(" ")])
+  for at, is_name in are_names(wordings) {
+    if is_name { expect in_one_note[at] }
+  }
+}
+
+test "putting sentences in one note never turns a name into a pronoun" (
+  first: Said,
+  rest: List<Said>,
+) {
+  check_one_note([first] + rest)
+}
+
+test "nor does it for any three sentences about one animal" {
+  set_time_limit(120s)
+  (second, ending) = (each([Party.luna, :mia]), each(Ending.all))
+  shapes = [Shape.name, each(Shape.all), each(Shape.all)]
+  check_one_note(shapes.map(shape => Said { shape, first: :luna, second, ending }))
+}
