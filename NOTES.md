@@ -47,7 +47,9 @@
   opens its sentence doesn't point ahead.
 - A singular "they" becomes a name if a verb could go with either it or the animal's noun mark or
   name, marked or not: "Pip is a cat who purrs.", "What kind of cat is Pip?"
-- Within a note, only a capital pronoun mark after `.`, `!` or `?` counts as a new sentence.
+- Every note begins a sentence, and so does a capital pronoun mark after `.`, `!` or `?`. At any
+  other stop, a pronoun has to be clear whether or not a sentence ends there. A stop is passed over
+  after Dr, Mr, Mrs or Ms, and before a word in lower case.
 - A note for `each` or for named animals is refused unless it has their name or pronoun as a mark.
 - An indented line under a note is refused if it begins like a note itself, as `Mia:` does.
 - A contraction such as `{they}'re` is refused, and so is a verb mark such as `{verb loves}`.

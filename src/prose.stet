@@ -7,6 +7,7 @@ import ./marks { Case, Mark, Part, Vocabulary }
 import ./mentions { Memory, Mention }
 import ./name_finder { NameFinder }
 import ./statements { Statement }
+import ./stops
 
 // Returns "Luna", "Luna and Mia" or "Luna, Mia and Pip".
 fn names(group: [Animal]) -> Text {
@@ -45,7 +46,7 @@ fn ends_sentence(text: Str) -> Bool {
 }
 
 // A full stop may only be an abbreviation's, so it takes a capital pronoun to begin a new sentence.
-// Missing a break is safe, since it only keeps more animals in the reader's mind.
+// `clear_at_every_stop` allows for the breaks that this misses.
 fn sentences(parts: [Part], own: [Animal]) -> List<Sentence> {
   // No word is lost or repeated, or said of anyone else.
   claim result.flat_map(sentence => sentence.parts) == parts
@@ -196,6 +197,18 @@ fn Sentence.choose_pronouns(self, finder: NameFinder, edit memory: Memory) -> Li
   is_pronoun
 }
 
+// Like `choose_pronouns`, for a reader who takes every stop for the end of a sentence, and so
+// forgets sooner. `memory` is that reader's.
+fn Sentence.clear_at_every_stop(self, finder: NameFinder, edit memory: Memory) -> List<Bool> {
+  var is_clear = List.filled(@parts.size, false)
+  for stretch in stops.split(@parts) {
+    chosen = Sentence { parts: stretch.parts, own: @own }.choose_pronouns(finder, edit memory)
+    for at, is_pronoun in chosen { is_clear[stretch.start + at] = is_pronoun }
+  }
+
+  is_clear
+}
+
 fn with_article(noun: Str, known: Forms) -> Text {
   claim result.bytes == known.article(noun).bytes + " ".bytes + noun.bytes
 
@@ -257,7 +270,14 @@ spec fn Sentence.text_before(self, end: Int, is_pronoun: List<Bool>, known: Form
   }
 }
 
-fn Sentence.write(self, known: Forms, finder: NameFinder, edit memory: Memory) -> Text {
+// Only the parts that are `permitted` can be printed as pronouns.
+fn Sentence.write(
+  self,
+  permitted: [Bool],
+  known: Forms,
+  finder: NameFinder,
+  edit memory: Memory,
+) -> Text {
   // Every part is printed, in order, with a pronoun only where it's clear and puts no verb in
   // doubt.
   claim any chosen: List<Bool> {
@@ -267,7 +287,8 @@ fn Sentence.write(self, known: Forms, finder: NameFinder, edit memory: Memory) -
 
   claim mentions.are_same(memory.current, @mentions_before(@parts.size, finder))
 
-  is_pronoun = @choose_pronouns(finder, edit memory)
+  is_clear = @choose_pronouns(finder, edit memory)
+  is_pronoun = List.filled_by(@parts.size, at => is_clear[at] and permitted[at])
   var text = ""
   for at, part in @parts {
     invariant text.bytes == @text_before(at, is_pronoun, known)
@@ -284,10 +305,10 @@ fn Sentence.write(self, known: Forms, finder: NameFinder, edit memory: Memory) -
 // Each paragraph begins with nobody in mind.
 fn write_paragraph(paragraph: [Statement], known: Forms, finder: NameFinder) -> Text {
   // Each sentence is written with just the mentions of the one before it in mind.
-  claim before Sentence.write(_, _, used, remembered) {
+  claim before Sentence.write(_, _, _, used, remembered) {
     identical(used, finder)
       and if Sentence.write called {
-        last Sentence.write(earlier, _, _, _) returned _
+        last Sentence.write(earlier, _, _, _, _) returned _
           and mentions.are_same(
             remembered.current,
             earlier.mentions_before(earlier.parts.size, finder),
@@ -297,12 +318,13 @@ fn write_paragraph(paragraph: [Statement], known: Forms, finder: NameFinder) -> 
       }
   }
 
-  var memory = Memory.new(), text = ""
+  var memory = Memory.new(), short_memory = Memory.new(), text = ""
   for statement in paragraph {
     if not text.is_empty() { text.push(' ') }
     own = animals.in_order(statement.animals)
     for sentence in sentences(statement.parts, own) {
-      text.add(sentence.write(known, finder, edit memory))
+      permitted = sentence.clear_at_every_stop(finder, edit short_memory)
+      text.add(sentence.write(permitted, known, finder, edit memory))
     }
   }
 
