@@ -181,6 +181,16 @@ test "nor where it could point ahead to a name without a mark, a detail or a tie
     == "Luna hid. Then she chased Mia."
 }
 
+test "nor where it could point ahead to an object or an owner outside its own clause" {
+  hid = `Luna: {They} hid.`
+  expect profile("Luna", [hid, `Luna: As {they} {verb are} diabetic, we watch {them@Mia}.`])
+    == "Luna hid. As Luna is diabetic, we watch Mia."
+  expect profile("Luna", [hid, `Luna: When {they} slept, {their@Mia} tail twitched.`])
+    == "Luna hid. When Luna slept, Mia's tail twitched."
+  expect profile("Luna", [hid, `Luna: In {their} bed we found {them@Mia}.`])
+    == "Luna hid. In Luna's bed we found Mia."
+}
+
 test "a long note is followed sentence by sentence" {
   expect profile("Luna", [`Luna: {They} met {them@Mia}. {They} ran. {They} hid.`])
     == "Luna met Mia. Luna ran. She hid."
