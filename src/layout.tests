@@ -67,3 +67,15 @@ test "nor does it for any three sentences about one animal" {
   shapes = [Shape.name, each(Shape.all), each(Shape.all)]
   check_one_note(shapes.map(shape => Said { shape, first: :luna, second, ending }))
 }
+
+test "an opening phrase has the same words however a later name is marked" {
+  set_time_limit(120s)
+  (own, other) = (each(Party.all).tie, each(Party.all))
+  opening = each(`When {they@X} ran,`, `If you call {them@X}, then`, `In {their@X} bed`)
+  written = [`{name@Y}`, `{them@Y}`, `{their@Y} toy`, `{theirs@Y}`].map(later => {
+    note = "all: {opening} ~ we saw {later}.".replace("X", own).replace("Y", other.tie)
+    profile("Luna", ["all: \{name@{own}} hid.", note])
+  })
+
+  for text in written { expect text.cut('~').0 == written[0].cut('~').0 }
+}
