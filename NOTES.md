@@ -43,8 +43,8 @@
 - A name without a mark, a name in a detail, and a noun that's tied to an animal can rule out a
   pronoun, but never allow one.
 - A pronoun that could point ahead to another animal becomes a name: "When Luna naps, Mia purrs."
-  Any later mention counts, except a `{them}`, `{their}`, `{theirs}` or `{themselves}`. A pronoun that
-  opens its sentence doesn't point ahead.
+  Any later mention counts, except that a `{they}` can't point to a `{them}`, `{their}`, `{theirs}` or
+  `{themselves}` before the next comma. A pronoun that opens its sentence doesn't point ahead.
 - A singular "they" becomes a name if a verb could go with either it or the animal's noun mark or
   name, marked or not: "Pip is a cat who purrs.", "What kind of cat is Pip?"
 - Every note begins a sentence, and so does a capital pronoun mark after `.`, `!` or `?`. At any

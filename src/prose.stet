@@ -120,10 +120,19 @@ fn mentions_in(part: Part, own: [Animal], finder: NameFinder) -> List<Mention> {
 // In "When she naps, Mia purrs", the pronoun would be taken to point ahead to Mia.
 // `unread` has the mentions in each part that's still to come.
 fn Sentence.could_point_ahead(self, at: Size, meant: [Animal], unread: [List<Mention>]) -> Bool {
-  at > 0 and any later in at + 1..@parts.size {
-    cannot_be_subject = @parts[later] is :mark(Mark { word: :pronoun(case), .. }) and case != :they
-    not cannot_be_subject and unread[later].any(other => mentions.is_rival(other.animals, meant))
+  if at == 0 { return false }
+
+  // A subject can't point to an object in its own clause, as in "Then she chased Mia".
+  var is_its_clause = @parts[at] is :mark(Mark { word: :pronoun(:they), .. })
+  for later in at + 1..@parts.size {
+    if @parts[later] is :plain(text) and text.has(',') { is_its_clause = false }
+
+    is_object = @parts[later] is :mark(Mark { word: :pronoun(case), .. }) and case != :they
+    if is_its_clause and is_object { continue }
+    if unread[later].any(other => mentions.is_rival(other.animals, meant)) { return true }
   }
+
+  false
 }
 
 fn Sentence.suits_pronoun(self, at: Size, unread: [List<Mention>], memory: Memory) -> Bool {
