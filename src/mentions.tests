@@ -97,6 +97,15 @@ test "\"they\" becomes a name after another group, or an animal that goes by it"
   ]
 }
 
+test "a list of names is a group" {
+  tree = `sisters: {They} {verb love} {their} tree.`
+  before = each(`all: Gus and Otis have a tree.`, `Gus: {name} and Otis have a tree.`)
+  expect profile("sisters, boys", [before, tree], two_pairs)
+    == "Gus and Otis have a tree. Luna and Mia love Luna and Mia's tree."
+  expect profile("sisters", [`all: Gus sits and watches Otis.`, tree], two_pairs)
+    == "Gus sits and watches Otis. Luna and Mia love their tree."
+}
+
 test "a group and a member who goes by \"they\" count against each other" {
   expect profile("Pip", [`Gus, Pip: {They} hid.`, `Pip: {They} ate {their} dinner.`])
     == "Gus and Pip hid. Pip ate Pip's dinner."
