@@ -79,3 +79,25 @@ test "an opening phrase has the same words however a later name is marked" {
 
   for text in written { expect text.cut('~').0 == written[0].cut('~').0 }
 }
+
+test "a list of names rules out whatever a mark for the whole group does" {
+  set_time_limit(120s)
+  names = each("Luna,Mia", "Luna,Gus", "Mia,Gus", "Luna,Mia,Gus")
+  (early, late) = (each("N", `{name@N}`), each("N", `{name@N}`, `{them@N}`))
+  (front, some(last)) = names.cut_last(',') else panic("there are several")
+  list = front.split(',').map(name => early.replace("N", name)).join(", ")
+    + each(" and ", " & ", " AND ")
+    + late.replace("N", last)
+  frame = each(
+    `We saw L./{name@X} ate {their@X}~ food.`,
+    `{name@X} saw L./{They@X}~ hid.`,
+    `{name@X} hid./When {they@X}~ ran, L woke.`,
+  )
+  for tie in ["Pip", "litter", "Gus, Pip"] {
+    notes = frame.replace("X", tie).split('/').list()
+    listed = are_names(notes.map(note => note.replace(" L", " {list}")))
+    for at, is_name in are_names(notes.map(note => note.replace(" L", " \{name@{names}}"))) {
+      if is_name { expect listed[at] }
+    }
+  }
+}
