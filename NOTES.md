@@ -7,9 +7,6 @@
   twice a day.` give "Luna takes insulin. Mia takes fish oil. Luna gets it twice a day. Mia gets it
   twice a day.", which can be misread. The writer has to put both sentences in one note. The same
   goes for a note with "it" that applies when the one above it doesn't.
-- **Do two names make a group?** Names without a mark count one by one, as do animals that are
-  mentioned separately. So after "Ask about Gus and Otis." comes "Luna and Mia love their tree.",
-  where `{name@Gus, Otis}` would give "Luna and Mia's tree".
 - **Should a singular "they" become a name before any verb that isn't beside it?** Today it's kept
   if nothing else in the sentence stands for the animal, as in "They often nap and snore." But a
   subject that's an unmarked noun isn't seen, so `{They} {verb are} a cat who {verb purr}.` can give
@@ -41,7 +38,8 @@
   if its sentence, or the one that it refers back to, has singled out two or more of the group and
   not the rest.
 - A name without a mark, a name in a detail, and a noun that's tied to an animal can rule out a
-  pronoun, but never allow one.
+  pronoun, but never allow one. So can a list such as "Gus and Otis" or `{name} & Otis`, which counts
+  as a group too.
 - A pronoun that could point ahead to another animal becomes a name: "When Luna naps, Mia purrs."
   Any later mention counts, except that a `{they}` can't point to a `{them}`, `{their}`, `{theirs}` or
   `{themselves}` before the next comma. A pronoun that opens its sentence doesn't point ahead.

@@ -21,15 +21,39 @@ pub fn NameFinder.new(known: [Animal]) -> NameFinder {
   NameFinder { by_first_word: spellings.group_by(spelling => spelling.words[0]) }
 }
 
+fn Spelling.begins(self, written: [Text]) -> Bool { written.first_items(@words.size) == @words }
+
 pub fn NameFinder.find(self, text: Str) -> List<Animal> {
   written = words(text)
   var found = List<Animal>()
   for at, word in written {
     for spelling in @by_first_word.get(word) else continue {
-      if written[at..].first_items(spelling.words.size) == spelling.words {
-        found.push(spelling.animal)
+      if spelling.begins(written[at..]) { found.push(spelling.animal) }
+    }
+  }
+
+  found
+}
+
+pub type Token = name(List<Animal>) | conjunction | other
+
+// Returns a token for each name in `text`, taking the longest, and for each other word.
+pub fn NameFinder.tokens(self, text: Str) -> List<Token> {
+  written = words(text.replace("&", " and "))
+  var found = List<Token>(), at = 0
+  while at < written.size {
+    var token: Token = if written[at] == "and" { :conjunction } else { :other }, size = 1
+    if @by_first_word.get(written[at]) is some(spellings) {
+      for spelling in spellings {
+        if spelling.words.size >= size and spelling.begins(written[at..]) {
+          token = :name([spelling.animal])
+          size = spelling.words.size
+        }
       }
     }
+
+    found.push(token)
+    at += size
   }
 
   found
@@ -45,6 +69,8 @@ test "a name is found as whole words, in any case" {
 test "names that begin alike are all found" {
   roster = animals.parse("f", "[Mia]\npronoun: she\n[Mia Bella]\npronoun: they")
   expect NameFinder.new(roster.animals).find("Mia Bella") == roster.animals
+  expect NameFinder.new(roster.animals).tokens("Mia Bella & Mia ran")
+    == [:name([roster.animals[1]]), :conjunction, :name([roster.animals[0]]), :other]
 }
 
 test "whatever letter or digit a name is, it has a word to be found by" {

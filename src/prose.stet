@@ -6,6 +6,7 @@ import ./letters
 import ./marks { Case, Mark, Part, Vocabulary }
 import ./mentions { Memory, Mention }
 import ./name_finder { NameFinder }
+import ./name_lists
 import ./statements { Statement }
 import ./stops
 
@@ -117,6 +118,28 @@ fn mentions_in(part: Part, own: [Animal], finder: NameFinder) -> List<Mention> {
   }
 }
 
+// Returns the mentions in each part, with those of the lists of names that end there.
+fn Sentence.mentions_by_part(self, finder: NameFinder) -> List<List<Mention>> {
+  claim result.size == @parts.size
+
+  // No mention is lost, and a list never allows a pronoun.
+  claim every at, part in @parts {
+    every mention in mentions_in(part, @own, finder) { result[at].has(mention) }
+  }
+
+  claim every at, part in @parts {
+    every mention in result[at] {
+      mention.is_passing or mentions_in(part, @own, finder).has(mention)
+    }
+  }
+
+  lists = name_lists.find(@parts, @own, finder)
+  List.filled_by(@parts.size, at => {
+    mentions_in(@parts[at], @own, finder)
+      + lists[at].map(listed => Mention { animals: listed, is_passing: true })
+  })
+}
+
 // In "When she naps, Mia purrs", the pronoun would be taken to point ahead to Mia.
 // `unread` has the mentions in each part that's still to come.
 fn Sentence.could_point_ahead(self, at: Size, meant: [Animal], unread: [List<Mention>]) -> Bool {
@@ -153,7 +176,7 @@ fn Sentence.suits_pronoun(self, at: Size, unread: [List<Mention>], memory: Memor
 spec fn Sentence.mentions_before(self, end: Int, finder: NameFinder) -> [Mention] {
   if not (0 < end <= @parts.size) { return [] }
 
-  @mentions_before(end - 1, finder) + mentions_in(@parts[end - 1], @own, finder)
+  @mentions_before(end - 1, finder) + (@mentions_by_part(finder).get(end - 1) else [])
 }
 
 // Returns true if the part at `at` may be printed as a pronoun, after a sentence with the mentions
@@ -183,7 +206,7 @@ fn Sentence.choose_pronouns(self, finder: NameFinder, edit memory: Memory) -> Li
 
   memory.start_sentence()
   var is_pronoun = List.filled(@parts.size, false)
-  var unread = @parts.map(part => mentions_in(part, @own, finder))
+  var unread = @mentions_by_part(finder)
   for at, part in @parts {
     // The memory has all that's been mentioned so far, so what it allows is clear to a reader.
     invariant mentions.are_same(memory.current, @mentions_before(at, finder))
