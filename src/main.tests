@@ -68,6 +68,9 @@ test "a run that fails says why, and prints no profile" with scenarios {
       == refusal(1, "stock:1: a detail has to come after its animal's [Name]")
     expect run_command("animals gus --for Pip")
       == refusal(1, "none of the notes applies to this profile")
+    write_file("pairs", `all: {|Adopt both!}`)
+    expect run_command("animals pairs --for Pip")
+      == refusal(1, "none of the notes applies to this profile")
     expect run_command("animals stock --for Rex")
       == refusal(2, "--for: no animal or group is called \"Rex\"")
     expect run_command("animals x") == refusal(2, "\"x\": no such file or folder")

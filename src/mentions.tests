@@ -62,6 +62,11 @@ test "a pronoun that fits an animal in the sentence before becomes a name, unles
     == "Luna met a sister. Luna ate Luna's dinner."
 }
 
+test "a note that prints nothing doesn't make a reader forget" {
+  lines = [`all: Mia has a bed.`, `all: {|Adopt both!}`, `Luna: {They} slept in {their} bed.`]
+  expect profile("Luna", lines) == "Mia has a bed. Luna slept in Luna's bed."
+}
+
 const two_pairs = """
   [Luna]
   pronoun: she
