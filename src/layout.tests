@@ -101,3 +101,15 @@ test "a list of names rules out whatever a mark for the whole group does" {
     }
   }
 }
+
+test "notes that print nothing change nothing" (said: List<Said>, is_pair: Bool) {
+  (featured, silent) = if is_pair {
+    ("sisters", `all: {One!|} {Just one!|}`)
+  } else {
+    ("Luna", `all: {|Both!}`)
+  }
+
+  lines = said.map(sentence => "all: {sentence.written()}")
+  padded = lines.map(line => "{line}\n{silent}\n").join("")
+  expect profile(featured, [silent, "", padded]) == profile(featured, [lines.join("\n")])
+}
