@@ -48,6 +48,7 @@
 - Every note begins a sentence, and so does a capital pronoun mark after `.`, `!` or `?`. At any
   other stop, a pronoun has to be clear whether or not a sentence ends there. A stop is passed over
   after Dr, Mr, Mrs or Ms, and before a word in lower case.
+- A note that prints nothing, as `{|Adopt both!}` does for one animal, is left out.
 - A note for `each` or for named animals is refused unless it has their name or pronoun as a mark.
 - An indented line under a note is refused if it begins like a note itself, as `Mia:` does.
 - A contraction such as `{they}'re` is refused, and so is a verb mark such as `{verb loves}`.

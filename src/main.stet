@@ -77,9 +77,10 @@ fn write_profile(options: Options) -> Text {
 
   warn_of_unlisted_details(all_notes, roster)
   said = statements.select(all_notes, featured, roster)
-  if said.is_empty() { fail NothingToSay {} }
+  profile = prose.write(joining.join(said), vocabulary)
+  if profile.is_empty() { fail NothingToSay {} }
 
-  prose.write(joining.join(said), vocabulary)
+  profile
 }
 
 fn report(exit_code: u8, message: Str) -> u8 {

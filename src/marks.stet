@@ -23,6 +23,15 @@ pub type Part = plain(Text) | mark(Mark)
 
 pub fn Mark.about(self, own: [Animal]) -> List<Animal> { @tied_to else own }
 
+// Returns the text of a part that's printed in the writer's own words: plain text, or a choice.
+pub fn Part.as_written(self, own: [Animal]) -> Text? {
+  match self {
+    :plain(text) => text
+    :mark(mark) if mark.word is :choice(pair) => pair.choose(mark.about(own).size > 1)
+    :mark(_) => none
+  }
+}
+
 const every_mark = `{name}, {they}, {them}, {their}, {theirs}, {themselves}, {verb love}, {noun cat}, {a cat}, {$age} and {this|these}`
 
 // The animals and the words that a mark can draw on.

@@ -334,6 +334,11 @@ fn Sentence.write(
   text
 }
 
+// A note such as `{|Adopt both!}` has no words for one animal.
+fn prints_nothing(parts: [Part], own: [Animal]) -> Bool {
+  parts.all(part => part.as_written(own) is some(text) and text.is_blank())
+}
+
 // Each paragraph begins with nobody in mind.
 fn write_paragraph(paragraph: [Statement], known: Forms, finder: NameFinder) -> Text {
   // Each sentence is written with just the mentions of the one before it in mind.
@@ -352,8 +357,10 @@ fn write_paragraph(paragraph: [Statement], known: Forms, finder: NameFinder) -> 
 
   var memory = Memory.new(), short_memory = Memory.new(), text = ""
   for statement in paragraph {
-    if not text.is_empty() { text.push(' ') }
     own = animals.in_order(statement.animals)
+    if prints_nothing(statement.parts, own) { continue }
+
+    if not text.is_empty() { text.push(' ') }
     for sentence in sentences(statement.parts, own) {
       permitted = sentence.clear_at_every_stop(finder, edit short_memory)
       text.add(sentence.write(permitted, known, finder, edit memory))
@@ -367,7 +374,8 @@ pub fn write(said: [Statement], vocabulary: Vocabulary) -> Text {
   finder = NameFinder.new(vocabulary.roster.animals)
   var paragraphs = List<Text>()
   for paragraph in said.chunks_by(statement => statement.paragraph) {
-    paragraphs.push("{write_paragraph(paragraph, vocabulary.forms, finder)}\n")
+    text = write_paragraph(paragraph, vocabulary.forms, finder)
+    if not text.is_empty() { paragraphs.push("{text}\n") }
   }
 
   paragraphs.join("\n")
