@@ -72,6 +72,14 @@ test "a name without a mark can be a verb's subject" {
     == "Hi, Pip. They climb pipes and love naps."
 }
 
+test "so can a noun without a mark" {
+  hello = `all: Hi, {name}.`
+  expect profile("Pip", [hello, `all: {They} {verb are} a cat who {verb purr}.`])
+    == "Hi, Pip. Pip is a cat who purrs."
+  expect profile("Pip", [hello, `all: {They} {verb nap}. {This one|These} {verb love} string.`])
+    == "Hi, Pip. Pip naps. This one loves string."
+}
+
 test "an irregular past form is printed as it was written" {
   expect profile("Luna", [
     `Luna: {They} {verb hid} under the bed, {verb sat} still and {verb kept} quiet.`,
