@@ -80,6 +80,37 @@ test "so can a noun without a mark" {
     == "Hi, Pip. Pip naps. This one loves string."
 }
 
+test "whatever unmarked words are a lone animal's subject, its verb is singular" {
+  link = each(". ", "; ", ", and ", " but ", " when ", ` and {verb know} `)
+  subject = each(
+    "the mouse",
+    "our bully",
+    "a mouse who",
+    "one that",
+    "this mouse, like most,",
+    `{this one|these}`,
+    `{their} royal self`,
+  )
+  adverb = each("", " often", " really")
+  note = "all: \{They} hid{link}{subject}{adverb} \{verb purr}."
+  expect profile("Pip", [`all: Hi, {name}.`, note]).ends_with(" purrs.")
+}
+
+test "a singular \"they\" is kept where nothing else can be the subject" {
+  lead = each(
+    " ",
+    " ALSO really ",
+    ` {|both }`,
+    ` {themselves} `,
+    " hid and ",
+    " hid, but then ",
+    ` {verb chase} toys, `,
+    ` {verb wash} {their} face or `,
+  )
+  text = profile("Pip", [`all: Hi, {name}.`, "all: \{They}{lead}\{verb purr}."])
+  expect text.starts_with("Hi, Pip. They ") and text.ends_with(" purr.")
+}
+
 test "an irregular past form is printed as it was written" {
   expect profile("Luna", [
     `Luna: {They} {verb hid} under the bed, {verb sat} still and {verb kept} quiet.`,
