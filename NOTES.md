@@ -7,10 +7,6 @@
   twice a day.` give "Luna takes insulin. Mia takes fish oil. Luna gets it twice a day. Mia gets it
   twice a day.", which can be misread. The writer has to put both sentences in one note. The same
   goes for a note with "it" that applies when the one above it doesn't.
-- **Should a singular "they" become a name before any verb that isn't beside it?** Today it's kept
-  if nothing else in the sentence stands for the animal, as in "They often nap and snore." But a
-  subject that's an unmarked noun isn't seen, so `{They} {verb are} a cat who {verb purr}.` can give
-  "They are a cat who purr." The writer has to mark it, as `{a cat}`.
 
 ## Rules that must always hold
 
@@ -44,7 +40,10 @@
   Any later mention counts, except that a `{they}` can't point to a `{them}`, `{their}`, `{theirs}` or
   `{themselves}` before the next comma. A pronoun that opens its sentence doesn't point ahead.
 - A singular "they" becomes a name if a verb could go with either it or the animal's noun mark or
-  name, marked or not: "Pip is a cat who purrs.", "What kind of cat is Pip?"
+  name, marked or not: "Pip is a cat who purrs.", "What kind of cat is Pip?" It also becomes one if
+  a later verb could have an unmarked subject. A verb can't if it's beside a marked one. Nor can it
+  if no stop has come since the "they", and only common adverbs part it from that word, "and", "but",
+  "or", "yet" or the comma in a list of verbs.
 - Every note begins a sentence, and so does a capital pronoun mark after `.`, `!` or `?`. At any
   other stop, a pronoun has to be clear whether or not a sentence ends there. A stop is passed over
   after Dr, Mr, Mrs or Ms, and before a word in lower case.

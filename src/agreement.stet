@@ -11,7 +11,19 @@ const auxiliaries: List<Text> = [
   "are", "aren't", "were", "weren't", "do", "don't", "have", "haven't",
 ]
 
+// The adverbs that often come before a verb, apart from those in "-ly".
+const adverbs: List<Text> = [
+  "almost", "already", "also", "always", "even", "ever", "just", "never", "now", "often", "perhaps",
+  "quite", "rather", "seldom", "sometimes", "soon", "still", "then", "too",
+]
+
+const stops = ascii_set(".;:!?")
 const punctuation = ascii_set(".,;:!?")
+
+fn is_adverb(word: Str) -> Bool {
+  lower = word.lower_ascii()
+  adverbs.has(lower) or lower.ends_with("ly")
+}
 
 fn is_subject_mark(part: Part, group: [Animal], own: [Animal]) -> Bool {
   :mark(mark) = part else return false
@@ -47,6 +59,39 @@ fn adjacent_subject(parts: [Part], own: [Animal], at: Size, group: [Animal]) -> 
   if follows_subject(parts, own, at, group) { return at - 2 }
 
   if opens_question(parts, own, at, group) { at + 2 } else { none }
+}
+
+// Returns true if there's a verb of `group` at `at`, with no marked subject beside it.
+fn is_distant_verb(parts: [Part], own: [Animal], at: Size, group: [Animal]) -> Bool {
+  :mark(mark) = parts[at] else return false
+  mark.word is :verb(_)
+    and mark.about(own) == group
+    and adjacent_subject(parts, own, at, group) is none
+}
+
+fn is_they(part: Part) -> Bool { part is :mark(Mark { word: :pronoun(:they), .. }) }
+
+fn has_stop(part: Part) -> Bool {
+  part is :plain(text) and text.bytes.find_in(stops) is not none
+}
+
+// Returns true if the words before the verb at `at` could be a subject of its own, as in "a cat who
+// purrs". They can't if they're only adverbs after a "they", or go on from one by "and" or a list.
+fn may_have_unmarked_subject(parts: [Part], own: [Animal], at: Size) -> Bool {
+  they = parts[..at].find_last_where(is_they) else return true
+  if parts[they..at].any(has_stop) { return true }
+
+  last_mark = parts[..at].find_last_where(part => part.as_written(own) is none)
+    else panic("a pronoun isn't printed as written")
+  lead = parts[last_mark + 1..at].filter_map(part => part.as_written(own)).join("")
+  words = lead.words().filter(word => not is_adverb(word))
+  last = words.last()
+    else return parts[last_mark] is not :mark(Mark { word: :pronoun(:they | :themselves), .. })
+
+  is_in_list = parts[last_mark] is :mark(Mark { word: :verb(_), .. })
+    and last.ends_with(",")
+    and lead.count(",") == 1
+  not is_in_list and last.lower_ascii() is not "and" | "but" | "or" | "yet"
 }
 
 // Returns the word of the mark at `at`, if there's one there that's about `group`.
@@ -175,11 +220,24 @@ pub fn would_leave_verb_in_doubt(parts: [Part], own: [Animal], at: Size, group: 
   false
 }
 
+// Returns true for a singular "they" at `at` that would give "They are a cat who purr".
+pub fn precedes_unmarked_subject(parts: [Part], own: [Animal], at: Size) -> Bool {
+  some(:mark(mark)) = parts.get(at) else return false
+  group = mark.about(own)
+  if not (mark.word == :pronoun(:they) and group is [one] and one.pronoun == :they) { return false }
+
+  any verb in at + 1..parts.size {
+    is_distant_verb(parts, own, verb, group) and may_have_unmarked_subject(parts, own, verb)
+  }
+}
+
 // Returns true if only pronoun marks are printed as pronouns, and none that leaves a verb in doubt.
 pub spec fn leaves_no_doubt(parts: [Part], own: [Animal], is_pronoun: [Bool]) -> Bool {
   is_pronoun.size == parts.size and every at, part in parts {
     if is_pronoun[at] {
-      part is :mark(Mark { word: :pronoun(_), .. }) and has_verbs_to_itself(parts, own, at)
+      part is :mark(Mark { word: :pronoun(_), .. })
+        and has_verbs_to_itself(parts, own, at)
+        and not precedes_unmarked_subject(parts, own, at)
     }
   }
 }
@@ -203,6 +261,25 @@ pub proof fn agrees_with_every_subject(
       is_plural(parts, own, verb, group, is_pronoun) == is_pronoun[subject]
     }
   }
+}
+
+// Unmarked words that may be a lone animal's subject never get the verb that follows "they".
+pub proof fn agrees_with_unmarked_subject(
+  parts: List<Part>,
+  own: List<Animal>,
+  verb: Size,
+  group: List<Animal>,
+  is_pronoun: List<Bool>,
+) {
+  require verb < parts.size and group.size == 1
+  require is_distant_verb(parts, own, verb, group) returns _
+  require is_distant_verb(parts, own, verb, group)
+  require may_have_unmarked_subject(parts, own, verb) returns _
+  require may_have_unmarked_subject(parts, own, verb)
+  require every at in 0..parts.size { precedes_unmarked_subject(parts, own, at) returns _ }
+  require leaves_no_doubt(parts, own, is_pronoun)
+
+  claim not is_plural(parts, own, verb, group, is_pronoun)
 }
 
 fn looks_singular(word: Str) -> Bool {

@@ -90,6 +90,7 @@ test "whatever unmarked words are a lone animal's subject, its verb is singular"
     "this mouse, like most,",
     `{this one|these}`,
     `{their} royal self`,
+    `we came. The mouse washed {their} face and`,
   )
   adverb = each("", " often", " really")
   note = "all: \{They} hid{link}{subject}{adverb} \{verb purr}."

@@ -160,6 +160,7 @@ fn Sentence.could_point_ahead(self, at: Size, meant: [Animal], unread: [List<Men
 
 fn Sentence.suits_pronoun(self, at: Size, unread: [List<Mention>], memory: Memory) -> Bool {
   claim if result { agreement.has_verbs_to_itself(@parts, @own, at) }
+  claim if result { not agreement.precedes_unmarked_subject(@parts, @own, at) }
 
   :mark(mark) = @parts[at] else return false
   :pronoun(case) = mark.word else return false
@@ -171,6 +172,7 @@ fn Sentence.suits_pronoun(self, at: Size, unread: [List<Mention>], memory: Memor
   memory.allows_pronoun(meant)
     and (memory.is_in_this_sentence(meant) or not @could_point_ahead(at, meant, unread))
     and not (case == :they and agreement.would_leave_verb_in_doubt(@parts, @own, at, meant))
+    and not agreement.precedes_unmarked_subject(@parts, @own, at)
 }
 
 spec fn Sentence.mentions_before(self, end: Int, finder: NameFinder) -> [Mention] {
