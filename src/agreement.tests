@@ -64,6 +64,11 @@ test "a question never prints \"is they\"" {
     == "Hi, Pip. Are{negative} they sweet?"
 }
 
+test "nor if the pronoun is stressed" {
+  expect profile("Pip", [`all: Hi, {name}.`, `all: {verb do} *{they}* bite?`])
+    == "Hi, Pip. Do *they* bite?"
+}
+
 test "a name without a mark can be a verb's subject" {
   hello = `all: Hi, {name}.`
   expect profile("Pip", [hello, `all: {They} {verb are} shy, but Pip {verb love} naps.`])
