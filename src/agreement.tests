@@ -69,6 +69,13 @@ test "nor if the pronoun is stressed" {
     == "Hi, Pip. Do *they* bite?"
 }
 
+test "nor however the question or its verb's row is typed" {
+  (one, several) = each(("isn't", "aren't"), ("isn’t", "aren’t"), ("IS", "ARE"))
+  gap = each(" ", " *", " **", " _", " NOT ", " *not* ", "N’T ")
+  lines = [`all: Hi, {name}.`, "all: Why \{verb {several}}{gap}\{they}?"]
+  expect profile("Pip", lines, rows: "verb {one} {several}") == "Hi, Pip. Why {several}{gap}they?"
+}
+
 test "a name without a mark can be a verb's subject" {
   hello = `all: Hi, {name}.`
   expect profile("Pip", [hello, `all: {They} {verb are} shy, but Pip {verb love} naps.`])

@@ -39,9 +39,10 @@ pub const shelter = """
   """
 
 // Returns the profile without its last newline, or else the mistake in `lines`.
-pub fn profile(featured: Str, lines: [Str], animals_file: Str = shelter) -> Text {
+pub fn profile(featured: Str, lines: [Str], animals_file: Str = shelter, rows: Str = "") -> Text {
   roster = animals.parse("animals", animals_file)
-  vocabulary = Vocabulary { roster, forms: forms.built_in() }
+  var vocabulary = Vocabulary { roster, forms: forms.built_in() }
+  vocabulary.forms.add_rows("forms", rows)
   text = {
     all_notes = notes.parse("notes", lines.join("\n"), vocabulary)
     said = statements.select(all_notes, roster.find(featured), roster)
