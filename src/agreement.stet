@@ -3,6 +3,7 @@
 // Mostly the number of animals settles it. The hard case is one animal that goes by "they", since
 // "Pip is" but "they are".
 import ./animals { Animal }
+import ./forms { Pair }
 import ./marks { Mark, Part, Word }
 import ./name_finder { NameFinder }
 
@@ -17,6 +18,7 @@ const adverbs: List<Text> = [
   "quite", "rather", "seldom", "sometimes", "soon", "still", "then", "too",
 ]
 
+const stress = ascii_set(" *_")
 const stops = ascii_set(".;:!?")
 const punctuation = ascii_set(".,;:!?")
 
@@ -42,14 +44,19 @@ fn follows_subject(parts: [Part], own: [Animal], at: Size, group: [Animal]) -> B
   at >= 2 and is_space(parts[at - 1]) and is_subject_mark(parts[at - 2], group, own)
 }
 
+fn is_auxiliary(verb: Pair) -> Bool { auxiliaries.has(forms.key(verb.several)) }
+
+// Returns true for what can come between a question's verb and its subject.
+fn is_question_gap(text: Str) -> Bool { forms.key(text.trim_chars(stress)) is "" | "n't" | "not" }
+
 // Returns true if there's a verb at `at` that comes before its subject, as in "aren't they".
 fn opens_question(parts: [Part], own: [Animal], at: Size, group: [Animal]) -> Bool {
   [:mark(first), :plain(gap), :mark(next), ..] = parts[at..] else return false
-  is_auxiliary = first.word is :verb(verb) and auxiliaries.has(verb.several)
 
   // Only a pronoun's form shows that it's the subject. In "also have Pip on a tag", a name isn't.
-  is_auxiliary
-    and gap.trim() is "" | "n't" | "n’t" | "not"
+  first.word is :verb(verb)
+    and is_auxiliary(verb)
+    and is_question_gap(gap)
     and next.word is :pronoun(:they)
     and next.about(own) == group
 }
@@ -118,9 +125,9 @@ pub spec fn may_govern(
   has_one_before =
     is_subject_word(before) and parts.get(verb - 1) is some(:plain(space)) and space.is_blank()
   has_one_after = parts[verb] is :mark(Mark { word: :verb(pair), .. })
-    and auxiliaries.has(pair.several)
+    and auxiliaries.has(forms.key(pair.several))
     and parts.get(verb + 1) is some(:plain(gap))
-    and gap.trim() is "" | "n't" | "n’t" | "not"
+    and forms.key(gap.trim_chars(stress)) is "" | "n't" | "not"
     and word_at(parts, own, verb + 2, group) is some(:pronoun(:they))
     and not (has_one_before and before is some(:pronoun(:they)))
   if has_one_before or has_one_after {
