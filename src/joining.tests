@@ -53,6 +53,11 @@ test "a note whose verb has no mark isn't joined into bad grammar" {
   expect profile("sisters", [`each: {They} always {verb purr}.`]) == "Luna and Mia always purr."
 }
 
+test "nor is one that has a marked verb as well" {
+  expect profile("sisters", [`each: {name} loves string and {verb purr}.`])
+    == "Luna loves string and purrs. Mia loves string and purrs."
+}
+
 test "a note about the whole profile can be repeated, even for one animal" {
   lines = [`all: Call us.`, "", `all: Call us.`]
   expect profile(each("Luna", "sisters"), lines) == "Call us.\n\nCall us."
