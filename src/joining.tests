@@ -58,6 +58,23 @@ test "nor is one that has a marked verb as well" {
     == "Luna loves string and purrs. Mia loves string and purrs."
 }
 
+test "a subject's own verb decides whether it's joined, whatever else the note has" {
+  frame = each(
+    `{name} V.`,
+    `{They} V and {verb nap}.`,
+    `{They} {verb nap} when {they} V.`,
+    `{They} {verb nap}. {name} V.`,
+  )
+  adverbs = each("", "often ", "really truly ", "almost always ")
+  (unmarked, marked) = each(("purrs", `{verb purr}`), ("doesn’t", `{verb don't}`))
+  note = "each: {frame}"
+  expect not profile("sisters", [note.replace("V", adverbs + unmarked)]).contains("Luna and Mia")
+  expect profile("sisters", [note.replace("V", adverbs + marked)]).starts_with("Luna and Mia")
+}
+
+expect profile("sisters", [`each: {name}'s {noun coat} {verb are} soft.`])
+  == "Luna and Mia's coats are soft."
+
 test "a note about the whole profile can be repeated, even for one animal" {
   lines = [`all: Call us.`, "", `all: Call us.`]
   expect profile(each("Luna", "sisters"), lines) == "Call us.\n\nCall us."
