@@ -51,8 +51,8 @@
 - A note for `each` or for named animals is refused unless it has their name or pronoun as a mark.
 - An indented line under a note is refused if it begins like a note itself, as `Mia:` does.
 - A contraction such as `{they}'re` is refused, and so is a verb mark such as `{verb loves}`.
-- A note that seems to have an unmarked singular verb, as in `{name} loves string`, isn't joined,
-  unless it also has a verb mark of its own.
+- A note that seems to have an unmarked singular verb just after its name or `{they}`, as in
+  `{name} really loves string`, isn't joined.
 - "It" and "them" match in any case, and keep the note above apart even if this profile leaves out
   the note that has them.
 - Notes for `all`, `together` and `solo` are never joined. A note that could be joined, and is said

@@ -296,16 +296,19 @@ fn looks_singular(word: Str) -> Bool {
 
 // Returns true for wording like "{name} really loves string", which is only right for one animal.
 pub fn may_have_unmarked_verb(parts: [Part]) -> Bool {
-  if parts.any(part => part is :mark(Mark { word: :verb(_), tied_to: none, .. })) { return false }
-
+  has_verb_mark = parts.any(part => part is :mark(Mark { word: :verb(_), tied_to: none, .. }))
   for at in 1..parts.size {
-    is_after_subject =
-      parts[at - 1] is :mark(Mark { word: :name | :pronoun(:they), tied_to: none, .. })
-    if is_after_subject
-        and parts[at] is :plain(text)
-        and text.words().list().first_items(2).any(looks_singular) {
-      return true
-    }
+    :mark(Mark { word: :name | :pronoun(:they), tied_to: none, .. }) = parts[at - 1] else continue
+    :plain(text) = parts[at] else continue
+    words = text.words().list()
+
+    // With no verb mark, the verb is here somewhere, maybe after an adverb that isn't listed.
+    if not has_verb_mark and words.first_items(2).any(looks_singular) { return true }
+
+    first = words.first_where(word => not is_adverb(word)) else continue
+    is_possessive =
+      forms.key(first) == "'s" and parts.get(at + 1) is some(:mark(Mark { word: :noun(_), .. }))
+    if looks_singular(first) and not is_possessive { return true }
   }
 
   false
