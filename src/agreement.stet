@@ -3,14 +3,17 @@
 // Mostly the number of animals settles it. The hard case is one animal that goes by "they", since
 // "Pip is" but "they are".
 import ./animals { Animal }
-import ./forms { Pair }
 import ./marks { Mark, Part, Word }
 import ./name_finder { NameFinder }
 
 // The verbs that come before their subject in a question.
 const auxiliaries: List<Text> = [
-  "are", "aren't", "were", "weren't", "do", "don't", "have", "haven't",
+  "are", "aren't", "were", "weren't", "do", "don't", "have", "haven't", "aren’t", "weren’t",
+  "don’t", "haven’t",
 ]
+
+// What can come between one of those and its subject, apart from `stress`.
+const question_gaps: List<Text> = ["", "n't", "n’t", "not"]
 
 // The adverbs that often come before a verb, apart from those in "-ly".
 const adverbs: List<Text> = [
@@ -22,9 +25,10 @@ const stress = ascii_set(" *_")
 const stops = ascii_set(".;:!?")
 const punctuation = ascii_set(".,;:!?")
 
+fn is_among(word: Str, listed: [Text]) -> Bool { listed.has(word.lower_ascii()) }
+
 fn is_adverb(word: Str) -> Bool {
-  lower = word.lower_ascii()
-  adverbs.has(lower) or lower.ends_with("ly")
+  is_among(word, adverbs) or word.lower_ascii().ends_with("ly")
 }
 
 fn is_subject_mark(part: Part, group: [Animal], own: [Animal]) -> Bool {
@@ -44,19 +48,14 @@ fn follows_subject(parts: [Part], own: [Animal], at: Size, group: [Animal]) -> B
   at >= 2 and is_space(parts[at - 1]) and is_subject_mark(parts[at - 2], group, own)
 }
 
-fn is_auxiliary(verb: Pair) -> Bool { auxiliaries.has(forms.key(verb.several)) }
-
-// Returns true for what can come between a question's verb and its subject.
-fn is_question_gap(text: Str) -> Bool { forms.key(text.trim_chars(stress)) is "" | "n't" | "not" }
-
 // Returns true if there's a verb at `at` that comes before its subject, as in "aren't they".
 fn opens_question(parts: [Part], own: [Animal], at: Size, group: [Animal]) -> Bool {
   [:mark(first), :plain(gap), :mark(next), ..] = parts[at..] else return false
 
   // Only a pronoun's form shows that it's the subject. In "also have Pip on a tag", a name isn't.
   first.word is :verb(verb)
-    and is_auxiliary(verb)
-    and is_question_gap(gap)
+    and is_among(verb.several, auxiliaries)
+    and is_among(gap.trim_chars(stress), question_gaps)
     and next.word is :pronoun(:they)
     and next.about(own) == group
 }
@@ -125,9 +124,9 @@ pub spec fn may_govern(
   has_one_before =
     is_subject_word(before) and parts.get(verb - 1) is some(:plain(space)) and space.is_blank()
   has_one_after = parts[verb] is :mark(Mark { word: :verb(pair), .. })
-    and auxiliaries.has(forms.key(pair.several))
+    and is_among(pair.several, auxiliaries)
     and parts.get(verb + 1) is some(:plain(gap))
-    and forms.key(gap.trim_chars(stress)) is "" | "n't" | "not"
+    and is_among(gap.trim_chars(stress), question_gaps)
     and word_at(parts, own, verb + 2, group) is some(:pronoun(:they))
     and not (has_one_before and before is some(:pronoun(:they)))
   if has_one_before or has_one_after {
@@ -216,11 +215,39 @@ pub fn would_leave_verb_in_doubt(parts: [Part], own: [Animal], at: Size, group: 
     if parts[at - 4] is not :mark(Mark { word: :pronoun(:they), .. }) { return true }
   }
 
+  // That settles the verbs before it, and those with a subject beside them.
+  spec is_its_they = word_at(parts, own, at, group) is some(:pronoun(:they))
+  prove every verb in 0..parts.size {
+    if is_its_they and verb <= at and may_govern(parts, own, at, verb, group) {
+      every other in 0..parts.size {
+        other == at or not may_govern(parts, own, other, verb, group)
+      }
+    }
+  }
+
+  prove every verb in at + 1..parts.size {
+    is_beside = adjacent_subject(parts, own, verb, group) is not none
+    if is_its_they and is_beside and may_govern(parts, own, at, verb, group) {
+      every other in 0..parts.size {
+        other == at or not may_govern(parts, own, other, verb, group)
+      }
+    }
+  }
+
   for later in at + 1..parts.size {
     :mark(mark) = parts[later] else continue
     is_its_verb = mark.word is :verb(_) and mark.about(own) == group
     if is_its_verb and adjacent_subject(parts, own, later, group) is none {
-      return any other, part in parts { other != at and could_be_subject(part, group, own) }
+      has_other = any other, part in parts { other != at and could_be_subject(part, group, own) }
+      prove if not has_other {
+        every verb in 0..parts.size {
+          every other in 0..parts.size {
+            other == at or not may_govern(parts, own, other, verb, group)
+          }
+        }
+      }
+
+      return has_other
     }
   }
 
@@ -307,7 +334,7 @@ pub fn may_have_unmarked_verb(parts: [Part]) -> Bool {
 
     first = words.first_where(word => not is_adverb(word)) else continue
     is_possessive =
-      forms.key(first) == "'s" and parts.get(at + 1) is some(:mark(Mark { word: :noun(_), .. }))
+      first is "'s" | "’s" and parts.get(at + 1) is some(:mark(Mark { word: :noun(_), .. }))
     if looks_singular(first) and not is_possessive { return true }
   }
 

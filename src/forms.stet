@@ -24,7 +24,7 @@ pub type Forms {
 const built_in_rows: [u8] = embed "forms.txt"
 
 // Word processors curl apostrophes.
-pub fn key(word: Str) -> Text { unicode.name_key(word).replace("’", "'") }
+fn key(word: Str) -> Text { unicode.name_key(word).replace("’", "'") }
 
 // Returns the kind of row that's on a line, and the word that it's for.
 spec fn heading(line: Line) -> (Text, Text)? {
