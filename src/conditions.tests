@@ -49,3 +49,8 @@ test "a condition that can't be settled is a mistake" {
   expect chosen(each("shy", "")).starts_with("notes:1: expected a condition")
   expect profile("Gus", [`each (if shy: {name}`]) == "notes:1: expected a ) just before the colon"
 }
+
+test "a mistyped comparison isn't taken for a value that nobody has" {
+  expect chosen(each("if species !== cat", "if species == cat", "if species != cat) (apart"))
+    .starts_with("notes:1: a condition compares")
+}
