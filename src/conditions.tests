@@ -54,3 +54,27 @@ test "a mistyped comparison isn't taken for a value that nobody has" {
   expect chosen(each("if species !== cat", "if species == cat", "if species != cat) (apart"))
     .starts_with("notes:1: a condition compares")
 }
+
+test "however a comparison is typed, it means what it seems to or is refused" {
+  (sign, meant) = each(
+    ("=", "Luna and Mia"),
+    ("==", "Luna and Mia"),
+    ("= =", "Luna and Mia"),
+    ("=>", "Luna and Mia"),
+    ("=<", "Luna and Mia"),
+    ("!=", "Gus"),
+    ("!==", "Gus"),
+    ("=!", "Gus"),
+    ("<>", "Gus"),
+  )
+  value = each("cat", `"cat"`, "'cat'", "“cat”", "‘cat’")
+  more = each("", ") (if has age", " if has age", " and if has age", " and age != 9", ")", " apart")
+  text = chosen("if species {sign} {value}{more}")
+  expect text == meant or text.starts_with("notes:1: ")
+}
+
+test "a value can still have brackets, signs and several words" {
+  value = each("lab (mix)", "black and white", "<5 kg", "FIV+", "Pallas's cat")
+  expect profile("A", ["all (if kind = {value}): Yes."], "[A]\npronoun: he\nkind: {value}")
+    == "Yes."
+}
