@@ -8,12 +8,30 @@ pub type Test = yes | no | present | equals(Text) | differs(Text)
 
 pub data Condition { key: Text, test: Test }
 
+// Reads what follows an =. A slip in it would give a value that no animal has, and so make `!=`
+// true of them all.
+fn parse_value(written: Str, place: Place) -> Text {
+  value = unicode.name_key(written)
+  if value.is_empty() { fail place.mistake("there's nothing after the =") }
+
+  has_second_sign = value.has('=') or written[0] is '!' | '<' | '>'
+  is_quoted = value.char_list()[0] is '"' | '\'' | '“' | '‘'
+  runs_on = value.cut('(').0.has(')') or value.contains(" if ") or value.ends_with(" apart")
+  if has_second_sign or is_quoted or runs_on {
+    fail place.mistake(
+      "a condition compares by = or != with one unquoted value, as in (if age != 3, if shy)"
+    )
+  }
+
+  value
+}
+
 // Reads what follows "if", such as "not vaccinated" or "species = cat".
 pub fn parse(written: Str, place: Place) -> Condition {
   (key, test): (Str, Test) = if written.cut_text("!=") is (name, some(value)) {
-    (name, :differs(unicode.name_key(value)))
+    (name, :differs(parse_value(value, place)))
   } else if written.cut('=') is (name, some(value)) {
-    (name, :equals(unicode.name_key(value)))
+    (name, :equals(parse_value(value, place)))
   } else if written.strip_prefix("not ") is some(name) {
     (name, :no)
   } else if written.strip_prefix("has ") is some(name) {
@@ -21,8 +39,6 @@ pub fn parse(written: Str, place: Place) -> Condition {
   } else {
     (written, :yes)
   }
-
-  if test is :equals("") | :differs("") { fail place.mistake("there's nothing after the =") }
 
   Condition { key: animals.detail_key(key.trim(), place), test }
 }
