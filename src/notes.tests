@@ -52,3 +52,8 @@ test "a note that's indented by mistake isn't said of the animal above" {
     == "notes:2: this looks like a new note, so it can't be indented"
   expect profile("Luna", [`Luna: {They} {verb purr}.`, ` Tip: sing.`]) == "Luna purrs. Tip: sing."
 }
+
+test "nor is one that follows a lone carriage return" {
+  expect profile("Luna", ["Luna: \{They} \{verb purr}.\rMia: \{They} \{verb need} insulin."])
+    == "notes:1: this line has a control character in it"
+}
