@@ -43,3 +43,9 @@ test "comments are left out, and the other lines keep their numbers" {
 }
 
 expect lines("f", "a\nb\u{1b}[2J") fails Mistake { place: Place { line: 2, .. }, .. }
+
+test "whatever an editor may show as a line break is refused within a line, even in a comment" {
+  line_break = each("\r", "\u{b}", "\u{c}", "\u{85}", "\u{2028}", "\u{2029}")
+  expect lines("f", "{each("a", "# a")}{line_break}b") fails Mistake { .. }
+  expect lines("f", "a{line_break}\r\n{line_break}\nb").map(line => line.text) == ["a", "", "b"]
+}
