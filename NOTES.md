@@ -67,4 +67,5 @@
 - In a noun mark, "of" and "with" match in any case, and a comma or a dash before them is passed
   over: "cats, with three legs".
 - A gendered noun goes by the animals' pronouns, and stays neutral unless they're all she or all he.
-- Files are UTF-8. Runs of spaces count as one, and control characters are refused.
+- Files are UTF-8. Runs of spaces count as one, and control characters are refused. So is a line
+  break other than LF or CR LF, even in a comment.

@@ -16,14 +16,18 @@ pub fn Place.mistake(self, message: Str) -> Mistake { Mistake { place: self, mes
 // `text` has no space at either end, and single spaces between its words.
 pub data Line { place: Place, text: Text, is_indented: Bool }
 
+// An editor may show these as line breaks, though only LF ends a line here.
+fn is_line_break(c: Char) -> Bool { c is '\u{b}'..='\r' | '\u{85}' | '\u{2028}' | '\u{2029}' }
+
 // Returns a file's lines without its comments. Blank lines are kept.
 pub fn lines(file: Str, contents: Str) -> List<Line> {
   var kept = List<Line>()
   for index, written in contents.lines() {
     place = Place { file, line: index + 1 }
     text = unicode.words(written).join(" ")
-    if text.starts_with("#") { continue }
-    if text.has_controls() {
+    hides_line = unicode.trim(written).char_list().any(is_line_break)
+    if text.starts_with("#") and not hides_line { continue }
+    if hides_line or text.has_controls() {
       fail place.mistake("this line has a control character in it")
     }
 
