@@ -39,3 +39,8 @@ test "a detail that only has \"unknown\" in it is printed" {
   expect profile("Luna", [`all: Age: {$age}.`], with_age("age: unknown, but young"))
     == "Age: unknown, but young."
 }
+
+test "a detail in a choice is refused, but a price isn't" {
+  expect profile("Gus", [`all: Aged {$age|$age each}.`]).starts_with("notes:1: a choice can't")
+  expect profile("Gus", [`all: Just {$50|$80}.`]) == "Just $50."
+}
