@@ -44,3 +44,9 @@ test "a detail in a choice is refused, but a price isn't" {
   expect profile("Gus", [`all: Aged {$age|$age each}.`]).starts_with("notes:1: a choice can't")
   expect profile("Gus", [`all: Just {$50|$80}.`]) == "Just $50."
 }
+
+test "no mark prints a detail's name in place of its value" {
+  mark = each(`{D}`, `{a D cat}`, `{noun D cat}`, `{verb D}`, `{D|x}`, `{x|aged D}`, `{$5 or D}`)
+  text = profile(each("Luna", "sisters"), ["all: So {mark.replace("D", each("$age", "$ age"))}"])
+  expect text.starts_with("notes:1: ") or not (text.contains("$age") or text.contains("$ age"))
+}
