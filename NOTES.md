@@ -50,6 +50,7 @@
 - A note that prints nothing, as `{|Adopt both!}` does for one animal, is left out.
 - A note for `each` or for named animals is refused unless it has their name or pronoun as a mark.
 - An indented line under a note is refused if it begins like a note itself, as `Mia:` does.
+- A detail in a choice, as in `{$age|$age each}`, is refused, and so is `{$ age}`.
 - A contraction such as `{they}'re` is refused, and so is a verb mark such as `{verb loves}`.
 - A note that seems to have an unmarked singular verb just after its name or `{they}`, as in
   `{name} really loves string`, isn't joined.

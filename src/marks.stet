@@ -45,6 +45,17 @@ fn parse_verb(written: Str, known: Forms, place: Place) -> Pair {
   )
 }
 
+// A detail that wouldn't be filled in would be printed as "$age".
+fn check_details(written: Str, place: Place) {
+  for piece in written.split('$').list()[1..] {
+    if animals.split_detail_key(piece.trim_start()) is none { continue }
+    if written.has('|') { fail place.mistake("a choice can't have a detail in it") }
+    if piece.starts_with(" ") {
+      fail place.mistake("a detail's name comes straight after its $")
+    }
+  }
+}
+
 fn parse_word(written: Str, known: Forms, place: Place) -> Word {
   if written.split('|').list() is [one, several] { return :choice(Pair { one, several }) }
   if written.has('|') {
@@ -67,6 +78,7 @@ fn parse_word(written: Str, known: Forms, place: Place) -> Word {
 
 fn parse_mark(inside: Str, begins_note: Bool, vocabulary: Vocabulary, place: Place) -> Mark {
   (written, names) = inside.cut('@')
+  check_details(written, place)
   word = parse_word(written, vocabulary.forms, place)
   tied_to = if names is some(list) { vocabulary.roster.find_at(list, place) } else { none }
 
