@@ -79,6 +79,8 @@ test "the main noun takes the number and the gender, and the words around it sta
   expect built_in().noun(phrase, going_by([:he, :he])) == "{before}{two_hes}{after}"
 }
 
+expect nouns(`"mouse",Husky (mix)`, [:she, :he]) == `"mice",Husky (mixes)`
+
 test "a gendered word is used only if it fits every animal" {
   expect nouns("big sibling,Kid", [:she]) == "big sister,Girl"
   expect nouns("sibling", [:he, :he]) == "brothers"
