@@ -81,6 +81,31 @@ test "the main noun takes the number and the gender, and the words around it sta
 
 expect nouns(`"mouse",Husky (mix)`, [:she, :he]) == `"mice",Husky (mixes)`
 
+test "punctuation around a noun changes nothing else" {
+  word = each("cat", "puppy", "fox", "Mouse", "kid", "field-mouse", "FIV+")
+  (open, close) = each(
+    (`"`, `"`),
+    ("“", "”"),
+    ("'", "'"),
+    ("(", ")"),
+    ("**", "**"),
+    ("_", "_"),
+    ("", "!"),
+    ("", "."),
+  )
+  group = going_by([Pronoun.she, :she][..each(1, 2)])
+  rest = each("", " of joy")
+  expect built_in().noun("big {open}{word}{close}{rest}", group)
+    == "big {open}{built_in().noun(word, group)}{close}{rest}"
+}
+
+test "nor does it hide a row" {
+  var forms = built_in()
+  forms.add_rows("mine", "noun sister-in-law sisters-in-law\nnoun Mr. Messrs.\nan X-ray")
+  expect nouns("*sister-in-law*,Mr.", [:she, :he], forms) == "*sisters-in-law*,Messrs."
+  expect forms.article(`"X-ray" fan`) == "an"
+}
+
 test "a gendered word is used only if it fits every animal" {
   expect nouns("big sibling,Kid", [:she]) == "big sister,Girl"
   expect nouns("sibling", [:he, :he]) == "brothers"
