@@ -156,12 +156,28 @@ fn in_place_of(written: Str, listed: Str) -> Text {
   if letters.starts_with_capital(written) { letters.capitalized(listed) } else { listed }
 }
 
-// Splits off the part of a word that changes: all of it if it has a row, as "sister-in-law" may,
-// and otherwise what follows its last hyphen.
-fn split_word<Row>(word: Str, rows: Map<Text, Row>) -> (Str, Str) {
-  if not word.has('-') or rows.has(key(word)) { return ("", word) }
+fn is_punctuation(c: Char) -> Bool {
+  c is '"' | '\'' | '“' | '”' | '‘' | '’' | '(' | ')' | '*' | '_' | '.' | ',' | ';' | ':' | '!'
+    | '?'
+}
 
-  unicode.split_suffix_where(word, c => c != '-')
+// Returns the punctuation before a word, the word, and the punctuation after it.
+fn split_punctuation(written: Str) -> (Str, Str, Str) {
+  (front, after) = unicode.split_suffix_where(written, is_punctuation)
+  (before, word) = unicode.split_prefix_where(front, is_punctuation)
+  (before, word, after)
+}
+
+// Returns the part of a word that changes, between what comes before and after it. That's all of it
+// if it has a row, as "sister-in-law" may, and otherwise what follows its last hyphen.
+fn split_word<Row>(written: Str, rows: Map<Text, Row>) -> (Str, Str, Str) {
+  if rows.has(key(written)) { return ("", written, "") }
+
+  (before, word, after) = split_punctuation(written)
+  if rows.has(key(word)) { return (before, word, after) }
+
+  (front, last) = unicode.split_suffix_where(word, c => c != '-')
+  (written[..before.size + front.size], last, after)
 }
 
 fn Forms.with_gender(self, word: Str, group: [Animal]) -> Text {
@@ -175,10 +191,15 @@ fn Forms.with_gender(self, word: Str, group: [Animal]) -> Text {
     }
   }
 
-  (prefix, last) = split_word(word, @gendered)
+  (prefix, last, suffix) = split_word(word, @gendered)
   listed = @gendered.get(key(last)) else return word
-  if group.all(animal => animal.pronoun == :she) { return prefix + in_place_of(last, listed.she) }
-  if group.all(animal => animal.pronoun == :he) { return prefix + in_place_of(last, listed.he) }
+  if group.all(animal => animal.pronoun == :she) {
+    return prefix + in_place_of(last, listed.she) + suffix
+  }
+
+  if group.all(animal => animal.pronoun == :he) {
+    return prefix + in_place_of(last, listed.he) + suffix
+  }
 
   word
 }
@@ -186,9 +207,14 @@ fn Forms.with_gender(self, word: Str, group: [Animal]) -> Text {
 fn Forms.plural(self, word: Str) -> Text {
   claim if @plurals.get(key(word)) is some(row) { result == in_place_of(word, row) }
 
-  (prefix, last) = split_word(word, @plurals)
-  prefix
-    + if @plurals.get(key(last)) is some(listed) { in_place_of(last, listed) } else { with_s(last) }
+  (prefix, last, suffix) = split_word(word, @plurals)
+  form = if @plurals.get(key(last)) is some(listed) {
+    in_place_of(last, listed)
+  } else {
+    with_s(last)
+  }
+
+  prefix + form + suffix
 }
 
 // Returns a phrase as far as its main noun: the word before the first "of" or "with", if it has
@@ -235,6 +261,7 @@ pub fn Forms.article(self, phrase: Str) -> Text {
   claim if @articles.get(key(first_word(phrase))) is some(row) { result == row }
 
   if @articles.get(key(first_word(phrase))) is some(listed) { return listed }
+  if @articles.get(key(split_punctuation(first_word(phrase)).1)) is some(listed) { return listed }
 
   (_, from_word) = unicode.split_prefix_where(phrase, c => not letters.is_word_character(c))
   (word, _) = unicode.split_prefix_where(from_word, letters.is_word_character)
