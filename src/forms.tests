@@ -30,6 +30,14 @@ test "a past form never changes, unless a row of one's own says so" {
   expect forms.verb(past) == Pair { one: "{past}s", several: past }
 }
 
+test "the table has the common words that the spelling rules get wrong" {
+  expect after_she("bed sled embed disagreed freed shall ought")
+    == "beds sleds embeds disagreed freed shall ought"
+  expect nouns("Great Pyrenees,wife", [:she, :he]) == "Great Pyrenees,wives"
+  expect built_in().article(each("urinary diet", "Eurasier", "useless")) == "a"
+  expect built_in().article("hourly dose") == "an"
+}
+
 test "a verb that isn't written as it follows \"they\" is refused" {
   expect built_in().verb(each("loves", "is", "has", "doesn't", "be", "warm up", "")) is none
 }
