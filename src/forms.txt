@@ -9,11 +9,14 @@ verb  wasn't      weren't
 verb  has         have
 verb  hasn't      haven't
 verb  doesn't     don't
+verb  beds        bed
+verb  embeds      embed
 verb  focuses     focus
 verb  quizzes     quiz
 verb  stomachs    stomach
 verb  sheds       shed
 verb  shreds      shred
+verb  sleds       sled
 
 # These needn't be marked in a note, since they never change.
 verb  can         can
@@ -25,6 +28,8 @@ verb  may         may
 verb  might       might
 verb  must        must
 verb  mustn't     mustn't
+verb  ought       ought
+verb  shall       shall
 verb  should      should
 verb  shouldn't   shouldn't
 verb  will        will
@@ -45,12 +50,14 @@ verb  brought     brought
 verb  came        came
 verb  caught      caught
 verb  chose       chose
+verb  disagreed   disagreed
 verb  drank       drank
 verb  dug         dug
 verb  fell        fell
 verb  felt        felt
 verb  fought      fought
 verb  found       found
+verb  freed       freed
 verb  gave        gave
 verb  got         got
 verb  grew        grew
@@ -103,6 +110,7 @@ noun  stomach     stomachs
 noun  superhero   superheroes
 noun  thief       thieves
 noun  tooth       teeth
+noun  wife        wives
 noun  wolf        wolves
 noun  woman       women
 noun  balinese    balinese
@@ -115,6 +123,7 @@ noun  koi         koi
 noun  maltese     maltese
 noun  manx        manx
 noun  pekingese   pekingese
+noun  pyrenees    pyrenees
 noun  sheep       sheep
 noun  siamese     siamese
 noun  sphynx      sphynx
@@ -134,8 +143,10 @@ an  honorable
 an  honorary
 an  honourable
 an  hour
+an  hourly
 an  SPCA
 an  XL
+a   Eurasier
 a   European
 a   ewe
 a   once
@@ -146,7 +157,9 @@ a   unique
 a   uniquely
 a   united
 a   universal
+a   urinary
 a   used
 a   useful
+a   useless
 a   usual
 a   usually
