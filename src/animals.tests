@@ -49,3 +49,8 @@ test "each mistake is reported with its line" {
   expect complaint("[A, B]").starts_with("1: a name can't have")
   expect complaint("[All]") == "1: \"All\" has a meaning in notes, so it can't be a name"
 }
+
+test "a blank \"groups\" is no mistake, and a wrong one is pointed out by its own line" {
+  expect complaint("[A]\npronoun: he\ngroups:") == "none"
+  expect complaint("[A]\npronoun: he\ngroups: cats,") == "3: a name needs a letter or a digit"
+}
