@@ -39,12 +39,12 @@ test "each mistake is reported with its line" {
   expect complaint("age: 2") == "1: a detail has to come after its animal's [Name]"
   expect complaint("[A]\nshy") == "2: expected [Name], or a detail such as \"age: 2 years\""
   expect complaint("[A]") == "1: A needs \"pronoun:\" with she, he, they or it"
-  expect complaint("[A]\npronoun: her") == "1: A needs \"pronoun:\" with she, he, they or it"
+  expect complaint("[A]\npronoun: her") == "2: A needs \"pronoun:\" with she, he, they or it"
   expect complaint("[A]\nage: 1\nAGE: 2") == "3: A already has \"age\""
   expect complaint("[A]\nlikes dogs: no")
     == "2: a detail's name is one word, such as good_with_dogs, not \"likes dogs\""
   expect complaint("[A]\npronoun: he\n[a]") == "3: two animals are called a"
-  expect complaint("[A]\npronoun: he\ngroups: a") == "1: a is an animal, not a group"
+  expect complaint("[A]\npronoun: he\ngroups: a") == "3: a is an animal, not a group"
   expect complaint("[]") == "1: a name needs a letter or a digit"
   expect complaint("[A, B]").starts_with("1: a name can't have")
   expect complaint("[All]") == "1: \"All\" has a meaning in notes, so it can't be a name"
@@ -53,4 +53,14 @@ test "each mistake is reported with its line" {
 test "a blank \"groups\" is no mistake, and a wrong one is pointed out by its own line" {
   expect complaint("[A]\npronoun: he\ngroups:") == "none"
   expect complaint("[A]\npronoun: he\ngroups: cats,") == "3: a name needs a letter or a digit"
+}
+
+test "a faulty detail is pointed out by its own line, wherever it stands" {
+  fault =
+    each("pronoun: her", "pronoun:", "groups: b", "groups: all", "groups: (x)", "a b: c", "shy")
+  var lines: List<Text> = ["[B]", "pronoun: he", "[A]", "age: 1", "", "# aside"]
+  if not fault.starts_with("pronoun") { lines.push("pronoun: he") }
+  at = each(3..7)
+  lines.insert(at, fault)
+  expect complaint(lines.join("\n")).starts_with("{at + 1}: ")
 }
