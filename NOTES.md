@@ -26,6 +26,7 @@
 - Names, details' names and the values in conditions match in any case.
 - No animal or group can be called each, all, together or solo, or have `, : ( ) [ ] { } @ | #` in
   its name. A detail's name is one word that begins with a letter, so `$50` is a price.
+- An animal whose `groups` is blank or `unknown` is in no group.
 - A paragraph names an animal before it uses a pronoun, and is printed as one line.
 - Even once a sentence has mentioned its animal, a pronoun becomes a name if the sentence before
   mentioned somebody else whom it fits: an animal on its own that goes by it, or for "they", another

@@ -24,7 +24,15 @@ pub type Roster {
   claim every at, animal in @animals { animal.position == at }
 
 // One `[Name]` line and the details below it.
-type Section { place: Place, name: Text, details: Map<Text, Text> }
+type Section {
+  place: Place,
+  name: Text,
+  details: Map<Text, Text> = Map(),
+  places: Map<Text, Place> = Map(),
+}
+
+// Returns the line of a detail, or of the name if the detail is missing.
+fn Section.place_of(self, key: Str) -> Place { @places.get(key) else @place }
 
 // Notes use these words and characters to say who they're about.
 const reserved_names: List<Text> = ["each", "all", "together", "solo"]
@@ -64,7 +72,7 @@ fn sections(lines: [Line]) -> List<Section> {
   for line in lines {
     if line.text.is_empty() { continue }
     if line.text.strip_prefix("[")?.strip_suffix("]") is some(name) {
-      found.push(Section { place: line.place, name: name.trim(), details: Map() })
+      found.push(Section { place: line.place, name: name.trim() })
       continue
     }
 
@@ -81,6 +89,7 @@ fn sections(lines: [Line]) -> List<Section> {
     }
 
     section.details[key] = value.trim()
+    section.places[key] = line.place
   }
 
   found
@@ -94,7 +103,8 @@ fn Roster.add_animal(edit self, section: Section) {
   }
 
   pronoun = Pronoun.from_name((section.details.get("pronoun") else "").lower_ascii())
-    else fail section.place.mistake("{section.name} needs \"pronoun:\" with she, he, they or it")
+    else fail section.place_of("pronoun")
+      .mistake("{section.name} needs \"pronoun:\" with she, he, they or it")
   animal = Animal { position: @animals.size, name: section.name, pronoun }
   @animals.push(animal)
   @details.push(section.details)
@@ -112,13 +122,12 @@ pub fn parse(file: Str, contents: Str) -> Roster {
 
   animal_names = Set.of(roster.by_name.keys())
   for position, section in all_sections {
-    groups = section.details.get("groups") else continue
+    groups = roster.detail(roster.animals[position], "groups") else continue
+    place = section.place_of("groups")
     for group in source.comma_list(groups) {
-      check_name(group, section.place)
+      check_name(group, place)
       key = unicode.name_key(group)
-      if animal_names.has(key) {
-        fail section.place.mistake("{group} is an animal, not a group")
-      }
+      if animal_names.has(key) { fail place.mistake("{group} is an animal, not a group") }
 
       roster.by_name.get_or_insert(key, []).push(roster.animals[position])
     }
