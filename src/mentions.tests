@@ -270,6 +270,10 @@ test "a name without a mark rules out a pronoun, but never allows one" {
   expect profile("Pip", [`all: Pip pip!`, `Pip: {They} won.`]) == "Pip pip! Pip won."
 }
 
+test "a name is found even with a soft hyphen in it" {
+  expect profile("Luna", ["Luna: \{They} met Mi\u{ad}a. \{They} won."]).ends_with(" Luna won.")
+}
+
 test "a name inside a noun or a choice is a mention, if it's printed" {
   won = `Luna: {They} won.`
   mark = each(`{a fan of Mia}`, `{noun Mia fan}`, `{Mia's pal|pals}`)
