@@ -66,6 +66,13 @@ test "a name is found as whole words, in any case" {
   expect finder.find("Big in Miami, Mr.").is_empty()
 }
 
+test "a character that can't be seen hides no name, wherever it is" {
+  known = animals.parse("f", "[Mia]\npronoun: she").animals
+  (text, at) = ("saw Mia run", each(0..11))
+  unseen = each("\u{ad}", "\u{200b}", "\u{200c}", "\u{200d}", "\u{200e}", "\u{2060}", "\u{feff}")
+  expect NameFinder.new(known).find("{text[..at]}{unseen}{text[at..]}") == known
+}
+
 test "names that begin alike are all found" {
   roster = animals.parse("f", "[Mia]\npronoun: she\n[Mia Bella]\npronoun: they")
   expect NameFinder.new(roster.animals).find("Mia Bella") == roster.animals
