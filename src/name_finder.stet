@@ -8,9 +8,14 @@ type Spelling { words: List<Text>, animal: Animal }
 
 pub type NameFinder { by_first_word: Map<Text, List<Spelling>> }
 
+// Soft hyphens, joiners and the like come along with pasted text.
+fn is_invisible(c: Char) -> Bool {
+  c is '\u{ad}' | '\u{200b}'..='\u{200f}' | '\u{2060}' | '\u{feff}'
+}
+
 // Case is ignored. Taking "honey" for Honey only costs a name where a pronoun would have done.
 fn words(text: Str) -> List<Text> {
-  folded = unicode.name_key(text)
+  folded = unicode.name_key(unicode.split_where(text, is_invisible).join(""))
   unicode
     .split_where(folded, c => not letters.is_word_character(c))
     .filter_map(word => if word.is_empty() { none } else { "{word}" })
