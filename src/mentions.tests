@@ -252,8 +252,9 @@ test "a name keeps its spelling at the start of a sentence" {
 }
 
 test "a contraction is refused, but a closing quote isn't" {
-  expect profile("Luna", [each(`all: {They}'re shy.`, `all: {They}’ll hide.`)])
-    .starts_with("notes:1: a contraction can't be made to agree")
+  expect profile("Luna", [
+    each(`all: {They}'re shy.`, `all: {They}’ll hide.`, `all: {They}'RE SHY.`),
+  ]).starts_with("notes:1: a contraction can't be made to agree")
   expect profile("Luna", [`all: 'Meet {them}', we say.`]) == "'Meet Luna', we say."
 }
 
