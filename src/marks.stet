@@ -1,4 +1,5 @@
 // A note's wording: plain text, and marks in braces that tie a word to particular animals.
+import unicode
 import ./animals { Animal, Roster }
 import ./forms { Forms, Pair }
 import ./letters
@@ -89,7 +90,7 @@ fn parse_mark(inside: Str, begins_note: Bool, vocabulary: Vocabulary, place: Pla
 
 fn starts_with_contraction(text: Str) -> Bool {
   var rest = text
-  rest.next_char() is some('\'' | '’') and rest.next_char() is some('a'..='z')
+  rest.next_char() is some('\'' | '’') and rest.next_char() is some(c) and unicode.is_letter(c)
 }
 
 // A doubled brace stands for itself.
