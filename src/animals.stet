@@ -159,6 +159,9 @@ pub fn Roster.lists_detail(self, key: Str) -> Bool { @details.any(listed => list
 pub fn in_order(animals: [Animal]) -> List<Animal> {
   claim every animal in result { animals.has(animal) }
   claim every animal in animals { result.has(animal) }
+  claim every at in 1..result.size {
+    result[at - 1].position <= result[at].position and result[at - 1] != result[at]
+  }
 
   var ordered = animals.sorted_by(animal => animal.position)
   ordered.dedup()

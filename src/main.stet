@@ -93,6 +93,11 @@ fn main() -> u8 {
   claim never uses Stdout except [io.with_stdout, cli.read, cli.report]
   claim if write_profile failed _ { result != 0 }
 
+  // Nor does it report success for a profile that wasn't printed.
+  claim if result == 0 {
+    after write_profile(_) returned _ { io.with_stdout returned _ }
+  }
+
   options = cli.read<Options>("profile") catch e { return cli.report(e) }
   profile = write_profile(options) catch failure {
     return match failure {
