@@ -73,6 +73,10 @@ test "however a comparison is typed, it means what it seems to or is refused" {
   expect text == meant or text.starts_with("notes:1: ")
 }
 
+test "a note for animals that aren't cats or puppies isn't said of a cat" {
+  expect chosen("if species != cat or puppy").starts_with("notes:1: a condition compares")
+}
+
 test "a value can still have brackets, signs and several words" {
   value = each("lab (mix)", "black and white", "<5 kg", "FIV+", "Pallas's cat")
   expect profile("A", ["all (if kind = {value}): Yes."], "[A]\npronoun: he\nkind: {value}")
