@@ -77,8 +77,16 @@ test "a note for animals that aren't cats or puppies isn't said of a cat" {
   expect chosen("if species != cat or puppy").starts_with("notes:1: a condition compares")
 }
 
+test "a choice of values means what it seems to or is refused" {
+  (sign, meant) = each(("=", "Luna, Mia and Gus"), ("!=", ""))
+  link = each(" or ", " OR ", " nor ", "|", " | ", " || ", "; ", ", ", " and/or ")
+  text = chosen("if species {sign} cat{link}puppy")
+  expect text == meant or text.starts_with("notes:1: ")
+}
+
 test "a value can still have brackets, signs and several words" {
-  value = each("lab (mix)", "black and white", "<5 kg", "FIV+", "Pallas's cat")
+  value =
+    each("lab (mix)", "black and white", "<5 kg", "FIV+", "Pallas's cat", "indoor Labrador mix")
   expect profile("A", ["all (if kind = {value}): Yes."], "[A]\npronoun: he\nkind: {value}")
     == "Yes."
 }
