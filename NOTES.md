@@ -63,7 +63,8 @@
   meets no condition, and `no` and `none` don't meet `if has`.
 - `if` and `if not` refuse any value but yes, no or unknown.
 - A comparison is refused if it has a second sign, as in `==`, if its value is in quotes, or if
-  another option follows it without a comma.
+  another option follows it without a comma. So is a choice of values, by "or", "nor", `|` or `;`.
+  But "black and white" and "black/white" are each one value.
 - A condition on a detail that no animal lists gets a warning. A blank `detail:` line quiets it.
 - A note that applies is refused if a detail that it prints differs within its group.
 - In a noun mark, "of" and "with" match in any case, and a comma or a dash before them is passed

@@ -17,7 +17,8 @@ fn parse_value(written: Str, place: Place) -> Text {
   has_second_sign = value.has('=') or written[0] is '!' | '<' | '>'
   is_quoted = value.char_list()[0] is '"' | '\'' | '“' | '‘'
   runs_on = value.cut('(').0.has(')') or value.contains(" if ") or value.ends_with(" apart")
-  if has_second_sign or is_quoted or runs_on {
+  is_choice = [" or ", " nor ", "/or ", "|", ";"].any(link => value.contains(link))
+  if has_second_sign or is_quoted or runs_on or is_choice {
     fail place.mistake(
       "a condition compares by = or != with one unquoted value, as in (if age != 3, if shy)"
     )
