@@ -57,3 +57,8 @@ test "nor is one that follows a lone carriage return" {
   expect profile("Luna", ["Luna: \{They} \{verb purr}.\rMia: \{They} \{verb need} insulin."])
     == "notes:1: this line has a control character in it"
 }
+
+test "the end of a note isn't lost for beginning with a #" {
+  expect profile("Luna", [`Luna: {They} {verb are} our`, "  #1 cat."])
+    .starts_with("notes:2: this could be a comment")
+}
