@@ -62,3 +62,17 @@ test "the end of a note isn't lost for beginning with a #" {
   expect profile("Luna", [`Luna: {They} {verb are} our`, "  #1 cat."])
     .starts_with("notes:2: this could be a comment")
 }
+
+test "wherever a note is wrapped, it says the same or is refused" {
+  wording = `{They} {verb are} our #1 cat, chip #A12: ask Mia (or $5 @home). #AdoptMe #été`
+  words = wording.words().list()
+  at = each(0..words.size)
+  rest = each(" ", "\t") + words[at..].join(" ")
+  text = profile("Luna", ["Luna: {words[..at].join(" ")}", each(rest, "# aside\n{rest}")])
+  expect text == profile("Luna", ["Luna: {wording}"]) or text.starts_with("notes:")
+}
+
+test "a comment can be indented, or stand straight under a note" {
+  comment = each("#aside", "  # aside", "  ## aside", "  #", "\n  #aside")
+  expect profile("Luna", [`Luna: {They} {verb purr}.`, comment]) == "Luna purrs."
+}
