@@ -50,7 +50,8 @@
   after Dr, Mr, Mrs or Ms, and before a word in lower case.
 - A note that prints nothing, as `{|Adopt both!}` does for one animal, is left out.
 - A note for `each` or for named animals is refused unless it has their name or pronoun as a mark.
-- An indented line under a note is refused if it begins like a note itself, as `Mia:` does.
+- An indented line under a note is refused if it begins like a note itself, as `Mia:` does. So
+  is one that begins with `#` and a letter or digit, as `#1 cat` does, which may not be a comment.
 - A detail in a choice, as in `{$age|$age each}`, is refused, and so is `{$ age}`.
 - A contraction such as `{they}'re` is refused, and so is a verb mark such as `{verb loves}`.
 - A note that seems to have an unmarked singular verb just after its name or `{they}`, as in

@@ -84,12 +84,24 @@ fn begins_like_note(line: Line, roster: Roster) -> Bool {
   true
 }
 
-// Adds each indented line to the note above it.
+// Returns true for a comment such as "#1 cat" or "#AdoptMe".
+fn could_be_wording(comment: Line) -> Bool {
+  comment.text.char_list().get(1) is some(second) and letters.is_word_character(second)
+}
+
+// Adds each indented line to the note above it, and leaves out the comments.
 fn unfolded(lines: [Line], roster: Roster) -> List<Line> {
   var whole = List<Line>()
   for line in lines {
     follows_note = whole.last() is some(above) and not above.text.is_empty()
-    if follows_note and line.is_indented and not line.text.is_empty() {
+    continues_note = follows_note and line.is_indented and not line.text.is_empty()
+    if line.is_comment() {
+      if continues_note and could_be_wording(line) {
+        fail line.place.mistake(
+          "this could be a comment or more of the note, so put a space after the # or join it on"
+        )
+      }
+    } else if continues_note {
       // A stray space before "Mia:" would have her note said of the animal above.
       if begins_like_note(line, roster) {
         fail line.place.mistake("this looks like a new note, so it can't be indented")
@@ -139,7 +151,7 @@ fn keep_leaning_notes_apart(edit paragraph: [Note]) {
 
 pub fn parse(file: Str, contents: Str, vocabulary: Vocabulary) -> List<Note> {
   var notes = List<Note>()
-  whole = unfolded(source.lines(file, contents), vocabulary.roster)
+  whole = unfolded(source.lines_with_comments(file, contents), vocabulary.roster)
   for lines in whole.split_where(line => line.text.is_empty()) {
     start = notes.size
     for line in lines { notes.push(parse_note(line, lines[0].place, vocabulary)) }

@@ -16,25 +16,31 @@ pub fn Place.mistake(self, message: Str) -> Mistake { Mistake { place: self, mes
 // `text` has no space at either end, and single spaces between its words.
 pub data Line { place: Place, text: Text, is_indented: Bool }
 
+pub fn Line.is_comment(self) -> Bool { @text.starts_with("#") }
+
 // An editor may show these as line breaks, though only LF ends a line here.
 fn is_line_break(c: Char) -> Bool { c is '\u{b}'..='\r' | '\u{85}' | '\u{2028}' | '\u{2029}' }
 
-// Returns a file's lines without its comments. Blank lines are kept.
-pub fn lines(file: Str, contents: Str) -> List<Line> {
+pub fn lines_with_comments(file: Str, contents: Str) -> List<Line> {
   var kept = List<Line>()
   for index, written in contents.lines() {
     place = Place { file, line: index + 1 }
     text = unicode.words(written).join(" ")
+    line = Line { place, text, is_indented: written.char_list().first()?.is_space() else false }
     hides_line = unicode.trim(written).char_list().any(is_line_break)
-    if text.starts_with("#") and not hides_line { continue }
-    if hides_line or text.has_controls() {
+    if hides_line or (text.has_controls() and not line.is_comment()) {
       fail place.mistake("this line has a control character in it")
     }
 
-    kept.push(Line { place, text, is_indented: written.char_list().first()?.is_space() else false })
+    kept.push(line)
   }
 
   kept
+}
+
+// Returns a file's lines without its comments. Blank lines are kept.
+pub fn lines(file: Str, contents: Str) -> List<Line> {
+  lines_with_comments(file, contents).filter(line => not line.is_comment())
 }
 
 // Returns the items of a list such as "Luna, Mia".
