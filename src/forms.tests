@@ -114,6 +114,8 @@ test "nor does it hide a row" {
   expect forms.article(`"X-ray" fan`) == "an"
 }
 
+expect nouns("HUSKY,LAB MIX", [:she, :he]) == "HUSKIES,LAB MIXES"
+
 test "a gendered word is used only if it fits every animal" {
   expect nouns("big sibling,Kid", [:she]) == "big sister,Girl"
   expect nouns("sibling", [:he, :he]) == "brothers"
