@@ -116,6 +116,16 @@ test "nor does it hide a row" {
 
 expect nouns("HUSKY,LAB MIX", [:she, :he]) == "HUSKIES,LAB MIXES"
 
+test "a noun in capitals is spelled as it is in lower case" {
+  word = each("cat", "puppy", "boy", "boss", "fox", "lynx", "topaz", "finch", "lush", "lab-mix")
+  pair: List<Pronoun> = [:she, :he]
+  expect nouns(word.upper_ascii(), pair).lower_ascii() == nouns(word, pair)
+}
+
+test "an abbreviation just takes an s" {
+  expect nouns("DSH,GSD,APBT", [:she, :he]) == "DSHs,GSDs,APBTs"
+}
+
 test "a gendered word is used only if it fits every animal" {
   expect nouns("big sibling,Kid", [:she]) == "big sister,Girl"
   expect nouns("sibling", [:he, :he]) == "brothers"
