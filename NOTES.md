@@ -70,6 +70,8 @@
 - A note that applies is refused if a detail that it prints differs within its group.
 - In a noun mark, "of" and "with" match in any case, and a comma or a dash before them is passed
   over: "cats, with three legs". So is punctuation around the main noun: `{a "mouse"}` gives "mice".
+- A noun in capitals gives "HUSKIES" and "MIXES", but a plain s stays small, as in "APBTs". One with
+  no vowel is taken for an abbreviation: "DSHs".
 - A gendered noun goes by the animals' pronouns, and stays neutral unless they're all she or all he.
 - Files are UTF-8. Runs of spaces count as one, and control characters are refused. So is a line
   break other than LF or CR LF, even in a comment.

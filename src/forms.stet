@@ -125,6 +125,16 @@ fn with_s(word: Str) -> Text {
   if is_hissed { "{word}es" } else { "{word}s" }
 }
 
+// Like `with_s`, for a noun that may be in capitals. One with no vowel is an abbreviation, as "DSH"
+// is.
+fn regular_plural(noun: Str) -> Text {
+  lower = noun.lower_ascii()
+  is_in_capitals = noun == noun.upper_ascii() and lower.bytes.any(c => is_vowel(c) or c == 'y')
+  if is_in_capitals and with_s(lower) != "{lower}s" { return with_s(lower).upper_ascii() }
+
+  with_s(noun)
+}
+
 // Takes a verb as it follows "they". Returns none for what seems to be some other form, such as
 // "loves", rather than make "loveses" of it.
 pub fn Forms.verb(self, written: Str) -> Pair? {
@@ -211,7 +221,7 @@ fn Forms.plural(self, word: Str) -> Text {
   form = if @plurals.get(key(last)) is some(listed) {
     in_place_of(last, listed)
   } else {
-    with_s(last)
+    regular_plural(last)
   }
 
   prefix + form + suffix
