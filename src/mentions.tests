@@ -111,6 +111,13 @@ test "a list of names is a group" {
     == "Gus sits and watches Otis. Luna and Mia love their tree."
 }
 
+test "so is a list in a detail, a noun or a choice" {
+  file = two_pairs.replace("groups: sisters", "groups: sisters\nfriends: Gus and Otis")
+  mark = each(`{$friends}`, `{a fan of Gus and Otis}`, `{nobody|Gus and Otis}`)
+  lines = ["all: We saw {mark}.", `sisters: {They} {verb love} {their} tree.`]
+  expect profile("sisters", lines, file).ends_with(" love Luna and Mia's tree.")
+}
+
 test "a group and a member who goes by \"they\" count against each other" {
   expect profile("Pip", [`Gus, Pip: {They} hid.`, `Pip: {They} ate {their} dinner.`])
     == "Gus and Pip hid. Pip ate Pip's dinner."
