@@ -7,6 +7,23 @@
   twice a day.` give "Luna takes insulin. Mia takes fish oil. Luna gets it twice a day. Mia gets it
   twice a day.", which can be misread. The writer has to put both sentences in one note. The same
   goes for a note with "it" that applies when the one above it doesn't.
+- **Should a note with an unmarked "she", "he", "her" or "his" be kept apart, as one with "it" is?**
+  Today that's the writer's job. `{They} {verb love} her ball.`, said of Luna and of Mia, gives "Luna
+  and Mia love her ball." Joining can also change what comes before `all: She needs insulin.`
+- **Should a note be joined only if it has a verb mark?** Today an unmarked verb is only noticed just
+  after its subject, so `each: Is {name} shy?` gives "Is Luna and Mia shy?" The other way would also
+  stop the joining of "{They} came from farms." Nor is an unmarked verb refused: `{They} is shy.` can
+  give "They is shy."
+- **Is a group's name without a mark a mention?** Today it isn't, so "Gus and Otis met the sisters.
+  They hiss." is printed, and meant of Gus and Otis. If it were, a group called "litter" or "cats"
+  would turn pronouns into names around "litter box" or "good with cats".
+- **Should a verb's subject be looked for in more places?** Today a verb goes with its own tie, so
+  `{They} and {name@Mia} {verb play}` gives "Luna and Mia plays" unless it's `{verb play@Luna, Mia}`.
+  And only forms of be, do and have look ahead, so `Here {verb come} {they}` can give "Here comes
+  they". The other way is to guess from the order of the words, or to refuse such notes.
+- **Should `if species != cat and dog` be refused?** Today it compares with the one value "cat and
+  dog", as "black and white" needs, and so it's true of a cat. The same goes for "cat/dog" and for a
+  misspelled value. The other way is a warning for any value that no animal has.
 
 ## Rules that must always hold
 

@@ -124,23 +124,28 @@ sentence. They hold for every input, but don't rule out a crash.
   pronoun or could be taken in by a "they". Otherwise the names are printed. Once the sentence has
   mentioned its animals, less counts from the one before: another animal on its own that goes by the
   pronoun, or for "they" another group, unless both are groups and share an animal. Once a sentence
-  has mentioned two of a group, "they" stands for nobody whom it hasn't. `{themselves}` is outside
-  these rules. Only tested are finding unmarked names and the ends of sentences, that a pronoun
-  doesn't point ahead, and that a pronoun is printed at all where it may be.
+  has mentioned two of a group, "they" stands for nobody whom it hasn't. Nor does it stand for a
+  group if its sentence, or the one that it refers back to, mentions two members singly and leaves
+  out a third. A list of names never allows a pronoun. `{themselves}` is outside these rules. Only
+  tested are finding unmarked names, lists of names and the ends of sentences, that a pronoun doesn't
+  point ahead, and that a pronoun is printed at all where it may be.
 - **Verbs.** The plural is printed for several animals, and the singular for one that goes by she, he
   or it. For one that goes by "they", the verb agrees with every word that could be its subject.
   That's a `{they}`, name or noun mark just before it, or a question's `{they}` just after it, or else
-  each such mark or unmarked name earlier in the sentence. With none of those it's singular. An
-  unmarked noun, as in "this cat", isn't seen.
+  each such mark or unmarked name earlier in the sentence. With none of those it's singular, and so
+  it is after words that are found to be a possible subject, as in "a cat who purrs". Finding those
+  words, and which verbs can open a question, are only tested.
 - **The table.** Every row of a file is kept, unless a later one for the same word replaces it. A
   verb, a main noun or an article's first word that has a row gets that row's form, apart from a
   capital, and its mark prints the form that it got. Only tested are reading a verb out of its mark,
   finding the main noun, matching words in any case or by a part, and the regular spelling rules.
-- **Mistakes.** If one is found, none of the profile is printed, and the exit code isn't 0. Finding
-  the mistakes in a file, numbering its lines and wording the messages are only tested.
+- **Mistakes.** If one is found, none of the profile is printed, and the exit code isn't 0. Nor
+  is it 0 if printing the profile fails. Finding the mistakes in a file, numbering its lines and
+  wording the messages are only tested.
 
-Spelling the pronouns and the lists of names, and putting the sentences together in paragraphs, are
-only tested too. The tests in src/prose.tests write profiles from generated notes and read them back,
-to see that a reader learns just what the notes say. They draw on all four pronouns, every heading
-and kind of condition, details, `(apart)`, unmarked names, tied nouns and second clauses. The program
-doesn't know English beyond its marks, so it prints unmarked words as they were written.
+Spelling the pronouns and the lists of names, leaving out a note that prints nothing, and putting the
+sentences together in paragraphs are only tested too. The tests in src/prose.tests write profiles
+from generated notes and read them back, to see that a reader learns just what the notes say. They
+draw on all four pronouns, every heading and kind of condition, details, `(apart)`, unmarked names,
+tied nouns and second clauses. The program doesn't know English beyond its marks, so it prints
+unmarked words as they were written.
