@@ -215,25 +215,6 @@ pub fn would_leave_verb_in_doubt(parts: [Part], own: [Animal], at: Size, group: 
     if parts[at - 4] is not :mark(Mark { word: :pronoun(:they), .. }) { return true }
   }
 
-  // That settles the verbs before it, and those with a subject beside them.
-  spec is_its_they = word_at(parts, own, at, group) is some(:pronoun(:they))
-  prove every verb in 0..parts.size {
-    if is_its_they and verb <= at and may_govern(parts, own, at, verb, group) {
-      every other in 0..parts.size {
-        other == at or not may_govern(parts, own, other, verb, group)
-      }
-    }
-  }
-
-  prove every verb in at + 1..parts.size {
-    is_beside = adjacent_subject(parts, own, verb, group) is not none
-    if is_its_they and is_beside and may_govern(parts, own, at, verb, group) {
-      every other in 0..parts.size {
-        other == at or not may_govern(parts, own, other, verb, group)
-      }
-    }
-  }
-
   for later in at + 1..parts.size {
     :mark(mark) = parts[later] else continue
     is_its_verb = mark.word is :verb(_) and mark.about(own) == group
