@@ -167,18 +167,29 @@ fn facts_in(sentence: Planned) -> List<Fact> {
 
 fn has_it(step: Step) -> Bool { line(step).contains("} it") }
 
+fn is_each(step: Step) -> Bool { step is :note(Heading { who: :each, .. }, _) }
+
 // Returns each paragraph's sentences, as they'd be if none were joined.
 fn plan(steps: [Step], featured: [Pet]) -> List<List<Planned>> {
   steps.split_where(step => step == :paragraph).map(notes => {
-    var planned = List<Planned>()
+    var planned = List<Planned>(), chain = List<Planned>()
     for at, step in notes {
       :note(heading, wording) = step else continue
       is_free = heading.who is :each | :named(_)
         and not heading.is_apart
         and not notes[at..].first_items(2).any(has_it)
       for own in said_of(heading, featured) {
-        planned.push(Planned { own, wording, can_join: is_free and own.size == 1 })
+        chain.push(Planned { own, wording, can_join: is_free and own.size == 1 })
       }
+
+      goes_on = is_each(step) and notes.get(at + 1) is some(next) and is_each(next) and has_it(next)
+      if goes_on { continue }
+
+      for pet in Pet.all {
+        planned.append(chain.filter(sentence => sentence.own[0] == pet))
+      }
+
+      chain.clear()
     }
 
     planned
@@ -341,6 +352,15 @@ fn read_paragraph(paragraph: Str) -> List<List<Fact>> {
   paragraph.trim_suffix(".").split('.').map(sentence => reader.read_sentence(sentence))
 }
 
+// Returns true if `above` hasn't been said of anyone by the time that `step` is.
+fn comes_too_soon(step: Step, above: Step, featured: [Pet]) -> Bool {
+  (:note(lower, _), :note(upper, _)) = (step, above) else return false
+  [first, ..] = said_of(upper, featured) else return true
+  is_each(step)
+    and is_each(above)
+    and said_of(lower, featured).any(own => Int(own[0]) < Int(first[0]))
+}
+
 fn check_read_back(steps: [Step], featured: [Pet] = Pet.all) {
   text = printed(steps, featured)
   if steps.find_where(step => is_faulty(step, featured)) is some(at) {
@@ -353,9 +373,10 @@ fn check_read_back(steps: [Step], featured: [Pet] = Pet.all) {
   noted = planned.map(paragraph => paragraph.map(facts_in))
   expect all_facts(understood) == all_facts(noted)
 
-  // An "it" has no meaning to keep if the note above is left out, which NOTES.md asks about.
+  // An "it" that comes too soon has no meaning to keep. Matching the conditions is the writer's
+  // job.
   has_stray_it = any at in 1..steps.size {
-    has_it(steps[at]) and steps[at - 1] is :note(above, _) and said_of(above, featured).is_empty()
+    has_it(steps[at]) and comes_too_soon(steps[at], steps[at - 1], featured)
   }
 
   if not has_stray_it {
@@ -454,6 +475,28 @@ test "the same holds for any four notes about two animals, some with \"it\"" {
   }
 
   check_read_back([each(steps), each(steps), each(steps), each(steps)])
+}
+
+test "the same holds for chains of each notes, whichever animals each link applies to" (
+  links: List<(Limit?, Deed?)>,
+  featured: Party,
+) {
+  steps = links.map(((limit, deed)) => {
+    Step.note(Heading { who: :each, limits: [limit, none] }, Wording { deed: deed else :enjoy_it })
+  })
+
+  check_read_back(steps)
+  check_read_back(steps, members(featured))
+}
+
+test "the same holds whatever comes before, after or in the middle of a chain" {
+  set_time_limit(120s)
+  var steps: List<Step> = [:paragraph]
+  for who in [Who.each, :named(:one(:luna))] {
+    for deed in [Deed.eat_food, :enjoy_it] { steps.push(:note(Heading { who }, Wording { deed })) }
+  }
+
+  check_read_back([each(steps), each(steps), each(steps), each(steps)], [:luna, :mia, :gus])
 }
 
 test "damaged notes are written or refused, without a panic" (position: u16, new_byte: u8?) {
