@@ -2,11 +2,6 @@
 
 ## Open questions
 
-- **Should an `each` note with "it" be paired with the one above, animal by animal?** Today both stay
-  in their places. So `each: {They} {verb take} {$medication}.` and then `each: {They} {verb get} it
-  twice a day.` give "Luna takes insulin. Mia takes fish oil. Luna gets it twice a day. Mia gets it
-  twice a day.", which can be misread. The writer has to put both sentences in one note. The same
-  goes for a note with "it" that applies when the one above it doesn't.
 - **Should a note with an unmarked "she", "he", "her" or "his" be kept apart, as one with "it" is?**
   Today that's the writer's job. `{They} {verb love} her ball.`, said of Luna and of Mia, gives "Luna
   and Mia love her ball." Joining can also change what comes before `all: She needs insulin.`
@@ -34,8 +29,12 @@
 4. A verb agrees with its subject as that's printed: "Pip is", but "they are".
 5. A form that I put in the table is the form that's printed.
 6. A mistake in my files is pointed out by its line, and no half-right profile is printed.
-7. A note that's kept apart is never joined, and stays in its place.
+7. A note that's kept apart is never joined, and stays in its place, except as rule 9 moves it.
 8. A profile never prints a detail that isn't known.
+9. Nothing about another animal is put between an animal's `each` note and the `each` note that leans
+   on it.
+10. Saying notes animal by animal loses nothing, makes nothing up, and keeps each animal's own notes
+    in their order.
 
 ## Other rules
 

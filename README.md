@@ -79,10 +79,16 @@ If joining would change the meaning, write `4 kg{| each}`, or keep the note apar
 A note that's kept apart is never joined, and stays in its place. A note with the word "it" or
 "them" outside its marks ("it's" counts) is kept apart without your asking, and so is the note
 written just above it in its paragraph. Other ways of leaning on an earlier note, such as "the
-pills" or an "it" from two notes up, aren't noticed. An `each` note is said of every animal before
-the next note begins, so there the sentence with "it" still belongs in the same note:
+pills" or an "it" from two notes up, aren't noticed.
 
-    each: {They} {verb take} {$medication}. {They} {verb get} it twice a day.
+Where an `each` note leans on an `each` note just above it, both are said of one animal before the
+next, and so is a longer chain:
+
+    each: {They} {verb take} {$medication}.
+    each: {They} {verb get} it twice a day.
+
+That gives "Luna takes insulin. She gets it twice a day. Mia takes fish oil. She gets it twice a
+day." An animal gets just the notes that apply to it, so it's up to you to match their conditions.
 
 ## Irregular forms
 
@@ -107,9 +113,12 @@ The proofs begin once the files are read into animals, notes and marks, and end 
 sentence. They hold for every input, but don't rule out a crash.
 
 - **Which notes apply.** A note is said of just the animals that its heading and conditions pick,
-  no more often than it applies, and in the order that the notes were written. Each kind of condition
-  means what NOTES.md and this page say, a missing detail meets none, and no animal meets both a
-  condition and its opposite. Finding the animals that a name or `--for` stands for is only tested.
+  and no more often than it applies. Each kind of condition means what NOTES.md and this page say, a
+  missing detail meets none, and no animal meets both a condition and its opposite. Finding the
+  animals that a name or `--for` stands for is only tested.
+- **Their order.** Before any are joined, the notes are in the order that they were written, except
+  that a chain of `each` notes goes animal by animal. Each animal's own notes keep their order, and
+  nothing said of another animal comes between two of its notes in a chain.
 - **Details.** A detail that's blank or `unknown` counts as missing. A mark is filled in with the
   value that every one of its animals has, and nothing else in the note changes. If there's no such
   value, the note is refused by its line. Where a detail's name ends in a mark is only tested.

@@ -20,7 +20,8 @@ pub data Note {
   paragraph: Place,
   who: Who,
   conditions: List<Condition>,
-  is_apart: Bool,  // never to be joined with a companion's
+  is_apart: Bool,       // never to be joined with a companion's
+  leans: Bool = false,  // on the note just above it in its paragraph
   parts: List<Part>,
 }
 
@@ -127,25 +128,37 @@ fn leans_on_note_above(parts: [Part]) -> Bool {
 
 // Joining either of two such notes could put another sentence before the "it".
 fn keep_leaning_notes_apart(edit paragraph: [Note]) {
-  // Just those notes and the ones above them are newly kept apart, and nothing else changes.
+  // Just those notes and the ones above them are newly kept apart, and nothing else changes but
+  // `leans`.
   spec written = old paragraph
   claim every at, note in written {
+    leans = leans_on_note_above(note.parts)
     is_leaned_on = at + 1 < written.size and leans_on_note_above(written[at + 1].parts)
-    paragraph[at]
-      == Note { ..note, is_apart: note.is_apart or leans_on_note_above(note.parts) or is_leaned_on }
+    paragraph[at] == Note {
+      ..note,
+      is_apart: note.is_apart or leans or is_leaned_on,
+      leans: note.leans or (leans and at > 0),
+    }
   }
 
   for at in 0..paragraph.size {
     invariant every done, note in written {
       leans = done < at and leans_on_note_above(note.parts)
       is_leaned_on = done + 1 < at and leans_on_note_above(written[done + 1].parts)
-      paragraph[done] == Note { ..note, is_apart: note.is_apart or leans or is_leaned_on }
+      paragraph[done] == Note {
+        ..note,
+        is_apart: note.is_apart or leans or is_leaned_on,
+        leans: note.leans or (leans and done > 0),
+      }
     }
 
     if not leans_on_note_above(paragraph[at].parts) { continue }
 
     paragraph[at].is_apart = true
-    if at > 0 { paragraph[at - 1].is_apart = true }
+    if at > 0 {
+      paragraph[at].leans = true
+      paragraph[at - 1].is_apart = true
+    }
   }
 }
 

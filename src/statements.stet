@@ -5,7 +5,13 @@ import ./marks { Part }
 import ./notes { Note, Who }
 import ./source { Mistake, Place }
 
-pub data Statement { animals: List<Animal>, parts: List<Part>, paragraph: Place, is_apart: Bool }
+pub data Statement {
+  animals: List<Animal>,
+  parts: List<Part>,
+  origin: Size,  // its note's index, among the notes of all the files
+  paragraph: Place,
+  is_apart: Bool,
+}
 
 // Returns true if a note that's headed by `who` is said of `subject` in a profile of `featured`.
 spec fn speaks_of(who: Who, featured: [Animal], subject: [Animal]) -> Bool {
@@ -97,7 +103,7 @@ spec fn times_said(note: Note, featured: [Animal], roster: Roster) -> Int {
   }
 }
 
-fn statements_of(note: Note, featured: [Animal], roster: Roster) -> List<Statement> {
+fn statements_of(note: Note, origin: Size, featured: [Animal], roster: Roster) -> List<Statement> {
   claim if succeeds {
     every statement in result {
       applies(note, statement.animals, featured, roster) and statement.comes_from(note, roster)
@@ -108,6 +114,10 @@ fn statements_of(note: Note, featured: [Animal], roster: Roster) -> List<Stateme
     every subject: List<Animal> {
       if applies(note, subject, featured, roster) { is_said(note, subject, result, roster) }
     }
+  }
+
+  claim if succeeds {
+    every statement in result { statement.origin == origin }
   }
 
   claim if succeeds { result.size == times_said(note, featured, roster) }
@@ -133,6 +143,7 @@ fn statements_of(note: Note, featured: [Animal], roster: Roster) -> List<Stateme
     said.push(Statement {
       animals: subject,
       parts,
+      origin,
       paragraph: note.paragraph,
       is_apart: note.is_apart,
     })
@@ -141,24 +152,94 @@ fn statements_of(note: Note, featured: [Animal], roster: Roster) -> List<Stateme
   said
 }
 
-pub fn select(all_notes: [Note], featured: [Animal], roster: Roster) -> List<Statement> {
+spec fn says_what_applies(
+  said: [Statement],
+  all_notes: [Note],
+  featured: [Animal],
+  roster: Roster,
+) -> Bool {
   // Every statement comes from a note that applies to its animals.
-  claim if succeeds {
-    every statement in result {
-      any note in all_notes {
-        applies(note, statement.animals, featured, roster) and statement.comes_from(note, roster)
+  is_true = every statement in said {
+    all_notes.get(statement.origin) is some(note)
+      and applies(note, statement.animals, featured, roster)
+      and statement.comes_from(note, roster)
+  }
+
+  // Every note is said of everyone it applies to, and no more often than that.
+  is_complete = every at, note in all_notes {
+    every subject: List<Animal> {
+      if applies(note, subject, featured, roster) {
+        any statement in said { statement.origin == at and statement.animals == subject }
       }
     }
   }
 
-  // Every note is said of everyone it applies to.
-  claim if succeeds {
-    every note in all_notes {
-      every subject: List<Animal> {
-        if applies(note, subject, featured, roster) { is_said(note, subject, result, roster) }
-      }
+  has_no_extras = every at, note in all_notes {
+    said.count(statement => statement.origin == at) == times_said(note, featured, roster)
+  }
+
+  is_true and is_complete and has_no_extras
+}
+
+fn note_by_note(all_notes: [Note], featured: [Animal], roster: Roster) -> List<Statement> {
+  claim if succeeds { says_what_applies(result, all_notes, featured, roster) }
+  claim if fails Mistake(mistake) {
+    any note in all_notes {
+      mistake.place == note.place and is_at_fault(note, featured, roster)
     }
   }
+
+  var said = List<Statement>()
+  for at, note in all_notes {
+    invariant says_what_applies(said, all_notes[..at], featured, roster)
+
+    said.append(statements_of(note, at, featured, roster))
+  }
+
+  said
+}
+
+// A chain is an `each` note and the `each` notes that follow it, each leaning on the one before.
+fn continues_chain(note: Note, above: Note) -> Bool {
+  note.leans and note.who is :each and above.who is :each
+}
+
+spec fn are_chained(all_notes: [Note], first: Int, last: Int) -> Bool {
+  0 <= first <= last < all_notes.size and every at in first + 1..last + 1 {
+    all_notes[at].leans and all_notes[at].who == :each and all_notes[at - 1].who == :each
+  }
+}
+
+// Returns true if the starts never go down, and two notes share one just if they're in one chain.
+spec fn are_chain_starts(starts: [Size], all_notes: [Note]) -> Bool {
+  every last in 0..starts.size {
+    every first in 0..last {
+      starts[first] <= starts[last]
+        and (starts[first] == starts[last]) == are_chained(all_notes, first, last)
+    }
+  }
+}
+
+// Returns, for each note, the index of the one that begins its chain, or else its own.
+fn chain_starts(all_notes: [Note]) -> List<Size> {
+  claim result.size == all_notes.size
+  claim are_chain_starts(result, all_notes)
+
+  var starts = List<Size>()
+  for at, note in all_notes {
+    invariant starts.size == at and are_chain_starts(starts, all_notes)
+    invariant every start in starts { start < at }
+
+    starts.push(
+      if at > 0 and continues_chain(note, all_notes[at - 1]) { starts[at - 1] } else { at }
+    )
+  }
+
+  starts
+}
+
+pub fn select(all_notes: [Note], featured: [Animal], roster: Roster) -> List<Statement> {
+  claim if succeeds { says_what_applies(result, all_notes, featured, roster) }
 
   // Nothing is said that's only about animals outside the profile.
   claim if succeeds and featured.size > 0 {
@@ -167,13 +248,33 @@ pub fn select(all_notes: [Note], featured: [Animal], roster: Roster) -> List<Sta
     }
   }
 
-  // The notes are said in the order that they were written, and no more often than they apply.
-  spec counts = all_notes.map(note => times_said(note, featured, roster))
-  claim if succeeds { result.size == counts.sum() }
+  // The notes are said in the order that they were written, except that a chain is finished for one
+  // animal before it's begun for the next. So each animal's own notes keep their order.
   claim if succeeds {
-    every at, note in all_notes {
-      every place in counts[..at].sum()..counts[..at + 1].sum() {
-        0 <= place < result.size and result[place].comes_from(note, roster)
+    every at, later in result {
+      every earlier in result[..at] {
+        if earlier.origin > later.origin {
+          are_chained(all_notes, later.origin, earlier.origin)
+            and earlier.animals is [a]
+            and later.animals is [b]
+            and a.position < b.position
+        }
+      }
+    }
+  }
+
+  // Nothing about another animal comes between an animal's `each` note and one that leans on it.
+  claim if succeeds {
+    every from, first in result {
+      every to, last in result {
+        if from < to
+            and first.animals == last.animals
+            and first.origin < last.origin
+            and are_chained(all_notes, first.origin, last.origin) {
+          every at in from..to {
+            result[at].animals is [one] and first.animals is [own] and one.position == own.position
+          }
+        }
       }
     }
   }
@@ -185,23 +286,10 @@ pub fn select(all_notes: [Note], featured: [Animal], roster: Roster) -> List<Sta
     }
   }
 
-  var selected = List<Statement>()
-  for at, note in all_notes {
-    invariant selected.size == counts[..at].sum()
-    invariant every done in 0..at {
-      every place in counts[..done].sum()..counts[..done + 1].sum() {
-        0 <= place < selected.size and selected[place].comes_from(all_notes[done], roster)
-      }
-    }
-
-    invariant every done in all_notes[..at] {
-      every subject: List<Animal> {
-        if applies(done, subject, featured, roster) { is_said(done, subject, selected, roster) }
-      }
-    }
-
-    selected.append(statements_of(note, featured, roster))
-  }
-
-  selected
+  starts = chain_starts(all_notes)
+  var said = note_by_note(all_notes, featured, roster)
+  said.sort_by(
+    statement => (starts[statement.origin], statement.animals[0].position, statement.origin)
+  )
+  said
 }
