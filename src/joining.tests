@@ -125,3 +125,22 @@ test "the note above is the one written there, whoever either is about" {
   expect profile("sisters", [mice, "", `all: We saw it.`])
     == "Luna and Mia chased mice.\n\nWe saw it."
 }
+
+test "a note with an unmarked \"her\" is treated like one with \"it\"" {
+  expect profile("sisters", [
+    `Luna: {They} {verb love} her ball.`,
+    `Mia: {They} {verb love} her ball.`,
+    "",
+    `each: {They} {verb are} tidy.`,
+    `each: {They} {verb wash} HERSELF daily.`,
+    "",
+    `each: {They} {verb like} the heat here.`,
+  ]).lines()
+    == [
+      "Luna loves her ball. Mia loves her ball.",
+      "",
+      "Luna is tidy. She washes HERSELF daily. Mia is tidy. She washes HERSELF daily.",
+      "",
+      "Luna and Mia like the heat here.",
+    ]
+}
