@@ -1,3 +1,4 @@
+import ./animals { Pronoun }
 import ./shelter { profile }
 
 test "a stock sentence is said once for all the animals whose details match" {
@@ -106,12 +107,12 @@ test "the note just above one with \"them\" isn't moved away from it" {
     ]
 }
 
-test "only the whole word \"it\" or \"them\", outside a mark, keeps a note apart" {
+test "\"it\" or \"them\" keeps a note apart only as a whole word, outside a mark" {
   for leaning in ["It", "(them)", "if it's up", "if IT’S up", "to them.", "all\n  of it"] {
     expect profile("sisters", ["each: \{They} \{verb ran} {leaning}"]).starts_with("Luna ran")
   }
 
-  for other in ["its", "a bit", "items", "themes", "anthem", "ité", `{it|them}`, `{them@Gus}`] {
+  for other in ["a bit", "items", "themes", "anthem", "ité", `{it|them}`, `{them@Gus}`] {
     expect profile("sisters", ["each: \{They} \{verb ran} {other}"]).starts_with("Luna and Mia ran")
   }
 }
@@ -143,4 +144,20 @@ test "a note with an unmarked \"her\" is treated like one with \"it\"" {
       "",
       "Luna and Mia like the heat here.",
     ]
+}
+
+test "so is one with any form of any pronoun that only fits one animal" {
+  pronoun = each(Pronoun.all.filter(other => other != :they))
+  form =
+    each(pronoun.subject, pronoun.object, pronoun.determiner, pronoun.possessive, pronoun.reflexive)
+  hid = `each: {name} hid.`
+  for word in ["{form}", form.upper_ascii(), "({form})", "{form}’s"] {
+    expect profile("sisters", [hid, "each: \{name} \{verb ran} {word}."])
+      == "Luna hid. Luna ran {word}. Mia hid. Mia ran {word}."
+  }
+
+  for word in ["{form.cut(' ').0}p", "w{form}"] {
+    expect profile("sisters", [hid, "each: \{name} \{verb ran} {word}."])
+      == "Luna and Mia hid. Luna and Mia ran {word}."
+  }
 }
