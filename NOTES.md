@@ -2,9 +2,6 @@
 
 ## Open questions
 
-- **Should a note with an unmarked "she", "he", "her" or "his" be kept apart, as one with "it" is?**
-  Today that's the writer's job. `{They} {verb love} her ball.`, said of Luna and of Mia, gives "Luna
-  and Mia love her ball." Joining can also change what comes before `all: She needs insulin.`
 - **Should a note be joined only if it has a verb mark?** Today an unmarked verb is only noticed just
   after its subject, so `each: Is {name} shy?` gives "Is Luna and Mia shy?" The other way would also
   stop the joining of "{They} came from farms." Nor is an unmarked verb refused: `{They} is shy.` can
@@ -72,8 +69,8 @@
 - A contraction such as `{they}'re` is refused, and so is a verb mark such as `{verb loves}`.
 - A note that seems to have an unmarked singular verb just after its name or `{they}`, as in
   `{name} really loves string`, isn't joined.
-- "It" and "them" match in any case, and keep the note above apart even if this profile leaves out
-  the note that has them.
+- "It", "her" and the other words that lean match in any case. They keep the note above apart, and
+  link a chain, even if this profile leaves out the note that has them.
 - Notes for `all`, `together` and `solo` are never joined. A note that could be joined, and is said
   twice of one animal, is printed once.
 - A condition on a group has to hold for every member. A detail that's missing, blank or `unknown`

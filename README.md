@@ -76,10 +76,11 @@ If joining would change the meaning, write `4 kg{| each}`, or keep the note apar
 
     each (apart): {They} {verb need} a room of {their} own.
 
-A note that's kept apart is never joined, and stays in its place. A note with the word "it" or
-"them" outside its marks ("it's" counts) is kept apart without your asking, and so is the note
-written just above it in its paragraph. Other ways of leaning on an earlier note, such as "the
-pills" or an "it" from two notes up, aren't noticed.
+A note that's kept apart is never joined, and stays in its place. A note leans on the one written just
+above it in its paragraph if it has any of these words outside its marks: it, its, itself, them, she,
+her, hers, herself, he, him, his or himself ("it's" counts). Both notes are then kept apart without
+your asking. Other ways of leaning on an earlier note, such as "the pills" or an "it" from two notes
+up, aren't noticed.
 
 Where an `each` note leans on an `each` note just above it, both are said of one animal before the
 next, and so is a longer chain:
@@ -125,8 +126,8 @@ sentence. They hold for every input, but don't rule out a crash.
 - **Joining** gives no animal a sentence that no note says of it, and takes none away. A joined
   sentence names only animals that it was said of one by one, in notes that aren't kept apart, and all
   such matches are joined. A note that's kept apart is left as it was, in its place. One that's found
-  to have "it" or "them" is kept apart, with the one above. Spotting those words, `(apart)` and
-  unmarked verbs is only tested.
+  to have a word such as "it" or "her" is kept apart, with the one above. Spotting those words,
+  `(apart)` and unmarked verbs is only tested.
 - **Pronouns.** Every name, pronoun and noun mark counts as a mention, and so does every name that's
   found without a mark. A pronoun is printed only if its animals were mentioned by a name or pronoun
   mark, earlier in its sentence or in the one before, and nobody else mentioned there goes by that

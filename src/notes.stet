@@ -117,12 +117,16 @@ fn unfolded(lines: [Line], roster: Roster) -> List<Line> {
   whole
 }
 
+const leaning_words: List<Text> = [
+  "it", "its", "itself", "them", "she", "her", "hers", "herself", "he", "him", "his", "himself",
+]
+
 // Returns true for wording like "{They} {verb get} it twice a day", which needs the note above.
 fn leans_on_note_above(parts: [Part]) -> Bool {
   parts.any(part => {
     :plain(text) = part else return false
     words = unicode.split_where(text, c => not letters.is_word_character(c))
-    words.any(word => word.equals_no_case_ascii("it") or word.equals_no_case_ascii("them"))
+    words.any(word => leaning_words.any(leaning => word.equals_no_case_ascii(leaning)))
   })
 }
 
