@@ -161,3 +161,17 @@ test "so is one with any form of any pronoun that only fits one animal" {
       == "Luna and Mia hid. Luna and Mia ran {word}."
   }
 }
+
+test "a question whose verb has no mark isn't joined" {
+  lines = [
+    `each: Is {name} shy?`,
+    `each: Doesn't {name} look sweet?`,
+    "",
+    `each: {They} came from farms.`,
+  ]
+  expect profile("sisters", lines).lines() == [
+    "Is Luna shy? Is Mia shy? Doesn't Luna look sweet? Doesn't Mia look sweet?",
+    "",
+    "Luna and Mia came from farms.",
+  ]
+}
