@@ -175,3 +175,31 @@ test "a question whose verb has no mark isn't joined" {
     "Luna and Mia came from farms.",
   ]
 }
+
+test "however a question is typed, its singular verb never gets two names" {
+  verb = each("is", "was", "has", "does") + each("", "n't", "n’t")
+  frames = ["V N?", "So, V N?", "'V N?'", "“V N?”", "*V* N?", "V _N_?", `{name} {verb nap}. V N?`]
+  for frame in frames {
+    for typed in [verb, verb.upper_ascii()] {
+      for subject in [`{name}`, `{they}`] {
+        wording = frame.replace("N", subject).replace("V", typed)
+        text = profile("sisters", ["each: {wording}"])
+        expect text.contains(typed) and text == profile("sisters", ["each (apart): {wording}"])
+      }
+    }
+  }
+}
+
+test "a verb that isn't straight before the note's own subject doesn't stop a join" {
+  wording = each(
+    `The truth is, {name} hid.`,
+    `After this {name} hid.`,
+    `Sometimes {they} hid.`,
+    `Did {name} hide?`,
+    `{verb are} {name} shy?`,
+    `{verb do}n't {name} purr?`,
+    `Here is {their} bed.`,
+    `Is {name@Gus} fond of {name}?`,
+  )
+  expect profile("sisters", ["each: {wording}"]).contains("Luna and Mia")
+}
