@@ -2,10 +2,6 @@
 
 ## Open questions
 
-- **Should a note be joined only if it has a verb mark?** Today an unmarked verb is only noticed just
-  after its subject, so `each: Is {name} shy?` gives "Is Luna and Mia shy?" The other way would also
-  stop the joining of "{They} came from farms." Nor is an unmarked verb refused: `{They} is shy.` can
-  give "They is shy."
 - **Is a group's name without a mark a mention?** Today it isn't, so "Gus and Otis met the sisters.
   They hiss." is printed, and meant of Gus and Otis. If it were, a group called "litter" or "cats"
   would turn pronouns into names around "litter box" or "good with cats".
@@ -69,6 +65,7 @@
 - A contraction such as `{they}'re` is refused, and so is a verb mark such as `{verb loves}`.
 - A note that seems to have an unmarked singular verb just after its name or `{they}`, as in
   `{name} really loves string`, isn't joined.
+- A word is straight before a mark if only spaces, `*` and `_` come between them.
 - "It", "her" and the other words that lean match in any case. They keep the note above apart, and
   link a chain, even if this profile leaves out the note that has them.
 - Notes for `all`, `together` and `solo` are never joined. A note that could be joined, and is said

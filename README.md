@@ -91,6 +91,10 @@ next, and so is a longer chain:
 That gives "Luna takes insulin. She gets it twice a day. Mia takes fish oil. She gets it twice a
 day." An animal gets just the notes that apply to it, so it's up to you to match their conditions.
 
+A note isn't joined if an unmarked is, was, has or does comes straight before its own `{name}` or
+`{they}`, so `each: Is {name} shy?` gives "Is Luna shy? Is Mia shy?" Those words match in any case,
+with or without "n't".
+
 ## Irregular forms
 
 The table is [src/forms.txt](src/forms.txt). To add or replace rows without building again, put them

@@ -2,7 +2,9 @@
 //
 // Mostly the number of animals settles it. The hard case is one animal that goes by "they", since
 // "Pip is" but "they are".
+import unicode
 import ./animals { Animal }
+import ./letters
 import ./marks { Mark, Part, Word }
 import ./name_finder { NameFinder }
 
@@ -320,4 +322,21 @@ pub fn may_have_unmarked_verb(parts: [Part]) -> Bool {
   }
 
   false
+}
+
+fn is_in_word(c: Char) -> Bool { letters.is_word_character(c) or c is '\'' | '’' }
+
+// Returns the word that `text` ends with, in lower case, or "" if it ends in punctuation.
+fn last_word(text: Str) -> Text {
+  (_, word) = unicode.split_suffix_where(text.trim_end_chars(stress), is_in_word)
+  word.lower_ascii().replace("’", "'").trim_start_chars("'")
+}
+
+// Returns true for wording like "Is {name} shy?", which is only right for one animal.
+pub fn has_singular_verb_before_subject(parts: [Part]) -> Bool {
+  any at in 1..parts.size {
+    parts[at] is :mark(Mark { word: :name | :pronoun(:they), tied_to: none, .. })
+      and parts[at - 1] is :plain(text)
+      and last_word(text).trim_suffix("n't") is "is" | "was" | "has" | "does"
+  }
 }

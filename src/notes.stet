@@ -76,6 +76,7 @@ fn parse_note(line: Line, paragraph: Place, vocabulary: Vocabulary) -> Note {
   is_apart = chosen.has("apart")
     or who is :all | :together | :solo
     or agreement.may_have_unmarked_verb(parts)
+    or agreement.has_singular_verb_before_subject(parts)
   Note { place, paragraph, who, conditions: limits, is_apart, parts }
 }
 
