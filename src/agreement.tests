@@ -177,3 +177,8 @@ test "the \"of\" can come from a detail" {
   dogs = "[A]\npronoun: he\nbreed: hound of Artois\n[B]\npronoun: he\nbreed: hound of Artois"
   expect profile("A, B", [`all: Two {noun $breed}.`], dogs) == "Two hounds of Artois."
 }
+
+test "a verb that has lost its mark after a \"they\" is refused" {
+  expect profile("sisters", [`all: Meet {name}!`, `Luna: {They} aren't shy.`])
+    == `notes:2: "aren't" can't agree without a mark, so write {verb aren't}`
+}
