@@ -90,6 +90,7 @@ test "every kind of mistake in a note gives that note's line, and stops the whol
     `all: {nmae}`,
     `all: {verb loves}`,
     `all: {They}'re shy.`,
+    `all: {They} is shy.`,
     `all: {$age@litter}`,
     "all: Aged\n  \{$age@Pip}.",
   ]
