@@ -2,6 +2,10 @@
 
 ## Open questions
 
+- **Should `{verb do} {they} have toys?` be refused?** Today it is, like any unmarked "have" or "do"
+  straight after a `{they}`, though this one is right for every animal. `{verb have}` would give "Does
+  she has toys?", so the message offers `{have|have}` too. The other way is to allow those two words
+  where a verb such as "do" or "can" comes just before the `{they}`.
 - **Is a group's name without a mark a mention?** Today it isn't, so "Gus and Otis met the sisters.
   They hiss." is printed, and meant of Gus and Otis. If it were, a group called "litter" or "cats"
   would turn pronouns into names around "litter box" or "good with cats".
@@ -65,7 +69,8 @@
 - A contraction such as `{they}'re` is refused, and so is a verb mark such as `{verb loves}`.
 - A note that seems to have an unmarked singular verb just after its name or `{they}`, as in
   `{name} really loves string`, isn't joined.
-- A word is straight before a mark if only spaces, `*` and `_` come between them.
+- A word is straight before or after a mark if only spaces, `*` and `_` come between them. Single
+  quotes count as part of the word.
 - "It", "her" and the other words that lean match in any case. They keep the note above apart, and
   link a chain, even if this profile leaves out the note that has them.
 - Notes for `all`, `together` and `solo` are never joined. A note that could be joined, and is said

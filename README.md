@@ -91,9 +91,15 @@ next, and so is a longer chain:
 That gives "Luna takes insulin. She gets it twice a day. Mia takes fish oil. She gets it twice a
 day." An animal gets just the notes that apply to it, so it's up to you to match their conditions.
 
-A note isn't joined if an unmarked is, was, has or does comes straight before its own `{name}` or
-`{they}`, so `each: Is {name} shy?` gives "Is Luna shy? Is Mia shy?" Those words match in any case,
-with or without "n't".
+## Verbs that are checked
+
+- A note isn't joined if an unmarked is, was, has or does comes straight before its own `{name}` or
+  `{they}`. So `each: Is {name} shy?` gives "Is Luna shy? Is Mia shy?"
+- Any note is refused if an unmarked is, are, was, were, has, have, does or do comes straight after a
+  `{they}`. Write `{They} {verb are} shy.`, or for a verb that mustn't change,
+  `Can {they} {have|have} treats?`
+
+Those words match in any case, with or without "n't".
 
 ## Irregular forms
 

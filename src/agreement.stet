@@ -7,6 +7,7 @@ import ./animals { Animal }
 import ./letters
 import ./marks { Mark, Part, Word }
 import ./name_finder { NameFinder }
+import ./source { Place }
 
 // The verbs that come before their subject in a question.
 const auxiliaries: List<Text> = [
@@ -326,10 +327,16 @@ pub fn may_have_unmarked_verb(parts: [Part]) -> Bool {
 
 fn is_in_word(c: Char) -> Bool { letters.is_word_character(c) or c is '\'' | '’' }
 
-// Returns the word that `text` ends with, in lower case, or "" if it ends in punctuation.
+// Returns a word in lower case, with its apostrophe straightened and no quotes around it.
+fn bare_word(word: Str) -> Text { word.lower_ascii().replace("’", "'").trim_chars("'") }
+
+// Each of these returns "" if there's punctuation at that end of `text`.
+fn first_word(text: Str) -> Text {
+  bare_word(unicode.split_prefix_where(text.trim_chars(stress), is_in_word).0)
+}
+
 fn last_word(text: Str) -> Text {
-  (_, word) = unicode.split_suffix_where(text.trim_end_chars(stress), is_in_word)
-  word.lower_ascii().replace("’", "'").trim_start_chars("'")
+  bare_word(unicode.split_suffix_where(text.trim_chars(stress), is_in_word).1)
 }
 
 // Returns true for wording like "Is {name} shy?", which is only right for one animal.
@@ -338,5 +345,37 @@ pub fn has_singular_verb_before_subject(parts: [Part]) -> Bool {
     parts[at] is :mark(Mark { word: :name | :pronoun(:they), tied_to: none, .. })
       and parts[at - 1] is :plain(text)
       and last_word(text).trim_suffix("n't") is "is" | "was" | "has" | "does"
+  }
+}
+
+// Returns the form that follows "they", for a form of be, have or do that shows its number.
+table plural_auxiliary(word: Str) -> Str? {
+  "is" or "are"         => "are"
+  "isn't" or "aren't"   => "aren't"
+  "was" or "were"       => "were"
+  "wasn't" or "weren't" => "weren't"
+  "has" or "have"       => "have"
+  "hasn't" or "haven't" => "haven't"
+  "does" or "do"        => "do"
+  "doesn't" or "don't"  => "don't"
+  else                  => none
+}
+
+// A `{they}` may be printed as "she", "they" or a name, so neither "is" nor "are" always fits it.
+pub fn check_verbs_are_marked(parts: [Part], place: Place) {
+  for at in 1..parts.size {
+    :plain(text) = parts[at] else continue
+    if not is_they(parts[at - 1]) { continue }
+
+    word = first_word(text)
+    verb = plural_auxiliary(word) else continue
+    var message = "\"{word}\" can't agree without a mark, so write \{verb {verb}}"
+
+    // The verb mark would give "Can she has toys?"
+    if word is "have" | "do" {
+      message.add(", or \{{word}|{word}} as in \"can she {word}\"")
+    }
+
+    fail place.mistake(message)
   }
 }

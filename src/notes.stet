@@ -66,6 +66,8 @@ fn parse_note(line: Line, paragraph: Place, vocabulary: Vocabulary) -> Note {
   parts = marks.parse(wording.trim(), vocabulary, place)
   if parts.is_empty() { fail place.mistake("there's nothing after the colon") }
 
+  agreement.check_verbs_are_marked(parts, place)
+
   // A bare "Needs insulin." would read as true of everyone in a group's profile.
   if who is :each | :named(_) and not parts.any(part => says_who(part, who)) {
     fail place.mistake(
