@@ -91,6 +91,7 @@ test "every kind of mistake in a note gives that note's line, and stops the whol
     `all: {verb loves}`,
     `all: {They}'re shy.`,
     `all: {They} is shy.`,
+    `Luna: {They} and Mia {verb play}.`,
     `all: {$age@litter}`,
     "all: Aged\n  \{$age@Pip}.",
   ]
