@@ -6,13 +6,9 @@
   straight after a `{they}`, though this one is right for every animal. `{verb have}` would give "Does
   she has toys?", so the message offers `{have|have}` too. The other way is to allow those two words
   where a verb such as "do" or "can" comes just before the `{they}`.
-- **Is a group's name without a mark a mention?** Today it isn't, so "Gus and Otis met the sisters.
-  They hiss." is printed, and meant of Gus and Otis. If it were, a group called "litter" or "cats"
-  would turn pronouns into names around "litter box" or "good with cats".
-- **Should a verb's subject be looked for in more places?** Today a verb goes with its own tie, so
-  `{They} and {name@Mia} {verb play}` gives "Luna and Mia plays" unless it's `{verb play@Luna, Mia}`.
-  And only forms of be, do and have look ahead, so `Here {verb come} {they}` can give "Here comes
-  they". The other way is to guess from the order of the words, or to refuse such notes.
+- **Does "Both Luna and Mia" open with a list?** Today it doesn't, as a word comes first. So
+  `Both {name} and Mia {verb play}` gives "Both Luna and Mia plays", and "Sometimes" does likewise. The
+  other way is to pass over the same words before the list as after it.
 - **Should `if species != cat and dog` be refused?** Today it compares with the one value "cat and
   dog", as "black and white" needs, and so it's true of a cat. The same goes for "cat/dog" and for a
   misspelled value. The other way is a warning for any value that no animal has.
@@ -69,6 +65,9 @@
 - A contraction such as `{they}'re` is refused, and so is a verb mark such as `{verb loves}`.
 - A note that seems to have an unmarked singular verb just after its name or `{they}`, as in
   `{name} really loves string`, isn't joined.
+- A list that opens a sentence needs an "and" or `&` before its last name, unless that's a mark for
+  several animals, as `{name@sisters}` is. A `{them}` counts as a name there, and so does a name in a
+  detail or a choice. Punctuation before its verb is passed over, unless it ends the sentence.
 - A word is straight before or after a mark if only spaces, `*` and `_` come between them. Single
   quotes count as part of the word.
 - "It", "her" and the other words that lean match in any case. They keep the note above apart, and

@@ -66,6 +66,9 @@ yes or no, `if has medication`, `if species = cat` and `if species != cat`.
 Write a verb as it would follow "they". A mark is about the note's own animals, unless it's tied to
 others, as in `{them@Mia}` or `{verb love@sisters}`. `{They}` gives a capital, and `{{` a brace.
 
+A group's name without a mark isn't a mention. In "Gus and Otis met the sisters. They hiss.", "they"
+is meant of Gus and Otis, so write `{name@sisters}` where that could confuse.
+
 One word of a noun mark takes the number and the gender. Once the details are filled in, it's the
 word before the first "of" or "with" that has a space on both sides, or else the last word. No other
 phrasing is understood, so write `{a cat} in a hat`, and not `{a cat in a hat}`.
@@ -98,8 +101,16 @@ day." An animal gets just the notes that apply to it, so it's up to you to match
 - Any note is refused if an unmarked is, are, was, were, has, have, does or do comes straight after a
   `{they}`. Write `{They} {verb are} shy.`, or for a verb that mustn't change,
   `Can {they} {have|have} treats?`
+- A note that applies is refused if a sentence opens with a list of names, and the next word is a verb
+  mark that's about one animal, as in `Luna: {They} and Mia {verb play}.` Write `{verb play@Luna, Mia}`,
+  or just `play`. "Both", "all" and common adverbs before the verb are passed over. A list elsewhere
+  in a sentence is left alone, and only names from the animals file count.
 
-Those words match in any case, with or without "n't".
+The words of the first two match in any case, with or without "n't". Other unmarked verbs aren't
+checked, so `{They} often is shy` can give "They often is shy".
+
+Only forms of be, do and have look ahead for their subject, so `Here {verb come} {they}` can give
+"Here comes they" for an animal that goes by "they".
 
 ## Irregular forms
 
@@ -154,7 +165,9 @@ sentence. They hold for every input, but don't rule out a crash.
   That's a `{they}`, name or noun mark just before it, or a question's `{they}` just after it, or else
   each such mark or unmarked name earlier in the sentence. With none of those it's singular, and so
   it is after words that are found to be a possible subject, as in "a cat who purrs". Finding those
-  words, and which verbs can open a question, are only tested.
+  words, and which verbs can open a question, are only tested. That no sentence opens with a list
+  and one animal's verb is checked on every note that applies. Finding such a list, and refusing an
+  unmarked verb after a `{they}`, are only tested.
 - **The table.** Every row of a file is kept, unless a later one for the same word replaces it. A
   verb, a main noun or an article's first word that has a row gets that row's form, apart from a
   capital, and its mark prints the form that it got. Only tested are reading a verb out of its mark,

@@ -30,7 +30,7 @@ const punctuation = ascii_set(".,;:!?")
 
 fn is_among(word: Str, listed: [Text]) -> Bool { listed.has(word.lower_ascii()) }
 
-fn is_adverb(word: Str) -> Bool {
+pub fn is_adverb(word: Str) -> Bool {
   is_among(word, adverbs) or word.lower_ascii().ends_with("ly")
 }
 

@@ -40,15 +40,24 @@ pub fn NameFinder.find(self, text: Str) -> List<Animal> {
   found
 }
 
-pub type Token = name(List<Animal>) | conjunction | other
+pub type Token = name(List<Animal>) | conjunction | word(Text) | stop
 
-// Returns a token for each name in `text`, taking the longest, and for each other word.
-pub fn NameFinder.tokens(self, text: Str) -> List<Token> {
-  written = words(text.replace("&", " and "))
+// Returns a token for each name in `text`, taking the longest, and for each other word. There's a
+// stop for each offset in `openings` too, unless it's inside a name such as "Sgt. Pepper".
+pub fn NameFinder.tokens(self, text: Str, openings: [Size] = []) -> List<Token> {
+  var written = List<Text>(), stops = Set<Int>(), start = 0
+  for end in openings + [text.size] {
+    if start > 0 { stops.add(written.size) }
+    written.append(words(text[start..end].replace("&", " and ")))
+    start = end
+  }
+
   var found = List<Token>(), at = 0
-  while at < written.size {
-    var token: Token = if written[at] == "and" { :conjunction } else { :other }, size = 1
-    if @by_first_word.get(written[at]) is some(spellings) {
+  loop {
+    if stops.has(at) { found.push(:stop) }
+    word = written.get(at) else return found
+    var token: Token = if word == "and" { :conjunction } else { :word(word) }, size = 1
+    if @by_first_word.get(word) is some(spellings) {
       for spelling in spellings {
         if spelling.words.size >= size and spelling.begins(written[at..]) {
           token = :name([spelling.animal])
@@ -60,8 +69,6 @@ pub fn NameFinder.tokens(self, text: Str) -> List<Token> {
     found.push(token)
     at += size
   }
-
-  found
 }
 
 test "a name is found as whole words, in any case" {
@@ -82,7 +89,7 @@ test "names that begin alike are all found" {
   roster = animals.parse("f", "[Mia]\npronoun: she\n[Mia Bella]\npronoun: they")
   expect NameFinder.new(roster.animals).find("Mia Bella") == roster.animals
   expect NameFinder.new(roster.animals).tokens("Mia Bella & Mia ran")
-    == [:name([roster.animals[1]]), :conjunction, :name([roster.animals[0]]), :other]
+    == [:name([roster.animals[1]]), :conjunction, :name([roster.animals[0]]), :word("ran")]
 }
 
 test "whatever letter or digit a name is, it has a word to be found by" {

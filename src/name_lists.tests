@@ -109,6 +109,12 @@ test "one mark can be a whole list, and so can names with several ands" {
   expect profile("Luna", ["all: {list} \{verb play}."], playmates) == "notes:1: {advice}"
 }
 
+test "a name's own full stop doesn't end its list" {
+  list =
+    each("Luna, P.J. & Molly", "P.J., Luna and Molly", "Luna and P.J.", "Hi, P.J. Luna and Mia")
+  expect profile("Luna", ["all: {list} \{verb play}."], playmates) == "notes:1: {advice}"
+}
+
 test "a verb is about the animals that its note is said of, before any joining" {
   expect profile("sisters", [`all: Gus and {name} {verb play}.`]) == "Gus and Luna and Mia play."
   expect profile("Luna", [`all: Gus and {name} {verb play}.`]) == "notes:1: {advice}"
@@ -127,6 +133,7 @@ test "a verb is left alone unless it's the next word after an opening list" {
     `Mia hid. And {name} {verb come}.`,
     `{name} and Mia's sitter {verb come}.`,
     `{name} and {their@Mia} family {verb come}.`,
+    `{name} and {theirs@Mia} {verb come}.`,
     `{name} and Mia? {Verb come}.`,
     `We call Dr. Gus and {name} {verb come}.`,
   )

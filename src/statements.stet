@@ -2,6 +2,8 @@
 import ./animals { Animal, Roster }
 import ./details
 import ./marks { Part }
+import ./name_finder { NameFinder }
+import ./name_lists
 import ./notes { Note, Who }
 import ./source { Mistake, Place }
 
@@ -238,6 +240,10 @@ fn chain_starts(all_notes: [Note]) -> List<Size> {
   starts
 }
 
+fn Statement.has_wrong_verb(self, finder: NameFinder) -> Bool {
+  name_lists.has_singular_verb_after_list(@parts, @animals, finder)
+}
+
 pub fn select(all_notes: [Note], featured: [Animal], roster: Roster) -> List<Statement> {
   claim if succeeds { says_what_applies(result, all_notes, featured, roster) }
 
@@ -279,15 +285,32 @@ pub fn select(all_notes: [Note], featured: [Animal], roster: Roster) -> List<Sta
     }
   }
 
+  // No sentence that's found to open with a list of names goes on with one animal's verb.
+  claim if succeeds {
+    every statement in result { not statement.has_wrong_verb(NameFinder.new(roster.animals)) }
+  }
+
   // A refusal gives the line of a note that's at fault.
   claim if fails Mistake(mistake) {
     any note in all_notes {
-      mistake.place == note.place and is_at_fault(note, featured, roster)
+      mistake.place == note.place
+        and (is_at_fault(note, featured, roster) or any statement: Statement {
+          applies(note, statement.animals, featured, roster)
+            and statement.comes_from(note, roster)
+            and statement.has_wrong_verb(NameFinder.new(roster.animals))
+        })
     }
   }
 
-  starts = chain_starts(all_notes)
   var said = note_by_note(all_notes, featured, roster)
+  finder = NameFinder.new(roster.animals)
+  if said.first_where(statement => statement.has_wrong_verb(finder)) is some(faulty) {
+    fail all_notes[faulty.origin].place.mistake(
+      "this verb follows a list of names, so tie it to them all with an @, or leave it unmarked"
+    )
+  }
+
+  starts = chain_starts(all_notes)
   said.sort_by(
     statement => (starts[statement.origin], statement.animals[0].position, statement.origin)
   )

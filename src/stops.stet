@@ -16,7 +16,7 @@ fn is_stop(word: Str, gap: Str) -> Bool {
 }
 
 // Returns the offsets at which a sentence may begin, where `next` is the part after `text`.
-fn openings(text: Str, next: Part?) -> List<Size> {
+pub fn openings(text: Str, next: Part?) -> List<Size> {
   var found = List<Size>(), rest = text
   while not rest.is_empty() {
     (word, after_word) = unicode.split_prefix_where(rest, letters.is_word_character)
