@@ -59,6 +59,23 @@ test "a condition on a detail that no animal lists gets a warning" with scenario
   })
 }
 
+const cat_and_dog =
+  "[Luna]\npronoun: she\nspecies: cat\nage: unknown\n[Gus]\npronoun: he\nspecies: dog\nage: 2"
+
+test "so does a value after != that no animal has" with scenarios {
+  with_tool(() => {
+    write_file("pets", cat_and_dog)
+    write_file(
+      "notes",
+      "all: Meet \{name}!\neach (if species != cat and dog): \{They} \{verb need} a cage.",
+    )
+    expect run_command("pets notes --for Luna") == CommandResult {
+      stdout: "Meet Luna! She needs a cage.\n",
+      stderr: "profile: warning: notes:2: no animal's \"species\" is \"cat and dog\", so every known value meets this !=\n",
+    }
+  })
+}
+
 test "a run that fails says why, and prints no profile" with scenarios {
   with_tool(() => {
     write_file("bad", "all: Fine.\nall:")
