@@ -76,6 +76,43 @@ test "so does a value after != that no animal has" with scenarios {
   })
 }
 
+table Kind | written: Str   | meant: Str {
+  cat      | "cat"          | "cat"
+  capitals | "CAT"          | "cat"
+  dog      | "Dog"          | "dog"
+  slash    | "cat/dog"      | "cat/dog"
+  spaced   | "cat  and dog" | "cat and dog"
+  nothing  | "none"         | "none"
+  unknown  | "Unknown"      | ""
+}
+
+test "a comparison is warned of just if it's a != that no known value in the file fails" (
+  luna: Kind?,
+  gus: Kind?,
+  compared: [(Kind, Bool); 3],
+) with scenarios {
+  known = [luna, gus].filter_map(kind => kind?.meant).filter(meant => meant != "")
+  var text = "all: Hi.\n", expected = List<Text>()
+  for at, (kind, is_equal) in compared {
+    sign = if is_equal and kind != :unknown { "=" } else { "!=" }
+    text.add("Gus (if has pronoun, if kind {sign} {kind.written}): \{name}\n")
+    if sign == "!=" and kind != :unknown and not known.is_empty() and not known.has(kind.meant) {
+      expected.push("profile: warning: notes:{at + 2}")
+    }
+  }
+
+  with_tool(() => {
+    write_file("notes", text)
+    write_file(
+      "pets",
+      "[Luna]\npronoun: she\nkind: {luna?.written else ""}\n[Gus]\npronoun: he\nkind: {gus?.written else ""}",
+    )
+    run = run_command("pets notes --for Luna")
+    expect run.exit_code == 0 and run.stdout == "Hi.\n"
+    expect run.stderr.lines().map(line => "{line.cut_text(": no animal").0}") == expected
+  })
+}
+
 test "a run that fails says why, and prints no profile" with scenarios {
   with_tool(() => {
     write_file("bad", "all: Fine.\nall:")
