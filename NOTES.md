@@ -9,9 +9,6 @@
 - **Does "Both Luna and Mia" open with a list?** Today it doesn't, as a word comes first. So
   `Both {name} and Mia {verb play}` gives "Both Luna and Mia plays", and "Sometimes" does likewise. The
   other way is to pass over the same words before the list as after it.
-- **Should `if species != cat and dog` be refused?** Today it compares with the one value "cat and
-  dog", as "black and white" needs, and so it's true of a cat. The same goes for "cat/dog" and for a
-  misspelled value. The other way is a warning for any value that no animal has.
 
 ## Rules that must always hold
 
@@ -81,6 +78,7 @@
   another option follows it without a comma. So is a choice of values, by "or", "nor", `|` or `;`.
   But "black and white" and "black/white" are each one value.
 - A condition on a detail that no animal lists gets a warning. A blank `detail:` line quiets it.
+- A condition gets its warning even if this profile leaves its note out.
 - A note that applies is refused if a detail that it prints differs within its group.
 - In a noun mark, "of" and "with" match in any case, and a comma or a dash before them is passed
   over: "cats, with three legs". So is punctuation around the main noun: `{a "mouse"}` gives "mice".

@@ -50,6 +50,10 @@ a paragraph, and an indented line continues the note above.
 Conditions go in brackets, with commas between them: `if vaccinated` and `if not vaccinated` for a
 yes or no, `if has medication`, `if species = cat` and `if species != cat`.
 
+A comparison is with one value, so `!= cat and dog` is true of a cat. If no animal in the file has the
+value after a `!=`, you get a warning with the note's line, and the profile is still printed. There's
+none for `!= unknown`, or if the detail isn't known of any animal.
+
 | Mark | One animal | Several |
 |-|-|-|
 | `{name}` | Luna | Luna and Mia |

@@ -155,6 +155,11 @@ pub fn Roster.detail(self, animal: Animal, key: Str) -> Text? {
 // Returns true if any animal has a line for this detail, even a blank one.
 pub fn Roster.lists_detail(self, key: Str) -> Bool { @details.any(listed => listed.has(key)) }
 
+// Returns the values that the animals are known to have for this detail, by `unicode.name_key`.
+pub fn Roster.known_values(self, key: Str) -> Set<Text> {
+  Set.of(@animals.filter_map(animal => @detail(animal, key)).map(value => unicode.name_key(value)))
+}
+
 // Returns each of the animals once, in the file's order, so that equal groups are equal lists.
 pub fn in_order(animals: [Animal]) -> List<Animal> {
   claim every animal in result { animals.has(animal) }

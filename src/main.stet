@@ -10,7 +10,7 @@ import ./joining
 import ./marks { Vocabulary }
 import ./notes { Note }
 import ./prose
-import ./source { Mistake }
+import ./source { Mistake, Place }
 import ./statements
 
 // Prints the adoption profile of one pet or a bonded group, with its words made to agree.
@@ -40,15 +40,26 @@ fn read_forms(files: [cli.File]) -> Forms {
   known
 }
 
-// A misspelled condition would drop its note without a word. It's only a warning, because a file
-// of stock sentences may well ask about more than these animals' file records.
-fn warn_of_unlisted_details(all_notes: [Note], roster: Roster) {
+fn warn(place: Place, message: Str) {
+  Log.line("profile: warning: {system.unquoted_line(place.mistake(message).text())}")
+}
+
+// A misspelled detail would drop its note without a word, and a misspelled value after != would
+// have it said of everyone. These are only warnings, because a file of stock sentences may well ask
+// about more than these animals' file records.
+fn warn_of_conditions(all_notes: [Note], roster: Roster) {
+  var values_by_key = Map<Text, Set<Text>>()
   for note in all_notes {
     for condition in note.conditions {
-      if roster.lists_detail(condition.key) { continue }
+      key = condition.key
+      if not roster.lists_detail(key) {
+        warn(note.place, "no animal has \"{key}\", so this note is left out")
+      } else if condition.test is :differs(value) and value != "unknown" {
+        known = values_by_key.get_or_insert_by(key, () => roster.known_values(key))
+        if known.is_empty() or known.has(value) { continue }
 
-      warning = note.place.mistake("no animal has \"{condition.key}\", so this note is left out")
-      Log.line("profile: warning: {system.unquoted_line(warning.text())}")
+        warn(note.place, "no animal's \"{key}\" is \"{value}\", so every known value meets this !=")
+      }
     }
   }
 }
@@ -75,7 +86,7 @@ fn write_profile(options: Options) -> Text {
     all_notes.append(notes.parse(file.text(), io.read_text(file.path()), vocabulary))
   }
 
-  warn_of_unlisted_details(all_notes, roster)
+  warn_of_conditions(all_notes, roster)
   said = statements.select(all_notes, featured, roster)
   profile = prose.write(joining.join(said), vocabulary)
   if profile.is_empty() { fail NothingToSay {} }
