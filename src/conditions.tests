@@ -90,3 +90,9 @@ test "a value can still have brackets, signs and several words" {
   expect profile("A", ["all (if kind = {value}): Yes."], "[A]\npronoun: he\nkind: {value}")
     == "Yes."
 }
+
+test "a note for animals whose age is unknown isn't lost without a word" {
+  lines = [`all: Meet {name}!`, `each (if age = Unknown): We can only guess {their} age.`]
+  expect profile("Luna", lines, "[Luna]\npronoun: she\nage: unknown\n[Gus]\npronoun: he\nage: 2")
+    == "notes:2: \"= unknown\" is never true, since a detail that isn't known meets no condition"
+}
