@@ -96,3 +96,14 @@ test "a note for animals whose age is unknown isn't lost without a word" {
   expect profile("Luna", lines, "[Luna]\npronoun: she\nage: unknown\n[Gus]\npronoun: he\nage: 2")
     == "notes:2: \"= unknown\" is never true, since a detail that isn't known meets no condition"
 }
+
+test "a value that's copied from an animal's details picks that animal, or is always refused" {
+  value = each("unknown", "UNKNOWN", " Unknown ", "", "none", "no", "?", "unknown mix", "3")
+  (sign, file) = (each("=", " = "), "[Luna]\npronoun: she\nage: {value}\n[Gus]\npronoun: he")
+  lines = ["Luna (if age{sign}{value}): \{name}"]
+  expect profile("Luna", lines, file) == "Luna"
+    or profile("Gus", lines, file).starts_with("notes:1: ")
+}
+
+expect chosen("if vaccinated != Unknown") == "Luna, Mia and Gus"
+expect chosen("if species = unknown mix") == ""
