@@ -52,7 +52,8 @@ yes or no, `if has medication`, `if species = cat` and `if species != cat`.
 
 A comparison is with one value, so `!= cat and dog` is true of a cat. If no animal in the file has the
 value after a `!=`, you get a warning with the note's line, and the profile is still printed. There's
-none for `!= unknown`, or if the detail isn't known of any animal.
+none for `!= unknown`, or if the detail isn't known of any animal. `= unknown` is refused, since a
+detail that isn't known meets no condition.
 
 | Mark | One animal | Several |
 |-|-|-|
@@ -177,8 +178,8 @@ sentence. They hold for every input, but don't rule out a crash.
   capital, and its mark prints the form that it got. Only tested are reading a verb out of its mark,
   finding the main noun, matching words in any case or by a part, and the regular spelling rules.
 - **Mistakes.** If one is found, none of the profile is printed, and the exit code isn't 0. Nor
-  is it 0 if printing the profile fails. Finding the mistakes in a file, numbering its lines and
-  wording the messages are only tested.
+  is it 0 if printing the profile fails. Finding the mistakes in a file, numbering its lines,
+  wording the messages and giving the warnings are only tested.
 
 Spelling the pronouns and the lists of names, leaving out a note that prints nothing, and putting the
 sentences together in paragraphs are only tested too. The tests in src/prose.tests write profiles

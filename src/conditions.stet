@@ -41,6 +41,12 @@ pub fn parse(written: Str, place: Place) -> Condition {
     (written, :yes)
   }
 
+  if test == :equals("unknown") {
+    fail place.mistake(
+      "\"= unknown\" is never true, since a detail that isn't known meets no condition"
+    )
+  }
+
   Condition { key: animals.detail_key(key.trim(), place), test }
 }
 
