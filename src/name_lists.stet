@@ -74,6 +74,12 @@ fn runs_past_stop(words: [Token]) -> Bool {
     and last.name.ends_with(".")
 }
 
+// A detail or a choice may end in a stop whose space is in the `next` part.
+fn openings_before(next: Part?, text: Str) -> List<Size> {
+  space = if next is some(:plain(after)) and after.starts_with(" ") { " " } else { "" }
+  stops.openings(text + space, next).map(offset => min(offset, text.size))
+}
+
 // Returns true if a sentence opens like "{They} and Mia {verb play}", with a verb of one animal's.
 pub fn has_singular_verb_after_list(parts: [Part], own: [Animal], finder: NameFinder) -> Bool {
   last_verb =
@@ -89,7 +95,7 @@ pub fn has_singular_verb_after_list(parts: [Part], own: [Animal], finder: NameFi
       continue
     }
 
-    for token in tokens(part, own, finder, text => stops.openings(text, parts.get(at + 1))) {
+    for token in tokens(part, own, finder, text => openings_before(parts.get(at + 1), text)) {
       if token != :stop {
         sentence.push(token)
       } else if not runs_past_stop(sentence) {

@@ -65,7 +65,8 @@ table Opening | written: Str {
   quote       | "“"
   stop        | `{name} {verb nap}. `
   question    | "Shy? 😻 "
-  choice      | `{Look! |}`
+  choice      | `{Look!|Look at them!} `
+  spaced      | `{Look! |}`
 }
 
 table Link | written: Str {
