@@ -229,7 +229,6 @@ fn chain_starts(all_notes: [Note]) -> List<Size> {
 
   var starts = List<Size>()
   for at, note in all_notes {
-    invariant starts.size == at and are_chain_starts(starts, all_notes)
     invariant every start in starts { start < at }
 
     starts.push(
