@@ -2,13 +2,10 @@
 
 ## Open questions
 
-- **Should `{verb do} {they} have toys?` be refused?** Today it is, like any unmarked "have" or "do"
-  straight after a `{they}`, though this one is right for every animal. `{verb have}` would give "Does
-  she has toys?", so the message offers `{have|have}` too. The other way is to allow those two words
-  where a verb such as "do" or "can" comes just before the `{they}`.
-- **Does "Both Luna and Mia" open with a list?** Today it doesn't, as a word comes first. So
-  `Both {name} and Mia {verb play}` gives "Both Luna and Mia plays", and "Sometimes" does likewise. The
-  other way is to pass over the same words before the list as after it.
+- **Should `if age = 2`, with no unit, hold for `age: 2 years` or `age: 30 months`?** Today it does,
+  and `!= 2` doesn't. The ticket has `=` and `!=` count completed units only "with a unit", but it also
+  says that no unit means years, and comparing the text would break rule 11. An age such as `adult` is
+  still compared as text there, and isn't refused. The other way is always to compare the text.
 
 ## Rules that must always hold
 
@@ -22,9 +19,13 @@
 7. A note that's kept apart is never joined, and stays in its place, except as rule 9 moves it.
 8. A profile never prints a detail that isn't known.
 9. Nothing about another animal is put between an animal's `each` note and the `each` note that leans
-   on it.
+   on it. A set counts as one note in this.
 10. Saying notes animal by animal loses nothing, makes nothing up, and keeps each animal's own notes
     in their order.
+11. A printed age is the animal's true age on the day, rounded down, and no condition disagrees with
+    it.
+12. Nobody gets two notes of one set, and everyone under its heading gets one if its last note has no
+    condition.
 
 ## Other rules
 
@@ -64,7 +65,8 @@
   `{name} really loves string`, isn't joined.
 - A list that opens a sentence needs an "and" or `&` before its last name, unless that's a mark for
   several animals, as `{name@sisters}` is. A `{them}` counts as a name there, and so does a name in a
-  detail or a choice. Punctuation before its verb is passed over, unless it ends the sentence.
+  detail or a choice. Punctuation before its verb is passed over, unless it ends the sentence. So
+  is punctuation after a word that's passed over before it, as in "Sadly, Luna and Mia".
 - A word is straight before or after a mark if only spaces, `*` and `_` come between them. Single
   quotes count as part of the word.
 - "It", "her" and the other words that lean match in any case. They keep the note above apart, and
@@ -77,6 +79,19 @@
 - A comparison is refused if it has a second sign, as in `==`, if its value is in quotes, or if
   another option follows it without a comma. So is a choice of values, by "or", "nor", `|` or `;`.
   But "black and white" and "black/white" are each one value.
+- A condition is tried on a group's members in the file's order, up to the first who fails it.
+- A decimal has digits, at most one point with a digit after it, and maybe a minus sign. The words
+  after it begin with a letter, `%` or `°`, so a date, `4-5 kg` and `$50` aren't numbers. The space
+  before those words, or before an age's unit, can be left out.
+- A typed age is counted back from the day to compare it in another unit. Months go back to the same
+  day of the month, or to the last day of a month too short for that. Its number has to fit in 63 bits.
+- `$age` prints a typed age as it was written, with any unit.
+- A `born` that comes with a known `age` is refused by the `born` line. An `aged:` line is refused even
+  if it's blank.
+- If the machine's time zone is unknown and there's no `--on`, a file with a birth date is exit 2.
+  Typed ages are then counted back from the date in UTC.
+- For `otherwise`, two headings that name the same animals are the same. `apart` is only about its own
+  note, and not the rest of its set. A set that's in no chain is said note by note.
 - A condition on a detail that no animal lists gets a warning. A blank `detail:` line quiets it.
 - A condition gets its warning even if this profile leaves its note out.
 - A note that applies is refused if a detail that it prints differs within its group.
