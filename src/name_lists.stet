@@ -96,6 +96,9 @@ pub fn has_singular_verb_after_list(parts: [Part], own: [Animal], finder: NameFi
     }
 
     for token in tokens(part, own, finder, text => openings_before(parts.get(at + 1), text)) {
+      // "Both Luna and Mia" opens with a list too.
+      if sentence.is_empty() and is_passed_over(token) { continue }
+
       if token != :stop {
         sentence.push(token)
       } else if not runs_past_stop(sentence) {

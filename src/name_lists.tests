@@ -7,6 +7,7 @@ test "one animal's verb is refused after a list of names" {
   note = each(
     `Luna: {They} and {name@Mia} {verb play} all day.`,
     `Luna: {They} and Mia both {verb play} all day.`,
+    `Luna: Both {name} and Mia {verb play} all day.`,
   )
   expect profile("sisters", [`all: Meet {name}!`, note]) == "notes:2: {advice}"
 }
@@ -69,6 +70,14 @@ table Opening | written: Str {
   spaced      | `{Look! |}`
 }
 
+table Lead | written: Str {
+  nothing  | ""
+  both     | "Both "
+  adverbs  | "Almost always both "
+  comma    | "Sadly, "
+  choice   | `{Both|All} `
+}
+
 table Link | written: Str {
   word     | " and "
   comma    | ", and "
@@ -86,13 +95,14 @@ table Gap | written: Str {
 
 test "however a sentence opens with a list, its verb is plural or the note is refused" (
   opening: Opening,
+  lead: Lead,
   first: Name,
   middle: Name?,
   link: Link,
   last: Name,
   gap: Gap,
 ) {
-  front = [some(first), middle].filter_map(name => name?.written).join(", ")
+  front = lead.written + [some(first), middle].filter_map(name => name?.written).join(", ")
   note =
     "Luna: {opening.written}{front}{link.written}{last.written}{gap.written}VERB. Meet \{name}."
   for verb in [`{verb play}`, `{verb play@Mia}`] {
@@ -111,8 +121,13 @@ test "one mark can be a whole list, and so can names with several ands" {
 }
 
 test "a name's own full stop doesn't end its list" {
-  list =
-    each("Luna, P.J. & Molly", "P.J., Luna and Molly", "Luna and P.J.", "Hi, P.J. Luna and Mia")
+  list = each(
+    "Luna, P.J. & Molly",
+    "P.J., Luna and Molly",
+    "Luna and P.J.",
+    "Both P.J. & Mia",
+    "Hi, P.J. Luna and Mia",
+  )
   expect profile("Luna", ["all: {list} \{verb play}."], playmates) == "notes:1: {advice}"
 }
 
@@ -131,6 +146,10 @@ test "a verb is left alone unless it's the next word after an opening list" {
     `Gus and Mia call and {name} {verb come}.`,
     `Mia, {name} {verb come}.`,
     `Mia or {name} {verb come}.`,
+    `Sometimes {name} {verb come}.`,
+    `Call softly and {name} {verb come}.`,
+    `Now and then {name} {verb come}.`,
+    `Just ask Mia and {name} {verb come}.`,
     `Mia hid. And {name} {verb come}.`,
     `{name} and Mia's sitter {verb come}.`,
     `{name} and {their@Mia} family {verb come}.`,
