@@ -1,5 +1,7 @@
 // The animals file, which says who the animals are, what's known of them and what groups they form.
+import time { Date }
 import unicode
+import ./ages { Age }
 import ./letters
 import ./source { Line, Place }
 
@@ -15,6 +17,7 @@ pub table Pronoun | subject: Str | object: Str | determiner: Str | possessive: S
 pub data Animal { position: Size, name: Text, pronoun: Pronoun }
 
 pub type Roster {
+  day: Date,  // that ages are counted on
   pub readonly animals: List<Animal> = [],
   details: List<Map<Text, Text>> = [],       // by position
   by_name: Map<Text, List<Animal>> = Map(),  // both animals and groups, by `unicode.name_key`
@@ -95,6 +98,31 @@ fn sections(lines: [Line]) -> List<Section> {
   found
 }
 
+// A detail isn't known if it's left blank, as on a form, or if it says "unknown".
+fn is_known(value: Str) -> Bool {
+  not value.is_empty() and unicode.name_key(value) != "unknown"
+}
+
+fn Section.check_age(self, day: Date) {
+  if @details.has("aged") {
+    fail @place_of("aged").mistake("\"aged\" is worked out for you, so give \"born\" or \"age\"")
+  }
+
+  written = @details.get("born") else return
+  if not is_known(written) { return }
+
+  place = @place_of("born")
+  born = Date.parse(written)
+    else fail place.mistake("\"born\" has to be a real date such as 2026-11-12, not \"{written}\"")
+  if born > day {
+    fail place.mistake("{@name}'s \"born\" is after {day}, when ages are counted")
+  }
+
+  if @details.get("age") is some(age) and is_known(age) {
+    fail place.mistake("{@name} has both \"born\" and \"age\", so leave out the age")
+  }
+}
+
 fn Roster.add_animal(edit self, section: Section) {
   check_name(section.name, section.place)
   key = unicode.name_key(section.name)
@@ -105,19 +133,20 @@ fn Roster.add_animal(edit self, section: Section) {
   pronoun = Pronoun.from_name((section.details.get("pronoun") else "").lower_ascii())
     else fail section.place_of("pronoun")
       .mistake("{section.name} needs \"pronoun:\" with she, he, they or it")
+  section.check_age(@day)
   animal = Animal { position: @animals.size, name: section.name, pronoun }
   @animals.push(animal)
   @details.push(section.details)
   @by_name[key] = [animal]
 }
 
-pub fn parse(file: Str, contents: Str) -> Roster {
+pub fn parse(file: Str, contents: Str, day: Date) -> Roster {
   all_sections = sections(source.lines(file, contents))
   if all_sections.is_empty() {
     fail Place { file, line: 1 }.mistake("there are no animals here")
   }
 
-  var roster = Roster {}
+  var roster = Roster { day }
   for section in all_sections { roster.add_animal(section) }
 
   animal_names = Set.of(roster.by_name.keys())
@@ -136,7 +165,16 @@ pub fn parse(file: Str, contents: Str) -> Roster {
   roster
 }
 
-// A detail isn't known if it's left blank, as on a form, or if it says "unknown".
+fn Roster.written(self, animal: Animal, key: Str) -> Str? {
+  value = try @details[animal.position].get(key)
+  if is_known(value) { value } else { none }
+}
+
+pub fn Roster.age(self, animal: Animal) -> Age? {
+  ages.since(try Date.parse(try @written(animal, "born")), @day)
+}
+
+// Returns none for a detail that isn't known. With a birth date, "age" is the whole years.
 pub fn Roster.detail(self, animal: Animal, key: Str) -> Text? {
   // Other modules have no other way to a detail, so none of them can print one that isn't known.
   claim if result is some(known) {
@@ -148,12 +186,16 @@ pub fn Roster.detail(self, animal: Animal, key: Str) -> Text? {
     result == written or written.is_empty() or unicode.name_key(written) == "unknown"
   }
 
-  value = try @details[animal.position].get(key)
-  if value.is_empty() or unicode.name_key(value) == "unknown" { none } else { value }
+  if @written(animal, key) is some(value) { return value }
+
+  if key == "age" { "{(try @age(animal)).completed(:year)}" } else { none }
 }
 
-// Returns true if any animal has a line for this detail, even a blank one.
-pub fn Roster.lists_detail(self, key: Str) -> Bool { @details.any(listed => listed.has(key)) }
+// Returns true if any animal has a line for this detail, even a blank one. A "born" line lists
+// "age" too.
+pub fn Roster.lists_detail(self, key: Str) -> Bool {
+  @details.any(listed => listed.has(key) or (key == "age" and listed.has("born")))
+}
 
 // Returns the values that the animals are known to have for this detail, by `unicode.name_key`.
 pub fn Roster.known_values(self, key: Str) -> Set<Text> {

@@ -1,3 +1,4 @@
+import ./shelter { test_day }
 import ./source { Mistake }
 
 const file = """
@@ -12,15 +13,17 @@ const file = """
   groups: cats
   """
 
-fn names(list: Str) -> List<Text> { parse("f", file).find(list).map(animal => animal.name) }
+fn names(list: Str) -> List<Text> {
+  parse("f", file, test_day).find(list).map(animal => animal.name)
+}
 
 fn complaint(contents: Str) -> Text {
-  _ = parse("f", contents) catch Mistake(m) { return "{m.place.line}: {m.message}" }
+  _ = parse("f", contents, test_day) catch Mistake(m) { return "{m.place.line}: {m.message}" }
   "none"
 }
 
 test "an animal has its pronoun and its own details" {
-  roster = parse("f", file)
+  roster = parse("f", file, test_day)
   expect roster.animals.map(animal => animal.pronoun) == [:she, :they]
   expect roster.detail(roster.animals[0], "age") == "3 years"
   expect roster.detail(roster.animals[1], "age") is none
@@ -63,4 +66,27 @@ test "a faulty detail is pointed out by its own line, wherever it stands" {
   at = each(3..7)
   lines.insert(at, fault)
   expect complaint(lines.join("\n")).starts_with("{at + 1}: ")
+}
+
+test "a birth date has to be a real one, written in full" {
+  date = each(
+    "2026-02-29",
+    "2026-13-01",
+    "2026-1-5",
+    "20261112",
+    "12/11/2026",
+    "2026",
+    "none",
+    "2026-11-12 or so",
+  )
+  expect complaint("[A]\nborn: {date}\npronoun: he")
+    == "2: \"born\" has to be a real date such as 2026-11-12, not \"{date}\""
+}
+
+test complaint {
+  "[A]\npronoun: he\nborn: 2027-01-07"         => "none"
+  "[A]\npronoun: he\nborn: 2027-01-08"         => `3: A's "born" is after 2027-01-07, when ages are counted`
+  "[A]\npronoun: he\nborn: Unknown\nage: 3"    => "none"
+  "[A]\npronoun: he\nborn: 2024-01-01\nage: 3" => `3: A has both "born" and "age", so leave out the age`
+  "[A]\npronoun: he\nAged:"                    => `3: "aged" is worked out for you, so give "born" or "age"`
 }

@@ -1,9 +1,11 @@
-// profile ANIMALS NOTES... [--for NAMES] [--forms FILE]
+// profile ANIMALS NOTES... [--for NAMES] [--forms FILE] [--on DATE]
 //
 // Reads the files, and prints the profile only once all of it has been written.
 import cli
 import io
 import system
+import time { Date }
+import zone
 import ./animals { Animal, Roster, UnknownName }
 import ./forms { Forms }
 import ./joining
@@ -19,16 +21,32 @@ data Options {
   notes: NoteFiles,       // stock sentences and volunteers' notes, in the order to print them
   featured: List<Text>,   // the animals or groups to describe, if not everyone in ANIMALS
   forms: List<cli.File>,  // a table of irregular forms, to add to the built-in one
+  on: Date?,              // the day to count ages on, such as 2027-01-07, if not today
 }
 
 Options is cli.Cli {
   animals as "ANIMALS", notes as "NOTES", featured as "--for NAMES"
-  forms as "--forms FILE"
+  forms as "--forms FILE", on as "--on DATE"
 }
 
 type NoteFiles = List<cli.File> where it.size > 0
 
 data NothingToSay {}
+
+fn today() -> Date { zone.local(system.time_zone()).to_local(Clock.now()).date }
+
+fn read_animals(file: cli.File, on: Date?) -> Roster {
+  contents = io.read_text(file.path())
+  day = (on else today()) catch unknown_zone {
+    // Only a birth date is worth refusing the run for.
+    roster = animals.parse(file.text(), contents, time.date(Clock.now()))
+    if roster.known_values("born").is_empty() { return roster }
+
+    fail unknown_zone
+  }
+
+  animals.parse(file.text(), contents, day)
+}
 
 fn featured_animals(roster: Roster, names: [Text]) -> List<Animal> {
   if names.is_empty() { roster.animals } else { roster.find(names.join(",")) }
@@ -78,7 +96,7 @@ fn write_profile(options: Options) -> Text {
     any statements.select(_, _, _) returned chosen { joined == joining.join(chosen) }
   }
 
-  roster = animals.parse(options.animals.text(), io.read_text(options.animals.path()))
+  roster = read_animals(options.animals, options.on)
   featured = featured_animals(roster, options.featured)
   vocabulary = Vocabulary { roster, forms: read_forms(options.forms) }
   var all_notes = List<Note>()
@@ -115,6 +133,8 @@ fn main() -> u8 {
       Mistake(mistake) => report(1, "{mistake}")
       NothingToSay(_) => report(1, "none of the notes applies to this profile")
       UnknownName(unknown) => report(2, "--for: {unknown.message()}")
+      zone.UnknownZone(cause) =>
+        report(2, "give the day with --on, as today's isn't known: {cause}")
       io.Error(cause) => report(2, "{cause}")
     }
   }

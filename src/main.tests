@@ -184,6 +184,46 @@ test "a detail that's unknown is refused by the note that would print it" with s
   })
 }
 
+const kittens = "[Luna]\npronoun: she\nborn: 2026-11-12\n[Mia]\npronoun: she\nborn: 2027-01-08"
+
+test "--on gives the day, and a birth after it is refused in any profile" with scenarios {
+  with_tool(() => {
+    write_file("kittens", kittens)
+    write_file("notes", `each: {They} {verb are} {$age}.`)
+    expect run_command("kittens notes --on 2029-01-07")
+      == CommandResult { stdout: "Luna is 2. Mia is 1.\n" }
+    expect run_command("kittens stock --for Luna --on 2027-01-07")
+      == refusal(1, `kittens:6: Mia's "born" is after 2027-01-07, when ages are counted`)
+    for day in ["2027-02-29", "2027-1-7", "today", "''", ""] {
+      run = run_command("animals stock --on {day}")
+      expect run.exit_code == 2 and run.stdout == ""
+    }
+  })
+}
+
+test "without --on, the day is the local one" with scenarios {
+  with_tool(
+    () => for (setting, ahead) in [("EAST-14", 14h), ("WEST12", -12h)] {
+      local = Clock.now() + ahead
+      write_file("newborn", "[Luna]\npronoun: she\nborn: {time.date(local)}")
+      write_file("unborn", "[Luna]\npronoun: she\nborn: {time.date(local + 24h)}")
+      expect run_command("TZ={setting} newborn stock") == CommandResult { stdout: "Meet Luna!\n" }
+      expect run_command("TZ={setting} unborn stock").stderr.starts_with("profile: unborn:3: ")
+    }
+  )
+}
+
+test "an unknown time zone only stops a run that counts from a birth date to today" with scenarios {
+  with_tool(() => {
+    write_file("old", "[Luna]\npronoun: she\nborn: 1960-01-01")
+    expect run_command("TZ=No/Where animals gus") == CommandResult { stdout: "Ask for Gus.\n" }
+    expect run_command("TZ=No/Where old stock --on 2027-01-07")
+      == CommandResult { stdout: "Meet Luna!\n" }
+    run = run_command("TZ=No/Where old stock")
+    expect run.exit_code == 2 and run.stdout == "" and run.stderr.contains("--on")
+  })
+}
+
 test "a reader that goes away ends the tool with 141" with scenarios {
   with_tool(() => {
     process = start_command("animals stock")

@@ -1,4 +1,5 @@
 // The animals that the tests share, and a way to write their profiles without files.
+import time { Date }
 import ./animals
 import ./forms
 import ./joining
@@ -7,6 +8,8 @@ import ./notes
 import ./prose
 import ./source { Mistake }
 import ./statements
+
+pub const test_day = Date { year: 2027, month: 1, day: 7 }
 
 pub const shelter = """
   [Luna]
@@ -40,7 +43,7 @@ pub const shelter = """
 
 // Returns the profile without its last newline, or else the mistake in `lines`.
 pub fn profile(featured: Str, lines: [Str], animals_file: Str = shelter, rows: Str = "") -> Text {
-  roster = animals.parse("animals", animals_file)
+  roster = animals.parse("animals", animals_file, test_day)
   var vocabulary = Vocabulary { roster, forms: forms.built_in() }
   vocabulary.forms.add_rows("forms", rows)
   text = {
