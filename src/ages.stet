@@ -1,5 +1,6 @@
-// How old an animal is on a day.
+// How old an animal is on a day, from its birth date or from an age that was typed.
 import time { Date }
+import unicode
 
 pub type Unit = day | week | month | year
 
@@ -13,6 +14,14 @@ pub fn Age.completed(self, unit: Unit) -> i128 {
     :month => @months
     :year => @months / 12
   }
+}
+
+// Returns "3 years old", or "3-year-old" for a noun mark.
+pub fn Age.phrase(self, is_in_noun: Bool) -> Text {
+  count = @completed(@unit)
+  if is_in_noun { return "{count}-{@unit.name}-old" }
+
+  if count == 1 { "1 {@unit.name} old" } else { "{count} {@unit.name}s old" }
 }
 
 // A month is complete on the same day of the month, or on the last day of one that's too short for
@@ -43,4 +52,44 @@ pub fn since(born: Date, day: Date) -> Age? {
   }
 
   Age { days, months, unit }
+}
+
+type Count = Int where it >= 0
+
+// An age as it's typed, such as "18 months".
+pub data Span { count: Count, unit: Unit }
+
+pub fn parse(written: Str) -> Span? {
+  (digits, rest) = unicode.split_prefix_where(written, c => c.is_digit())
+  word = rest.trim().lower_ascii()
+  unit: Unit = if word.is_empty() { :year } else { try Unit.from_name(word.trim_suffix("s")) }
+  Span { count: try digits.parse_digits(10), unit }
+}
+
+// The calendar repeats every 400 years.
+const cycle_days = 146_097
+const cycle_months = 4800
+
+// Returns the age of an animal that reaches `span` on `day`.
+pub fn reached(span: Span, day: Date) -> Age {
+  // Whole cycles are counted apart, so that no span goes back past the first year that has dates.
+  end = Date { ..day, year: 400 + day.year % 400 }
+  count = i128(span.count)
+  if span.unit is :day | :week {
+    days = if span.unit == :week { count * 7 } else { count }
+    born = end.plus_days(-Int(days % cycle_days)) else panic("that's less than a cycle")
+    Age {
+      days,
+      months: days / cycle_days * cycle_months + whole_months(born, end),
+      unit: span.unit,
+    }
+  } else {
+    months = if span.unit == :year { count * 12 } else { count }
+    born = end.plus_months(-Int(months % cycle_months)) else panic("that's less than a cycle")
+    Age {
+      days: months / cycle_months * cycle_days + time.days_between(born, end),
+      months,
+      unit: span.unit,
+    }
+  }
 }

@@ -170,7 +170,10 @@ fn Roster.written(self, animal: Animal, key: Str) -> Str? {
   if is_known(value) { value } else { none }
 }
 
+// Returns none if the age isn't known, or is typed as something else, such as "adult".
 pub fn Roster.age(self, animal: Animal) -> Age? {
+  if @written(animal, "age") is some(typed) { return ages.reached(try ages.parse(typed), @day) }
+
   ages.since(try Date.parse(try @written(animal, "born")), @day)
 }
 

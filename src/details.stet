@@ -3,23 +3,47 @@ import ./animals { Animal, Roster }
 import ./marks { Mark, Part, Word }
 import ./source { Mistake, Place }
 
-spec fn is_shared(key: Str, group: [Animal], roster: Roster) -> Bool {
+// Returns what `$key` prints for `animal`, if it can be printed.
+fn printed(key: Str, is_in_noun: Bool, animal: Animal, roster: Roster) -> Text? {
+  if key == "aged" { return roster.age(animal)?.phrase(is_in_noun) }
+
+  value = try roster.detail(animal, key)
+  if key == "age" and value == "0" and roster.detail(animal, "born") is not none {
+    none
+  } else {
+    value
+  }
+}
+
+fn why_not_printed(key: Str, animal: Animal, roster: Roster) -> Text {
+  match (key, roster.detail(animal, "age")) {
+    ("age", some(_)) => "{animal.name} is under a year old, so write $aged in place of $age"
+    ("aged", some(typed)) =>
+      "{animal.name}'s \"age\" has to be like 3 or 18 months, not \"{typed}\""
+    ("aged", none) => "{animal.name} has no \"age\" or \"born\", which $aged needs"
+    else => "{animal.name} has no \"{key}\""
+  }
+}
+
+spec fn is_shared(key: Str, is_in_noun: Bool, group: [Animal], roster: Roster) -> Bool {
   every animal in group {
-    roster.detail(animal, key) is some(value) and roster.detail(group[0], key) == value
+    printed(key, is_in_noun, animal, roster) is some(value)
+      and printed(key, is_in_noun, group[0], roster) == value
   }
 }
 
 // Returns a detail that's the same for every animal in `group`, as it must be to be said of them.
-fn shared_value(key: Str, group: [Animal], roster: Roster, place: Place) -> Text {
+fn shared_value(key: Str, is_in_noun: Bool, group: [Animal], roster: Roster, place: Place) -> Text {
   claim if succeeds {
-    every animal in group { roster.detail(animal, key) == result }
+    every animal in group { printed(key, is_in_noun, animal, roster) == result }
   }
 
-  claim succeeds == is_shared(key, group, roster)
+  claim succeeds == is_shared(key, is_in_noun, group, roster)
   claim if fails Mistake(mistake) { mistake.place == place }
 
   values = group.map(animal => {
-    roster.detail(animal, key) else fail place.mistake("{animal.name} has no \"{key}\"")
+    printed(key, is_in_noun, animal, roster)
+      else fail place.mistake(why_not_printed(key, animal, roster))
   })
 
   if values.find_where(value => value != values[0]) is some(other) {
@@ -32,39 +56,48 @@ fn shared_value(key: Str, group: [Animal], roster: Roster, place: Place) -> Text
 }
 
 // Returns how the text after one `$` reads for `animal`.
-spec fn piece_for(piece: Str, animal: Animal, roster: Roster) -> [u8] {
+spec fn piece_for(piece: Str, is_in_noun: Bool, animal: Animal, roster: Roster) -> [u8] {
   if piece.size > Size.max_items() { return [] }  // Only a proof's text can be that long.
 
   (key, rest) = animals.split_detail_key(piece) else return "$".bytes + piece.bytes
-  (roster.detail(animal, key) else "").bytes + rest.bytes
+  (printed(key, is_in_noun, animal, roster) else "").bytes + rest.bytes
 }
 
 // Returns true if `filled` is `text` with each animal's own details in it.
-spec fn is_text_for(filled: Str, text: Str, group: [Animal], roster: Roster) -> Bool {
+spec fn is_text_for(
+  filled: Str,
+  text: Str,
+  is_in_noun: Bool,
+  group: [Animal],
+  roster: Roster,
+) -> Bool {
   pieces = text.split('$').list()
   pieces.size > 0 and every animal in group {
     filled.bytes
-      == pieces[0].bytes + pieces[1..].flat_map(piece => piece_for(piece, animal, roster))
+      == pieces[0].bytes
+        + pieces[1..].flat_map(piece => piece_for(piece, is_in_noun, animal, roster))
   }
 }
 
 // Returns true if every detail that `text` asks for is known, and the same for all of `group`.
-spec fn can_fill_text(text: Str, group: [Animal], roster: Roster) -> Bool {
+spec fn can_fill_text(text: Str, is_in_noun: Bool, group: [Animal], roster: Roster) -> Bool {
   every piece in text.split('$').list()[1..] {
-    if animals.split_detail_key(piece) is some((key, _)) { is_shared(key, group, roster) }
+    if animals.split_detail_key(piece) is some((key, _)) {
+      is_shared(key, is_in_noun, group, roster)
+    }
   }
 }
 
-fn fill_text(text: Str, group: [Animal], roster: Roster, place: Place) -> Text {
-  claim if succeeds { is_text_for(result, text, group, roster) }
-  claim succeeds == can_fill_text(text, group, roster)
+fn fill_text(text: Str, is_in_noun: Bool, group: [Animal], roster: Roster, place: Place) -> Text {
+  claim if succeeds { is_text_for(result, text, is_in_noun, group, roster) }
+  claim succeeds == can_fill_text(text, is_in_noun, group, roster)
   claim if fails Mistake(mistake) { mistake.place == place }
 
   pieces = text.split('$').list()
   var filled = "{pieces[0]}"
   for piece in pieces[1..] {
     if animals.split_detail_key(piece) is some((key, rest)) {
-      filled.add("{shared_value(key, group, roster, place)}{rest}")
+      filled.add("{shared_value(key, is_in_noun, group, roster, place)}{rest}")
     } else {
       filled.add("${piece}")  // It's a price, such as $50.
     }
@@ -79,7 +112,8 @@ spec fn is_part_for(filled: Part, part: Part, own: [Animal], roster: Roster) -> 
   now.tied_to == was.tied_to and now.is_capital == was.is_capital and match (now.word, was.word) {
     (:detail(after), :detail(text))
       | (:noun(after), :noun(text))
-      | (:a_noun(after), :a_noun(text)) => is_text_for(after, text, was.about(own), roster)
+      | (:a_noun(after), :a_noun(text)) =>
+        is_text_for(after, text, was.word is not :detail(_), was.about(own), roster)
     else => now.word == was.word
   }
 }
@@ -93,7 +127,7 @@ pub spec fn is_filled(filled: [Part], parts: [Part], own: [Animal], roster: Rost
 pub spec fn can_fill(parts: [Part], own: [Animal], roster: Roster) -> Bool {
   every part in parts {
     if part is :mark(mark) and mark.word is :detail(text) | :noun(text) | :a_noun(text) {
-      can_fill_text(text, mark.about(own), roster)
+      can_fill_text(text, mark.word is not :detail(_), mark.about(own), roster)
     }
   }
 }
@@ -107,9 +141,9 @@ pub fn fill(parts: [Part], own: [Animal], roster: Roster, place: Place) -> List<
     :mark(mark) = part else return part
     group = mark.about(own)
     word: Word = match mark.word {
-      :detail(text) => :detail(fill_text(text, group, roster, place))
-      :noun(text) => :noun(fill_text(text, group, roster, place))
-      :a_noun(text) => :a_noun(fill_text(text, group, roster, place))
+      :detail(text) => :detail(fill_text(text, false, group, roster, place))
+      :noun(text) => :noun(fill_text(text, true, group, roster, place))
+      :a_noun(text) => :a_noun(fill_text(text, true, group, roster, place))
       :name | :pronoun(_) | :verb(_) | :choice(_) => mark.word
     }
 

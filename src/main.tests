@@ -201,6 +201,30 @@ test "--on gives the day, and a birth after it is refused in any profile" with s
   })
 }
 
+test "ages are rounded down, and February's last day completes a month" with scenarios {
+  details = [
+    ("Ann", "born: 2027-02-27"),
+    ("Bo", "born: 2027-02-22"),
+    ("Cy", "born: 2027-02-21"),
+    ("Di", "born: 2026-11-01"),
+    ("Ed", "born: 2026-10-31"),
+    ("Flo", "born: 2026-03-01"),
+    ("Gus", "born: 2025-03-01"),
+    ("Hal", "born: 2024-02-29"),
+    ("Ivy", "age: 3"),
+    ("Jo", "age: 18 Months"),
+  ]
+  with_tool(() => {
+    write_file("pets", details.map(((name, age)) => "[{name}]\npronoun: it\n{age}").join("\n"))
+    write_file("notes", `each: {They} {verb are} {$aged}.`)
+    expect run_command("pets notes --on 2027-02-28") == CommandResult {
+      stdout: "Ann is 1 day old. Bo is 6 days old. Cy is 1 week old. Di is 17 weeks old. "
+        + "Ed is 4 months old. Flo is 11 months old. Gus is 1 year old. "
+        + "Hal and Ivy are 3 years old. Jo is 18 months old.\n",
+    }
+  })
+}
+
 test "without --on, the day is the local one" with scenarios {
   with_tool(
     () => for (setting, ahead) in [("EAST-14", 14h), ("WEST12", -12h)] {
