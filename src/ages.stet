@@ -66,6 +66,11 @@ pub fn parse(written: Str) -> Span? {
   Span { count: try digits.parse_digits(10), unit }
 }
 
+// Returns the message for an animal's age that `parse` can't read.
+pub fn misfit(name: Str, typed: Str) -> Text {
+  "{name}'s \"age\" has to be like 3 or 18 months, not \"{typed}\""
+}
+
 // The calendar repeats every 400 years.
 const cycle_days = 146_097
 const cycle_months = 4800

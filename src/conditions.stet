@@ -1,10 +1,32 @@
 // The conditions that limit a stock sentence to the animals that it's true of.
 import unicode
+import ./ages { Span }
 import ./animals { Animal, Roster }
 import ./source { Mistake, Place }
 
-// The values have been through `unicode.name_key`.
-pub type Test = yes | no | present | equals(Text) | differs(Text)
+// A sign comes before any shorter one that it begins with.
+pub table Sign | written: Str {
+  at_most      | "<="
+  below        | "<"
+  at_least     | ">="
+  above        | ">"
+  unequal      | "!="
+  equal        | "="
+}
+
+fn Sign.holds(self, left: i128, right: i128) -> Bool {
+  match self {
+    :at_most => left <= right
+    :below => left < right
+    :at_least => left >= right
+    :above => left > right
+    :unequal => left != right
+    :equal => left == right
+  }
+}
+
+// The texts have been through `unicode.name_key`.
+pub type Test = yes | no | present | equals(Text) | differs(Text) | age(Sign, Span)
 
 pub data Condition { key: Text, test: Test }
 
@@ -27,31 +49,78 @@ fn parse_value(written: Str, place: Place) -> Text {
   value
 }
 
-// Reads what follows "if", such as "not vaccinated" or "species = cat".
-pub fn parse(written: Str, place: Place) -> Condition {
-  (key, test): (Str, Test) = if written.cut_text("!=") is (name, some(value)) {
-    (name, :differs(parse_value(value, place)))
-  } else if written.cut('=') is (name, some(value)) {
-    (name, :equals(parse_value(value, place)))
-  } else if written.strip_prefix("not ") is some(name) {
-    (name, :no)
-  } else if written.strip_prefix("has ") is some(name) {
-    (name, :present)
-  } else {
-    (written, :yes)
+fn parse_comparison(key: Str, sign: Sign, written: Str, place: Place) -> Test {
+  span = if key == "age" { ages.parse(written.trim()) } else { none }
+  if sign is not :equal | :unequal {
+    return :age(
+      sign,
+      span
+        else fail place.mistake("expected an age such as 3 or 6 months after the {sign.written}"),
+    )
   }
 
-  if test == :equals("unknown") {
+  has_unit = not written.trim().bytes.all(byte => byte.is_digit())
+  if span is some(wanted) and has_unit { return :age(sign, wanted) }
+
+  value = parse_value(written, place)
+  if sign == :unequal { return :differs(value) }
+  if value == "unknown" {
     fail place.mistake(
       "\"= unknown\" is never true, since a detail that isn't known meets no condition"
     )
   }
 
-  Condition { key: animals.detail_key(key.trim(), place), test }
+  :equals(value)
+}
+
+// Returns the first sign, between what comes before and after it.
+fn cut_sign(written: Str) -> (Str, Sign, Str)? {
+  (name, rest) = unicode.split_prefix_where(written, c => c is not '<' | '>' | '!' | '=')
+  sign = try Sign.all.first_where(sign => rest.starts_with(sign.written))
+  (name, sign, rest[sign.written.size..])
+}
+
+fn parse_key(name: Str, place: Place) -> Text {
+  key = animals.detail_key(name.trim(), place)
+  if key == "aged" { "age" } else { key }
+}
+
+// Reads what follows "if", such as "not vaccinated" or "species = cat".
+pub fn parse(written: Str, place: Place) -> Condition {
+  if cut_sign(written) is some((name, sign, value)) {
+    key = parse_key(name, place)
+    Condition { key, test: parse_comparison(key, sign, value, place) }
+  } else if written.strip_prefix("not ") is some(name) {
+    Condition { key: parse_key(name, place), test: :no }
+  } else if written.strip_prefix("has ") is some(name) {
+    Condition { key: parse_key(name, place), test: :present }
+  } else {
+    Condition { key: parse_key(written, place), test: :yes }
+  }
+}
+
+// Returns the years in "age = 3" or "age != 3". An age that has no number is compared as text
+// there.
+pub fn Condition.bare_years(self) -> Int? {
+  if @key == "age" and @test is :equals(value) | :differs(value) {
+    value.parse_digits(10)
+  } else {
+    none
+  }
+}
+
+spec fn is_true(left: Int, sign: Sign, right: Int) -> Bool {
+  (left < right and sign is :below | :at_most | :unequal)
+    or (left == right and sign is :at_most | :equal | :at_least)
+    or (left > right and sign is :above | :at_least | :unequal)
 }
 
 pub spec fn Condition.is_met_by(self, animal: Animal, roster: Roster) -> Bool {
   recorded = roster.detail(animal, @key) else return false
+  if @bare_years() is some(years) and roster.age(animal) is some(age) {
+    return is_true(age.completed(:year), if @test is :equals(_) { :equal } else { :unequal }, years)
+  }
+
   value = unicode.name_key(recorded)
   match @test {
     :yes => value == "yes"
@@ -59,13 +128,20 @@ pub spec fn Condition.is_met_by(self, animal: Animal, roster: Roster) -> Bool {
     :present => value != "no" and value != "none"
     :equals(wanted) => value == wanted
     :differs(unwanted) => value != unwanted
+    :age(sign, span) =>
+      roster.age(animal) is some(age) and is_true(age.completed(span.unit), sign, span.count)
   }
 }
 
-// Returns true if the condition asks for a yes or a no, and the animal's detail is something else.
+// Returns true if the condition asks for a yes or a no, or for a number, and the animal's detail is
+// something else.
 pub spec fn Condition.is_unanswered_by(self, animal: Animal, roster: Roster) -> Bool {
   recorded = roster.detail(animal, @key) else return false
-  @test is :yes | :no and unicode.name_key(recorded) != "yes" and unicode.name_key(recorded) != "no"
+  match @test {
+    :yes | :no => unicode.name_key(recorded) != "yes" and unicode.name_key(recorded) != "no"
+    :age(_, _) => roster.age(animal) is none
+    :present | :equals(_) | :differs(_) => false
+  }
 }
 
 // What isn't known meets no condition, not even a negative one.
@@ -84,6 +160,10 @@ pub fn Condition.holds(self, animal: Animal, roster: Roster, place: Place) -> Bo
   claim if fails Mistake(mistake) { mistake.place == place }
 
   written = roster.detail(animal, @key) else return false
+  if @bare_years() is some(years) and roster.age(animal) is some(age) {
+    return (age.completed(:year) == years) == (@test is :equals(_))
+  }
+
   value = unicode.name_key(written)
   if @test is :yes | :no and value is not "yes" | "no" {
     fail place.mistake("{animal.name}'s \"{@key}\" has to be yes, no or unknown, not \"{written}\"")
@@ -95,6 +175,10 @@ pub fn Condition.holds(self, animal: Animal, roster: Roster, place: Place) -> Bo
     :present => value is not "no" | "none"
     :equals(wanted) => value == wanted
     :differs(unwanted) => value != unwanted
+    :age(sign, span) => {
+      age = roster.age(animal) else fail place.mistake(ages.misfit(animal.name, written))
+      sign.holds(age.completed(span.unit), span.count)
+    }
   }
 }
 

@@ -107,3 +107,87 @@ test "a value that's copied from an animal's details picks that animal, or is al
 
 expect chosen("if vaccinated != Unknown") == "Luna, Mia and Gus"
 expect chosen("if species = unknown mix") == ""
+
+const of_all_ages = """
+  [Luna]
+  pronoun: she
+  born: 2026-07-07
+  [Mia]
+  pronoun: she
+  born: 2026-07-08
+  [Gus]
+  pronoun: he
+  born: 2025-01-08
+  [Otis]
+  pronoun: he
+  born: 2025-01-07
+  [Pip]
+  pronoun: they
+  age: 24 months
+  """
+
+test "ages are compared in completed units" {
+  lines = [
+    `each (if age < 6 months): {They} {verb need} a playmate.`,
+    `each (if age > 1): {They} {verb are} fully grown.`,
+    `each (if aged = 26 Weeks): {They} {verb are} due for a visit.`,
+    `each (if age = 1): {They} {verb are} {$age}.`,
+    `each (if age <= 1 year, if age != 5 months): {They} {verb like} toys.`,
+  ]
+  expect profile("Luna, Mia, Gus, Otis, Pip", [lines.join("\n\n")], of_all_ages)
+      .split_text("\n\n")
+      .list()
+    == [
+      "Mia needs a playmate.",
+      "Otis and Pip are fully grown.",
+      "Luna and Mia are due for a visit.",
+      "Gus is 1.",
+      "Luna and Gus like toys.",
+    ]
+}
+
+// Returns "Yes." if an animal with these details meets the conditions, and otherwise "" or a
+// mistake.
+fn answer(details: Str, conditions: Str) -> Text {
+  profile("A", ["all ({conditions}): Yes."], "[A]\npronoun: he\n{details}")
+}
+
+test "no condition disagrees with the age that's printed" (days: u16, typed: (u8, ages.Unit)?) {
+  born = shelter.test_day.plus_days(-Int(days % 1200)) else panic("that's a date")
+  detail = if typed is some((count, unit)) { "age: {count} {unit}" } else { "born: {born}" }
+  printed = profile("A", [`all: {$aged}`], "[A]\npronoun: he\n{detail}")
+  [digits, word, "old"] = printed.words().list() else panic("that's how an age is printed")
+  number = digits.to_int() else panic("it begins with a number")
+  for unit in [word, if word.starts_with("year") { "" } else { word }] {
+    for (wanted, signs) in [(number - 1, ">= > !="), (number, "<= >= ="), (number + 1, "<= < !=")] {
+      if wanted < 0 { continue }
+
+      met = Sign.all
+        .map(sign => sign.written)
+        .filter(sign => answer(detail, "if age {sign} {wanted} {unit}") == "Yes.")
+      expect met.join(" ") == signs
+    }
+  }
+}
+
+test "with no unit, = and != go by whole years, or by the text of an age that has no number" {
+  expect answer(each("age: 2 years", "age: 30 months", "age: 02"), "if age = 2") == "Yes."
+  expect answer("age: adult", "if age != 2, if aged = Adult, if has aged") == "Yes."
+  expect answer("age: 1.5 years", "if age = 1.5 years") == "Yes."
+  expect answer("stay: 1 week", "if stay != 7 days") == "Yes."
+}
+
+test "an age that isn't known meets no comparison, and one with no number refuses it" {
+  condition = "if age {each(Sign.all).written} 2 years"
+  expect answer(each("", "age:", "born: unknown"), condition) == ""
+  expect answer("age: adult", "if shy, {condition}") == ""
+  expect answer("age: adult", "{condition}, if shy")
+    == `notes:1: A's "age" has to be like 3 or 18 months, not "adult"`
+}
+
+test "a new sign with no age after it is refused, even in a note that's left out" {
+  sign = each("<", "<=", ">", ">=")
+  value = each("", "adult", "unknown", "1.5", "-1", "3 kg", "= 3", "3 or 4", "3 years apart", `"3"`)
+  expect profile("Pip", ["Gus (if age {sign} {value}): \{name}"])
+    == "notes:1: expected an age such as 3 or 6 months after the {sign}"
+}

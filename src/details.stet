@@ -1,4 +1,5 @@
 // Fills the animals' details into a note's marks, wherever they have a `$key`.
+import ./ages
 import ./animals { Animal, Roster }
 import ./marks { Mark, Part, Word }
 import ./source { Mistake, Place }
@@ -18,8 +19,7 @@ fn printed(key: Str, is_in_noun: Bool, animal: Animal, roster: Roster) -> Text? 
 fn why_not_printed(key: Str, animal: Animal, roster: Roster) -> Text {
   match (key, roster.detail(animal, "age")) {
     ("age", some(_)) => "{animal.name} is under a year old, so write $aged in place of $age"
-    ("aged", some(typed)) =>
-      "{animal.name}'s \"age\" has to be like 3 or 18 months, not \"{typed}\""
+    ("aged", some(typed)) => ages.misfit(animal.name, typed)
     ("aged", none) => "{animal.name} has no \"age\" or \"born\", which $aged needs"
     else => "{animal.name} has no \"{key}\""
   }

@@ -67,6 +67,9 @@ fn warn(place: Place, message: Str) {
 // about more than these animals' file records.
 fn warn_of_conditions(all_notes: [Note], roster: Roster) {
   var values_by_key = Map<Text, Set<Text>>()
+  known_years = Set.of(
+    roster.animals.filter_map(animal => roster.age(animal)).map(age => Int(age.completed(:year)))
+  )
   for note in all_notes {
     for condition in note.conditions {
       key = condition.key
@@ -75,6 +78,7 @@ fn warn_of_conditions(all_notes: [Note], roster: Roster) {
       } else if condition.test is :differs(value) and value != "unknown" {
         known = values_by_key.get_or_insert_by(key, () => roster.known_values(key))
         if known.is_empty() or known.has(value) { continue }
+        if condition.bare_years() is some(years) and known_years.has(years) { continue }
 
         warn(note.place, "no animal's \"{key}\" is \"{value}\", so every known value meets this !=")
       }

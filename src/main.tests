@@ -76,6 +76,22 @@ test "so does a value after != that no animal has" with scenarios {
   })
 }
 
+test "a born line lists an age, and only years with no unit can be warned of" with scenarios {
+  with_tool(() => {
+    write_file(
+      "notes",
+      ["has aged", "age != 9 weeks", "age != 1", "age != 2", "aged != 3"]
+        .map(condition => "all (if {condition}): Hi.")
+        .join("\n"),
+    )
+    write_file("pets", "[Luna]\npronoun: she\nborn:")
+    expect run_command("pets stock notes") == CommandResult { stdout: "Meet Luna!\n" }
+    write_file("pets", "[Luna]\npronoun: she\nborn: 2025-01-07\n[Gus]\npronoun: he\nage: 18 months")
+    expect run_command("pets notes --on 2027-01-07").stderr
+      == "profile: warning: notes:5: no animal's \"age\" is \"3\", so every known value meets this !=\n"
+  })
+}
+
 table Kind | written: Str   | meant: Str {
   cat      | "cat"          | "cat"
   capitals | "CAT"          | "cat"
