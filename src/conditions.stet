@@ -1,6 +1,7 @@
 // The conditions that limit a stock sentence to the animals that it's true of.
 import unicode
 import ./ages { Span }
+import ./amounts { Amount }
 import ./animals { Animal, Roster }
 import ./source { Mistake, Place }
 
@@ -26,9 +27,22 @@ fn Sign.holds(self, left: i128, right: i128) -> Bool {
 }
 
 // The texts have been through `unicode.name_key`.
-pub type Test = yes | no | present | equals(Text) | differs(Text) | age(Sign, Span)
+pub type Test =
+  | yes
+  | no
+  | present
+  | equals(Text)
+  | differs(Text)
+  | age(Sign, Span)
+  | amount(Sign, Amount)
 
 pub data Condition { key: Text, test: Test }
+
+// Returns true if a value goes on into another option or another value.
+fn goes_on(value: Str) -> Bool {
+  runs_on = value.cut('(').0.has(')') or value.contains(" if ") or value.ends_with(" apart")
+  runs_on or [" or ", " nor ", "/or ", "|", ";"].any(link => value.contains(link))
+}
 
 // Reads what follows an =. A slip in it would give a value that no animal has, and so make `!=`
 // true of them all.
@@ -38,9 +52,7 @@ fn parse_value(written: Str, place: Place) -> Text {
 
   has_second_sign = value.has('=') or written[0] is '!' | '<' | '>'
   is_quoted = value.char_list()[0] is '"' | '\'' | '“' | '‘'
-  runs_on = value.cut('(').0.has(')') or value.contains(" if ") or value.ends_with(" apart")
-  is_choice = [" or ", " nor ", "/or ", "|", ";"].any(link => value.contains(link))
-  if has_second_sign or is_quoted or runs_on or is_choice {
+  if has_second_sign or is_quoted or goes_on(value) {
     fail place.mistake(
       "a condition compares by = or != with one unquoted value, as in (if age != 3, if shy)"
     )
@@ -49,14 +61,25 @@ fn parse_value(written: Str, place: Place) -> Text {
   value
 }
 
+fn parse_amount(written: Str) -> Amount? {
+  value = unicode.name_key(written)
+  has_second_sign = value.bytes.any(byte => byte is '<' | '>' | '=')
+  if has_second_sign or goes_on(value) { none } else { amounts.parse(value) }
+}
+
 fn parse_comparison(key: Str, sign: Sign, written: Str, place: Place) -> Test {
   span = if key == "age" { ages.parse(written.trim()) } else { none }
   if sign is not :equal | :unequal {
-    return :age(
-      sign,
-      span
-        else fail place.mistake("expected an age such as 3 or 6 months after the {sign.written}"),
-    )
+    if span is some(wanted) { return :age(sign, wanted) }
+    if key != "age" and parse_amount(written) is some(wanted) { return :amount(sign, wanted) }
+
+    expected = if key == "age" {
+      "an age such as 3 or 6 months"
+    } else {
+      "one number such as 3 or 4.5 kg"
+    }
+
+    fail place.mistake("expected {expected} after the {sign.written}")
   }
 
   has_unit = not written.trim().bytes.all(byte => byte.is_digit())
@@ -130,6 +153,8 @@ pub spec fn Condition.is_met_by(self, animal: Animal, roster: Roster) -> Bool {
     :differs(unwanted) => value != unwanted
     :age(sign, span) =>
       roster.age(animal) is some(age) and is_true(age.completed(span.unit), sign, span.count)
+    :amount(sign, wanted) =>
+      amounts.parse(recorded)?.compare(wanted) is some(order) and is_true(order, sign, 0)
   }
 }
 
@@ -140,6 +165,8 @@ pub spec fn Condition.is_unanswered_by(self, animal: Animal, roster: Roster) -> 
   match @test {
     :yes | :no => unicode.name_key(recorded) != "yes" and unicode.name_key(recorded) != "no"
     :age(_, _) => roster.age(animal) is none
+    :amount(_, wanted) =>
+      not (amounts.parse(recorded) is some(amount) and amount.words == wanted.words)
     :present | :equals(_) | :differs(_) => false
   }
 }
@@ -178,6 +205,16 @@ pub fn Condition.holds(self, animal: Animal, roster: Roster, place: Place) -> Bo
     :age(sign, span) => {
       age = roster.age(animal) else fail place.mistake(ages.misfit(animal.name, written))
       sign.holds(age.completed(span.unit), span.count)
+    }
+    :amount(sign, wanted) => {
+      order = amounts.parse(written)?.compare(wanted) else {
+        unit: Text = if wanted.words.is_empty() { "alone" } else { "in {wanted.words}" }
+        fail place.mistake(
+          "{animal.name}'s \"{@key}\" has to be a number {unit}, not \"{written}\""
+        )
+      }
+
+      sign.holds(order, 0)
     }
   }
 }

@@ -191,3 +191,44 @@ test "a new sign with no age after it is refused, even in a note that's left out
   expect profile("Pip", ["Gus (if age {sign} {value}): \{name}"])
     == "notes:1: expected an age such as 3 or 6 months after the {sign}"
 }
+
+// Returns the new signs that hold between this weight and 4.5 kg.
+fn signs_met(weight: Str) -> Text {
+  ["<", "<=", ">=", ">"]
+    .filter(sign => answer("weight: {weight}", "if weight{sign}4.5 kg") == "Yes.")
+    .join(" ")
+}
+
+test signs_met {
+  "4.49 kg" => "< <="
+  "4.50 KG" => "<= >="
+  "10 kg"   => ">= >"
+}
+
+test "a detail that isn't a number in the same words refuses a note that needs it" {
+  weight = each("9 lb", "9", "9 kgs", "heavy", "none", "4-5 kg")
+  expect answer("weight: {weight}", "if weight >= 4.5 kg")
+    == "notes:1: A's \"weight\" has to be a number in kg, not \"{weight}\""
+  expect answer("weight: {weight}", "if shy, if weight >= 4.5 kg") == ""
+  expect answer("weight: unknown", "if weight >= 4.5 kg") == ""
+}
+
+expect answer("stay: 2 weeks", "if stay > 3")
+  == `notes:1: A's "stay" has to be a number alone, not "2 weeks"`
+
+test "a new sign with anything but one number after it is refused in any note" {
+  value = each(
+    "",
+    " heavy",
+    " unknown",
+    "> 4",
+    " = 4",
+    ` "4"`,
+    " 4 or 5",
+    " 4 kg if shy",
+    " 4 kg apart",
+    " 4 and weight < 9",
+  )
+  expect profile("Pip", ["Gus (if weight <{value}): \{name}"])
+    == "notes:1: expected one number such as 3 or 4.5 kg after the <"
+}
