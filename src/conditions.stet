@@ -40,7 +40,10 @@ pub data Condition { key: Text, test: Test }
 
 // Returns true if a value goes on into another option or another value.
 fn goes_on(value: Str) -> Bool {
-  runs_on = value.cut('(').0.has(')') or value.contains(" if ") or value.ends_with(" apart")
+  runs_on = value.cut('(').0.has(')')
+    or value.contains(" if ")
+    or value.ends_with(" apart")
+    or value.ends_with(" otherwise")
   runs_on or [" or ", " nor ", "/or ", "|", ";"].any(link => value.contains(link))
 }
 

@@ -105,6 +105,7 @@ test "a value that's copied from an animal's details picks that animal, or is al
     or profile("Gus", lines, file).starts_with("notes:1: ")
 }
 
+expect chosen("if species != cat otherwise").starts_with("notes:1: a condition compares")
 expect chosen("if vaccinated != Unknown") == "Luna, Mia and Gus"
 expect chosen("if species = unknown mix") == ""
 

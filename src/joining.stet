@@ -119,10 +119,10 @@ spec fn notes_say_of(
   parts: [Part],
   animal: Animal,
 ) -> Bool {
-  any note in all_notes {
+  any at, note in all_notes {
     any subject: List<Animal> {
       subject.has(animal)
-        and statements.applies(note, subject, featured, roster)
+        and statements.applies(all_notes, at, subject, featured, roster)
         and details.is_filled(parts, note.parts, subject, roster)
     }
   }
@@ -144,17 +144,17 @@ pub proof fn loses_nothing(
   all_notes: [Note],
   featured: [Animal],
   roster: Roster,
-  note: Note,
+  at: Size,
   subject: List<Animal>,
   animal: Animal,
 ) {
-  require all_notes.has(note) and statements.applies(note, subject, featured, roster)
+  require statements.applies(all_notes, at, subject, featured, roster)
   require subject.has(animal)
 
   claim if statements.select(all_notes, featured, roster) returns said {
     any statement in join(said) {
       statement.animals.has(animal)
-        and details.is_filled(statement.parts, note.parts, subject, roster)
+        and details.is_filled(statement.parts, all_notes[at].parts, subject, roster)
     }
   }
 }

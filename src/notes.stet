@@ -20,6 +20,7 @@ pub data Note {
   paragraph: Place,
   who: Who,
   conditions: List<Condition>,
+  is_otherwise: Bool,   // in one set with the note just above it
   is_apart: Bool,       // never to be joined with a companion's
   leans: Bool = false,  // on the note just above it in its paragraph
   parts: List<Part>,
@@ -44,7 +45,7 @@ fn options(written: Str, place: Place) -> List<Str> {
 
 fn parse_condition(option: Str, place: Place) -> Condition {
   written = option.strip_prefix("if ") else fail place.mistake(
-    "expected a condition such as \"if shy\", or \"apart\", not \"{option}\""
+    "expected a condition such as \"if shy\", \"otherwise\" or \"apart\", not \"{option}\""
   )
   conditions.parse(written, place)
 }
@@ -62,7 +63,9 @@ fn parse_note(line: Line, paragraph: Place, vocabulary: Vocabulary) -> Note {
   (names, bracketed) = head.cut('(')
   who = parse_who(names.trim(), vocabulary.roster, place)
   chosen = if bracketed is some(written) { options(written, place) } else { [] }
-  limits = chosen.filter(option => option != "apart").map(option => parse_condition(option, place))
+  limits = chosen
+    .filter(option => option is not "apart" | "otherwise")
+    .map(option => parse_condition(option, place))
   parts = marks.parse(wording.trim(), vocabulary, place)
   if parts.is_empty() { fail place.mistake("there's nothing after the colon") }
 
@@ -79,7 +82,25 @@ fn parse_note(line: Line, paragraph: Place, vocabulary: Vocabulary) -> Note {
     or who is :all | :together | :solo
     or agreement.may_have_unmarked_verb(parts)
     or agreement.has_singular_verb_before_subject(parts)
-  Note { place, paragraph, who, conditions: limits, is_apart, parts }
+  is_otherwise = chosen.has("otherwise")
+  Note { place, paragraph, who, conditions: limits, is_otherwise, is_apart, parts }
+}
+
+// A set is a note and the `otherwise` notes under it.
+pub spec fn are_in_one_set(notes: [Note], first: Int, last: Int) -> Bool {
+  0 <= first <= last < notes.size and every at in first + 1..last + 1 { notes[at].is_otherwise }
+}
+
+// `above` has the notes before this one in its paragraph.
+fn check_otherwise(note: Note, above: [Note]) {
+  if not note.is_otherwise { return }
+  if above.last() is some(last) and last.who == note.who and not last.conditions.is_empty() {
+    return
+  }
+
+  fail note.place.mistake(
+    "\"otherwise\" needs a note just above it with the same heading and a condition"
+  )
 }
 
 fn begins_like_note(line: Line, roster: Roster) -> Bool {
@@ -174,7 +195,12 @@ pub fn parse(file: Str, contents: Str, vocabulary: Vocabulary) -> List<Note> {
   whole = unfolded(source.lines_with_comments(file, contents), vocabulary.roster)
   for lines in whole.split_where(line => line.text.is_empty()) {
     start = notes.size
-    for line in lines { notes.push(parse_note(line, lines[0].place, vocabulary)) }
+    for line in lines {
+      note = parse_note(line, lines[0].place, vocabulary)
+      check_otherwise(note, notes[start..])
+      notes.push(note)
+    }
+
     keep_leaning_notes_apart(edit notes[start..])
   }
 

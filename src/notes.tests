@@ -76,3 +76,19 @@ test "a comment can be indented, or stand straight under a note" {
   comment = each("#aside", "  # aside", "  ## aside", "  #", "\n  #aside")
   expect profile("Luna", [`Luna: {They} {verb purr}.`, comment]) == "Luna purrs."
 }
+
+test "\"otherwise\" is refused unless the note just above has its heading and a condition" {
+  (first, second) = each(
+    ("", ""),
+    (`Gus (if shy): {name}`, ""),
+    (`Gus (if shy): {name}`, `Gus (apart): {name}`),
+    (`Gus (if shy): {name}`, `Gus (otherwise): {name}`),
+    (`Gus (if shy): {name}`, `each (if shy): {name}`),
+    (`Gus (if shy): {name}`, `Gus, Mia (if shy): {name}`),
+  )
+  expect profile("Pip", [first, second, "Gus ({each("otherwise", "if shy, otherwise")}): \{name}"])
+    == `notes:3: "otherwise" needs a note just above it with the same heading and a condition`
+}
+
+expect profile("Mia", [`sisters (if shy): {name}?`, "# aside", `mia, Luna (otherwise): {name}!`])
+  == "Luna and Mia!"

@@ -38,8 +38,34 @@ spec fn has_unanswered_condition(note: Note, subject: [Animal], roster: Roster) 
   }
 }
 
-pub spec fn applies(note: Note, subject: [Animal], featured: [Animal], roster: Roster) -> Bool {
+spec fn fits(note: Note, subject: [Animal], featured: [Animal], roster: Roster) -> Bool {
   speaks_of(note.who, featured, subject) and meets_conditions(note, subject, roster)
+}
+
+// Returns true if the note at `at` comes after one in its set that fits `subject`.
+spec fn is_served(
+  all_notes: [Note],
+  at: Int,
+  subject: [Animal],
+  featured: [Animal],
+  roster: Roster,
+) -> Bool {
+  any earlier in 0..at {
+    notes.are_in_one_set(all_notes, earlier, at)
+      and fits(all_notes[earlier], subject, featured, roster)
+  }
+}
+
+pub spec fn applies(
+  all_notes: [Note],
+  at: Int,
+  subject: [Animal],
+  featured: [Animal],
+  roster: Roster,
+) -> Bool {
+  all_notes.get(at) is some(note)
+    and fits(note, subject, featured, roster)
+    and not is_served(all_notes, at, subject, featured, roster)
 }
 
 // Returns true if this is `note`, with the details of the statement's own animals filled in.
@@ -85,36 +111,57 @@ spec fn is_said(note: Note, subject: [Animal], said: [Statement], roster: Roster
   }
 }
 
-// Returns true if the note speaks of some of this profile's animals, and can't be said of them.
-spec fn is_at_fault(note: Note, featured: [Animal], roster: Roster) -> Bool {
+// Returns true if the note is tried on some of this profile's animals, and can't be said of them.
+spec fn is_at_fault(all_notes: [Note], at: Int, featured: [Animal], roster: Roster) -> Bool {
+  note = all_notes.get(at) else return false
   any subject: List<Animal> {
     lacks_detail =
       meets_conditions(note, subject, roster) and not details.can_fill(note.parts, subject, roster)
     speaks_of(note.who, featured, subject)
+      and not is_served(all_notes, at, subject, featured, roster)
       and (lacks_detail or has_unanswered_condition(note, subject, roster))
   }
 }
 
-spec fn times_said(note: Note, featured: [Animal], roster: Roster) -> Int {
+spec fn times_said(all_notes: [Note], at: Int, featured: [Animal], roster: Roster) -> Int {
   claim result >= 0
 
+  note = all_notes.get(at) else return 0
   match note.who {
-    :each => featured.count(animal => meets_conditions(note, [animal], roster))
-    :named(named) => if applies(note, named, featured, roster) { 1 } else { 0 }
-    :all | :together | :solo => if applies(note, featured, featured, roster) { 1 } else { 0 }
+    :each => featured.count(animal => applies(all_notes, at, [animal], featured, roster))
+    :named(named) => if applies(all_notes, at, named, featured, roster) { 1 } else { 0 }
+    :all | :together | :solo => if applies(all_notes, at, featured, featured, roster) {
+      1
+    } else {
+      0
+    }
   }
 }
 
-fn statements_of(note: Note, origin: Size, featured: [Animal], roster: Roster) -> List<Statement> {
+fn statements_of(
+  all_notes: [Note],
+  origin: Size,
+  served: Set<List<Animal>>,
+  featured: [Animal],
+  roster: Roster,
+) -> List<Statement> {
+  require origin < all_notes.size
+  proved require every subject: List<Animal> {
+    served.has(subject) == is_served(all_notes, origin, subject, featured, roster)
+  }
+
   claim if succeeds {
     every statement in result {
-      applies(note, statement.animals, featured, roster) and statement.comes_from(note, roster)
+      applies(all_notes, origin, statement.animals, featured, roster)
+        and statement.comes_from(all_notes[origin], roster)
     }
   }
 
   claim if succeeds {
     every subject: List<Animal> {
-      if applies(note, subject, featured, roster) { is_said(note, subject, result, roster) }
+      if applies(all_notes, origin, subject, featured, roster) {
+        is_said(all_notes[origin], subject, result, roster)
+      }
     }
   }
 
@@ -122,23 +169,30 @@ fn statements_of(note: Note, origin: Size, featured: [Animal], roster: Roster) -
     every statement in result { statement.origin == origin }
   }
 
-  claim if succeeds { result.size == times_said(note, featured, roster) }
-  claim if fails Mistake(mistake) {
-    mistake.place == note.place and is_at_fault(note, featured, roster)
+  claim if succeeds {
+    result.size == times_said(all_notes, origin, featured, roster)
   }
 
+  claim if fails Mistake(mistake) {
+    mistake.place == all_notes[origin].place and is_at_fault(all_notes, origin, featured, roster)
+  }
+
+  note = all_notes[origin]
   var said = List<Statement>()
   candidates = subjects(note.who, featured)
   for at, subject in candidates {
-    invariant said.size == candidates[..at].count(done => meets_conditions(note, done, roster))
+    invariant said.size
+      == candidates[..at].count(done => applies(all_notes, origin, done, featured, roster))
     invariant every statement in said {
-      applies(note, statement.animals, featured, roster) and statement.comes_from(note, roster)
+      applies(all_notes, origin, statement.animals, featured, roster)
+        and statement.comes_from(note, roster)
     }
 
     invariant every done in candidates[..at] {
-      if meets_conditions(note, done, roster) { is_said(note, done, said, roster) }
+      if applies(all_notes, origin, done, featured, roster) { is_said(note, done, said, roster) }
     }
 
+    if note.is_otherwise and served.has(subject) { continue }
     if not is_true_of(note, subject, roster) { continue }
 
     parts = details.fill(note.parts, subject, roster, note.place)
@@ -154,48 +208,64 @@ fn statements_of(note: Note, origin: Size, featured: [Animal], roster: Roster) -
   said
 }
 
+// Returns true if `said` is what the first `count` notes have to say.
 spec fn says_what_applies(
   said: [Statement],
   all_notes: [Note],
+  count: Int,
   featured: [Animal],
   roster: Roster,
 ) -> Bool {
   // Every statement comes from a note that applies to its animals.
   is_true = every statement in said {
-    all_notes.get(statement.origin) is some(note)
-      and applies(note, statement.animals, featured, roster)
-      and statement.comes_from(note, roster)
+    statement.origin < count
+      and applies(all_notes, statement.origin, statement.animals, featured, roster)
+      and statement.comes_from(all_notes[statement.origin], roster)
   }
 
   // Every note is said of everyone it applies to, and no more often than that.
-  is_complete = every at, note in all_notes {
+  is_complete = every at in 0..count {
     every subject: List<Animal> {
-      if applies(note, subject, featured, roster) {
+      if applies(all_notes, at, subject, featured, roster) {
         any statement in said { statement.origin == at and statement.animals == subject }
       }
     }
   }
 
-  has_no_extras = every at, note in all_notes {
-    said.count(statement => statement.origin == at) == times_said(note, featured, roster)
+  has_no_extras = every at in 0..count {
+    said.count(statement => statement.origin == at) == times_said(all_notes, at, featured, roster)
   }
 
   is_true and is_complete and has_no_extras
 }
 
 fn note_by_note(all_notes: [Note], featured: [Animal], roster: Roster) -> List<Statement> {
-  claim if succeeds { says_what_applies(result, all_notes, featured, roster) }
+  claim if succeeds {
+    says_what_applies(result, all_notes, all_notes.size, featured, roster)
+  }
+
   claim if fails Mistake(mistake) {
-    any note in all_notes {
-      mistake.place == note.place and is_at_fault(note, featured, roster)
+    any at, note in all_notes {
+      mistake.place == note.place and is_at_fault(all_notes, at, featured, roster)
     }
   }
 
   var said = List<Statement>()
-  for at, note in all_notes {
-    invariant says_what_applies(said, all_notes[..at], featured, roster)
+  var served = Set<List<Animal>>()  // those who have had a note of this set
+  for at in 0..all_notes.size {
+    invariant says_what_applies(said, all_notes, at, featured, roster)
+    invariant every subject: List<Animal> {
+      served.has(subject) == is_served(all_notes, at, subject, featured, roster)
+    }
 
-    said.append(statements_of(note, at, featured, roster))
+    added = statements_of(all_notes, at, served, featured, roster)
+    if all_notes.get(at + 1) is some(next) and next.is_otherwise {
+      served.extend(added.map(statement => statement.animals))
+    } else {
+      served = Set()
+    }
+
+    said.append(added)
   }
 
   said
@@ -244,7 +314,9 @@ fn Statement.has_wrong_verb(self, finder: NameFinder) -> Bool {
 }
 
 pub fn select(all_notes: [Note], featured: [Animal], roster: Roster) -> List<Statement> {
-  claim if succeeds { says_what_applies(result, all_notes, featured, roster) }
+  claim if succeeds {
+    says_what_applies(result, all_notes, all_notes.size, featured, roster)
+  }
 
   // Nothing is said that's only about animals outside the profile.
   claim if succeeds and featured.size > 0 {
@@ -291,10 +363,10 @@ pub fn select(all_notes: [Note], featured: [Animal], roster: Roster) -> List<Sta
 
   // A refusal gives the line of a note that's at fault.
   claim if fails Mistake(mistake) {
-    any note in all_notes {
+    any at, note in all_notes {
       mistake.place == note.place
-        and (is_at_fault(note, featured, roster) or any statement: Statement {
-          applies(note, statement.animals, featured, roster)
+        and (is_at_fault(all_notes, at, featured, roster) or any statement: Statement {
+          applies(all_notes, at, statement.animals, featured, roster)
             and statement.comes_from(note, roster)
             and statement.has_wrong_verb(NameFinder.new(roster.animals))
         })
