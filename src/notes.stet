@@ -22,7 +22,7 @@ pub data Note {
   conditions: List<Condition>,
   is_otherwise: Bool,   // in one set with the note just above it
   is_apart: Bool,       // never to be joined with a companion's
-  leans: Bool = false,  // on the note just above it in its paragraph
+  leans: Bool = false,  // it begins a set, maybe of one, that leans on the one above
   parts: List<Part>,
 }
 
@@ -91,6 +91,28 @@ pub spec fn are_in_one_set(notes: [Note], first: Int, last: Int) -> Bool {
   0 <= first <= last < notes.size and every at in first + 1..last + 1 { notes[at].is_otherwise }
 }
 
+pub spec fn is_flagged_set(notes: [Note], flags: [Bool], at: Int) -> Bool {
+  any other in 0..flags.size {
+    flags[other] and (are_in_one_set(notes, other, at) or are_in_one_set(notes, at, other))
+  }
+}
+
+// Takes a flag for each note, and returns for each whether any note of its set is flagged.
+pub fn any_in_set(notes: [Note], flags: [Bool]) -> List<Bool> {
+  require flags.size == notes.size
+  claim result.size == notes.size
+  claim every at in 0..notes.size { result[at] == is_flagged_set(notes, flags, at) }
+
+  var found = List<Bool>()
+  for end in 1..notes.size + 1 {
+    if end < notes.size and notes[end].is_otherwise { continue }
+
+    found.grow_to(end, flags[found.size..end].has(true))
+  }
+
+  found
+}
+
 // `above` has the notes before this one in its paragraph.
 fn check_otherwise(note: Note, above: [Note]) {
   if not note.is_otherwise { return }
@@ -154,39 +176,37 @@ fn leans_on_note_above(parts: [Part]) -> Bool {
   })
 }
 
-// Joining either of two such notes could put another sentence before the "it".
+spec fn set_leans(paragraph: [Note], at: Int) -> Bool {
+  any other, note in paragraph {
+    leans_on_note_above(note.parts)
+      and (are_in_one_set(paragraph, other, at) or are_in_one_set(paragraph, at, other))
+  }
+}
+
+// Joining either of two such notes could put another sentence before the "it". A set counts as one
+// note, with the words of them all.
 fn keep_leaning_notes_apart(edit paragraph: [Note]) {
-  // Just those notes and the ones above them are newly kept apart, and nothing else changes but
+  // Just those sets and the ones above them are newly kept apart, and nothing else changes but
   // `leans`.
   spec written = old paragraph
   claim every at, note in written {
-    leans = leans_on_note_above(note.parts)
-    is_leaned_on = at + 1 < written.size and leans_on_note_above(written[at + 1].parts)
+    is_leaned_on = any last in at..written.size - 1 {
+      are_in_one_set(written, at, last) and set_leans(written, last + 1)
+    }
+
     paragraph[at] == Note {
       ..note,
-      is_apart: note.is_apart or leans or is_leaned_on,
-      leans: note.leans or (leans and at > 0),
+      is_apart: note.is_apart or set_leans(written, at) or is_leaned_on,
+      leans: note.leans or (set_leans(written, at) and at > 0 and not note.is_otherwise),
     }
   }
 
-  for at in 0..paragraph.size {
-    invariant every done, note in written {
-      leans = done < at and leans_on_note_above(note.parts)
-      is_leaned_on = done + 1 < at and leans_on_note_above(written[done + 1].parts)
-      paragraph[done] == Note {
-        ..note,
-        is_apart: note.is_apart or leans or is_leaned_on,
-        leans: note.leans or (leans and done > 0),
-      }
-    }
-
-    if not leans_on_note_above(paragraph[at].parts) { continue }
-
-    paragraph[at].is_apart = true
-    if at > 0 {
-      paragraph[at].leans = true
-      paragraph[at - 1].is_apart = true
-    }
+  leaning = any_in_set(paragraph, paragraph.map(note => leans_on_note_above(note.parts)))
+  leaned_on =
+    any_in_set(paragraph, List.filled_by(paragraph.size, at => leaning.get(at + 1) == true))
+  for at, edit note in paragraph {
+    if leaning[at] or leaned_on[at] { note.is_apart = true }
+    if leaning[at] and at > 0 and not note.is_otherwise { note.leans = true }
   }
 }
 

@@ -42,7 +42,14 @@ table Limit | written: Str {
 }
 
 type Who = named(Party) | each | all | together | solo
-data Heading { who: Who, limits: [Limit?; 2] = [none, none], is_apart: Bool = false }
+
+data Heading {
+  who: Who,
+  limits: [Limit?; 2] = [none, none],
+  is_apart: Bool = false,
+  is_otherwise: Bool = false,
+}
+
 type Step = note(Heading, Wording) | paragraph
 
 fn note(party: Party, wording: Wording) -> Step { :note(Heading { who: :named(party) }, wording) }
@@ -94,6 +101,7 @@ fn line(step: Step) -> Text {
   who: Text = if heading.who is :named(party) { listed(party) } else { "{heading.who}" }
   var options = heading.limits.filter_map(limit => limit?.written)
   if heading.is_apart { options.push("apart") }
+  if heading.is_otherwise { options.push("otherwise") }
   brackets: Text = if options.is_empty() { "" } else { " ({options.join(", ")})" }
   "{who}{brackets}: {marked(wording)}"
 }
@@ -135,8 +143,9 @@ fn meets(pet: Pet, limit: Limit?) -> Bool {
   }
 }
 
-// Returns the animals, or groups of them, that a note is to be said of.
-fn said_of(heading: Heading, featured: [Pet]) -> List<List<Pet>> {
+// Returns the animals, or groups of them, that a note's own heading and conditions pick.
+fn picked_by(step: Step, featured: [Pet]) -> List<List<Pet>> {
+  :note(heading, _) = step else return []
   groups: List<List<Pet>> = match heading.who {
     :named(party) if featured.any(pet => members(party).has(pet)) => [members(party)]
     :each => featured.map(pet => [pet])
@@ -149,10 +158,52 @@ fn said_of(heading: Heading, featured: [Pet]) -> List<List<Pet>> {
   groups.filter(group => group.all(pet => heading.limits.all(limit => meets(pet, limit))))
 }
 
+fn is_otherwise(step: Step) -> Bool { step is :note(Heading { is_otherwise: true, .. }, _) }
+
+// Returns where the set of the step at `at` begins and ends.
+fn set_around(steps: [Step], at: Int) -> (Int, Int) {
+  var start = at, end = at + 1
+  while is_otherwise(steps[start]) { start -= 1 }
+  while end < steps.size and is_otherwise(steps[end]) { end += 1 }
+  (start, end)
+}
+
+fn set_at(steps: [Step], at: Int) -> List<Step> {
+  if not (0 <= at < steps.size) { return [] }
+
+  (start, end) = set_around(steps, at)
+  steps[start..end]
+}
+
+fn said_of(steps: [Step], at: Size, featured: [Pet]) -> List<List<Pet>> {
+  taken = steps[set_around(steps, at).0..at].flat_map(step => picked_by(step, featured))
+  picked_by(steps[at], featured).filter(own => not taken.has(own))
+}
+
+// Gives each "otherwise" the heading above it, or makes it a plain note if no condition is there.
+fn with_proper_sets(take steps: List<Step>) -> List<Step> {
+  var above: Who? = none
+  for edit step in steps {
+    if edit step is :note(heading, _) {
+      if heading.is_otherwise and above is some(who) {
+        heading.who = who
+      } else {
+        heading.is_otherwise = false
+      }
+
+      above = if heading.limits == [none, none] { none } else { heading.who }
+    } else {
+      above = none
+    }
+  }
+
+  steps
+}
+
 // Returns true if the note would print a food that isn't known, or isn't everyone's.
-fn is_faulty(step: Step, featured: [Pet]) -> Bool {
-  :note(heading, wording) = step else return false
-  said_of(heading, featured).flat_map(own => clauses(wording, own)).any(((pets, deed)) => {
+fn is_faulty(steps: [Step], at: Size, featured: [Pet]) -> Bool {
+  :note(_, wording) = steps[at] else return false
+  said_of(steps, at, featured).flat_map(own => clauses(wording, own)).any(((pets, deed)) => {
     deed == :eat_food and pets.any(pet => pet.food == "unknown" or pet.food != pets[0].food)
   })
 }
@@ -169,20 +220,26 @@ fn has_it(step: Step) -> Bool { line(step).contains("} it") }
 
 fn is_each(step: Step) -> Bool { step is :note(Heading { who: :each, .. }, _) }
 
+// Returns true if the set that begins at `at` is in a chain with the one above.
+fn is_link(notes: [Step], at: Int) -> Bool {
+  at > 0 and set_at(notes, at).any(has_it) and is_each(notes[at]) and is_each(notes[at - 1])
+}
+
 // Returns each paragraph's sentences, as they'd be if none were joined.
 fn plan(steps: [Step], featured: [Pet]) -> List<List<Planned>> {
   steps.split_where(step => step == :paragraph).map(notes => {
     var planned = List<Planned>(), chain = List<Planned>()
     for at, step in notes {
       :note(heading, wording) = step else continue
+      (start, end) = set_around(notes, at)
       is_free = heading.who is :each | :named(_)
         and not heading.is_apart
-        and not notes[at..].first_items(2).any(has_it)
-      for own in said_of(heading, featured) {
+        and not (set_at(notes, at) + set_at(notes, end)).any(has_it)
+      for own in said_of(notes, at, featured) {
         chain.push(Planned { own, wording, can_join: is_free and own.size == 1 })
       }
 
-      goes_on = is_each(step) and notes.get(at + 1) is some(next) and is_each(next) and has_it(next)
+      goes_on = is_link(notes, end) or (at + 1 < end and is_link(notes, start))
       if goes_on { continue }
 
       for pet in Pet.all {
@@ -352,20 +409,24 @@ fn read_paragraph(paragraph: Str) -> List<List<Fact>> {
   paragraph.trim_suffix(".").split('.').map(sentence => reader.read_sentence(sentence))
 }
 
-// Returns true if `above` hasn't been said of anyone by the time that `step` is.
-fn comes_too_soon(step: Step, above: Step, featured: [Pet]) -> Bool {
-  (:note(lower, _), :note(upper, _)) = (step, above) else return false
-  [first, ..] = said_of(upper, featured) else return true
-  is_each(step)
-    and is_each(above)
-    and said_of(lower, featured).any(own => Int(own[0]) < Int(first[0]))
+// Returns true if the set above hasn't been said of anyone by the time that the note at `at` is.
+fn comes_too_soon(steps: [Step], at: Size, featured: [Pet]) -> Bool {
+  above = set_at(steps, set_around(steps, at).0 - 1)
+  first =
+    above.flat_map(step => picked_by(step, featured)).map(own => Int(own[0])).min() else return true
+  is_each(steps[at])
+    and is_each(above[0])
+    and said_of(steps, at, featured).any(own => Int(own[0]) < first)
 }
 
-fn check_read_back(steps: [Step], featured: [Pet] = Pet.all) {
+fn check_read_back(drawn: [Step], featured: [Pet] = Pet.all) {
+  steps = with_proper_sets(drawn)
   text = printed(steps, featured)
-  if steps.find_where(step => is_faulty(step, featured)) is some(at) {
-    expect text.starts_with("notes:{at + 1}: ")
-    return check_read_back(steps.filter(step => not is_faulty(step, featured)), featured)
+  for at in 0..steps.size {
+    if is_faulty(steps, at, featured) {
+      expect text.starts_with("notes:{at + 1}: ")
+      return check_read_back(steps[..at] + steps[at + 1..], featured)
+    }
   }
 
   understood = text.lines().filter(paragraph => not paragraph.is_empty()).map(read_paragraph)
@@ -376,7 +437,7 @@ fn check_read_back(steps: [Step], featured: [Pet] = Pet.all) {
   // An "it" that comes too soon has no meaning to keep. Matching the conditions is the writer's
   // job.
   has_stray_it = any at in 1..steps.size {
-    has_it(steps[at]) and comes_too_soon(steps[at], steps[at - 1], featured)
+    has_it(steps[at]) and comes_too_soon(steps, at, featured)
   }
 
   if not has_stray_it {
@@ -483,6 +544,21 @@ test "the same holds for chains of each notes, whichever animals each link appli
 ) {
   steps = links.map(((limit, deed)) => {
     Step.note(Heading { who: :each, limits: [limit, none] }, Wording { deed: deed else :enjoy_it })
+  })
+
+  check_read_back(steps)
+  check_read_back(steps, members(featured))
+}
+
+test "the same holds for sets, in and out of chains" (
+  links: List<(Limit?, Bool, Deed?)>,
+  featured: Party,
+) {
+  steps = links.map(((limit, is_otherwise, deed)) => {
+    Step.note(
+      Heading { who: :each, limits: [limit, none], is_otherwise },
+      Wording { deed: deed else :enjoy_it },
+    )
   })
 
   check_read_back(steps)

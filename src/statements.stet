@@ -271,14 +271,35 @@ fn note_by_note(all_notes: [Note], featured: [Animal], roster: Roster) -> List<S
   said
 }
 
-// A chain is an `each` note and the `each` notes that follow it, each leaning on the one before.
-fn continues_chain(note: Note, above: Note) -> Bool {
-  note.leans and note.who is :each and above.who is :each
+// A chain is an `each` note and the `each` notes that follow it, each leaning on the one before. A
+// set counts as one note, so it's in a chain whole or not at all.
+fn follows_each(all_notes: [Note], at: Size) -> Bool {
+  0 < at < all_notes.size and all_notes[at].who is :each and all_notes[at - 1].who is :each
+}
+
+fn continues_chain(all_notes: [Note], at: Size) -> Bool {
+  follows_each(all_notes, at) and all_notes[at].leans
+}
+
+spec fn is_link(all_notes: [Note], at: Int) -> Bool {
+  0 < at < all_notes.size
+    and all_notes[at].leans
+    and all_notes[at].who == :each
+    and all_notes[at - 1].who == :each
+}
+
+spec fn is_in_linked_set(all_notes: [Note], at: Int) -> Bool {
+  any other in 0..all_notes.size {
+    (is_link(all_notes, other) or is_link(all_notes, other + 1))
+      and (notes.are_in_one_set(all_notes, other, at) or notes.are_in_one_set(all_notes, at, other))
+  }
 }
 
 spec fn are_chained(all_notes: [Note], first: Int, last: Int) -> Bool {
   0 <= first <= last < all_notes.size and every at in first + 1..last + 1 {
-    all_notes[at].leans and all_notes[at].who == :each and all_notes[at - 1].who == :each
+    (all_notes[at].leans or (all_notes[at].is_otherwise and is_in_linked_set(all_notes, at)))
+      and all_notes[at].who == :each
+      and all_notes[at - 1].who == :each
   }
 }
 
@@ -297,13 +318,19 @@ fn chain_starts(all_notes: [Note]) -> List<Size> {
   claim result.size == all_notes.size
   claim are_chain_starts(result, all_notes)
 
+  is_linked = notes.any_in_set(
+    all_notes,
+    List.filled_by(
+      all_notes.size,
+      at => continues_chain(all_notes, at) or continues_chain(all_notes, at + 1),
+    ),
+  )
   var starts = List<Size>()
   for at, note in all_notes {
     invariant every start in starts { start < at }
 
-    starts.push(
-      if at > 0 and continues_chain(note, all_notes[at - 1]) { starts[at - 1] } else { at }
-    )
+    goes_on = follows_each(all_notes, at) and (note.leans or (note.is_otherwise and is_linked[at]))
+    starts.push(if goes_on { starts[at - 1] } else { at })
   }
 
   starts

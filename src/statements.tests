@@ -82,3 +82,27 @@ test "a note without \"otherwise\" begins a new set, and \"apart\" is only about
   ]
   expect profile("litter", lines) == "Gus slept. Luna and Mia ran. Mia hid. Luna ate. Gus ate."
 }
+
+test "a note leans on the whole set above it" {
+  file = pets([
+    ("Luna", "pronoun: she; born: 2022-05-01"),
+    ("Gus", "pronoun: he; born: 2026-09-01"),
+    ("Otis", "pronoun: he; age: 4"),
+  ])
+  lines = [
+    `each (if age < 1): {They} {verb eat} kitten food.`,
+    `each (otherwise): {They} {verb eat} dry food.`,
+    `each: {They} {verb get} it twice a day.`,
+  ]
+  expect profile("Luna, Gus, Otis", lines, file)
+    == "Luna eats dry food. She gets it twice a day. Gus eats kitten food. He gets it twice a day. "
+      + "Otis eats dry food. He gets it twice a day."
+}
+
+test "an \"it\" anywhere in a set leans on the note above the set, and not on its own first note" {
+  set = `each (if fussy): {They} hid.` + "\n" + `each (otherwise): {They} ate it.`
+  expect profile("Luna, Gus, Mia", [`each: {They} got a pill.`, set], patients)
+    == "Luna got a pill. She ate it. Gus got a pill. He ate it. Mia got a pill. She hid."
+  expect profile("Luna, Gus, Mia", [`all: We tried a pill.`, set], patients)
+    == "We tried a pill. Mia hid. Luna ate it. Gus ate it."
+}
