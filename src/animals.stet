@@ -189,9 +189,13 @@ pub fn Roster.detail(self, animal: Animal, key: Str) -> Text? {
     result == written or written.is_empty() or unicode.name_key(written) == "unknown"
   }
 
-  if @written(animal, key) is some(value) { return value }
+  value: Text = if key == "age" and @written(animal, key) is none {
+    "{(try @age(animal)).completed(:year)}"
+  } else {
+    try @details[animal.position].get(key)
+  }
 
-  if key == "age" { "{(try @age(animal)).completed(:year)}" } else { none }
+  if is_known(value) { value } else { none }
 }
 
 // Returns true if any animal has a line for this detail, even a blank one. A "born" line lists

@@ -105,6 +105,12 @@ pub fn any_in_set(notes: [Note], flags: [Bool]) -> List<Bool> {
 
   var found = List<Bool>()
   for end in 1..notes.size + 1 {
+    // Whole sets are done, and the notes after them up to `end` are in one more.
+    invariant found.size < end
+      and (found.size == 0 or found.size == notes.size or not notes[found.size].is_otherwise)
+    invariant every at in found.size + 1..end { at < notes.size and notes[at].is_otherwise }
+    invariant every at in 0..found.size { found[at] == is_flagged_set(notes, flags, at) }
+
     if end < notes.size and notes[end].is_otherwise { continue }
 
     found.grow_to(end, flags[found.size..end].has(true))

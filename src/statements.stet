@@ -39,6 +39,7 @@ spec fn has_unanswered_condition(note: Note, subject: [Animal], roster: Roster) 
 }
 
 spec fn fits(note: Note, subject: [Animal], featured: [Animal], roster: Roster) -> Bool {
+  opaque
   speaks_of(note.who, featured, subject) and meets_conditions(note, subject, roster)
 }
 
@@ -50,10 +51,26 @@ spec fn is_served(
   featured: [Animal],
   roster: Roster,
 ) -> Bool {
+  opaque
   any earlier in 0..at {
     notes.are_in_one_set(all_notes, earlier, at)
       and fits(all_notes[earlier], subject, featured, roster)
   }
+}
+
+proof fn served_by_next(
+  all_notes: [Note],
+  at: Size,
+  subject: [Animal],
+  featured: [Animal],
+  roster: Roster,
+) {
+  require at < all_notes.size
+  claim is_served(all_notes, at + 1, subject, featured, roster)
+    == (at + 1 < all_notes.size
+      and all_notes[at + 1].is_otherwise
+      and (is_served(all_notes, at, subject, featured, roster)
+        or applies(all_notes, at, subject, featured, roster)))
 }
 
 pub spec fn applies(
@@ -124,6 +141,8 @@ spec fn is_at_fault(all_notes: [Note], at: Int, featured: [Animal], roster: Rost
 }
 
 spec fn times_said(all_notes: [Note], at: Int, featured: [Animal], roster: Roster) -> Int {
+  opaque
+
   claim result >= 0
 
   note = all_notes.get(at) else return 0
@@ -264,6 +283,16 @@ fn note_by_note(all_notes: [Note], featured: [Animal], roster: Roster) -> List<S
     } else {
       served = Set()
     }
+
+    prove every subject: List<Animal> {
+      served.has(subject) == is_served(all_notes, at + 1, subject, featured, roster)
+    } by {
+      served_by_next(all_notes, at, subject, featured, roster)
+    }
+
+    prove said.count(statement => statement.origin == at) == 0
+    prove added.count(statement => statement.origin == at) == added.size
+    prove every done in 0..at { added.count(statement => statement.origin == done) == 0 }
 
     said.append(added)
   }
