@@ -8,6 +8,11 @@ pub type Unit = day | week | month | year
 pub data Age { days: i128, months: i128, unit: Unit }
 
 pub fn Age.completed(self, unit: Unit) -> i128 {
+  claim if unit == :day { result == @days }
+  claim if unit == :week and @days >= 0 { result * 7 <= @days < (result + 1) * 7 }
+  claim if unit == :month { result == @months }
+  claim if unit == :year and @months >= 0 { result * 12 <= @months < (result + 1) * 12 }
+
   match unit {
     :day => @days
     :week => @days / 7
@@ -18,10 +23,19 @@ pub fn Age.completed(self, unit: Unit) -> i128 {
 
 // Returns "3 years old", or "3-year-old" for a noun mark.
 pub fn Age.phrase(self, is_in_noun: Bool) -> Text {
+  claim result.starts_with(
+    if is_in_noun { "{@completed(@unit)}-{@unit.name}" } else { "{@completed(@unit)} {@unit.name}" }
+  )
+
   count = @completed(@unit)
   if is_in_noun { return "{count}-{@unit.name}-old" }
 
   if count == 1 { "1 {@unit.name} old" } else { "{count} {@unit.name}s old" }
+}
+
+// Returns true if the date that's `months` after `born` has come by `day`.
+spec fn has_lived(months: Int, born: Date, day: Date) -> Bool {
+  0 <= months <= 120_000 and born.plus_months(months) is some(due) and due <= day
 }
 
 // A month is complete on the same day of the month, or on the last day of one that's too short for
@@ -37,6 +51,26 @@ fn whole_months(born: Date, day: Date) -> Int {
 
 // Returns none if `born` is after `day`.
 pub fn since(born: Date, day: Date) -> Age? {
+  claim (result is none) == (born > day)
+
+  // It's the true age, rounded down.
+  claim if result is some(age) { age.days == time.days_between(born, day) }
+  claim if result is some(age) {
+    has_lived(age.months, born, day) and not has_lived(age.months + 1, born, day)
+  }
+
+  claim if result is some(age) {
+    match age.unit {
+      :day => age.days < 7
+      :week => age.days >= 7 and age.months < 4
+      :month => 4 <= age.months < 12
+      :year => age.months >= 12
+    }
+  }
+
+  // Nobody is "0 weeks old" or "0 years old".
+  claim if result is some(age) and born < day { age.completed(age.unit) > 0 }
+
   days = time.days_between(born, day)
   if days < 0 { return none }
 
@@ -77,6 +111,8 @@ const cycle_months = 4800
 
 // Returns the age of an animal that reaches `span` on `day`.
 pub fn reached(span: Span, day: Date) -> Age {
+  claim result.unit == span.unit and result.completed(span.unit) == span.count
+
   // Whole cycles are counted apart, so that no span goes back past the first year that has dates.
   end = Date { ..day, year: 400 + day.year % 400 }
   count = i128(span.count)

@@ -172,6 +172,14 @@ fn Roster.written(self, animal: Animal, key: Str) -> Str? {
 
 // Returns none if the age isn't known, or is typed as something else, such as "adult".
 pub fn Roster.age(self, animal: Animal) -> Age? {
+  claim if @written(animal, "age") is some(typed) {
+    result == ages.parse(typed).map(span => ages.reached(span, @day))
+  } else if @written(animal, "born") is some(date) and Date.parse(date) is some(born) {
+    result == ages.since(born, @day)
+  } else {
+    result is none
+  }
+
   if @written(animal, "age") is some(typed) { return ages.reached(try ages.parse(typed), @day) }
 
   ages.since(try Date.parse(try @written(animal, "born")), @day)
@@ -187,6 +195,11 @@ pub fn Roster.detail(self, animal: Animal, key: Str) -> Text? {
   // Any other value is given as it was written.
   claim if @details[animal.position].get(key) is some(written) {
     result == written or written.is_empty() or unicode.name_key(written) == "unknown"
+  }
+
+  // The only one that isn't written is the whole years since a birth.
+  claim if @written(animal, key) is none and result is some(years) {
+    key == "age" and @age(animal) is some(age) and years == "{age.completed(:year)}"
   }
 
   value: Text = if key == "age" and @written(animal, key) is none {

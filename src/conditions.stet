@@ -237,3 +237,28 @@ pub proof fn opposites_never_both_hold(key: Text, value: Text, animal: Animal, r
   claim not (is_equal and is_different)
   claim (is_equal or is_different) == (roster.detail(animal, key) is not none)
 }
+
+// No condition disagrees with the number that `$aged` prints, or with the years that `$age` does.
+pub proof fn agrees_with_printed_age(
+  sign: Sign,
+  span: Span,
+  digits: Text,
+  animal: Animal,
+  roster: Roster,
+) {
+  require roster.animals.has(animal) and roster.detail(animal, "age") is not none
+
+  spec compared = Condition { key: "age", test: :age(sign, span) }
+  spec equal = Condition { key: "age", test: :equals(digits) }
+  spec unequal = Condition { key: "age", test: :differs(digits) }
+
+  claim if roster.age(animal) is some(age) {
+    not compared.is_unanswered_by(animal, roster)
+      and compared.is_met_by(animal, roster) == is_true(age.completed(span.unit), sign, span.count)
+  }
+
+  claim if roster.age(animal) is some(age) and digits.parse_digits(10) is some(years) {
+    equal.is_met_by(animal, roster) == (age.completed(:year) == years)
+      and unequal.is_met_by(animal, roster) == (age.completed(:year) != years)
+  }
+}

@@ -6,6 +6,16 @@ import ./source { Mistake, Place }
 
 // Returns what `$key` prints for `animal`, if it can be printed.
 fn printed(key: Str, is_in_noun: Bool, animal: Animal, roster: Roster) -> Text? {
+  spec is_no_years =
+    key == "age" and roster.detail(animal, "born") is not none and roster.detail(animal, key) == "0"
+  claim if key == "aged" {
+    result == roster.age(animal)?.phrase(is_in_noun)
+  } else if is_no_years {
+    result is none
+  } else {
+    result == roster.detail(animal, key)
+  }
+
   if key == "aged" { return roster.age(animal)?.phrase(is_in_noun) }
 
   value = try roster.detail(animal, key)
