@@ -32,9 +32,14 @@ spec fn meets_conditions(note: Note, subject: [Animal], roster: Roster) -> Bool 
   }
 }
 
+// Conditions are tried from the left, up to the first that fails.
 spec fn has_unanswered_condition(note: Note, subject: [Animal], roster: Roster) -> Bool {
-  any condition in note.conditions {
-    any animal in subject { condition.is_unanswered_by(animal, roster) }
+  any at, condition in note.conditions {
+    is_tried = every earlier in note.conditions[..at] {
+      every animal in subject { earlier.is_met_by(animal, roster) }
+    }
+
+    is_tried and any animal in subject { condition.is_unanswered_by(animal, roster) }
   }
 }
 
@@ -442,4 +447,64 @@ pub fn select(all_notes: [Note], featured: [Animal], roster: Roster) -> List<Sta
     statement => (starts[statement.origin], statement.animals[0].position, statement.origin)
   )
   said
+}
+
+// Nobody gets two notes of one set, alone or in a group.
+pub proof fn nobody_gets_two(
+  all_notes: [Note],
+  featured: [Animal],
+  roster: Roster,
+  first: Statement,
+  second: Statement,
+) {
+  require first.origin < second.origin
+    and notes.are_in_one_set(all_notes, first.origin, second.origin)
+  require all_notes[first.origin].who == all_notes[second.origin].who  // Any other set is refused.
+
+  claim if select(all_notes, featured, roster) returns said {
+    if said.has(first) and said.has(second) {
+      every animal in first.animals { not second.animals.has(animal) }
+    }
+  }
+}
+
+// Everyone under a set's heading gets one of its notes, if the last has no condition.
+pub proof fn everyone_gets_one(
+  all_notes: [Note],
+  featured: [Animal],
+  roster: Roster,
+  last: Size,
+  subject: List<Animal>,
+) {
+  require last < all_notes.size and all_notes[last].conditions.is_empty()
+  require speaks_of(all_notes[last].who, featured, subject)
+
+  claim if select(all_notes, featured, roster) returns said {
+    any statement in said {
+      statement.animals == subject and notes.are_in_one_set(all_notes, statement.origin, last)
+    }
+  }
+
+  one_applies(all_notes, last, subject, featured, roster)
+}
+
+proof fn one_applies(
+  all_notes: [Note],
+  last: Size,
+  subject: [Animal],
+  featured: [Animal],
+  roster: Roster,
+) {
+  require last < all_notes.size
+  require fits(all_notes[last], subject, featured, roster)
+    or is_served(all_notes, last, subject, featured, roster)
+
+  claim any at in 0..last + 1 {
+    notes.are_in_one_set(all_notes, at, last) and applies(all_notes, at, subject, featured, roster)
+  }
+
+  if is_served(all_notes, last, subject, featured, roster) {
+    served_by_next(all_notes, last - 1, subject, featured, roster)
+    one_applies(all_notes, last - 1, subject, featured, roster)
+  }
 }
