@@ -1,3 +1,4 @@
+# These ages are typed, so that the example is the same on any day. A "born:" date keeps up.
 [Luna]
 pronoun: she
 species: cat
@@ -20,20 +21,20 @@ age: 1
 [Otis]
 pronoun: he
 species: puppy
-age: 1
+age: 11 weeks
 vaccinated: yes
 groups: litter
 
 [Bean]
 pronoun: she
 species: puppy
-age: 1
+age: 11 weeks
 vaccinated: yes
 groups: litter
 
 [Moss]
 pronoun: he
 species: puppy
-age: 1
+age: 11 weeks
 vaccinated: no
 groups: litter

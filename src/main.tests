@@ -274,9 +274,10 @@ test "a reader that goes away ends the tool with 141" with scenarios {
 
 const example: [(Str, [u8])] = embed "../example/"
 
-test "the example in README.md" with scenarios {
+test "the example in README.md, on any day" with scenarios {
+  day = each("", "--on 1999-12-31", "--on 2040-02-29")
   scenarios.run(main, autostart: false, files: example, () => {
-    expect run_command("animals.txt stock.txt notes.txt --for sisters").stdout.lines() == [
+    expect run_command("animals.txt stock.txt notes.txt --for sisters {day}").stdout.lines() == [
       "Meet Luna and Mia! They are 3-year-old cats. They must be adopted together. "
         + "Luna has had her shots. Mia still needs Mia's shots.",
       "",
