@@ -21,3 +21,8 @@ code=0
 grep -qF 'profile: notes:2: no animal or group is called "Rex"' err
 
 "$PROGRAM" --help | grep -q usage
+
+# With no --on, the limits have to let it find the machine's time zone.
+printf '[Luna]\npronoun: she\nborn: 2000-01-01\n' > animals
+printf 'all (if age >= 20): Meet {name}!\n' > notes
+[ "$("$PROGRAM" animals notes)" = 'Meet Luna!' ]

@@ -19,3 +19,15 @@ awk 'BEGIN {
 "$PROGRAM" animals notes > out 2> err
 grep -q '^Cat 0 gets it on day 0\. She gets it on day 1\. .* day 49\. Cat 1999 gets it on day 0\. ' out
 [ "$(grep -c warning err)" = 50 ]
+
+# One set of 2,000 notes, each for one weight, and a note that leans on it.
+awk 'BEGIN {
+  for (a = 0; a < 2000; a++) printf "[Cat %d]\npronoun: she\nborn: 2026-11-12\nweight: %d.5 g\n", a, 1999 - a
+}' > animals
+awk 'BEGIN {
+  for (g = 1; g <= 2000; g++) printf "each (%sif weight < %d g): {They} {verb eat} mix %d.\n", (g > 1 ? "otherwise, " : ""), g, g
+  print "each (if age < 6 months): {They} {verb need} it at {$aged}."
+}' > notes
+
+"$PROGRAM" animals notes --on 2027-01-07 > out
+grep -q '^Cat 0 eats mix 2000\. She needs it at 8 weeks old\. .* Cat 1999 eats mix 1\. She needs it at 8 weeks old\.$' out
