@@ -14,6 +14,8 @@ Build it with `stet build`, and then:
 The first file has the animals, and the rest have notes. Try `--for Pip`, `--for litter` or
 `--for Otis,Bean` too. Without `--for`, the profile is of every animal in the file.
 
+Ages are counted on today's local date, or on the day that you give, as in `--on 2027-01-07`.
+
 It exits with 1 for a mistake in a file or if no note applies, 2 for a wrong option or a file that
 can't be read, and 3 if output was lost. In every file, a line that begins with `#` is a comment.
 
@@ -30,6 +32,25 @@ Each animal needs a `pronoun`: she, he, they or it. `groups` lists names that ca
 their members. The other details are yours to choose. One that's missing, blank or `unknown` (in any
 case) is never printed: a note that would print it is refused, unless a condition such as
 `if has age` leaves the note out.
+
+## Ages
+
+In place of `age`, give `born: 2026-11-12`, and the age keeps up. A month or a year is complete on the
+same day of the month, or on the last day of a month too short for that. In any profile, a known `born`
+is refused if it isn't a real date in that form, is after the day, or comes with a known `age`.
+
+A typed age is a whole number and a unit: day, week, month or year, singular or plural, in any case. No
+unit means years. It's taken as reached on the day itself.
+
+| Detail | `{$aged}` on 2027-01-07 | `{a $aged cat}` | `{$age}` |
+|-|-|-|-|
+| `born: 2026-11-12` | 8 weeks old | an 8-week-old cat | refused, as it would be 0 |
+| `born: 2025-03-01` | 1 year old | a 1-year-old cat | 1 |
+| `age: 18 months` | 18 months old | an 18-month-old cat | 18 months |
+| `age: adult` | refused | refused | adult |
+
+From a birth date, `$aged` rounds down: to days under a week, weeks under four months, months under a
+year, and then years. An `aged:` line is refused, and in a condition `aged` means `age`.
 
 ## The notes
 
@@ -54,6 +75,26 @@ A comparison is with one value, so `!= cat and dog` is true of a cat. If no anim
 value after a `!=`, you get a warning with the note's line, and the profile is still printed. There's
 none for `!= unknown`, or if the detail isn't known of any animal. `= unknown` is refused, since a
 detail that isn't known meets no condition.
+
+`<`, `<=`, `>` and `>=` compare numbers, and are refused without one.
+
+- `if age < 6 months` compares completed units, so `age > 1` first holds on the second birthday. With a
+  unit, `age =` and `age !=` go likewise, and get no warning about the value. With none, they go by
+  whole years, or by the text of an age such as `adult`.
+- Other details compare as exact decimals, as in `if weight >= 4.5 kg`. Any words after the two numbers
+  have to match, in any case.
+- A known detail that doesn't fit, such as `age: adult` or `weight: 9 lb`, refuses a note that needs its
+  number. Conditions are tried from the left, up to the first that fails.
+
+`otherwise` goes in the brackets too, alone or with other options:
+
+    each (if age < 1): {They} {verb eat} kitten food.
+    each (otherwise, if age >= 10): {They} {verb eat} senior food.
+    each (otherwise): {They} {verb eat} dry food.
+
+The note just above it in its paragraph needs the same heading and a condition. A note and the
+`otherwise` notes under it form a set. Each animal, or each group as a whole, gets only the first whose
+conditions it meets, and later ones aren't tried. An animal of unknown age gets dry food here.
 
 | Mark | One animal | Several |
 |-|-|-|
@@ -97,7 +138,8 @@ next, and so is a longer chain:
     each: {They} {verb get} it twice a day.
 
 That gives "Luna takes insulin. She gets it twice a day. Mia takes fish oil. She gets it twice a
-day." An animal gets just the notes that apply to it, so it's up to you to match their conditions.
+day." An animal gets just the notes that apply to it, so it's up to you to match their conditions. For
+leaning and chains, a set counts as one note, with the words of them all.
 
 ## Verbs that are checked
 
@@ -108,8 +150,8 @@ day." An animal gets just the notes that apply to it, so it's up to you to match
   `Can {they} {have|have} treats?`
 - A note that applies is refused if a sentence opens with a list of names, and the next word is a verb
   mark that's about one animal, as in `Luna: {They} and Mia {verb play}.` Write `{verb play@Luna, Mia}`,
-  or just `play`. "Both", "all" and common adverbs before the verb are passed over. A list elsewhere
-  in a sentence is left alone, and only names from the animals file count.
+  or just `play`. "Both", "all" and common adverbs before the list or the verb are passed over. A list
+  elsewhere in a sentence is left alone, and only names from the animals file count.
 
 The words of the first two match in any case, with or without "n't". Other unmarked verbs aren't
 checked, so `{They} often is shy` can give "They often is shy".
@@ -141,19 +183,29 @@ sentence. They hold for every input, but don't rule out a crash.
 
 - **Which notes apply.** A note is said of just the animals that its heading and conditions pick,
   and no more often than it applies. Each kind of condition means what NOTES.md and this page say, a
-  missing detail meets none, and no animal meets both a condition and its opposite. Finding the
-  animals that a name or `--for` stands for is only tested.
+  missing detail meets none, and no animal meets both a condition and its opposite. Only tested are
+  finding the animals that a name or `--for` stands for, and reading and ordering two decimals.
+- **Sets.** Nobody gets two notes of one set, and everyone under its heading gets one if its last note
+  has no condition. It's the first that fits. Neither a later note of the set nor a condition after one
+  that fails can have the note refused over that animal or group. Refusing a misplaced `otherwise` is
+  only tested.
+- **Ages.** From a birth date, the days, weeks, months and years are those completed on the day, and
+  `$aged` begins with the number and the unit that this page gives. A typed age keeps its own. A
+  comparison with a known age goes by those same numbers. Only tested are choosing the day, reading a
+  typed age, turning it into other units, the ending of "weeks old", and that a birth date makes `age`
+  known.
 - **Their order.** Before any are joined, the notes are in the order that they were written, except
   that a chain of `each` notes goes animal by animal. Each animal's own notes keep their order, and
   nothing said of another animal comes between two of its notes in a chain.
 - **Details.** A detail that's blank or `unknown` counts as missing. A mark is filled in with the
   value that every one of its animals has, and nothing else in the note changes. If there's no such
-  value, the note is refused by its line. Where a detail's name ends in a mark is only tested.
+  value, or it's a birth date's 0 years, the note is refused by its line. Where a detail's name ends in
+  a mark is only tested.
 - **Joining** gives no animal a sentence that no note says of it, and takes none away. A joined
   sentence names only animals that it was said of one by one, in notes that aren't kept apart, and all
   such matches are joined. A note that's kept apart is left as it was, in its place. One that's found
-  to have a word such as "it" or "her" is kept apart, with the one above. Spotting those words,
-  `(apart)` and unmarked verbs is only tested.
+  to have a word such as "it" or "her" is kept apart, with its set and the note or set above.
+  Spotting those words, `(apart)` and unmarked verbs is only tested.
 - **Pronouns.** Every name, pronoun and noun mark counts as a mention, and so does every name that's
   found without a mark. A pronoun is printed only if its animals were mentioned by a name or pronoun
   mark, earlier in its sentence or in the one before, and nobody else mentioned there goes by that
@@ -184,6 +236,7 @@ sentence. They hold for every input, but don't rule out a crash.
 Spelling the pronouns and the lists of names, leaving out a note that prints nothing, and putting the
 sentences together in paragraphs are only tested too. The tests in src/prose.tests write profiles
 from generated notes and read them back, to see that a reader learns just what the notes say. They
-draw on all four pronouns, every heading and kind of condition, details, `(apart)`, unmarked names,
-tied nouns and second clauses. The program doesn't know English beyond its marks, so it prints
-unmarked words as they were written.
+draw on all four pronouns, every heading, the conditions that need no number, sets, details, `(apart)`,
+unmarked names, tied nouns and second clauses. Ages are tested against a calendar that's turned a day at
+a time. The program doesn't know English beyond its marks, so it prints unmarked words as they were
+written.
