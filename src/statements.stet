@@ -323,6 +323,7 @@ spec fn is_link(all_notes: [Note], at: Int) -> Bool {
 }
 
 spec fn is_in_linked_set(all_notes: [Note], at: Int) -> Bool {
+  opaque
   any other in 0..all_notes.size {
     (is_link(all_notes, other) or is_link(all_notes, other + 1))
       and (notes.are_in_one_set(all_notes, other, at) or notes.are_in_one_set(all_notes, at, other))
@@ -440,6 +441,11 @@ pub fn select(all_notes: [Note], featured: [Animal], roster: Roster) -> List<Sta
     fail all_notes[faulty.origin].place.mistake(
       "this verb follows a list of names, so tie it to them all with an @, or leave it unmarked"
     )
+  }
+
+  // A chain's statements are each about one animal, so the first animal is all there is to sort by.
+  prove every statement in said {
+    if all_notes[statement.origin].who == :each { statement.animals.size == 1 }
   }
 
   starts = chain_starts(all_notes)
