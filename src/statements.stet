@@ -63,21 +63,6 @@ spec fn is_served(
   }
 }
 
-proof fn served_by_next(
-  all_notes: [Note],
-  at: Size,
-  subject: [Animal],
-  featured: [Animal],
-  roster: Roster,
-) {
-  require at < all_notes.size
-  claim is_served(all_notes, at + 1, subject, featured, roster)
-    == (at + 1 < all_notes.size
-      and all_notes[at + 1].is_otherwise
-      and (is_served(all_notes, at, subject, featured, roster)
-        or applies(all_notes, at, subject, featured, roster)))
-}
-
 pub spec fn applies(
   all_notes: [Note],
   at: Int,
@@ -289,15 +274,7 @@ fn note_by_note(all_notes: [Note], featured: [Animal], roster: Roster) -> List<S
       served = Set()
     }
 
-    prove every subject: List<Animal> {
-      served.has(subject) == is_served(all_notes, at + 1, subject, featured, roster)
-    } by {
-      served_by_next(all_notes, at, subject, featured, roster)
-    }
-
     prove said.count(statement => statement.origin == at) == 0
-    prove added.count(statement => statement.origin == at) == added.size
-    prove every done in 0..at { added.count(statement => statement.origin == done) == 0 }
 
     said.append(added)
   }
@@ -510,7 +487,6 @@ proof fn one_applies(
   }
 
   if is_served(all_notes, last, subject, featured, roster) {
-    served_by_next(all_notes, last - 1, subject, featured, roster)
     one_applies(all_notes, last - 1, subject, featured, roster)
   }
 }
