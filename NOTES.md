@@ -2,17 +2,21 @@
 
 ## Open questions
 
-- **Should `if age = 2`, with no unit, hold for `age: 2 years` or `age: 30 months`?** Today it does,
-  and `!= 2` doesn't. The ticket has `=` and `!=` count completed units only "with a unit", but it also
-  says that no unit means years, and comparing the text would break rule 11. An age such as `adult` is
-  still compared as text there, and isn't refused. The other way is always to compare the text.
+- **May `--max` leave out an optional note of a set whose last note has no condition?** Today it
+  doesn't, even if the profile is then refused. Its animals would get no note of the set, which breaks
+  rule 12, and handing them the next one would say something untrue. The other way is to except
+  `--max` from rule 12.
+- **May `--max` leave out an optional note that a remaining note leans on?** Today it doesn't, even if
+  the profile is then refused. Without its middle sentence, "Luna eats tuna. She takes insulin. She gets
+  it twice a day." breaks rule 2. The price is that a harmless "Come and meet her!" also holds the note
+  above it. The other way is to leave this to the writer, as with conditions.
 
 ## Rules that must always hold
 
 1. A pronoun never leaves me guessing between animals of its own sentence and the one before.
 2. The profile never says something of an animal that no note says of that animal. Sentences are
    joined only when they're true of everyone named.
-3. Nothing that a note says of an animal in the profile is lost.
+3. Nothing that a note says of an animal in the profile is lost, except as rule 14 allows.
 4. A verb agrees with its subject as that's printed: "Pip is", but "they are".
 5. A form that I put in the table is the form that's printed.
 6. A mistake in my files is pointed out by its line, and no half-right profile is printed.
@@ -26,6 +30,8 @@
     it.
 12. Nobody gets two notes of one set, and everyone under its heading gets one if its last note has no
     condition.
+13. A printed profile is never longer than `--max`.
+14. Only optional notes are left out to make room, and none if the whole profile fits.
 
 ## Other rules
 
@@ -92,6 +98,13 @@
   Typed ages are then counted back from the date in UTC.
 - For `otherwise`, two headings that name the same animals are the same. `apart` is only about its own
   note, and not the rest of its set. A set that's in no chain is said note by note.
+- Once a note is left out to make room, the rest are joined and worded afresh, and then measured.
+  Which notes apply, their order and which are kept apart stay as they are in the whole profile.
+- An optional note that prints nothing gets no warning. One that only repeats another note goes in its
+  turn, and gets one.
+- A profile that can't be made to fit gets no warnings of notes left out, but one for each optional
+  note that had to stay. If no note applies at all, the message says that, whatever the limit.
+- `--max` is written in digits alone, and can be of any size.
 - A condition on a detail that no animal lists gets a warning. A blank `detail:` line quiets it.
 - A condition gets its warning even if this profile leaves its note out.
 - A note that applies is refused if a detail that it prints differs within its group.
