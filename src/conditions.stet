@@ -44,6 +44,7 @@ fn goes_on(value: Str) -> Bool {
     or value.contains(" if ")
     or value.ends_with(" apart")
     or value.ends_with(" otherwise")
+    or value.ends_with(" optional")
   runs_on or [" or ", " nor ", "/or ", "|", ";"].any(link => value.contains(link))
 }
 

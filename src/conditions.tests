@@ -106,6 +106,8 @@ test "a value that's copied from an animal's details picks that animal, or is al
 }
 
 expect chosen("if species != cat otherwise").starts_with("notes:1: a condition compares")
+expect chosen("if species != cat optional").starts_with("notes:1: a condition compares")
+expect answer("leash: optional", "if leash = optional, optional") == "Yes."
 expect chosen("if vaccinated != Unknown") == "Luna, Mia and Gus"
 expect chosen("if species = unknown mix") == ""
 
@@ -228,6 +230,7 @@ test "a new sign with anything but one number after it is refused in any note" {
     " 4 or 5",
     " 4 kg if shy",
     " 4 kg apart",
+    " 4 kg optional",
     " 4 and weight < 9",
   )
   expect profile("Pip", ["Gus (if weight <{value}): \{name}"])

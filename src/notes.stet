@@ -21,6 +21,7 @@ pub data Note {
   who: Who,
   conditions: List<Condition>,
   is_otherwise: Bool,   // in one set with the note just above it
+  is_optional: Bool,    // it may be left out to make room
   is_apart: Bool,       // never to be joined with a companion's
   leans: Bool = false,  // it begins a set, maybe of one, that leans on the one above
   parts: List<Part>,
@@ -45,7 +46,7 @@ fn options(written: Str, place: Place) -> List<Str> {
 
 fn parse_condition(option: Str, place: Place) -> Condition {
   written = option.strip_prefix("if ") else fail place.mistake(
-    "expected a condition such as \"if shy\", \"otherwise\" or \"apart\", not \"{option}\""
+    "expected a condition such as \"if shy\", \"otherwise\", \"optional\" or \"apart\", not \"{option}\""
   )
   conditions.parse(written, place)
 }
@@ -64,7 +65,7 @@ fn parse_note(line: Line, paragraph: Place, vocabulary: Vocabulary) -> Note {
   who = parse_who(names.trim(), vocabulary.roster, place)
   chosen = if bracketed is some(written) { options(written, place) } else { [] }
   limits = chosen
-    .filter(option => option is not "apart" | "otherwise")
+    .filter(option => option is not "apart" | "otherwise" | "optional")
     .map(option => parse_condition(option, place))
   parts = marks.parse(wording.trim(), vocabulary, place)
   if parts.is_empty() { fail place.mistake("there's nothing after the colon") }
@@ -83,7 +84,8 @@ fn parse_note(line: Line, paragraph: Place, vocabulary: Vocabulary) -> Note {
     or agreement.may_have_unmarked_verb(parts)
     or agreement.has_singular_verb_before_subject(parts)
   is_otherwise = chosen.has("otherwise")
-  Note { place, paragraph, who, conditions: limits, is_otherwise, is_apart, parts }
+  is_optional = chosen.has("optional")
+  Note { place, paragraph, who, conditions: limits, is_otherwise, is_optional, is_apart, parts }
 }
 
 // A set is a note and the `otherwise` notes under it.

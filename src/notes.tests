@@ -92,3 +92,13 @@ test "\"otherwise\" is refused unless the note just above has its heading and a 
 
 expect profile("Mia", [`sisters (if shy): {name}?`, "# aside", `mia, Luna (otherwise): {name}!`])
   == "Luna and Mia!"
+
+test "\"optional\" goes alone or with other options, and changes nothing by itself" {
+  lines = [
+    `Luna (optional): {They} {verb purr}.`,
+    `Mia: {They} {verb purr}.`,
+    `each (if age >= 8, optional): {name} slept.`,
+    `each (optional, otherwise, apart): {name} ran.`,
+  ]
+  expect profile("litter", lines) == "Luna and Mia purr. Gus slept. Luna ran. Mia ran."
+}
