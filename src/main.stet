@@ -1,4 +1,4 @@
-// profile ANIMALS NOTES... [--for NAMES] [--forms FILE] [--on DATE]
+// profile ANIMALS NOTES... [--for NAMES] [--forms FILE] [--on DATE] [--max N]
 //
 // Reads the files, and prints the profile only once all of it has been written.
 import cli
@@ -7,13 +7,14 @@ import system
 import time { Date }
 import zone
 import ./animals { Animal, Roster, UnknownName }
+import ./fitting
 import ./forms { Forms }
 import ./joining
 import ./marks { Vocabulary }
 import ./notes { Note }
 import ./prose
 import ./source { Mistake, Place }
-import ./statements
+import ./statements { Statement }
 
 // Prints the adoption profile of one pet or a bonded group, with its words made to agree.
 data Options {
@@ -22,16 +23,34 @@ data Options {
   featured: List<Text>,   // the animals or groups to describe, if not everyone in ANIMALS
   forms: List<cli.File>,  // a table of irregular forms, to add to the built-in one
   on: Date?,              // the day to count ages on, such as 2027-01-07, if not today
+  limit: Limit?,          // the most characters to print, leaving out optional notes to make room
 }
 
 Options is cli.Cli {
   animals as "ANIMALS", notes as "NOTES", featured as "--for NAMES"
-  forms as "--forms FILE", on as "--on DATE"
+  forms as "--forms FILE", on as "--on DATE", limit as "--max N"
 }
 
 type NoteFiles = List<cli.File> where it.size > 0
 
+data Limit { characters: Size }
+
+Limit is Shown {
+  fn text(self) -> Text { "{@characters}" }
+}
+
+Limit is FromText {
+  misfit = "must be a whole number from 1 up"
+
+  // A number that's too large to hold is as good as the largest, since every profile fits in both.
+  fn read(text: Str) -> Limit? {
+    characters = try text.bytes.parse_size_clamped()
+    if characters >= 1 { Limit { characters } } else { none }
+  }
+}
+
 data NothingToSay {}
+data TooLong { limit: Int }
 
 fn today() -> Date { zone.local(system.time_zone()).to_local(Clock.now()).date }
 
@@ -86,6 +105,15 @@ fn warn_of_conditions(all_notes: [Note], roster: Roster) {
   }
 }
 
+fn shortened(all_notes: [Note], said: [Statement], limit: Int, vocabulary: Vocabulary) -> Text {
+  fitted = fitting.fit(all_notes, said, limit, vocabulary) else fail TooLong { limit }
+  for at in fitted.left_out {
+    warn(all_notes[at].place, "this note is left out to make room")
+  }
+
+  fitted.profile
+}
+
 fn write_profile(options: Options) -> Text {
   // No mistake in a file is passed over.
   claim if succeeds {
@@ -112,6 +140,9 @@ fn write_profile(options: Options) -> Text {
   said = statements.select(all_notes, featured, roster)
   profile = prose.write(joining.join(said), vocabulary)
   if profile.is_empty() { fail NothingToSay {} }
+  if options.limit?.characters is some(limit) and fitting.length(profile) > limit {
+    return shortened(all_notes, said, limit, vocabulary)
+  }
 
   profile
 }
@@ -136,6 +167,7 @@ fn main() -> u8 {
     return match failure {
       Mistake(mistake) => report(1, "{mistake}")
       NothingToSay(_) => report(1, "none of the notes applies to this profile")
+      TooLong(cause) => report(1, "this profile can't be made to fit in --max {cause.limit}")
       UnknownName(unknown) => report(2, "--for: {unknown.message()}")
       zone.UnknownZone(cause) =>
         report(2, "give the day with --on, as today's isn't known: {cause}")

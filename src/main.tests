@@ -264,6 +264,109 @@ test "an unknown time zone only stops a run that counts from a birth date to tod
   })
 }
 
+const seniors = """
+  [Zoë]
+  pronoun: she
+  species: cat
+  age: 9
+  toy: string
+  [Gus]
+  pronoun: he
+  species: cat
+  age: 9
+  toy: feathers
+  """
+
+fn with_seniors(lines: [Str], scene: fn()) {
+  with_tool(() => {
+    write_file("cats", seniors)
+    write_file("notes", lines.join("\n"))
+    scene()
+  })
+}
+
+fn trimmed(stdout: Str, places: [Str]) -> CommandResult {
+  warnings = places.map(place => "profile: warning: {place}: this note is left out to make room\n")
+  CommandResult { stdout, stderr: warnings.join("") }
+}
+
+test "optional notes are all printed without --max, or with room to spare" with scenarios {
+  lines = [
+    `all: Meet {name}!`,
+    `each (if age >= 8, optional): {They} {verb enjoy} a quiet lap.`,
+    `Gus (optional): {They} {verb purr}.`,
+  ]
+  with_seniors(
+    lines,
+    () => for limit in ["", "--max 280", "--max 99999999999999999999999"] {
+      expect run_command("cats notes {limit}")
+        == CommandResult { stdout: "Meet Zoë and Gus! They enjoy a quiet lap. Gus purrs.\n" }
+    },
+  )
+}
+
+test "--max counts all but the last line break, and has to be from 1 up" with scenarios {
+  lines = [
+    `all: Meet {name}!`,
+    `Zoë (optional): {They} {verb love} string.`,
+    `Zoë (optional): {They} {verb purr}.`,
+    "",
+    `all: Call us.`,
+  ]
+  with_seniors(lines, () => {
+    expect run_command("cats notes --for Zoë --max 48")
+      == CommandResult { stdout: "Meet Zoë! She loves string. She purrs.\n\nCall us.\n" }
+    expect run_command("cats notes --for Zoë --max 47")
+      == trimmed("Meet Zoë! She loves string.\n\nCall us.\n", ["notes:3"])
+    for limit in [18, 1] {
+      expect run_command("cats notes --for Zoë --max {limit}")
+        == refusal(1, "this profile can't be made to fit in --max {limit}")
+    }
+
+    for limit in ["0", "00", "-1", "2.5", "1e3", "1,000", "ten", "''", ""] {
+      run = run_command("cats notes --for Zoë --max {limit}")
+      expect run.exit_code == 2 and run.stdout == "" and run.stderr.contains("--max")
+    }
+  })
+}
+
+test "a later file's notes go first, and none is put back" with scenarios {
+  stock = [
+    `all: Meet {name}!`,
+    `each (optional): {They} {verb purr}.`,
+    "",
+    `each (optional): {They} came to us from a farm at the edge of town.`,
+  ]
+  with_seniors([`all: Call us.`, `all (optional): Thanks!`], () => {
+    write_file("stock", stock.join("\n"))
+    expect run_command("cats stock notes --for Gus --max 40")
+      == trimmed("Meet Gus! He purrs.\n\nCall us.\n", ["notes:2", "stock:4"])
+  })
+}
+
+test "a note goes whole, with one warning" with scenarios {
+  lines = [
+    `all: Meet {name}!`,
+    `each: {They} {verb are} {a $aged $species}.`,
+    `each (optional, if has toy): {They} {verb love} {$toy}. {They} {verb play} all day.`,
+  ]
+  with_seniors(lines, () => {
+    expect run_command("cats notes --max 100")
+      == trimmed("Meet Zoë and Gus! They are 9-year-old cats.\n", ["notes:3"])
+  })
+}
+
+test "--max prints no empty profile, and hides no mistake" with scenarios {
+  with_seniors([`all: Meet {name}!`, `each (optional): {They} {verb weigh} {$weight}.`], () => {
+    expect run_command("cats notes --for Gus --max 9") == refusal(1, `notes:2: Gus has no "weight"`)
+    write_file("notes", `all (optional): Meet {name}!`)
+    expect run_command("cats notes --max 9")
+      == refusal(1, "this profile can't be made to fit in --max 9")
+    expect run_command("cats gus --for Zoë --max 9")
+      == refusal(1, "none of the notes applies to this profile")
+  })
+}
+
 test "a reader that goes away ends the tool with 141" with scenarios {
   with_tool(() => {
     process = start_command("animals stock")

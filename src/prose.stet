@@ -337,7 +337,7 @@ fn Sentence.write(
 }
 
 // A note such as `{|Adopt both!}` has no words for one animal.
-fn prints_nothing(parts: [Part], own: [Animal]) -> Bool {
+pub fn prints_nothing(parts: [Part], own: [Animal]) -> Bool {
   parts.all(part => part.as_written(own) is some(text) and text.is_blank())
 }
 

@@ -1,0 +1,55 @@
+import ./animals
+import ./forms
+import ./shelter { profile, shelter, test_day }
+
+// Returns the profile without its last newline, and the lines of the notes that were left out.
+fn fitted(featured: Str, lines: [Str], limit: Int) -> (Text, List<Int>)? {
+  roster = animals.parse("animals", shelter, test_day)
+  vocabulary = Vocabulary { roster, forms: forms.built_in() }
+  all_notes = notes.parse("notes", lines.join("\n"), vocabulary)
+  said = statements.select(all_notes, roster.find(featured), roster)
+  found = try fit(all_notes, said, limit, vocabulary)
+  (found.profile.trim_suffix("\n"), found.left_out.map(at => all_notes[at].place.line))
+}
+
+test "what's left is joined and worded afresh" {
+  lines = [
+    `all (optional): Meet {name}!`,
+    `Luna: {They} {verb love} string.`,
+    `Mia (optional): {They} {verb love} string.`,
+  ]
+  expect fitted("sisters", lines, 36) == ("Meet Luna and Mia! They love string.", [])
+  expect fitted("sisters", lines, 35) == ("Luna loves string.", [3, 1])
+}
+
+test "it stops at the first draft that fits, even if the next one wouldn't" {
+  lines = [
+    `all: Meet {name}!`,
+    `Luna: {They} ran.`,
+    `Mia: {They} ran.`,
+    `Gus (optional): {They} ran.`,
+    `all (optional): Call us.`,
+  ]
+  expect profile("litter", lines[..3]) == "Meet Luna, Mia and Gus! Luna and Mia ran."
+  expect fitted("litter", lines, 33) == ("Meet Luna, Mia and Gus! They ran.", [5])
+  expect fitted("litter", lines, 32) is none
+}
+
+test "a note that doesn't apply, or prints nothing, isn't left out to make room" {
+  lines = [
+    `all: Hi.`,
+    `all (optional): Call us.`,
+    `Gus (optional): {They} ran.`,
+    `each (optional, if not vaccinated): {They} hid.`,
+    `all (optional): {|Adopt both!}`,
+  ]
+  expect fitted("Luna", lines, 3) == ("Hi.", [2])
+}
+
+test "code points are counted, and not bytes or what's seen as one character" {
+  lines = ["all: e\u{301}😻"]
+  expect fitted("Luna", lines, 3) == ("e\u{301}😻", [])
+  expect fitted("Luna", lines, 2) is none
+}
+
+expect fitted("Luna", [`all (optional): Hi.`, "", `all: Bye.`], 8) == ("Bye.", [1])
