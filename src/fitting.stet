@@ -1,8 +1,8 @@
 // Fits a profile into a length limit, by leaving out optional notes.
 import ./joining
 import ./marks { Vocabulary }
-import ./notes { Note }
 import ./prose
+import ./standings { Standing }
 import ./statements { Statement }
 
 // `left_out` has the indexes of the notes that made room, in the order that they went.
@@ -11,15 +11,10 @@ pub data Fitted { profile: Text, left_out: List<Size> }
 pub fn length(profile: Str) -> Int { profile.trim_suffix("\n").char_count() }
 
 // Returns the indexes of the notes that may be left out, in the order that they go.
-fn spare_notes(all_notes: [Note], said: [Statement]) -> List<Size> {
-  printed = Set.of(
-    said
-      .filter(statement => not prose.prints_nothing(statement.parts, statement.animals))
-      .map(statement => statement.origin)
-  )
+fn spare_notes(by_note: [Standing]) -> List<Size> {
   var spare = List<Size>()
-  for at, note in reverse all_notes {
-    if note.is_optional and printed.has(at) { spare.push(at) }
+  for at, standing in reverse by_note {
+    if standing == :spare { spare.push(at) }
   }
 
   spare
@@ -32,8 +27,8 @@ fn joined_without(said: [Statement], left_out: [Size]) -> List<Statement> {
 }
 
 // Returns none if the profile can't be made to fit, or nothing would be left.
-pub fn fit(all_notes: [Note], said: [Statement], limit: Int, vocabulary: Vocabulary) -> Fitted? {
-  spare = spare_notes(all_notes, said)
+pub fn fit(said: [Statement], by_note: [Standing], limit: Int, vocabulary: Vocabulary) -> Fitted? {
+  spare = spare_notes(by_note)
 
   // Leaving out a note can make a profile longer, by turning a pronoun into names. So the drafts
   // have to be tried in turn.

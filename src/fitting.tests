@@ -1,5 +1,6 @@
 import ./animals
 import ./forms
+import ./notes
 import ./shelter { profile, shelter, test_day }
 
 // Returns the profile without its last newline, and the lines of the notes that were left out.
@@ -8,7 +9,7 @@ fn fitted(featured: Str, lines: [Str], limit: Int) -> (Text, List<Int>)? {
   vocabulary = Vocabulary { roster, forms: forms.built_in() }
   all_notes = notes.parse("notes", lines.join("\n"), vocabulary)
   said = statements.select(all_notes, roster.find(featured), roster)
-  found = try fit(all_notes, said, limit, vocabulary)
+  found = try fit(said, standings.find(all_notes, said), limit, vocabulary)
   (found.profile.trim_suffix("\n"), found.left_out.map(at => all_notes[at].place.line))
 }
 
@@ -53,3 +54,22 @@ test "code points are counted, and not bytes or what's seen as one character" {
 }
 
 expect fitted("Luna", [`all (optional): Hi.`, "", `all: Bye.`], 8) == ("Bye.", [1])
+
+test "a note that's left out doesn't hand its animals to the next of its set" {
+  lines = [
+    `each (if age >= 8, optional): {They} {verb are} old.`,
+    `each (otherwise, if has age): {They} {verb are} young.`,
+  ]
+  expect fitted("Luna, Gus", lines, 25) == ("Luna is young.", [1])
+  expect fitted("Gus", lines, 10) is none
+}
+
+test "everyone keeps their note of a set whose last has no condition" {
+  lines = [
+    `all (optional): Hello there!`,
+    `each (if age >= 8, optional): {They} {verb are} old.`,
+    "each ({each("otherwise", "otherwise, optional")}): \{They} \{verb are} young.",
+  ]
+  expect fitted("Luna, Gus", lines, 38) == ("Gus is old. Luna is young.", [1])
+  expect fitted("Luna, Gus", lines, 25) is none
+}

@@ -14,6 +14,7 @@ import ./marks { Vocabulary }
 import ./notes { Note }
 import ./prose
 import ./source { Mistake, Place }
+import ./standings { Standing }
 import ./statements { Statement }
 
 // Prints the adoption profile of one pet or a bonded group, with its words made to agree.
@@ -105,8 +106,22 @@ fn warn_of_conditions(all_notes: [Note], roster: Roster) {
   }
 }
 
+fn warn_if_held(place: Place, standing: Standing) {
+  reason = match standing {
+    :in_full_set => "its set ends with an \"otherwise\" for everyone"
+    :unprinted | :required | :spare => return
+  }
+
+  warn(place, "this optional note has to stay, since {reason}")
+}
+
 fn shortened(all_notes: [Note], said: [Statement], limit: Int, vocabulary: Vocabulary) -> Text {
-  fitted = fitting.fit(all_notes, said, limit, vocabulary) else fail TooLong { limit }
+  by_note = standings.find(all_notes, said)
+  fitted = fitting.fit(said, by_note, limit, vocabulary) else {
+    for at, standing in by_note { warn_if_held(all_notes[at].place, standing) }
+    fail TooLong { limit }
+  }
+
   for at in fitted.left_out {
     warn(all_notes[at].place, "this note is left out to make room")
   }

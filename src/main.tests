@@ -367,6 +367,22 @@ test "--max prints no empty profile, and hides no mistake" with scenarios {
   })
 }
 
+test "a profile that's too long says which optional notes had to stay, and why" with scenarios {
+  lines = [
+    `all (if has toy, optional): Bring toys.`,
+    `all (otherwise, optional): Bring treats.`,
+    `all (optional): Call us.`,
+  ]
+  with_seniors(lines, () => {
+    run = run_command("cats notes --max 5")
+    expect run.exit_code == 1 and run.stdout == ""
+    expect run.stderr.lines() == [
+      `profile: warning: notes:1: this optional note has to stay, since its set ends with an "otherwise" for everyone`,
+      `profile: this profile can't be made to fit in --max 5`,
+    ]
+  })
+}
+
 test "a reader that goes away ends the tool with 141" with scenarios {
   with_tool(() => {
     process = start_command("animals stock")
