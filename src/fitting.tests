@@ -73,3 +73,43 @@ test "everyone keeps their note of a set whose last has no condition" {
   expect fitted("Luna, Gus", lines, 38) == ("Gus is old. Luna is young.", [1])
   expect fitted("Luna, Gus", lines, 25) is none
 }
+
+test "a note stays for as long as one that leans on it does" {
+  var lines: List<Str> = [
+    `Luna (optional): {They} {verb eat} tuna.`,
+    `Luna (optional): {They} {verb take} insulin.`,
+    `Luna (optional): {They} {verb hate} it.`,
+    `Luna: {They} {verb need} it.`,
+  ]
+  expect fitted("Luna", lines, 50) == ("Luna takes insulin. She hates it. She needs it.", [1])
+  expect fitted("Luna", lines, 46) is none
+  lines[3] = `Luna (optional): {They} {verb need} it.`
+  expect fitted("Luna", lines, 20) == ("Luna eats tuna.", [4, 3, 2])
+}
+
+test "an \"it\" holds nothing if it isn't printed, or is in the next paragraph" {
+  below = each(
+    "all: Hi.\ntogether: Buy it.",
+    "together: Buy it.\nall: Hi.",
+    "all (if age > 5): Buy it.\nall (otherwise): Hi.",
+    "\nall: It.",
+  )
+  expect fitted("Luna", ["all (optional): We sell food.", below], 3) is some((_, [1]))
+}
+
+test "a note holds the whole set above it, and so does a later note of a set" {
+  lines = [
+    `each (if age > 5, optional): {They} got a pill.`,
+    `each (otherwise, if has age, optional): {They} got a drop.`,
+    `each (if shy): {They} hid.`,
+    `each (otherwise, if has age): {They} ate it.`,
+  ]
+  whole = "Luna got a drop. She ate it. Gus got a pill. He ate it."
+  expect fitted("Luna, Gus", lines, whole.size) == (whole, [])
+  expect fitted("Luna, Gus", lines, whole.size - 1) is none
+}
+
+test "a note is still kept apart once the one that leans on it is left out" {
+  lines = [`each: {They} ate.`, `each (optional): {They} liked it.`]
+  expect fitted("sisters", lines, 20) == ("Luna ate. Mia ate.", [2])
+}

@@ -109,6 +109,7 @@ fn warn_of_conditions(all_notes: [Note], roster: Roster) {
 fn warn_if_held(place: Place, standing: Standing) {
   reason = match standing {
     :in_full_set => "its set ends with an \"otherwise\" for everyone"
+    :leaned_on => "a note below leans on it, by a word such as \"it\" or \"her\""
     :unprinted | :required | :spare => return
   }
 

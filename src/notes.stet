@@ -176,7 +176,7 @@ const leaning_words: List<Text> = [
 ]
 
 // Returns true for wording like "{They} {verb get} it twice a day", which needs the note above.
-fn leans_on_note_above(parts: [Part]) -> Bool {
+pub fn leans_on_note_above(parts: [Part]) -> Bool {
   parts.any(part => {
     :plain(text) = part else return false
     words = unicode.split_where(text, c => not letters.is_word_character(c))
