@@ -113,3 +113,105 @@ test "a note is still kept apart once the one that leans on it is left out" {
   lines = [`each: {They} ate.`, `each (optional): {They} liked it.`]
   expect fitted("sisters", lines, 20) == ("Luna ate. Mia ate.", [2])
 }
+
+table Heading | written: Str {
+  luna        | "Luna"
+  mia         | "Mia"
+  pip         | "Pip"
+  sisters     | "sisters"
+  each        | "each"
+  all         | "all"
+}
+
+table Wording | written: Str {
+  purr        | `{They} {verb purr}.`
+  nap         | `{They} {verb nap} in {their} café.`
+  chase       | `{They} {verb chase} {them@Gus}. {They} {verb win}.`
+  greet       | `Say hello to {name}{|, and to each one}!`
+  bare        | `{name}`
+  like_it     | `{They} {verb like} it.`
+}
+
+data Drawn { wording: Wording, is_optional: Bool }
+
+// A set has a note for those who are vaccinated, and one for the rest, or else for those with an
+// age.
+type Step = note(Heading, Drawn) | set(Drawn, Drawn, is_full: Bool) | paragraph
+
+// `silenced` is the line with a condition that nobody meets. `unshared` picks the same animals as
+// `written`, even if the line above is silenced.
+data ModelLine { written: Text, unshared: Text, silenced: Text, step: Size, drawn: Drawn? }
+
+fn model_lines(steps: [Step]) -> List<ModelLine> {
+  var lines = List<ModelLine>()
+  for at, step in steps {
+    rows: List<(Str, Str, Str, Drawn)> = match step {
+      :note(heading, drawn) => [(heading.written, "if has pronoun", "", drawn)]
+      :set(first, last, true) => [
+        ("each", "if vaccinated", "", first),
+        ("each", "otherwise", "", last),
+      ]
+      :set(first, last, false) => [
+        ("each", "if vaccinated", "", first),
+        ("each", "otherwise, if has age", ", if not vaccinated", last),
+      ]
+      :paragraph => []
+    }
+
+    if rows.is_empty() {
+      lines.push(ModelLine { written: "", unshared: "", silenced: "", step: at, drawn: none })
+    }
+
+    for (who, options, exact, drawn) in rows {
+      head = "{who} ({options}{if drawn.is_optional { ", optional" } else { "" }}"
+      lines.push(ModelLine {
+        written: "{head}): {drawn.wording.written}",
+        unshared: "{head}{exact}): {drawn.wording.written}",
+        silenced: "{head}, if has wings): {drawn.wording.written}",
+        step: at,
+        drawn,
+      })
+    }
+  }
+
+  lines
+}
+
+// Every note applies to this profile.
+const everyone = "litter, Pip"
+
+// Returns each profile on the way to the shortest, by editing the file and starting over.
+fn drafts(steps: [Step]) -> List<(Text, List<Int>)> {
+  lines = model_lines(steps)
+  var file = lines.map(line => line.unshared), gone = List<Int>()
+  var found: List<(Text, List<Int>)> = [(profile(everyone, [file.join("\n")]), gone)]
+  for at, line in reverse lines {
+    is_leaned_on = any below, other in lines {
+      other.step == line.step + 1 and other.drawn?.wording == :like_it and not gone.has(below + 1)
+    }
+
+    if line.drawn?.is_optional != true or is_leaned_on or steps[line.step] is :set(_, _, true) {
+      continue
+    }
+
+    file[at] = line.silenced
+    gone.push(at + 1)
+    found.push((profile(everyone, [file.join("\n")]), gone))
+  }
+
+  found
+}
+
+test "the profile is the first draft that fits, at every limit that could matter" (
+  steps: List<Step>,
+) {
+  set_time_limit(120s)
+  file = model_lines(steps).map(line => line.written).join("\n")
+  all_drafts = drafts(steps)
+  for (text, _) in all_drafts {
+    for limit in [text.char_count(), text.char_count() - 1] {
+      first = all_drafts.first_where(draft => 0 < draft.0.char_count() <= limit)
+      expect fitted(everyone, [file], limit) == first
+    }
+  }
+}
