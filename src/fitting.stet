@@ -1,4 +1,5 @@
 // Fits a profile into a length limit, by leaving out optional notes.
+import ./animals { Animal }
 import ./joining
 import ./marks { Vocabulary }
 import ./prose
@@ -26,13 +27,41 @@ fn joined_without(said: [Statement], left_out: [Size]) -> List<Statement> {
   joining.join(said.filter(statement => not gone.has(statement.origin)))
 }
 
+// Counts what's printed however the marks are worded: the plain text, a space between statements,
+// and the name of each animal that a pronoun could refer back to. Unlike the real length, this
+// never grows when a note is left out.
+fn least_length(joined: [Statement]) -> Int {
+  var named = Set<Animal>(), count = -1
+  for statement in joined {
+    if prose.prints_nothing(statement.parts, statement.animals) { continue }
+
+    count += 1
+    for part in statement.parts {
+      if part is :plain(text) { count += text.char_count() }
+      if part is :mark(mark) and mark.word is :name | :pronoun(:they | :them | :their | :theirs) {
+        named.extend(mark.about(statement.animals))
+      }
+    }
+  }
+
+  count + named.keys().sum(animal => animal.name.char_count())
+}
+
+// Returns how many of the spare notes are sure to go, so that a long file needn't be written out
+// once for each of them.
+fn sure_to_go(said: [Statement], spare: [Size], limit: Int) -> Size {
+  List
+    .filled_by(spare.size, count => count)
+    .partition_point(count => least_length(joined_without(said, spare[..count])) > limit)
+}
+
 // Returns none if the profile can't be made to fit, or nothing would be left.
 pub fn fit(said: [Statement], by_note: [Standing], limit: Int, vocabulary: Vocabulary) -> Fitted? {
   spare = spare_notes(by_note)
 
   // Leaving out a note can make a profile longer, by turning a pronoun into names. So the drafts
   // have to be tried in turn.
-  for count in 0..spare.size + 1 {
+  for count in sure_to_go(said, spare, limit)..spare.size + 1 {
     profile = prose.write(joined_without(said, spare[..count]), vocabulary)
     if length(profile) <= limit {
       return if profile.is_empty() { none } else { Fitted { profile, left_out: spare[..count] } }

@@ -114,6 +114,14 @@ test "a note is still kept apart once the one that leans on it is left out" {
   expect fitted("sisters", lines, 20) == ("Luna ate. Mia ate.", [2])
 }
 
+test "a draft that fits exactly isn't skipped, whatever its marks print" {
+  wording =
+    each(`Hi.`, `{name}`, `{they} {they}`, `{themselves}`, `{One!|} {Just one!|}`, `{noun ox}`)
+  lines = [`all: A`, "all: {wording}", `all (optional): Call us.`]
+  wanted = profile("litter", lines[..2])
+  expect fitted("litter", lines, wanted.char_count()) == (wanted, [3])
+}
+
 table Heading | written: Str {
   luna        | "Luna"
   mia         | "Mia"

@@ -11,6 +11,12 @@ awk 'BEGIN {
 "$PROGRAM" animals notes > out
 grep -q '^Cat 0, Cat 1, .* and Cat 1999 love toy 0\. They love toy 1\. .* They love toy 49\.$' out
 
+# The same notes, all optional, cut down to a post.
+sed 's/:/ (optional):/' notes > optional
+"$PROGRAM" animals optional --max 280 > out 2> err
+grep -q '^Cat 0, Cat 1, .* and Cat 33 love toy 0\.$' out
+[ "$(grep -c 'left out to make room' err)" = 99966 ]
+
 # One chain of 50 notes, each with a value to look for among all the animals.
 awk 'BEGIN {
   for (day = 0; day < 50; day++) printf "each (if pronoun != he): {They} {verb get} it on day %d.\n", day
