@@ -8,7 +8,7 @@ import ./statements { Statement }
 // What's said of a group may only be true of that very group, as "share a bed" is.
 fn can_join(statement: Statement) -> Bool { statement.animals.size == 1 and not statement.is_apart }
 
-spec fn says_of(said: [Statement], parts: [Part], animal: Animal) -> Bool {
+pub spec fn says_of(said: [Statement], parts: [Part], animal: Animal) -> Bool {
   any statement in said { statement.parts == parts and statement.animals.has(animal) }
 }
 

@@ -139,9 +139,26 @@ fn write_profile(options: Options) -> Text {
       and statements.select never failed
   }
 
-  // What's written is the notes that were chosen, once they're joined.
-  claim before prose.write(joined, _) {
-    any statements.select(_, _, _) returned chosen { joined == joining.join(chosen) }
+  // What's written is the notes that were chosen, once they're joined. Only optional ones are left
+  // out, and only if the whole profile is too long.
+  claim if succeeds {
+    any statements.select(written, _, _) returned chosen {
+      any prose.write(joined, words) returned whole {
+        joined == joining.join(chosen)
+          and if options.limit is some(limit) and fitting.length(whole) > limit.characters {
+            any left_out: List<Size> {
+              result == prose.write(fitting.joined_without(chosen, left_out), words)
+                and every at in left_out { written.get(at)?.is_optional == true }
+            }
+          } else {
+            result == whole
+          }
+      }
+    }
+  }
+
+  claim if succeeds and options.limit is some(limit) {
+    result.trim_suffix("\n").char_count() <= limit.characters
   }
 
   roster = read_animals(options.animals, options.on)

@@ -23,15 +23,69 @@ table standing(
   _     | _     | _    | _    => :spare
 }
 
-// Returns the standing of each note, in the profile that `said` makes.
-pub fn find(all_notes: [Note], said: [Statement]) -> List<Standing> {
-  var is_printed = List.filled(all_notes.size, false)
+spec fn has_words(said: [Statement], at: Int) -> Bool {
+  opaque
+  any statement in said {
+    statement.origin == at and not prose.prints_nothing(statement.parts, statement.animals)
+  }
+}
+
+fn printed_notes(said: [Statement], note_count: Size) -> List<Bool> {
+  claim result.size == note_count
+  claim every at in 0..note_count { result[at] == has_words(said, at) }
+
+  var is_printed = List.filled(note_count, false)
   for statement in said {
     if not prose.prints_nothing(statement.parts, statement.animals) {
       is_printed[statement.origin] = true
     }
   }
 
+  is_printed
+}
+
+// Returns true if the note at `below` has a word such as "it", and `at` is in the set above its
+// own.
+spec fn leans_on(all_notes: [Note], below: Int, at: Int) -> Bool {
+  any start in at + 1..below + 1 {
+    notes.are_in_one_set(all_notes, at, start - 1)
+      and notes.are_in_one_set(all_notes, start, below)
+      and all_notes[start].leans
+      and not all_notes[start].is_otherwise
+      and notes.leans_on_note_above(all_notes[below].parts)
+  }
+}
+
+// Returns the standing of each note, in the profile that `said` makes.
+pub fn find(all_notes: [Note], said: [Statement]) -> List<Standing> {
+  claim result.size == all_notes.size
+
+  // Only an optional note that the profile would have printed is spare.
+  claim every at, note in all_notes {
+    if result[at] == :spare { note.is_optional and has_words(said, at) }
+  }
+
+  // Nobody loses their note of a set whose last has no condition.
+  claim every last, note in all_notes {
+    every at in 0..last + 1 {
+      if note.is_otherwise
+          and note.conditions.is_empty()
+          and notes.are_in_one_set(all_notes, at, last) {
+        result[at] != :spare
+      }
+    }
+  }
+
+  // No note that stays loses what it leans on.
+  claim every below in 0..all_notes.size {
+    every at in 0..below {
+      if leans_on(all_notes, below, at) and has_words(said, below) and result[below] != :spare {
+        result[at] != :spare
+      }
+    }
+  }
+
+  is_printed = printed_notes(said, all_notes.size)
   is_in_full_set = notes.any_in_set(
     all_notes,
     all_notes.map(note => note.is_otherwise and note.conditions.is_empty()),
@@ -39,6 +93,18 @@ pub fn find(all_notes: [Note], said: [Statement]) -> List<Standing> {
   var found = List.filled(all_notes.size, Standing.unprinted)
   var is_leaned_on = false, holds_set_above = false  // both are about the set that's in hand
   for at, note in reverse all_notes {
+    invariant every below in at..all_notes.size {
+      if is_printed[below] and found[below] != :spare {
+        (holds_set_above
+            or not (notes.are_in_one_set(all_notes, at - 1, below)
+              and notes.leans_on_note_above(all_notes[below].parts)))
+          and (is_leaned_on or not leans_on(all_notes, below, at - 1))
+          and every done in at..below {
+            found[done] != :spare or not leans_on(all_notes, below, done)
+          }
+      }
+    }
+
     found[at] = standing(is_printed[at], note.is_optional, is_in_full_set[at], is_leaned_on)
 
     // A spare note holds nothing, since it goes before those above it do.
