@@ -16,8 +16,9 @@ The first file has the animals, and the rest have notes. Try `--for Pip`, `--for
 
 Ages are counted on today's local date, or on the day that you give, as in `--on 2027-01-07`.
 
-It exits with 1 for a mistake in a file or if no note applies, 2 for a wrong option or a file that
-can't be read, and 3 if output was lost. In every file, a line that begins with `#` is a comment.
+It exits with 1 for a mistake in a file, if no note applies or if the profile can't fit in `--max`, 2
+for a wrong option or a file that can't be read, and 3 if output was lost. In every file, a line that
+begins with `#` is a comment.
 
 ## The animals
 
@@ -141,6 +142,26 @@ That gives "Luna takes insulin. She gets it twice a day. Mia takes fish oil. She
 day." An animal gets just the notes that apply to it, so it's up to you to match their conditions. For
 leaning and chains, a set counts as one note, with the words of them all.
 
+## Fitting a length limit
+
+`--max 280` limits the profile to 280 characters. That counts Unicode code points, with the spaces and
+the line breaks between paragraphs, but not the last line break. Mark the notes that you can do without
+by `optional`, alone or with other options. Without `--max`, it changes nothing.
+
+    Luna (optional): {They} {verb love} string.
+    each (if age >= 8, optional): {They} {verb enjoy} a quiet lap.
+
+If the profile is too long, optional notes are left out one at a time, the last written first, until it
+fits. None is put back. A note goes whole, for all of its animals, and gets a warning with its file and
+line. Its animals don't get an `otherwise` note in its place. If the profile can't be made to fit, or
+nothing would be left, it's refused. So is a mistake in an optional note, whatever the limit.
+
+Two kinds of optional note stay all the same, and a refusal names them:
+
+- A note of a set that ends in an `otherwise` with no condition, since everyone has to get one.
+- A note, or a set, just above a note that's still printed and leans on it by a word such as "it" or
+  "her". Make that one optional too, or put a blank line between them if it doesn't really lean.
+
 ## Verbs that are checked
 
 - A note isn't joined if an unmarked is, was, has or does comes straight before its own `{name}` or
@@ -229,6 +250,12 @@ sentence. They hold for every input, but don't rule out a crash.
   verb, a main noun or an article's first word that has a row gets that row's form, apart from a
   capital, and its mark prints the form that it got. Only tested are reading a verb out of its mark,
   finding the main noun, matching words in any case or by a part, and the regular spelling rules.
+- **The limit.** That the whole text fits in `--max` is checked on every run, before it's printed.
+  Only optional notes are left out, and none if the whole profile fits. All that the others say of
+  each animal is still said, and nothing else is. Those that may go do so last first, and never
+  include the two kinds that stay. Of the shorter drafts that are tried, it takes the first that fits.
+  Only tested are that the drafts it skips are too long, that every other optional note may go, and
+  reading `optional` and `--max`.
 - **Mistakes.** If one is found, none of the profile is printed, and the exit code isn't 0. Nor
   is it 0 if printing the profile fails. Finding the mistakes in a file, numbering its lines,
   wording the messages and giving the warnings are only tested.
@@ -238,5 +265,5 @@ sentences together in paragraphs are only tested too. The tests in src/prose.tes
 from generated notes and read them back, to see that a reader learns just what the notes say. They
 draw on all four pronouns, every heading, the conditions that need no number, sets, details, `(apart)`,
 unmarked names, tied nouns and second clauses. Ages are tested against a calendar that's turned a day at
-a time. The program doesn't know English beyond its marks, so it prints unmarked words as they were
-written.
+a time, and `--max` against editing the notes and starting over. The program doesn't know English beyond
+its marks, so it prints unmarked words as they were written.
