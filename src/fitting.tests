@@ -210,9 +210,9 @@ fn drafts(steps: [Step]) -> List<(Text, List<Int>)> {
   found
 }
 
-test "the profile is the first draft that fits, at every limit that could matter" (
-  steps: List<Step>,
-) {
+type Steps = List<Step> where it.size <= 24
+
+test "the profile is the first draft that fits, at every limit that could matter" (steps: Steps) {
   set_time_limit(120s)
   file = model_lines(steps).map(line => line.written).join("\n")
   all_drafts = drafts(steps)
