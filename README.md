@@ -200,70 +200,73 @@ for a present form, and gives "swams".
 ## What's proved, and what's tested
 
 The proofs begin once the files are read into animals, notes and marks, and end at the text of each
-sentence. They hold for every input, but don't rule out a crash.
+sentence. They hold for every input, but don't rule out a crash. These jobs are only tested, and the
+rules below rely on them:
 
-- **Which notes apply.** A note is said of just the animals that its heading and conditions pick,
-  and no more often than it applies. Each kind of condition means what NOTES.md and this page say, a
-  missing detail meets none, and no animal meets both a condition and its opposite. Only tested are
-  finding the animals that a name or `--for` stands for, and reading and ordering two decimals.
-- **Sets.** Nobody gets two notes of one set, and everyone under its heading gets one if its last note
-  has no condition. It's the first that fits. Neither a later note of the set nor a condition after one
-  that fails can have the note refused over that animal or group. Refusing a misplaced `otherwise` is
-  only tested.
+- Reading the files and the options, and finding the mistakes in them. A mistyped condition may be read
+  as something that you didn't mean.
+- Spotting things in unmarked words: names, lists of names, verbs and their subjects, the ends of
+  sentences, and words that lean, such as "it".
+- Spelling the pronouns and the lists of names, leaving out a note that prints nothing, and putting the
+  sentences together in paragraphs.
+
+This is what's proved:
+
+- **Which notes apply.** A note is said of just the animals that its heading and conditions pick, and
+  no more often than it applies. Once it's read, each kind of condition means what NOTES.md and this
+  page say. A missing detail meets none, and no animal meets both a condition and its opposite. Finding
+  the animals that a name stands for, and ordering two decimals, are only tested.
+- **Sets.** Each animal or group gets only the first note of a set that fits, and gets one for sure if
+  the last has no condition. A note or a condition that isn't reached can't have the profile refused
+  over that animal's details.
 - **Ages.** From a birth date, the days, weeks, months and years are those completed on the day, and
-  `$aged` begins with the number and the unit that this page gives. A typed age keeps its own. A
-  comparison with a known age goes by those same numbers. Only tested are choosing the day, reading a
-  typed age, turning it into other units, the ending of "weeks old", and that a birth date makes `age`
-  known.
-- **Their order.** Before any are joined, the notes are in the order that they were written, except
-  that a chain of `each` notes goes animal by animal. Each animal's own notes keep their order, and
-  nothing said of another animal comes between two of its notes in a chain.
-- **Details.** A detail that's blank or `unknown` counts as missing. A mark is filled in with the
-  value that every one of its animals has, and nothing else in the note changes. If there's no such
-  value, or it's a birth date's 0 years, the note is refused by its line. Where a detail's name ends in
-  a mark is only tested.
-- **Joining** gives no animal a sentence that no note says of it, and takes none away. A joined
-  sentence names only animals that it was said of one by one, in notes that aren't kept apart, and all
-  such matches are joined. A note that's kept apart is left as it was, in its place. One that's found
-  to have a word such as "it" or "her" is kept apart, with its set and the note or set above.
-  Spotting those words, `(apart)` and unmarked verbs is only tested.
-- **Pronouns.** Every name, pronoun and noun mark counts as a mention, and so does every name that's
-  found without a mark. A pronoun is printed only if its animals were mentioned by a name or pronoun
-  mark, earlier in its sentence or in the one before, and nobody else mentioned there goes by that
-  pronoun or could be taken in by a "they". Otherwise the names are printed. Once the sentence has
-  mentioned its animals, less counts from the one before: another animal on its own that goes by the
-  pronoun, or for "they" another group, unless both are groups and share an animal. Once a sentence
-  has mentioned two of a group, "they" stands for nobody whom it hasn't. Nor does it stand for a
-  group if its sentence, or the one that it refers back to, mentions two members singly and leaves
-  out a third. A list of names never allows a pronoun. `{themselves}` is outside these rules. Only
-  tested are finding unmarked names, lists of names and the ends of sentences, that a pronoun doesn't
-  point ahead, and that a pronoun is printed at all where it may be.
-- **Verbs.** The plural is printed for several animals, and the singular for one that goes by she, he
-  or it. For one that goes by "they", the verb agrees with every word that could be its subject.
-  That's a `{they}`, name or noun mark just before it, or a question's `{they}` just after it, or else
-  each such mark or unmarked name earlier in the sentence. With none of those it's singular, and so
-  it is after words that are found to be a possible subject, as in "a cat who purrs". Finding those
-  words, and which verbs can open a question, are only tested. That no sentence opens with a list
-  and one animal's verb is checked on every note that applies. Finding such a list, and refusing an
-  unmarked verb after a `{they}`, are only tested.
-- **The table.** Every row of a file is kept, unless a later one for the same word replaces it. A
-  verb, a main noun or an article's first word that has a row gets that row's form, apart from a
-  capital, and its mark prints the form that it got. Only tested are reading a verb out of its mark,
-  finding the main noun, matching words in any case or by a part, and the regular spelling rules.
-- **The limit.** That the whole text fits in `--max` is checked on every run, before it's printed.
-  Only optional notes are left out, and none if the whole profile fits. All that the others say of
-  each animal is still said, and nothing else is. Those that may go do so last first, and never
-  include the two kinds that stay. Of the shorter drafts that are tried, it takes the first that fits.
-  Only tested are that the drafts it skips are too long, that every other optional note may go, and
-  reading `optional` and `--max`.
-- **Mistakes.** If one is found, none of the profile is printed, and the exit code isn't 0. Nor
-  is it 0 if printing the profile fails. Finding the mistakes in a file, numbering its lines,
-  wording the messages and giving the warnings are only tested.
+  `$aged` has the number and the unit that this page gives. A typed age keeps its own. A condition with
+  an age such as `3` or `8 weeks` goes by those same numbers, but `= 8 weeks old` is compared as text.
+  Only tested are choosing the day, turning a typed age into other units, the ending of "weeks old",
+  and that a birth date makes `age` known.
+- **Order.** Before any are joined, the notes are in the order that they were written, except that a
+  chain of `each` notes goes animal by animal. Each animal's own notes keep their order, and nothing
+  said of another animal comes between two of its notes in a chain.
+- **Details.** A detail that's blank or `unknown` counts as missing. A mark is filled in with the value
+  that every one of its animals has, and nothing else in the note changes. If there's no such value, or
+  it's a birth date's 0 years, the note is refused by its line. Where a detail's name ends in a mark is
+  only tested.
+- **Joining** gives no animal a sentence that no note says of it, and takes none away. A joined sentence
+  names only animals that it was said of one by one, and all such matches are joined. A note that's kept
+  apart is left as it was, in its place. A note that leans is kept apart, with its set and the note or
+  set above.
+- **Pronouns.** A pronoun is printed only if all of these hold, and otherwise the names are. Name,
+  pronoun and noun marks count as mentions, and so do unmarked names. `{themselves}` is exempt.
+  - A name or pronoun mark has mentioned its animals, earlier in its sentence or in the one before.
+  - Nobody else mentioned there goes by that pronoun, or could be taken in by a "they". If its own
+    sentence has mentioned its animals, the one before counts against it only for another single animal
+    with that pronoun, or for "they", another group. Two groups that share an animal don't count.
+  - For a group's "they", its sentence hasn't singled out two members and left out a third. Nor has the
+    sentence that it refers back to.
 
-Spelling the pronouns and the lists of names, leaving out a note that prints nothing, and putting the
-sentences together in paragraphs are only tested too. The tests in src/prose.tests write profiles
-from generated notes and read them back, to see that a reader learns just what the notes say. They
-draw on all four pronouns, every heading, the conditions that need no number, sets, details, `(apart)`,
-unmarked names, tied nouns and second clauses. Ages are tested against a calendar that's turned a day at
-a time, and `--max` against editing the notes and starting over. The program doesn't know English beyond
-its marks, so it prints unmarked words as they were written.
+  That a pronoun doesn't point ahead, and that one is printed at all where it may be, are only tested.
+- **Verbs.** The plural is printed for several animals, and the singular for one that goes by she, he
+  or it. For one that goes by "they", the verb agrees with its subject as that's printed: "they are",
+  but "Pip is". The subject is the mark just before the verb, or a question's `{they}` just after it.
+  With neither, the verb agrees with every earlier mark or name that could be its subject. It's singular
+  if there's none, or after words such as "a cat who". That no sentence opens with a list of names and
+  one animal's verb is checked on every note that applies.
+- **The table.** Every row of a file is kept, unless a later one for the same word replaces it. A verb,
+  a main noun or an article's first word that has a row is printed in that row's form, apart from a
+  capital. Only tested are finding the main noun, matching words in any case or by a part, and the
+  regular spelling rules.
+- **The limit.** That the whole text fits in `--max` is checked on every run, before it's printed. Only
+  optional notes are left out, the last first, and none if the whole profile fits. The other notes are
+  all still said of their animals. The two kinds of optional note that have to stay do stay, but an "it"
+  holds only the note or set written just above it. So a sentence that's left can still come to mean
+  something else. It's only tested that no more notes go than have to, and that a profile isn't refused
+  when it could fit.
+- **Mistakes.** If one is found, none of the profile is printed, and the exit code isn't 0. Nor is it 0
+  if printing the profile fails. The line numbers, the messages and the warnings are only tested.
+
+The tests in src/prose.tests write profiles from generated notes and read them back, to see that a
+reader learns just what the notes say. They draw on all four pronouns, every heading, the conditions
+that need no number, sets, details, `(apart)`, unmarked names, tied nouns and second clauses. Ages are
+tested against a calendar that's turned a day at a time, and `--max` against editing the notes and
+starting over. The program doesn't know English beyond its marks, so it prints unmarked words as they
+were written.
