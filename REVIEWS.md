@@ -80,3 +80,94 @@ These follow README.md or NOTES.md, but could hurt. Mia is a second cat, who tak
 
 The two open questions in NOTES.md behave as it says, and so do README.md's "swams", "Here comes they"
 and "They often is shy".
+
+## 2027-01-08, a second look, of b318a43
+
+The code is the same as above, so this review went to the wording instead. Tried by hand: odd names,
+capitals and emphasis, sentences in details, singular "they", comments and wrapped notes, `--forms` and
+`--for`. These found nothing: 4,000 profiles with their pronouns and verbs checked in Python, 6,000
+jumbles of marks and punctuation, none of which caused a panic, and 5,000 animals with 25,000 notes,
+which took under a second.
+
+In the cases below, Luna and Mia go by she, Gus and M&M by he, and Pip by they. Every wrong profile came
+with exit 0 and no warning.
+
+### Bugs, worst first
+
+**5. A pronoun reaches back over the sentences in a detail.** Luna has `story: A farmer found the litter
+in a barn. The mother cat is still there.`
+
+    Luna: Meet {name}! {$story} {They} {verb have} FIV.
+
+- Right: "Luna has FIV.", which it prints if the story is typed into the note. README.md allows a pronoun
+  only if its animal was mentioned in its sentence or the one before, and NOTES.md says that it has to be
+  clear at any stop.
+- Got: "Meet Luna! A farmer found the litter in a barn. The mother cat is still there. She has FIV.",
+  which reads as the mother's illness. It's the same if the `{They}` begins the next note, after
+  `About {name}: {$story}`, or if the sentence between is in a choice.
+
+**6. A name with `&` in it isn't seen in a list of names.**
+
+    all: Gus and M&M have a heated bed.
+    Luna, Mia: {They} {verb sleep} in {their} bed.
+
+    Luna: {They} and M&M {verb play} all day.
+
+- Right: exit 1 with line 4, by "Verbs that are checked". Without that line, "in Luna and Mia's bed", by
+  rule 1. It does both if he's called "Mac and Cheese".
+- Got: "Gus and M&M have a heated bed. Luna and Mia sleep in their bed.", and "Luna and M&M plays all
+  day." It's the same for "PB & J". A name that ends in `!`, such as "Yahoo!", gets the wrong verb too.
+
+**7. Joining breaks a correct sentence that has capitals or emphasis.** With `--for Luna,Mia`:
+
+    each: {name} LOVES string.
+
+- Right: "Luna LOVES string. Mia LOVES string." NOTES.md says that a note with an unmarked singular verb
+  just after its name isn't joined, and with "loves" it isn't.
+- Got: "Luna and Mia LOVES string." These are joined too: `{name} IS shy.`, `{name} *loves* string.`,
+  `**{name}** really loves string.`, `{name} purrs… a lot.` and `({name} purrs.)`
+
+**8. A verb agrees with the next clause's "they", and not with its own subject.**
+
+    Pip: Whatever toys {they} still {verb have} {they} {verb share}.
+
+- Right: "Pip still has", by rule 4. Luna gets "Whatever toys Luna still has she shares."
+- Got: "Whatever toys Pip still have they share." Likewise `Pip: Meet {name}! Whatever Pip {verb do}
+  {they} {verb do} with gusto.` gives "Whatever Pip do they do with gusto."
+
+**9. A choice puts capitals in the wrong places.**
+
+    all: Hi, {I'm|we're} {name}, and {I|we} love string!
+    all: {|Together, }{they} {verb keep} us laughing.
+
+- Right: "we're" and "we" for two animals, as they were written. For one, "She keeps", since every note
+  begins a sentence.
+- Got: "Hi, We're Luna and Mia, and We love string!" for the pair. For Luna, "Hi, I'm Luna, and I love
+  string! she keeps us laughing." Writing `{They}` gives the pair "Together, They keep".
+
+### For the owner to decide
+
+README.md and NOTES.md allow these, or don't say, but they could hurt.
+
+- **Should the rest of a note be refused if its first line is commented out?** This gives "Luna loves
+  string. She needs insulin.":
+
+      Luna: {They} {verb love} string.
+      # Mia: {They} {verb have} diabetes.
+        {They} {verb need} insulin.
+
+- **Should joining notice "too" and other ways of leaning?** Take "Mia loves children. Luna does too."
+  and, in the next paragraph, "Gus bites. Pip does too.", as four marked notes. They give "Mia loves
+  children. Luna and Pip do too." and "Gus bites." So Pip now loves children, and no longer bites.
+- **Should two animals in the sentence before count as a group, even if they aren't a list?** Today it
+  prints "Luna shares a heated bed with Gus. Pip sleeps in their bed.", of Pip's own bed.
+- **Should `if groups = sisters` ask about membership?** It's false for `groups: sisters, seniors`, so
+  that sister gets the `otherwise` note, "Luna can go alone."
+- **Should more values fail `if has`?** `medication: N/A`, `None.` and `none # checked` all meet
+  `if has medication`. A `#` comment at the end of a note is printed in the profile, too.
+- **Should an untied verb be refused straight after another animal's mark?** `{name@Gus} {verb groom}
+  {them}.` looks right for one animal. Said of Luna and of Mia, it gives "Gus groom Luna and Mia."
+- **Should a "with" in one detail decide the main noun of a longer mark?** With `color: black with white
+  paws`, `{a $color $species}` gives "Luna and Mia are blacks with white paws cat."
+- **Should a verb or a detail take a capital from its own word?** In the middle of a note, `{verb Do}
+  {they} bite?` gives "does she bite?", and `{$Breed}` gives "tabby". `{verb LOVE}` gives "loves".
