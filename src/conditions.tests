@@ -84,6 +84,17 @@ test "a choice of values means what it seems to or is refused" {
   expect text == meant or text.starts_with("notes:1: ")
 }
 
+test "a kitten doesn't get adult food for want of a comma" {
+  file = "[Luna]\npronoun: she\nspecies: cat\nborn: 2026-11-12\nfussy: no"
+  lines = [
+    "each (if species = cat and {each("age < 1", "not fussy")}): \{They} \{verb eat} kitten food.",
+    `each (otherwise): {They} {verb eat} adult food.`,
+  ]
+  expect profile("Luna", lines, file)
+    == "notes:1: a condition compares with one unquoted value, and commas go between conditions, "
+      + "as in (if species = cat, if age < 1)"
+}
+
 test "a value can still have brackets, signs and several words" {
   value =
     each("lab (mix)", "black and white", "<5 kg", "FIV+", "Pallas's cat", "indoor Labrador mix")
