@@ -95,6 +95,23 @@ test "a kitten doesn't get adult food for want of a comma" {
       + "as in (if species = cat, if age < 1)"
 }
 
+test "any two conditions that are joined by \"and\" mean both, or are refused" {
+  first = each("species = cat", "species != cat", "age = 3", "age != 8 years", "age < 9", "has age")
+  second = each(
+    "vaccinated",
+    "not vaccinated",
+    "has Friend",
+    "has aged",
+    "species = cat",
+    "age != 8",
+    "age<4",
+    "age > 2",
+    "age <= 3",
+  )
+  text = chosen("if {first}{each(" and ", " AND ", " & ", "&", " && ")}{second}")
+  expect text == chosen("if {first}, if {second}") or text.starts_with("notes:1: ")
+}
+
 test "a value can still have brackets, signs and several words" {
   value =
     each("lab (mix)", "black and white", "<5 kg", "FIV+", "Pallas's cat", "indoor Labrador mix")
