@@ -77,6 +77,14 @@ value after a `!=`, you get a warning with the note's line, and the profile is s
 none for `!= unknown`, or if the detail isn't known of any animal. `= unknown` is refused, since a
 detail that isn't known meets no condition.
 
+"And" doesn't join conditions, so write `(if species = cat, if age < 1)`. In any profile, an `=` or `!=`
+is refused if its value:
+
+- has `<` or `>` anywhere, or
+- ends in "and" or `&`, maybe `not` or `has`, and the name of a detail that some animal lists, as in
+  `= cat and not fussy`. That's allowed if an animal has that very value for the detail that's compared,
+  as in `temperament: sweet and fussy`.
+
 `<`, `<=`, `>` and `>=` compare numbers, and are refused without one.
 
 - `if age < 6 months` compares completed units, so `age > 1` first holds on the second birthday. With a

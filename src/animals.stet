@@ -222,6 +222,11 @@ pub fn Roster.known_values(self, key: Str) -> Set<Text> {
   Set.of(@animals.filter_map(animal => @detail(animal, key)).map(value => unicode.name_key(value)))
 }
 
+// Returns true if `known_values` would have `value`, but stops at the first animal that does.
+pub fn Roster.has_value(self, key: Str, value: Str) -> Bool {
+  @animals.any(animal => @detail(animal, key) is some(known) and unicode.name_key(known) == value)
+}
+
 // Returns each of the animals once, in the file's order, so that equal groups are equal lists.
 pub fn in_order(animals: [Animal]) -> List<Animal> {
   claim every animal in result { animals.has(animal) }

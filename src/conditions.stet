@@ -3,6 +3,7 @@ import unicode
 import ./ages { Span }
 import ./amounts { Amount }
 import ./animals { Animal, Roster }
+import ./letters
 import ./source { Mistake, Place }
 
 // A sign comes before any shorter one that it begins with.
@@ -38,6 +39,8 @@ pub type Test =
 
 pub data Condition { key: Text, test: Test }
 
+fn has_sign(value: Str) -> Bool { value.bytes.any(byte => byte is '<' | '>' | '=') }
+
 // Returns true if a value goes on into another option or another value.
 fn goes_on(value: Str) -> Bool {
   runs_on = value.cut('(').0.has(')')
@@ -48,17 +51,32 @@ fn goes_on(value: Str) -> Bool {
   runs_on or [" or ", " nor ", "/or ", "|", ";"].any(link => value.contains(link))
 }
 
+fn without_alias(key: Str) -> Text {
+  if key == "aged" { "age" } else { key }
+}
+
+// Returns true for a value such as "cat and not fussy", if some animal lists "fussy".
+fn ends_in_condition(value: Str, roster: Roster) -> Bool {
+  spaced = value.replace("&", " and ").words().list().join(" ")
+  (front, some(name)) = spaced.cut_last(' ') else return false
+  through_link = front.strip_suffix(" not") else front.trim_suffix(" has")
+  unicode.split_suffix_where(through_link, letters.is_word_character).1 == "and"
+    and roster.lists_detail(without_alias(name))
+}
+
 // Reads what follows an =. A slip in it would give a value that no animal has, and so make `!=`
 // true of them all.
-fn parse_value(written: Str, place: Place) -> Text {
+fn parse_value(key: Str, written: Str, roster: Roster, place: Place) -> Text {
   value = unicode.name_key(written)
   if value.is_empty() { fail place.mistake("there's nothing after the =") }
 
-  has_second_sign = value.has('=') or written[0] is '!' | '<' | '>'
+  has_second_sign = has_sign(value) or written[0] == '!'
   is_quoted = value.char_list()[0] is '"' | '\'' | '“' | '‘'
-  if has_second_sign or is_quoted or goes_on(value) {
+  lacks_comma = ends_in_condition(value, roster) and not roster.has_value(key, value)
+  if has_second_sign or is_quoted or lacks_comma or goes_on(value) {
     fail place.mistake(
-      "a condition compares by = or != with one unquoted value, as in (if age != 3, if shy)"
+      "a condition compares with one unquoted value, and commas go between conditions, "
+        + "as in (if species = cat, if age < 1)"
     )
   }
 
@@ -67,11 +85,10 @@ fn parse_value(written: Str, place: Place) -> Text {
 
 fn parse_amount(written: Str) -> Amount? {
   value = unicode.name_key(written)
-  has_second_sign = value.bytes.any(byte => byte is '<' | '>' | '=')
-  if has_second_sign or goes_on(value) { none } else { amounts.parse(value) }
+  if has_sign(value) or goes_on(value) { none } else { amounts.parse(value) }
 }
 
-fn parse_comparison(key: Str, sign: Sign, written: Str, place: Place) -> Test {
+fn parse_comparison(key: Str, sign: Sign, written: Str, roster: Roster, place: Place) -> Test {
   span = if key == "age" { ages.parse(written.trim()) } else { none }
   if sign is not :equal | :unequal {
     if span is some(wanted) { return :age(sign, wanted) }
@@ -89,7 +106,7 @@ fn parse_comparison(key: Str, sign: Sign, written: Str, place: Place) -> Test {
   has_unit = not written.trim().bytes.all(byte => byte.is_digit())
   if span is some(wanted) and has_unit { return :age(sign, wanted) }
 
-  value = parse_value(written, place)
+  value = parse_value(key, written, roster, place)
   if sign == :unequal { return :differs(value) }
   if value == "unknown" {
     fail place.mistake(
@@ -108,15 +125,14 @@ fn cut_sign(written: Str) -> (Str, Sign, Str)? {
 }
 
 fn parse_key(name: Str, place: Place) -> Text {
-  key = animals.detail_key(name.trim(), place)
-  if key == "aged" { "age" } else { key }
+  without_alias(animals.detail_key(name.trim(), place))
 }
 
 // Reads what follows "if", such as "not vaccinated" or "species = cat".
-pub fn parse(written: Str, place: Place) -> Condition {
+pub fn parse(written: Str, roster: Roster, place: Place) -> Condition {
   if cut_sign(written) is some((name, sign, value)) {
     key = parse_key(name, place)
-    Condition { key, test: parse_comparison(key, sign, value, place) }
+    Condition { key, test: parse_comparison(key, sign, value, roster, place) }
   } else if written.strip_prefix("not ") is some(name) {
     Condition { key: parse_key(name, place), test: :no }
   } else if written.strip_prefix("has ") is some(name) {

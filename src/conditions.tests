@@ -113,10 +113,37 @@ test "any two conditions that are joined by \"and\" mean both, or are refused" {
 }
 
 test "a value can still have brackets, signs and several words" {
-  value =
-    each("lab (mix)", "black and white", "<5 kg", "FIV+", "Pallas's cat", "indoor Labrador mix")
+  value = each("lab (mix)", "black and white", "FIV+", "Pallas's cat", "indoor Labrador mix")
   expect profile("A", ["all (if kind = {value}): Yes."], "[A]\npronoun: he\nkind: {value}")
     == "Yes."
+}
+
+test "a value with < or > is refused in any profile, even if an animal has it" {
+  (sign, value) = (each("=", "!="), each("<5 kg", "a > b", "cats<"))
+  file = "[A]\npronoun: he\nkind: {value}\n[B]\npronoun: he"
+  expect profile(each("A", "B"), ["A (if kind {sign} {value}): \{name}"], file)
+    .starts_with("notes:1: a condition compares")
+}
+
+// Returns true if a note about B with this condition is refused in A's profile.
+fn is_refused(condition: Str) -> Bool {
+  file = "[A]\npronoun: he\n[B]\npronoun: he\nmood: Sweet and Fussy\nfussy:\nlikes_dogs: no\nborn:"
+  profile("A", ["B (if {condition}): \{name}"], file).starts_with("notes:1: ")
+}
+
+test is_refused {
+  "mood = sweet AND fussy"      => false
+  "mood != sweet and fussy"     => false
+  "mood = sweet and calm"       => false
+  "mood = bland fussy"          => false
+  "mood = not fussy"            => false
+  "mood = calm and fussy eater" => false
+  "mood = sweet & fussy"        => true
+  "mood != calm and fussy"      => true
+  "mood = and fussy"            => true
+  "kind = sweet and fussy"      => true
+  "kind = cat and likes_dogs"   => true
+  "kind = cat and has age"      => true
 }
 
 test "a note for animals whose age is unknown isn't lost without a word" {

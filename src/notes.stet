@@ -44,11 +44,11 @@ fn options(written: Str, place: Place) -> List<Str> {
   source.comma_list(inside)
 }
 
-fn parse_condition(option: Str, place: Place) -> Condition {
+fn parse_condition(option: Str, roster: Roster, place: Place) -> Condition {
   written = option.strip_prefix("if ") else fail place.mistake(
     "expected a condition such as \"if shy\", \"otherwise\", \"optional\" or \"apart\", not \"{option}\""
   )
-  conditions.parse(written, place)
+  conditions.parse(written, roster, place)
 }
 
 fn says_who(part: Part, who: Who) -> Bool {
@@ -66,7 +66,7 @@ fn parse_note(line: Line, paragraph: Place, vocabulary: Vocabulary) -> Note {
   chosen = if bracketed is some(written) { options(written, place) } else { [] }
   limits = chosen
     .filter(option => option is not "apart" | "otherwise" | "optional")
-    .map(option => parse_condition(option, place))
+    .map(option => parse_condition(option, vocabulary.roster, place))
   parts = marks.parse(wording.trim(), vocabulary, place)
   if parts.is_empty() { fail place.mistake("there's nothing after the colon") }
 
