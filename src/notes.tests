@@ -72,6 +72,20 @@ test "wherever a note is wrapped, it says the same or is refused" {
   expect text == profile("Luna", ["Luna: {wording}"]) or text.starts_with("notes:")
 }
 
+test "Luna doesn't get the rest of Mia's note when its first line is commented out" {
+  lines = [
+    `Luna: {They} {verb love} string`,
+    `  # ask about feathers`,
+    `  and boxes.`,
+    `# Mia: {They} {verb have} diabetes.`,
+    `  {They} {verb need} insulin.`,
+  ]
+  expect profile("Luna", lines[..4]) == "Luna loves string and boxes."
+  expect profile(each("Luna", "Gus"), lines)
+    == "notes:5: a note can't continue across a comment that isn't indented, "
+      + "so comment out this line too, or indent the comment if this belongs to the note above it"
+}
+
 test "a comment can be indented, or stand straight under a note" {
   comment = each("#aside", "  # aside", "  ## aside", "  #", "\n  #aside")
   expect profile("Luna", [`Luna: {They} {verb purr}.`, comment]) == "Luna purrs."
