@@ -86,6 +86,15 @@ test "Luna doesn't get the rest of Mia's note when its first line is commented o
       + "so comment out this line too, or indent the comment if this belongs to the note above it"
 }
 
+test "whichever lines are commented out, no words pass to another animal's note" {
+  lines = [`Luna: {name}`, "  purrs", `Mia: {name}`, "  # aside", "  bites", "\tscratches"]
+  sign = each("#", "# ")
+  text = profile("Luna", [lines.map(line => each("", sign) + line).join("\n")])
+  is_lunas =
+    text.starts_with("Luna") and not text.contains("bites") and not text.contains("scratches")
+  expect is_lunas or text.is_empty() or text.starts_with("notes:")
+}
+
 test "a comment can be indented, or stand straight under a note" {
   comment = each("#aside", "  # aside", "  ## aside", "  #", "\n  #aside")
   expect profile("Luna", [`Luna: {They} {verb purr}.`, comment]) == "Luna purrs."
