@@ -56,7 +56,9 @@ year, and then years. An `aged:` line is refused, and in a condition `aged` mean
 ## The notes
 
 A note says who it's about, and then has a colon and its wording. A blank line or a new file begins
-a paragraph, and an indented line continues the note above.
+a paragraph, and an indented line continues the note above. In any profile, a line is refused if it
+continues a note across a comment that isn't indented. So comment out every line of a note, and indent
+a comment that's inside one.
 
     each (if vaccinated): {They} {verb have} had {their} shots.
     Luna: {They} {verb groom} {them@Mia} every night.

@@ -147,6 +147,7 @@ fn could_be_wording(comment: Line) -> Bool {
 // Adds each indented line to the note above it, and leaves out the comments.
 fn unfolded(lines: [Line], roster: Roster) -> List<Line> {
   var whole = List<Line>()
+  var is_cut_off = false  // the last note has a comment under it that isn't indented
   for line in lines {
     follows_note = whole.last() is some(above) and not above.text.is_empty()
     continues_note = follows_note and line.is_indented and not line.text.is_empty()
@@ -156,15 +157,26 @@ fn unfolded(lines: [Line], roster: Roster) -> List<Line> {
           "this could be a comment or more of the note, so put a space after the # or join it on"
         )
       }
+
+      if not line.is_indented { is_cut_off = true }
     } else if continues_note {
       // A stray space before "Mia:" would have her note said of the animal above.
       if begins_like_note(line, roster) {
         fail line.place.mistake("this looks like a new note, so it can't be indented")
       }
 
+      // The comment may be the first line of another animal's note.
+      if is_cut_off {
+        fail line.place.mistake(
+          "a note can't continue across a comment that isn't indented, "
+            + "so comment out this line too, or indent the comment if this belongs to the note above it"
+        )
+      }
+
       whole[whole.size - 1].text.add(" {line.text}")
     } else {
       whole.push(line)
+      is_cut_off = false
     }
   }
 

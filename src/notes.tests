@@ -18,7 +18,7 @@ test "a mark can be tied to other animals" {
 }
 
 test "blank lines make paragraphs, and an indented line continues a note" {
-  lines = ["", "all: One", "# aside", "  two.", " ", "", "solo: No.", "", "  all: Three: 3.", ""]
+  lines = ["", "all: One", " # aside", "  two.", " ", "", "solo: No.", "", "  all: Three: 3.", ""]
   expect profile("sisters", lines) == "One two.\n\nThree: 3."
 }
 
@@ -68,7 +68,8 @@ test "wherever a note is wrapped, it says the same or is refused" {
   words = wording.words().list()
   at = each(0..words.size)
   rest = each(" ", "\t") + words[at..].join(" ")
-  text = profile("Luna", ["Luna: {words[..at].join(" ")}", each(rest, "# aside\n{rest}")])
+  text =
+    profile("Luna", ["Luna: {words[..at].join(" ")}", each("", "# aside\n", " # aside\n") + rest])
   expect text == profile("Luna", ["Luna: {wording}"]) or text.starts_with("notes:")
 }
 
@@ -93,6 +94,13 @@ test "whichever lines are commented out, no words pass to another animal's note"
   is_lunas =
     text.starts_with("Luna") and not text.contains("bites") and not text.contains("scratches")
   expect is_lunas or text.is_empty() or text.starts_with("notes:")
+}
+
+test "a comment that isn't indented only cuts off the note above it" {
+  lines = [
+    "# a", "  all: One", "  two.", "# b", "all: Three", "  four.", "# c", " ", "  all: Five.",
+  ]
+  expect profile("Luna", lines) == "One two. Three four.\n\nFive."
 }
 
 test "a comment can be indented, or stand straight under a note" {
