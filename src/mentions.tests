@@ -229,6 +229,27 @@ test "a sentence needn't begin with a pronoun to count as one" {
     == "Luna hid. Our own cat is old. We love Luna."
 }
 
+test "Luna's illness doesn't read as that of the mother cat in her story" {
+  story = "A farmer found the litter. The mother cat is still there."
+  lines = [
+    `Luna: Meet {name}! {$story} {They} {verb have} FIV.`,
+    "",
+    `Luna: About {name}: {$story}`,
+    `Luna: {They} {verb need} a quiet home.`,
+    "",
+    `Luna: Visit {name}! {The mother cat is here too.|Bring two carriers.} {They} {verb purr}.`,
+    "",
+    `Luna: {They} {verb take} {$medication}. {They} {verb love} string.`,
+  ]
+  text = profile("Luna", lines, "[Luna]\npronoun: she\nmedication: insulin\nstory: {story}")
+  expect text.split_text("\n\n").list() == [
+    "Meet Luna! {story} Luna has FIV.",
+    "About Luna: {story} Luna needs a quiet home.",
+    "Visit Luna! The mother cat is here too. Luna purrs.",
+    "Luna takes insulin. She loves string.",
+  ]
+}
+
 // Gus is only "he" if what's between leaves him no more than one sentence back.
 fn begins_sentence(between: Str, mark: Str) -> Bool {
   lines = [`Gus: {They} hid.`, "Luna: \{They} ran{between}{mark} saw \{them@Gus}."]
