@@ -68,6 +68,59 @@ test "nor does it for any three sentences about one animal" {
   check_one_note(shapes.map(shape => Said { shape, first: :luna, second, ending }))
 }
 
+type Carrier = typed | detail | choice
+
+// Returns wording that prints `text`, and adds to `details` any line that Ann needs for it.
+fn carried(text: Str, carrier: Carrier, edit details: Text) -> Text {
+  if carrier == :choice { return "\{{text}|other@Ann}" }
+  if carrier == :typed or text.is_blank() { return text }
+
+  key = "detail{details.size}"
+  details.add("{key}: {text}\n")
+  text.replace(text.trim(), "\{${key}@Ann}")
+}
+
+fn profile_with_ann(lines: [Text], details: Str) -> Text {
+  text = profile("Luna", [lines.join("\n")], "{shelter.shelter}\n[Ann]\npronoun: it\n{details}")
+  expect not text.starts_with("notes:")
+  text
+}
+
+test "sentences read the same from a detail or a choice as when they're typed" (
+  notes: List<(Said, Said?, Said?, [Carrier; 4])>,
+) {
+  var typed = List<Text>(), marked = List<Text>(), details = ""
+  for (first, second, third, carriers) in notes {
+    wording = [some(first), second, third].filter_map(said => said?.written()).join(" ")
+    var line = "all: "
+    for at, piece in wording.split('}').list() {
+      (plain, mark) = piece.cut('{')
+      has_ending = Ending.all.any(ending => plain.contains(ending.written))
+      line.add(carried(plain, if has_ending { carriers[at % 4] } else { :typed }, edit details))
+      if mark is some(inside) { line.add("\{{inside}}") }
+    }
+
+    typed.push("all: {wording}")
+    marked.push(line)
+  }
+
+  expect profile_with_ann(marked, details) == profile_with_ann(typed, "")
+}
+
+test "a pronoun never reaches back over a sentence, whichever piece of it a mark prints" {
+  set_time_limit(120s)
+  between = `!" We ran.) `
+  from = each(0..between.size + 1)
+  to = each(from..between.size + 1)
+  (carrier, opening) = each((Carrier.choice, `{$`), (:detail, `{$`), (:detail, `{noun $`))
+  var details = ""
+  piece = carried(between[from..to], carrier, edit details).replace(`{$`, opening)
+  note = "all: Meet \{name}{between[..from]}{piece}{between[to..]}"
+  for next in [`{They} hid.`, `Then {they} hid.`, "\nall: \{They} hid."] {
+    expect profile_with_ann([note + next], details).ends_with(" Luna hid.")
+  }
+}
+
 test "an opening phrase has the same words however a later name is marked" {
   set_time_limit(120s)
   (own, other) = (each(Party.all).tie, each(Party.all))
