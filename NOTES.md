@@ -32,6 +32,7 @@
     condition.
 13. A printed profile is never longer than `--max`.
 14. Only optional notes are left out to make room, and none if the whole profile fits.
+15. A pronoun never reaches back over a whole sentence, even one from a detail or a choice.
 
 ## Other rules
 
@@ -61,6 +62,8 @@
 - Every note begins a sentence, and so does a capital pronoun mark after `.`, `!` or `?`. At any
   other stop, a pronoun has to be clear whether or not a sentence ends there. A stop is passed over
   after Dr, Mr, Mrs or Ms, and before a word in lower case.
+- A stop just before a detail or a choice counts even if the next word is in lower case.
+- Sentences in a noun mark count as if typed too, but "St." alone doesn't make two of one noun.
 - A note that prints nothing, as `{|Adopt both!}` does for one animal, is left out.
 - A note for `each` or for named animals is refused unless it has their name or pronoun as a mark.
 - An indented line under a note is refused if it begins like a note itself, as `Mia:` does. So

@@ -123,6 +123,9 @@ conditions it meets, and later ones aren't tried. An animal of unknown age gets 
 Write a verb as it would follow "they". A mark is about the note's own animals, unless it's tied to
 others, as in `{them@Mia}` or `{verb love@sisters}`. `{They}` gives a capital, and `{{` a brace.
 
+In choosing between a name and a pronoun, the sentences that a detail or a choice prints count as if
+they were typed into the note. So `Meet {name}! {$story} {They} {verb have} FIV.` ends "Luna has FIV."
+
 A group's name without a mark isn't a mention. In "Gus and Otis met the sisters. They hiss.", "they"
 is meant of Gus and Otis, so write `{name@sisters}` where that could confuse.
 

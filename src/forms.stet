@@ -220,6 +220,8 @@ fn Forms.plural(self, word: Str) -> Text {
   (prefix, last, suffix) = split_word(word, @plurals)
   form = if @plurals.get(key(last)) is some(listed) {
     in_place_of(last, listed)
+  } else if word.is_empty() {
+    ""
   } else {
     regular_plural(last)
   }

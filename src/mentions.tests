@@ -250,6 +250,31 @@ test "Luna's illness doesn't read as that of the mother cat in her story" {
   ]
 }
 
+// Returns the profile of a note for Luna, whose detail `x` is `value`.
+fn with_detail(wording: Str, value: Str) -> Text {
+  profile("Luna", ["Luna: {wording}"], "[Luna]\npronoun: she\nx: {value}\n[Mia]\npronoun: she")
+}
+
+test with_detail {
+  `{They} ate {$x}. {They} ran.`, "2.5 kg"          => "Luna ate 2.5 kg. She ran."
+  `{They} saw {$x}. {They} ran.`, "Dr. Lee"         => "Luna saw Dr. Lee. She ran."
+  `{They} ate {$x} sharp. {They} ran.`, "at 5 a.m." => "Luna ate at 5 a.m. sharp. She ran."
+  `{They} ate {$x} {They} ran from Mia.`, "it."     => "Luna ate it. She ran from Mia."
+  `{They} ate. {|Adopt both!} {They} ran.`, ""      => "Luna ate.  She ran."
+  `{They} ate. {$x} {They} ran.`, "mom hid."        => "Luna ate. mom hid. Luna ran."
+  `{They} ate. {$x} hid. {They} ran.`, "mom"        => "Luna ate. mom hid. Luna ran."
+  `{They} ate. Mom hid. {|Then }{they} ran.`, ""    => "Luna ate. Mom hid. Luna ran."
+  `{name}, {a $x} {They} ran.`, "tabby. Mom hid."   => "Luna, a tabby. Mom hid. Luna ran."
+  `{name}, {a $x}. {They} ran.`, "St. Bernard"      => "Luna, a St. Bernard. She ran."
+  `{They} met {a sibling!@Mia} {They} ran.`, ""     => "Luna met a sister! Luna ran."
+}
+
+test "a verb follows the name that a detail's sentence calls for" {
+  file = "[Pip]\npronoun: they\nstory: The mother is here."
+  expect profile("Pip", [`Pip: Meet {name}! {$story} {They} {verb have} FIV.`], file)
+    == "Meet Pip! The mother is here. Pip has FIV."
+}
+
 // Gus is only "he" if what's between leaves him no more than one sentence back.
 fn begins_sentence(between: Str, mark: Str) -> Bool {
   lines = [`Gus: {They} hid.`, "Luna: \{They} ran{between}{mark} saw \{them@Gus}."]

@@ -341,6 +341,15 @@ pub fn prints_nothing(parts: [Part], own: [Animal]) -> Bool {
   parts.all(part => part.as_written(own) is some(text) and text.is_blank())
 }
 
+// Returns the text of the part at `at`, unless it's a name, a pronoun or a verb.
+fn Sentence.printed_text(self, at: Size, known: Forms) -> Text? {
+  match @parts[at] {
+    :plain(text) => text
+    :mark(mark) if mark.word is :name | :pronoun(_) | :verb(_) => none
+    :mark(mark) => @write_mark(at, mark, [], known)
+  }
+}
+
 // Each paragraph begins with nobody in mind.
 fn write_paragraph(paragraph: [Statement], known: Forms, finder: NameFinder) -> Text {
   // Each sentence is written with just the mentions of the one before it in mind.
@@ -363,7 +372,10 @@ fn write_paragraph(paragraph: [Statement], known: Forms, finder: NameFinder) -> 
     if prints_nothing(statement.parts, own) { continue }
 
     if not text.is_empty() { text.push(' ') }
-    for sentence in sentences(statement.parts, own) {
+    whole = Sentence { parts: statement.parts, own }
+    printed = List.filled_by(whole.parts.size, at => whole.printed_text(at, known))
+    parts = stops.typed_in(whole.parts, printed)
+    for sentence in sentences(parts, own) {
       permitted = sentence.clear_at_every_stop(finder, edit short_memory)
       text.add(sentence.write(permitted, known, finder, edit memory))
     }

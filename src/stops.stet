@@ -1,7 +1,7 @@
 // Finds every place in a wording where a reader may take a sentence to end.
 import unicode
 import ./letters
-import ./marks { Mark, Part }
+import ./marks { Mark, Part, Word }
 
 // `start` is the index of its first part in the whole wording. Plain text that runs over a stop is
 // cut there, and shared between two stretches.
@@ -9,9 +9,13 @@ pub data Stretch { start: Size, parts: List<Part> = [] }
 
 const titles: List<Text> = ["Dr", "Mr", "Mrs", "Ms"]
 
+fn is_sign(c: Char) -> Bool { c is '.' | '!' | '?' | '…' }
+
+fn is_in_gap(c: Char) -> Bool { not letters.is_word_character(c) }
+
 // `gap` is all that comes between `word` and the next one.
 fn is_stop(word: Str, gap: Str) -> Bool {
-  (_, from_stop) = unicode.split_prefix_where(gap, c => c is not '.' | '!' | '?' | '…')
+  (_, from_stop) = unicode.split_prefix_where(gap, c => not is_sign(c))
   from_stop.has(' ') and not titles.has(word)
 }
 
@@ -20,7 +24,7 @@ pub fn openings(text: Str, next: Part?) -> List<Size> {
   var found = List<Size>(), rest = text
   while not rest.is_empty() {
     (word, after_word) = unicode.split_prefix_where(rest, letters.is_word_character)
-    (gap, after_gap) = unicode.split_prefix_where(after_word, c => not letters.is_word_character(c))
+    (gap, after_gap) = unicode.split_prefix_where(after_word, is_in_gap)
     rest = after_gap
     if is_stop(word, gap) and may_open(rest, next) { found.push(text.size - rest.size) }
   }
@@ -59,6 +63,75 @@ pub fn split(parts: [Part]) -> List<Stretch> {
 
   found.push(open)
   found
+}
+
+fn ends_in_sign(text: Str) -> Bool {
+  unicode.split_suffix_where(text, is_in_gap).1.char_list().any(is_sign)
+}
+
+fn ends_in_stop(text: Str) -> Bool {
+  (front, gap) = unicode.split_suffix_where(text, is_in_gap)
+  is_stop(unicode.split_suffix_where(front, letters.is_word_character).1, gap)
+}
+
+fn is_noun(mark: Mark) -> Bool { mark.word is :noun(_) | :a_noun(_) }
+
+// Returns true if a mark's `text` has a stop, may begin one, or goes on with one that the text
+// `before` it began.
+fn prints_part_of_stop(mark: Mark, text: Str, before: Str) -> Bool {
+  // "A St. Bernard" is one noun, and not two sentences.
+  searched: Text = if is_noun(mark) { text.replace("St. ", "St ") } else { text }
+  not openings(searched, none).is_empty()
+    or ends_in_sign(text)
+    or (ends_in_sign(before) and not letters.has_word(text.cut(' ').0))
+}
+
+fn begins_in_lower_case(parts: [Part], printed: [Text?]) -> Bool {
+  for at, part in parts {
+    text = printed[at] else return not may_open("", part)
+    (_, words) = unicode.split_prefix_where(text, is_in_gap)
+    if not words.is_empty() { return not may_open(words, none) }
+  }
+
+  false
+}
+
+fn add_plain(edit parts: List<Part>, text: Str) {
+  if text.is_empty() { return }
+  if edit parts.last() is some(:plain(last)) { last.add(text) } else { parts.push(:plain(text)) }
+}
+
+// Turns each mark that prints part of a stop into plain text, so that its sentences count as if
+// they were typed. `printed` has each part's text, or none for a name, a pronoun or a verb.
+pub fn typed_in(parts: [Part], printed: [Text?]) -> List<Part> {
+  require printed.size == parts.size
+
+  var typed = List<Part>()
+  for at, part in parts {
+    before = if typed.last() is some(:plain(text)) { text[..] } else { "" }
+    match (part, printed[at]) {
+      (:plain(text), _) => add_plain(edit typed, text)
+      (:mark(mark), some(text)) if prints_part_of_stop(mark, text, before) => {
+        // A mark with no words stays behind where one is needed. A noun mentions its animals, and a
+        // stop just before any mark counts even if a word in lower case follows.
+        (gap, words) = unicode.split_prefix_where(text, is_in_gap)
+        silent: Word? = if is_noun(mark) and not words.is_empty() {
+          :noun("")
+        } else if ends_in_stop(before) and begins_in_lower_case(parts[at..], printed[at..]) {
+          :detail("")
+        } else {
+          none
+        }
+
+        add_plain(edit typed, gap)
+        if silent is some(word) { typed.push(:mark(Mark { ..mark, word })) }
+        add_plain(edit typed, words)
+      }
+      else => typed.push(part)
+    }
+  }
+
+  typed
 }
 
 test "a stop needs a space after it, and then a word that isn't in lower case" {
