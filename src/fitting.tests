@@ -87,6 +87,21 @@ test "a note stays for as long as one that leans on it does" {
   expect fitted("Luna", lines, 20) == ("Luna eats tuna.", [4, 3, 2])
 }
 
+test "insulin twice a day doesn't become tuna twice a day" {
+  lines = [
+    `all (optional): Come to our open day on Saturday!`,
+    "",
+    `each: {They} {verb eat} tuna.`,
+    `each (optional): {They} {verb take} insulin.`,
+    `each (if fussy): {They} {verb need} it hidden in a treat.`,
+    `Mia: {They} {verb spit} it out.`,
+    `each: {They} {verb get} it twice a day.`,
+  ]
+  expect fitted("Luna", lines, 80)
+    == ("Luna eats tuna. She takes insulin. She gets it twice a day.", [1])
+  expect fitted("Luna", lines, 45) is none
+}
+
 test "an \"it\" holds nothing if it isn't printed, or is in the next paragraph" {
   below = each(
     "all: Hi.\ntogether: Buy it.",
