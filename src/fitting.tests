@@ -158,8 +158,12 @@ table Wording | written: Str {
 data Drawn { wording: Wording, is_optional: Bool }
 
 // A set has a note for those who are vaccinated, and one for the rest, or else for those with an
-// age.
-type Step = note(Heading, Drawn) | set(Drawn, Drawn, is_full: Bool) | paragraph
+// age. An unmet note has a condition that nobody meets.
+type Step =
+  | note(Heading, Drawn)
+  | unmet(Heading, Drawn)
+  | set(Drawn, Drawn, is_full: Bool)
+  | paragraph
 
 // `silenced` is the line with a condition that nobody meets. `unshared` picks the same animals as
 // `written`, even if the line above is silenced.
@@ -170,6 +174,7 @@ fn model_lines(steps: [Step]) -> List<ModelLine> {
   for at, step in steps {
     rows: List<(Str, Str, Str, Drawn)> = match step {
       :note(heading, drawn) => [(heading.written, "if has pronoun", "", drawn)]
+      :unmet(heading, drawn) => [(heading.written, "if has wings", "", drawn)]
       :set(first, last, true) => [
         ("each", "if vaccinated", "", first),
         ("each", "otherwise", "", last),
@@ -200,20 +205,27 @@ fn model_lines(steps: [Step]) -> List<ModelLine> {
   lines
 }
 
-// Every note applies to this profile.
+// Every heading applies to this profile.
 const everyone = "litter, Pip"
 
 // Returns each profile on the way to the shortest, by editing the file and starting over.
 fn drafts(steps: [Step]) -> List<(Text, List<Int>)> {
   lines = model_lines(steps)
+  leaning_steps = lines.filter(line => line.drawn?.wording == :like_it).map(line => line.step)
   var file = lines.map(line => line.unshared), gone = List<Int>()
   var found: List<(Text, List<Int>)> = [(profile(everyone, [file.join("\n")]), gone)]
   for at, line in reverse lines {
     is_leaned_on = any below, other in lines {
-      other.step == line.step + 1 and other.drawn?.wording == :like_it and not gone.has(below + 1)
+      is_printed = steps[other.step] is not :unmet(_, _) and not gone.has(below + 1)
+      is_printed
+        and other.step > line.step
+        and other.drawn?.wording == :like_it
+        and every step in line.step + 1..other.step { leaning_steps.has(step) }
     }
 
-    if line.drawn?.is_optional != true or is_leaned_on or steps[line.step] is :set(_, _, true) {
+    if line.drawn?.is_optional != true
+        or is_leaned_on
+        or steps[line.step] is :set(_, _, true) | :unmet(_, _) {
       continue
     }
 
@@ -225,10 +237,7 @@ fn drafts(steps: [Step]) -> List<(Text, List<Int>)> {
   found
 }
 
-type Steps = List<Step> where it.size <= 24
-
-test "the profile is the first draft that fits, at every limit that could matter" (steps: Steps) {
-  set_time_limit(120s)
+fn check_every_limit(steps: [Step]) {
   file = model_lines(steps).map(line => line.written).join("\n")
   all_drafts = drafts(steps)
   for (text, _) in all_drafts {
@@ -237,4 +246,26 @@ test "the profile is the first draft that fits, at every limit that could matter
       expect fitted(everyone, [file], limit) == first
     }
   }
+}
+
+type Steps = List<Step> where it.size <= 24
+
+test "the profile is the first draft that fits, at every limit that could matter" (steps: Steps) {
+  set_time_limit(120s)
+  check_every_limit(steps)
+}
+
+test "so it is for any three notes or sets under an optional note, leaning or not" {
+  set_time_limit(120s)
+  spare = Drawn { wording: :purr, is_optional: true }
+  leaning = Drawn { wording: :like_it, is_optional: false }
+  links: List<Step> = [
+    :note(:each, leaning),
+    :note(:luna, Drawn { ..leaning, is_optional: true }),
+    :unmet(:mia, leaning),
+    :unmet(:each, spare),
+    :set(spare, leaning, is_full: true),
+    :paragraph,
+  ]
+  check_every_limit([:note(:all, spare), each(links), each(links), each(links)])
 }

@@ -44,16 +44,16 @@ fn printed_notes(said: [Statement], note_count: Size) -> List<Bool> {
   is_printed
 }
 
-// Returns true if the note at `below` has a word such as "it", and `at` is in the set above its
-// own.
+// Returns true if the note at `below` has a word such as "it", and every set that begins after `at`
+// and by `below` leans on the one above, whether or not it applies.
+spec fn reaches(all_notes: [Note], below: Int, at: Int) -> Bool {
+  0 <= at < below < all_notes.size
+    and notes.leans_on_note_above(all_notes[below].parts)
+    and every link in at + 1..below + 1 { all_notes[link].is_otherwise or all_notes[link].leans }
+}
+
 spec fn leans_on(all_notes: [Note], below: Int, at: Int) -> Bool {
-  any start in at + 1..below + 1 {
-    notes.are_in_one_set(all_notes, at, start - 1)
-      and notes.are_in_one_set(all_notes, start, below)
-      and all_notes[start].leans
-      and not all_notes[start].is_otherwise
-      and notes.leans_on_note_above(all_notes[below].parts)
-  }
+  reaches(all_notes, below, at) and not notes.are_in_one_set(all_notes, at, below)
 }
 
 // Returns the standing of each note, in the profile that `said` makes.
@@ -76,7 +76,7 @@ pub fn find(all_notes: [Note], said: [Statement]) -> List<Standing> {
     }
   }
 
-  // No note that stays loses what it leans on.
+  // No note that stays loses what it leans on, however long the chain.
   claim every below in 0..all_notes.size {
     every at in 0..below {
       if leans_on(all_notes, below, at) and has_words(said, below) and result[below] != :spare {
