@@ -6,10 +6,6 @@
   doesn't, even if the profile is then refused. Its animals would get no note of the set, which breaks
   rule 12, and handing them the next one would say something untrue. The other way is to except
   `--max` from rule 12.
-- **May `--max` leave out an optional note that a remaining note leans on?** Today it doesn't, even if
-  the profile is then refused. Without its middle sentence, "Luna eats tuna. She takes insulin. She gets
-  it twice a day." breaks rule 2. The price is that a harmless "Come and meet her!" also holds the note
-  above it. The other way is to leave this to the writer, as with conditions.
 
 ## Rules that must always hold
 
@@ -33,6 +29,7 @@
 13. A printed profile is never longer than `--max`.
 14. Only optional notes are left out to make room, and none if the whole profile fits.
 15. A pronoun never reaches back over a whole sentence, even one from a detail or a choice.
+16. Making room never takes away what a printed note leans on, however long the chain.
 
 ## Other rules
 

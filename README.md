@@ -172,8 +172,9 @@ nothing would be left, it's refused. So is a mistake in an optional note, whatev
 Two kinds of optional note stay all the same, and a refusal names them:
 
 - A note of a set that ends in an `otherwise` with no condition, since everyone has to get one.
-- A note, or a set, just above a note that's still printed and leans on it by a word such as "it" or
-  "her". Make that one optional too, or put a blank line between them if it doesn't really lean.
+- A note, or a set, that a printed note leans on by a word such as "it" or "her". That may be directly
+  or through other notes that lean, whatever their headings, and whether or not those apply. Make the
+  printed one optional too, or put a blank line between them if it doesn't really lean.
 
 ## Verbs that are checked
 

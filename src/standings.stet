@@ -112,8 +112,9 @@ pub fn find(all_notes: [Note], said: [Statement]) -> List<Standing> {
       holds_set_above = true
     }
 
+    // A set that's leaned on passes that on, even if none of it is printed.
     if not note.is_otherwise {
-      is_leaned_on = holds_set_above and note.leans
+      is_leaned_on = (holds_set_above or is_leaned_on) and note.leans
       holds_set_above = false
     }
   }
