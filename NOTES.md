@@ -1,12 +1,5 @@
 # Notes
 
-## Open questions
-
-- **May `--max` leave out an optional note of a set whose last note has no condition?** Today it
-  doesn't, even if the profile is then refused. Its animals would get no note of the set, which breaks
-  rule 12, and handing them the next one would say something untrue. The other way is to except
-  `--max` from rule 12.
-
 ## Rules that must always hold
 
 1. A pronoun never leaves me guessing between animals of its own sentence and the one before.
@@ -25,7 +18,7 @@
 11. A printed age is the animal's true age on the day, rounded down, and no condition disagrees with
     it.
 12. Nobody gets two notes of one set, and everyone under its heading gets one if its last note has no
-    condition.
+    condition, except as rule 14 allows.
 13. A printed profile is never longer than `--max`.
 14. Only optional notes are left out to make room, and none if the whole profile fits.
 15. A pronoun never reaches back over a whole sentence, even one from a detail or a choice.

@@ -166,15 +166,14 @@ by `optional`, alone or with other options. Without `--max`, it changes nothing.
 
 If the profile is too long, optional notes are left out one at a time, the last written first, until it
 fits. None is put back. A note goes whole, for all of its animals, and gets a warning with its file and
-line. Its animals don't get an `otherwise` note in its place. If the profile can't be made to fit, or
+line. Its animals don't get an `otherwise` note in its place, so `--max` is an exception to everyone
+getting a note of a set that ends in a plain `otherwise`. If the profile can't be made to fit, or
 nothing would be left, it's refused. So is a mistake in an optional note, whatever the limit.
 
-Two kinds of optional note stay all the same, and a refusal names them:
-
-- A note of a set that ends in an `otherwise` with no condition, since everyone has to get one.
-- A note, or a set, that a printed note leans on by a word such as "it" or "her". That may be directly
-  or through other notes that lean, whatever their headings, and whether or not those apply. Make the
-  printed one optional too, or put a blank line between them if it doesn't really lean.
+An optional note stays while a printed note leans on it or on its set, by a word such as "it" or "her".
+That may be directly or through other notes that lean, whatever their headings, and whether or not those
+apply. A refusal names the notes that had to stay. Make the printed one optional too, or put a blank
+line between them if it doesn't really lean.
 
 ## Verbs that are checked
 
@@ -231,8 +230,8 @@ This is what's proved:
   page say. A missing detail meets none, and no animal meets both a condition and its opposite. Finding
   the animals that a name stands for, and ordering two decimals, are only tested.
 - **Sets.** Each animal or group gets only the first note of a set that fits, and gets one for sure if
-  the last has no condition. A note or a condition that isn't reached can't have the profile refused
-  over that animal's details.
+  the last has no condition, unless `--max` then leaves it out. A note or a condition that isn't reached
+  can't have the profile refused over that animal's details.
 - **Ages.** From a birth date, the days, weeks, months and years are those completed on the day, and
   `$aged` has the number and the unit that this page gives. A typed age keeps its own. A condition with
   an age such as `3` or `8 weeks` goes by those same numbers, but `= 8 weeks old` is compared as text.
@@ -271,10 +270,10 @@ This is what's proved:
   regular spelling rules.
 - **The limit.** That the whole text fits in `--max` is checked on every run, before it's printed. Only
   optional notes are left out, the last first, and none if the whole profile fits. The other notes are
-  all still said of their animals. The two kinds of optional note that have to stay do stay, but an "it"
-  holds only the note or set written just above it. So a sentence that's left can still come to mean
-  something else. It's only tested that no more notes go than have to, and that a profile isn't refused
-  when it could fit.
+  all still said of their animals. No printed note with a word such as "it" loses the note or set above
+  it, or any that those lean on in turn. Other ways of leaning aren't noticed, so a sentence that's left
+  can still come to mean something else. It's only tested that no more notes go than have to, and that a
+  profile isn't refused when it could fit.
 - **Mistakes.** If one is found, none of the profile is printed, and the exit code isn't 0. Nor is it 0
   if printing the profile fails. The line numbers, the messages and the warnings are only tested.
 

@@ -64,14 +64,17 @@ test "a note that's left out doesn't hand its animals to the next of its set" {
   expect fitted("Gus", lines, 10) is none
 }
 
-test "everyone keeps their note of a set whose last has no condition" {
-  lines = [
-    `all (optional): Hello there!`,
-    `each (if age >= 8, optional): {They} {verb are} old.`,
-    "each ({each("otherwise", "otherwise, optional")}): \{They} \{verb are} young.",
+test "an optional note of a set for everyone goes like any other, with none in its place" {
+  var lines: List<Str> = [
+    `all: Meet {name}!`,
+    `each (if not vaccinated, optional): {They} {verb eat} only tuna.`,
+    `each (otherwise): {They} {verb eat} anything.`,
   ]
-  expect fitted("Luna, Gus", lines, 38) == ("Gus is old. Luna is young.", [1])
-  expect fitted("Luna, Gus", lines, 25) is none
+  expect fitted("sisters", lines, 45) == ("Meet Luna and Mia! Luna eats anything.", [2])
+  expect fitted("sisters", lines, 37) is none
+  lines[2] = `each (otherwise, optional): {They} {verb eat} anything.`
+  expect fitted("sisters", lines, 45) == ("Meet Luna and Mia! Mia eats only tuna.", [3])
+  expect fitted("sisters", lines, 37) == ("Meet Luna and Mia!", [3, 2])
 }
 
 test "a note stays for as long as one that leans on it does" {
@@ -157,8 +160,8 @@ table Wording | written: Str {
 
 data Drawn { wording: Wording, is_optional: Bool }
 
-// A set has a note for those who are vaccinated, and one for the rest, or else for those with an
-// age. An unmet note has a condition that nobody meets.
+// A set has a note for some of the animals, and one for the rest, or else for those with an age. An
+// unmet note has a condition that nobody meets.
 type Step =
   | note(Heading, Drawn)
   | unmet(Heading, Drawn)
@@ -176,8 +179,8 @@ fn model_lines(steps: [Step]) -> List<ModelLine> {
       :note(heading, drawn) => [(heading.written, "if has pronoun", "", drawn)]
       :unmet(heading, drawn) => [(heading.written, "if has wings", "", drawn)]
       :set(first, last, true) => [
-        ("each", "if vaccinated", "", first),
-        ("each", "otherwise", "", last),
+        ("each", "if pronoun = she", "", first),
+        ("each", "otherwise", ", if pronoun != she", last),
       ]
       :set(first, last, false) => [
         ("each", "if vaccinated", "", first),
@@ -223,9 +226,7 @@ fn drafts(steps: [Step]) -> List<(Text, List<Int>)> {
         and every step in line.step + 1..other.step { leaning_steps.has(step) }
     }
 
-    if line.drawn?.is_optional != true
-        or is_leaned_on
-        or steps[line.step] is :set(_, _, true) | :unmet(_, _) {
+    if line.drawn?.is_optional != true or is_leaned_on or steps[line.step] is :unmet(_, _) {
       continue
     }
 

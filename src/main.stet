@@ -107,13 +107,12 @@ fn warn_of_conditions(all_notes: [Note], roster: Roster) {
 }
 
 fn warn_if_held(place: Place, standing: Standing) {
-  reason = match standing {
-    :in_full_set => "its set ends with an \"otherwise\" for everyone"
-    :leaned_on => "a note below leans on it, by a word such as \"it\" or \"her\""
-    :unprinted | :required | :spare => return
-  }
+  if standing != :leaned_on { return }
 
-  warn(place, "this optional note has to stay, since {reason}")
+  warn(
+    place,
+    `this optional note has to stay, since a note below leans on it, by a word such as "it" or "her"`,
+  )
 }
 
 fn shortened(all_notes: [Note], said: [Statement], limit: Int, vocabulary: Vocabulary) -> Text {

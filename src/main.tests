@@ -379,7 +379,6 @@ test "a profile that's too long says which optional notes had to stay, and why" 
     run = run_command("cats notes --max 5")
     expect run.exit_code == 1 and run.stdout == ""
     expect run.stderr.lines() == [
-      `profile: warning: notes:1: this optional note has to stay, since its set ends with an "otherwise" for everyone`,
       `profile: warning: notes:4: this optional note has to stay, since a note below leans on it, by a word such as "it" or "her"`,
       `profile: this profile can't be made to fit in --max 5`,
     ]

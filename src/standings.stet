@@ -6,21 +6,14 @@ import ./statements { Statement }
 pub type Standing =
   | unprinted  // it doesn't apply, or has no words
   | required
-  | in_full_set  // it's optional, but its set has to have a note for everyone
-  | leaned_on    // it's optional, but a note that stays would mean something else without it
+  | leaned_on  // it's optional, but a note that stays would mean something else without it
   | spare
 
-table standing(
-  is_printed: Bool,
-  is_optional: Bool,
-  in_full_set: Bool,
-  leaned_on: Bool,
-) -> Standing {
-  false | _     | _    | _    => :unprinted
-  _     | false | _    | _    => :required
-  _     | _     | true | _    => :in_full_set
-  _     | _     | _    | true => :leaned_on
-  _     | _     | _    | _    => :spare
+table standing(is_printed: Bool, is_optional: Bool, leaned_on: Bool) -> Standing {
+  false | _     | _    => :unprinted
+  _     | false | _    => :required
+  _     | _     | true => :leaned_on
+  _     | _     | _    => :spare
 }
 
 spec fn has_words(said: [Statement], at: Int) -> Bool {
@@ -65,17 +58,6 @@ pub fn find(all_notes: [Note], said: [Statement]) -> List<Standing> {
     if result[at] == :spare { note.is_optional and has_words(said, at) }
   }
 
-  // Nobody loses their note of a set whose last has no condition.
-  claim every last, note in all_notes {
-    every at in 0..last + 1 {
-      if note.is_otherwise
-          and note.conditions.is_empty()
-          and notes.are_in_one_set(all_notes, at, last) {
-        result[at] != :spare
-      }
-    }
-  }
-
   // No note that stays loses what it leans on, however long the chain.
   claim every below in 0..all_notes.size {
     every at in 0..below {
@@ -86,10 +68,6 @@ pub fn find(all_notes: [Note], said: [Statement]) -> List<Standing> {
   }
 
   is_printed = printed_notes(said, all_notes.size)
-  is_in_full_set = notes.any_in_set(
-    all_notes,
-    all_notes.map(note => note.is_otherwise and note.conditions.is_empty()),
-  )
   var found = List.filled(all_notes.size, Standing.unprinted)
   var is_leaned_on = false, holds_set_above = false  // both are about the set that's in hand
   for at, note in reverse all_notes {
@@ -105,7 +83,7 @@ pub fn find(all_notes: [Note], said: [Statement]) -> List<Standing> {
       }
     }
 
-    found[at] = standing(is_printed[at], note.is_optional, is_in_full_set[at], is_leaned_on)
+    found[at] = standing(is_printed[at], note.is_optional, is_leaned_on)
 
     // A spare note holds nothing, since it goes before those above it do.
     if found[at] is not :unprinted | :spare and notes.leans_on_note_above(note.parts) {
