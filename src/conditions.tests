@@ -210,6 +210,12 @@ fn answer(details: Str, conditions: Str) -> Text {
   profile("A", ["all ({conditions}): Yes."], "[A]\npronoun: he\n{details}")
 }
 
+test "a kitten that's 8 weeks old doesn't lose the note about her shots" {
+  expect answer("born: 2026-11-12", "if aged = 8 weeks old") == "Yes."
+  expect answer("born: 2026-11-12", "if age = 8 wks")
+    == "notes:1: expected an age such as 3 or 6 months after the ="
+}
+
 test "no condition disagrees with the age that's printed" (days: u16, typed: (u8, ages.Unit)?) {
   born = shelter.test_day.plus_days(-Int(days % 1200)) else panic("that's a date")
   detail = if typed is some((count, unit)) { "age: {count} {unit}" } else { "born: {born}" }
