@@ -220,9 +220,11 @@ test "no condition disagrees with the age that's printed" (days: u16, typed: (u8
   born = shelter.test_day.plus_days(-Int(days % 1200)) else panic("that's a date")
   detail = if typed is some((count, unit)) { "age: {count} {unit}" } else { "born: {born}" }
   printed = profile("A", [`all: {$aged}`], "[A]\npronoun: he\n{detail}")
+  expect answer(detail, "if aged = {printed}") == "Yes."
+  expect profile("A", [`all: {$aged}`], "[A]\npronoun: he\nage: {printed}") == printed
   [digits, word, "old"] = printed.words().list() else panic("that's how an age is printed")
   number = digits.to_int() else panic("it begins with a number")
-  for unit in [word, if word.starts_with("year") { "" } else { word }] {
+  for unit in [word, "{word} OLD", if word.starts_with("year") { "" } else { word }] {
     for (wanted, signs) in [(number - 1, ">= > !="), (number, "<= >= ="), (number + 1, "<= < !=")] {
       if wanted < 0 { continue }
 
@@ -232,6 +234,15 @@ test "no condition disagrees with the age that's printed" (days: u16, typed: (u8
       expect met.join(" ") == signs
     }
   }
+}
+
+test "an age that begins with a digit means what it seems to, or is refused in any profile" {
+  (sign, meant) = each(("=", "A"), ("!=", ""))
+  number = each("8", "08", "8.0") + each("", " ", "-")
+  unit = each("week", "Weeks", "wks", "w") + each("", " old", "-old", "old", " old.", " of age")
+  lines = ["A (if {each("age", "aged")} {sign} {number}{unit}): \{name}"]
+  file = "[A]\npronoun: he\nborn: 2026-11-12\n[B]\npronoun: he"
+  expect profile("A", lines, file) == meant or profile("B", lines, file).starts_with("notes:1: ")
 }
 
 test "with no unit, = and != go by whole years, or by the text of an age that has no number" {
