@@ -16,7 +16,7 @@
 10. Saying notes animal by animal loses nothing, makes nothing up, and keeps each animal's own notes
     in their order.
 11. A printed age is the animal's true age on the day, rounded down, and no condition disagrees with
-    it.
+    it. An animal always meets `if aged =` with what `{$aged}` prints for it.
 12. Nobody gets two notes of one set, and everyone under its heading gets one if its last note has no
     condition, except as rule 14 allows.
 13. A printed profile is never longer than `--max`.

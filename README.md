@@ -41,7 +41,8 @@ same day of the month, or on the last day of a month too short for that. In any 
 is refused if it isn't a real date in that form, is after the day, or comes with a known `age`.
 
 A typed age is a whole number and a unit: day, week, month or year, singular or plural, in any case. No
-unit means years. It's taken as reached on the day itself.
+unit means years. An age with a unit may end in "old", in any case, and means the same, both here and in
+conditions with any sign. It's taken as reached on the day itself.
 
 | Detail | `{$aged}` on 2027-01-07 | `{a $aged cat}` | `{$age}` |
 |-|-|-|-|
@@ -92,6 +93,8 @@ is refused if its value:
 - `if age < 6 months` compares completed units, so `age > 1` first holds on the second birthday. With a
   unit, `age =` and `age !=` go likewise, and get no warning about the value. With none, they go by
   whole years, or by the text of an age such as `adult`.
+- In any profile, an `age =` or `age !=` is refused if its value begins with a digit and isn't an age,
+  such as `8 wks` or `8-week-old`. An animal always meets `if aged =` with what `{$aged}` prints for it.
 - Other details compare as exact decimals, as in `if weight >= 4.5 kg`. Any words after the two numbers
   have to match, in any case.
 - A known detail that doesn't fit, such as `age: adult` or `weight: 9 lb`, refuses a note that needs its
@@ -234,9 +237,9 @@ This is what's proved:
   can't have the profile refused over that animal's details.
 - **Ages.** From a birth date, the days, weeks, months and years are those completed on the day, and
   `$aged` has the number and the unit that this page gives. A typed age keeps its own. A condition with
-  an age such as `3` or `8 weeks` goes by those same numbers, but `= 8 weeks old` is compared as text.
-  Only tested are choosing the day, turning a typed age into other units, the ending of "weeks old",
-  and that a birth date makes `age` known.
+  an age goes by those same numbers, once it's read. Only tested are reading an age such as
+  `8 weeks old`, choosing the day, turning a typed age into other units, the ending of "weeks old", and
+  that a birth date makes `age` known.
 - **Order.** Before any are joined, the notes are in the order that they were written, except that a
   chain of `each` notes goes animal by animal. Each animal's own notes keep their order, and nothing
   said of another animal comes between two of its notes in a chain.

@@ -90,12 +90,12 @@ pub fn since(born: Date, day: Date) -> Age? {
 
 type Count = Int where it >= 0
 
-// An age as it's typed, such as "18 months".
+// An age as it's typed, such as "18 months" or "8 weeks old".
 pub data Span { count: Count, unit: Unit }
 
 pub fn parse(written: Str) -> Span? {
   (digits, rest) = unicode.split_prefix_where(written, c => c.is_digit())
-  word = rest.trim().lower_ascii()
+  word = rest.trim().lower_ascii().trim_suffix(" old")
   unit: Unit = if word.is_empty() { :year } else { try Unit.from_name(word.trim_suffix("s")) }
   Span { count: try digits.parse_digits(10), unit }
 }

@@ -50,16 +50,32 @@ test aged {
   "age: 08"          => "8 years old, an 8-year-old cat"
   "age: 18 MONTH"    => "18 months old, an 18-month-old cat"
   "age: 60weeks"     => "60 weeks old, a 60-week-old cat"
+  "age: 3 years Old" => "3 years old, a 3-year-old cat"
   "age: 1000 days"   => "1000 days old, a 1000-day-old cat"
   "born: unknown"    => `notes:1: Luna has no "age" or "born", which $aged needs`
 }
 
 test "an age that isn't a whole number and a unit can only be printed as it's written" {
-  typed = each("adult", "1.5", "-1", "+1", "3 yrs", "3 s", "3 dayss", "years", "3 years old", "2-3")
+  typed = each(
+    "adult",
+    "1.5",
+    "-1",
+    "+1",
+    "3 yrs",
+    "3 s",
+    "3 dayss",
+    "years",
+    "3 old",
+    "3 yearsold",
+    "3 years old old",
+    "2-3",
+  )
   expect aged("age: {typed}")
     == "notes:1: Luna's \"age\" has to be like 3 or 18 months, not \"{typed}\""
   expect said("age: {typed}", "", `Luna: {name}: {$age}`) == "Luna: {typed}"
 }
+
+expect said("age: 3 years old", "", `Luna: {name}: {$age}`) == "Luna: 3 years old"
 
 test "a group's ages have to print the same" {
   note = `all: {They} {verb are} {a $aged}.`

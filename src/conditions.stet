@@ -88,25 +88,33 @@ fn parse_amount(written: Str) -> Amount? {
   if has_sign(value) or goes_on(value) { none } else { amounts.parse(value) }
 }
 
+fn expected_after(key: Str, sign: Sign) -> Text {
+  expected = if key == "age" {
+    "an age such as 3 or 6 months"
+  } else {
+    "one number such as 3 or 4.5 kg"
+  }
+
+  "expected {expected} after the {sign.written}"
+}
+
 fn parse_comparison(key: Str, sign: Sign, written: Str, roster: Roster, place: Place) -> Test {
   span = if key == "age" { ages.parse(written.trim()) } else { none }
   if sign is not :equal | :unequal {
     if span is some(wanted) { return :age(sign, wanted) }
     if key != "age" and parse_amount(written) is some(wanted) { return :amount(sign, wanted) }
 
-    expected = if key == "age" {
-      "an age such as 3 or 6 months"
-    } else {
-      "one number such as 3 or 4.5 kg"
-    }
-
-    fail place.mistake("expected {expected} after the {sign.written}")
+    fail place.mistake(expected_after(key, sign))
   }
 
   has_unit = not written.trim().bytes.all(byte => byte.is_digit())
   if span is some(wanted) and has_unit { return :age(sign, wanted) }
 
   value = parse_value(key, written, roster, place)
+  if key == "age" and span is none and value[0].is_digit() {
+    fail place.mistake(expected_after(key, sign))
+  }
+
   if sign == :unequal { return :differs(value) }
   if value == "unknown" {
     fail place.mistake(

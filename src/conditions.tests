@@ -245,10 +245,17 @@ test "an age that begins with a digit means what it seems to, or is refused in a
   expect profile("A", lines, file) == meant or profile("B", lines, file).starts_with("notes:1: ")
 }
 
+test "one that isn't an age is refused even if an animal has it" {
+  (sign, age) = (each("=", "!="), each("1.5 years", "3 old", "2-3", "99999999999999999999"))
+  expect answer("age: {age}", "if age {sign} {age}")
+    == "notes:1: expected an age such as 3 or 6 months after the {sign}"
+  expect answer("stay: {age}", "if stay = {age}") == "Yes."
+}
+
 test "with no unit, = and != go by whole years, or by the text of an age that has no number" {
   expect answer(each("age: 2 years", "age: 30 months", "age: 02"), "if age = 2") == "Yes."
   expect answer("age: adult", "if age != 2, if aged = Adult, if has aged") == "Yes."
-  expect answer("age: 1.5 years", "if age = 1.5 years") == "Yes."
+  expect answer("age: about 2", "if age = about 2") == "Yes."
   expect answer("stay: 1 week", "if stay != 7 days") == "Yes."
 }
 

@@ -385,6 +385,59 @@ test "a profile that's too long says which optional notes had to stay, and why" 
   })
 }
 
+const kitten_and_cat = """
+  [Luna]
+  pronoun: she
+  species: cat
+  born: 2026-11-12
+  fussy: no
+  color: black and white
+  [Mia]
+  pronoun: she
+  species: cat
+  age: 3 years old
+  fussy: yes
+  temperament: sweet and fussy
+  """
+
+test "a slip that would change the facts is refused by its line, and its look-alikes aren't"
+    with scenarios {
+  lines = [
+    `each: {They} {verb are} {$aged}.`,
+    `each (if aged = 8 weeks old, if color = black and white): {They} {verb are} due for shots.`,
+    `each (if age != 8 Weeks Old, if temperament = sweet and fussy): {They} {verb need} patience.`,
+    `each (if age < 1 year old, if age != adult): {They} {verb eat}`,
+    `  # check the brand`,
+    `  kitten food.`,
+    `# Adults`,
+    `each (if age = 3): {They} {verb eat} dry food.`,
+    `# Mia: {They} {verb have} diabetes.`,
+  ]
+  slips = [
+    `each (if species = cat and age < 1): {They} {verb eat} kitten food.`,
+    `each (if species = cat and not fussy): {They} {verb eat} anything.`,
+    `each (if age = 8 wks): {They} {verb are} due for shots.`,
+    `  {They} {verb need} insulin.`,
+  ]
+  with_tool(() => {
+    write_file("cats", kitten_and_cat)
+    write_file("notes", lines.join("\n"))
+    expect run_command("cats notes --on 2027-01-07") == CommandResult {
+      stdout: "Luna is 8 weeks old. Mia is 3 years old. Luna is due for shots. Mia needs patience. "
+        + "Luna eats kitten food. Mia eats dry food.\n",
+      stderr: "profile: warning: notes:4: no animal's \"age\" is \"adult\", so every known value meets this !=\n",
+    }
+
+    for slip in slips {
+      write_file("notes", "{lines.join("\n")}\n{slip}")
+      run = run_command("cats notes --on 2027-01-07 --for Luna")
+      expect run.exit_code == 1
+        and run.stdout == ""
+        and run.stderr.starts_with("profile: notes:10: ")
+    }
+  })
+}
+
 test "a reader that goes away ends the tool with 141" with scenarios {
   with_tool(() => {
     process = start_command("animals stock")
