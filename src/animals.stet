@@ -21,6 +21,7 @@ pub type Roster {
   pub readonly animals: List<Animal> = [],
   details: List<Map<Text, Text>> = [],       // by position
   by_name: Map<Text, List<Animal>> = Map(),  // both animals and groups, by `unicode.name_key`
+  values: Map<Text, Set<Text>> = Map(),      // all that's written for each detail, likewise
 }
   // An animal's position leads to details of its own.
   claim @details.size == @animals.size
@@ -137,6 +138,10 @@ fn Roster.add_animal(edit self, section: Section) {
   animal = Animal { position: @animals.size, name: section.name, pronoun }
   @animals.push(animal)
   @details.push(section.details)
+  for detail, value in section.details {
+    _ = @values.get_or_insert(detail, Set()).add(unicode.name_key(value))
+  }
+
   @by_name[key] = [animal]
 }
 
@@ -214,7 +219,7 @@ pub fn Roster.detail(self, animal: Animal, key: Str) -> Text? {
 // Returns true if any animal has a line for this detail, even a blank one. A "born" line lists
 // "age" too.
 pub fn Roster.lists_detail(self, key: Str) -> Bool {
-  @details.any(listed => listed.has(key) or (key == "age" and listed.has("born")))
+  @values.has(key) or (key == "age" and @values.has("born"))
 }
 
 // Returns the values that the animals are known to have for this detail, by `unicode.name_key`.
@@ -222,9 +227,9 @@ pub fn Roster.known_values(self, key: Str) -> Set<Text> {
   Set.of(@animals.filter_map(animal => @detail(animal, key)).map(value => unicode.name_key(value)))
 }
 
-// Returns true if `known_values` would have `value`, but stops at the first animal that does.
+// Returns true if any animal's line for this detail has `value`, by `unicode.name_key`.
 pub fn Roster.has_value(self, key: Str, value: Str) -> Bool {
-  @animals.any(animal => @detail(animal, key) is some(known) and unicode.name_key(known) == value)
+  @values.get(key) is some(written) and written.has(value)
 }
 
 // Returns each of the animals once, in the file's order, so that equal groups are equal lists.

@@ -37,3 +37,14 @@ awk 'BEGIN {
 
 "$PROGRAM" animals notes --on 2027-01-07 > out
 grep -q '^Cat 0 eats mix 2000\. She needs it at 8 weeks old\. .* Cat 1999 eats mix 1\. She needs it at 8 weeks old\.$' out
+
+# 100,000 conditions that would lack a comma, but for the last animal's value.
+awk 'BEGIN { for (a = 0; a < 2000; a++) printf "[Cat %d]\npronoun: she\n", a }' > animals
+printf 'mood: sweet and fussy\nfussy: yes\nstory: The mother is here.\n' >> animals
+awk 'BEGIN {
+  for (toy = 0; toy < 100000; toy++)
+    printf "Cat 1999 (if mood = sweet and fussy): {$story} {They} {verb love} toy %d.\n", toy
+}' > notes
+
+"$PROGRAM" animals notes > out
+grep -q 'The mother is here\. Cat 1999 loves toy 99999\.$' out
