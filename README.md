@@ -223,6 +223,7 @@ rules below rely on them:
   as something that you didn't mean.
 - Spotting things in unmarked words: names, lists of names, verbs and their subjects, the ends of
   sentences, and words that lean, such as "it".
+- Turning the sentences that a detail, a choice or a noun mark prints into unmarked words.
 - Spelling the pronouns and the lists of names, leaving out a note that prints nothing, and putting the
   sentences together in paragraphs.
 
@@ -261,6 +262,8 @@ This is what's proved:
     sentence that it refers back to.
 
   That a pronoun doesn't point ahead, and that one is printed at all where it may be, are only tested.
+  So is counting a sentence that begins inside a note with anything but a capital pronoun mark, as one
+  from a detail does.
 - **Verbs.** The plural is printed for several animals, and the singular for one that goes by she, he
   or it. For one that goes by "they", the verb agrees with its subject as that's printed: "they are",
   but "Pip is". The subject is the mark just before the verb, or a question's `{they}` just after it.
@@ -284,5 +287,5 @@ The tests in src/prose.tests write profiles from generated notes and read them b
 reader learns just what the notes say. They draw on all four pronouns, every heading, the conditions
 that need no number, sets, details, `(apart)`, unmarked names, tied nouns and second clauses. Ages are
 tested against a calendar that's turned a day at a time, and `--max` against editing the notes and
-starting over. The program doesn't know English beyond its marks, so it prints unmarked words as they
-were written.
+starting over. Sentences in details and choices are tested against typing them into the note. The
+program doesn't know English beyond its marks, so it prints unmarked words as they were written.

@@ -269,6 +269,9 @@ test with_detail {
   `{They} met {a sibling!@Mia} {They} ran.`, ""     => "Luna met a sister! Luna ran."
 }
 
+expect profile("sisters", [`all: {They} {verb are} {a good cat!} {They} ran.`])
+  == "Luna and Mia are good cats! They ran."
+
 test "a verb follows the name that a detail's sentence calls for" {
   file = "[Pip]\npronoun: they\nstory: The mother is here."
   expect profile("Pip", [`Pip: Meet {name}! {$story} {They} {verb have} FIV.`], file)
