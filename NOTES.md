@@ -1,14 +1,5 @@
 # Notes
 
-## Open questions
-
-- **Should the end of a name such as "P.J." count as a stop?** Today it doesn't, since it seldom ends
-  a sentence. So rule 15 relies on the writer typing a stop after `{name}`, and on a capital at the
-  start of a typed sentence.
-- **Should more abbreviations be passed over, as Dr and Mr are?** A detail counts as if typed, so
-  `{$breed}` with "St. Bernard" is two sentences, and the next pronoun becomes a name. That's safe, but
-  stiff.
-
 ## Rules that must always hold
 
 1. A pronoun never leaves me guessing between animals of its own sentence and the one before.

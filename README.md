@@ -129,12 +129,8 @@ others, as in `{them@Mia}` or `{verb love@sisters}`. `{They}` gives a capital, a
 In choosing between a name and a pronoun, the sentences that a detail or a choice prints count as if
 they were typed into the note. So `Meet {name}! {$story} {They} {verb have} FIV.` ends "Luna has FIV."
 
-A group's name without a mark isn't a mention. In "Gus and Otis met the sisters. They hiss.", "they"
-is meant of Gus and Otis, so write `{name@sisters}` where that could confuse.
-
 One word of a noun mark takes the number and the gender. Once the details are filled in, it's the
-word before the first "of" or "with" that has a space on both sides, or else the last word. No other
-phrasing is understood, so write `{a cat} in a hat`, and not `{a cat in a hat}`.
+word before the first "of" or "with" that has a space on both sides, or else the last word.
 
 Notes about single animals are joined if they're the same once the details are filled in. The joined
 sentence stands where the first one did, so keep sentences that depend on each other in one note.
@@ -145,8 +141,7 @@ If joining would change the meaning, write `4 kg{| each}`, or keep the note apar
 A note that's kept apart is never joined, and stays in its place. A note leans on the one written just
 above it in its paragraph if it has any of these words outside its marks: it, its, itself, them, she,
 her, hers, herself, he, him, his or himself ("it's" counts). Both notes are then kept apart without
-your asking. Other ways of leaning on an earlier note, such as "the pills" or an "it" from two notes
-up, aren't noticed.
+your asking.
 
 Where an `each` note leans on an `each` note just above it, both are said of one animal before the
 next, and so is a longer chain:
@@ -190,11 +185,7 @@ line between them if it doesn't really lean.
   or just `play`. "Both", "all" and common adverbs before the list or the verb are passed over. A list
   elsewhere in a sentence is left alone, and only names from the animals file count.
 
-The words of the first two match in any case, with or without "n't". Other unmarked verbs aren't
-checked, so `{They} often is shy` can give "They often is shy".
-
-Only forms of be, do and have look ahead for their subject, so `Here {verb come} {they}` can give
-"Here comes they" for an animal that goes by "they".
+The words of the first two match in any case, with or without "n't".
 
 ## Irregular forms
 
@@ -209,9 +200,69 @@ in a file of your own and name it with `--forms`:
 A word with a hyphen can have a row of its own, as in `noun sister-in-law sisters-in-law`. Without
 one, a noun goes by its last part, and an article by its first.
 
-The table has common past forms, such as hid, sat and kept, and these never change. Any other
-irregular past form needs a row, as in `verb swam swam`, or no mark. Otherwise `{verb swam}` is taken
-for a present form, and gives "swams".
+The table has common past forms, such as hid, sat and kept, and these never change.
+
+## Known limits
+
+The program doesn't know English beyond its marks, so it prints unmarked words as they were written. It
+doesn't warn of the cases below, so read a profile before you post it.
+
+**These can print a false fact.**
+
+- `all (otherwise)` is said of a whole group when just one member fails the condition. It can give "Luna
+  and Mia still need their shots" when Luna has had hers. Use `each` for such a set.
+- "This", "does too", "the pills", an unmarked "they" and an "it" from two notes up aren't seen as
+  leaning. Joining can move such a note, and `--max` can drop the one above it, so that it seems to be
+  about something else. Keep sentences that depend on each other in one note.
+- A named note that leans on an `each` note follows the last animal: "Luna takes insulin. Mia takes fish
+  oil. Luna gets it twice a day." Make it an `each` note, with a condition that picks the animal.
+- `if groups = sisters` is false for `groups: sisters, seniors`. Head the note with `sisters`, or give
+  them a detail such as `sister: yes`.
+- `=` compares text, so it doesn't match `4.5 kg` with `4.50 kg`. Spell them alike, or write
+  `if weight >= 4.5 kg, if weight <= 4.5 kg`.
+- `N/A` and `None.` meet `if has`. Write `none`, or leave the detail blank.
+
+**These can give a wrong verb.**
+
+- An untied verb goes with the note's own animals, even after another's mark. So
+  `each: {name@Gus} {verb groom} {them}.` gives "Gus groom Luna and Mia." Write `{verb groom@Gus}`.
+- Joining misses an unmarked verb that's in capitals, or has emphasis, a bracket or "…" beside it or its
+  subject: "Luna and Mia LOVES string." Mark the verb, or keep the note `apart`.
+- An unmarked name that has `&` in it or ends in `!` isn't seen in a list of names. That lets "Luna and
+  M&M plays" through, and can leave a later "their" unclear. Write `{name@M&M}`.
+- For an animal that goes by "they", a verb can agree with the next clause: "Whatever toys Pip still have
+  they share." Put a comma between the clauses. And only forms of be, do and have look ahead for their
+  subject, so `Here {verb come} {they}` can give "Here comes they". Write `{name}` there.
+- Most unmarked verbs aren't checked, so `{They} often is shy` can give "They often is shy". Mark the verb.
+- A past form that the table lacks is taken for a present one, so `{verb swam}` gives "swams". Leave it
+  unmarked, or add the row `verb swam swam`.
+
+**These can give an unclear pronoun.**
+
+- The end of a marked name such as "P.J." isn't a stop, and a typed sentence that begins in lower case
+  isn't seen. A pronoun can then reach back over a whole sentence. Don't let such a name end a sentence,
+  and begin each sentence with a capital.
+- A group's name without a mark isn't a mention. In "Gus and Otis met the sisters. They hiss.", "they" is
+  meant of Gus and Otis. Write `{name@sisters}`.
+- Two animals that aren't in a list don't count as a group. "Luna shares a bed with Gus. Pip sleeps in
+  their bed." is meant of Pip's own. Write `{name}'s`.
+
+**These are only awkward.**
+
+- A noun mark can change the wrong word. With `color: black with white paws`, `{a $color $species}` gives
+  two cats as "blacks with white paws cat". Write `{a $species}, {$color}`. Likewise write
+  `{a cat} in a hat`, and not `{a cat in a hat}`.
+- A choice can put capitals in the wrong places. `{I|we}` gives "We" in the middle of a sentence, and
+  `{|Together, }{they}` opens one animal's sentence with "she". Write a `solo` and a `together` note.
+- A mark takes a capital only from its own first letter, so `{verb Do}` and `{$Breed}` get none in the
+  middle of a note. For a verb, write `{Verb do}`.
+- Only Dr, Mr, Mrs and Ms are known as abbreviations. "St. Bernard" counts as two sentences, so the next
+  pronoun becomes a name. In a noun mark such as `{a $breed}`, it counts as one.
+- A file of one paragraph that's given twice in a row runs together. Name it a second way, as in
+  `notes ./notes`.
+- The space beside an empty choice is printed, and counts for `--max`. Put it inside the choice.
+- A `#` after the start of a line is ordinary text. Give a comment its own line.
+- With hundreds of animals and long details, a `--max` in the tens of thousands can take minutes.
 
 ## What's proved, and what's tested
 
@@ -287,5 +338,4 @@ The tests in src/prose.tests write profiles from generated notes and read them b
 reader learns just what the notes say. They draw on all four pronouns, every heading, the conditions
 that need no number, sets, details, `(apart)`, unmarked names, tied nouns and second clauses. Ages are
 tested against a calendar that's turned a day at a time, and `--max` against editing the notes and
-starting over. Sentences in details and choices are tested against typing them into the note. The
-program doesn't know English beyond its marks, so it prints unmarked words as they were written.
+starting over. Sentences in details and choices are tested against typing them into the note.
