@@ -124,6 +124,17 @@ test "a singular \"they\" is kept where nothing else can be the subject" {
   expect text.starts_with("Hi, Pip. They ") and text.ends_with(" purr.")
 }
 
+test "a singular \"they\" reaches its verb over a comma, but not over a semicolon" {
+  expect profile("Pip", [
+    `Pip: Meet {name}! {They} {verb are} a cat who {verb purr}.`,
+    `Pip: {verb do} {they} bite?`,
+    `Pip: {They} {verb hide} at first, but soon {verb relax}.`,
+    `Pip: {They} {verb nap} by day; but often {verb play} at night.`,
+  ])
+    == "Meet Pip! Pip is a cat who purrs. Do they bite? They hide at first, but soon relax. "
+      + "Pip naps by day; but often plays at night."
+}
+
 test "an irregular past form is printed as it was written" {
   expect profile("Luna", [
     `Luna: {They} {verb hid} under the bed, {verb sat} still and {verb kept} quiet.`,

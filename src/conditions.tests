@@ -259,6 +259,21 @@ test "with no unit, = and != go by whole years, or by the text of an age that ha
   expect answer("stay: 1 week", "if stay != 7 days") == "Yes."
 }
 
+test "\"adult\" differs from a bare number of years, and refuses a number with a unit" {
+  file = "[Luna]\npronoun: she\nage: 30 months\n[Mia]\npronoun: she\nage: adult\n"
+    + "[Gus]\npronoun: he\nborn: 2024-01-08\n[Otis]\npronoun: he\nage: 3"
+  (note, printed) = each(
+    (`each (if age = 2): {They} {verb are} two.`, "Luna and Gus are two."),
+    (`each (if age != 2): Ask us about {name}.`, "Ask us about Mia and Otis."),
+    (`each (if aged = Adult): {They} {verb are} fully grown.`, "Mia is fully grown."),
+    (
+      `each (if age != 2 years): Ask us about {name}.`,
+      `notes:1: Mia's "age" has to be like 3 or 18 months, not "adult"`,
+    ),
+  )
+  expect profile("Luna, Mia, Gus, Otis", [note], file) == printed
+}
+
 test "an age that isn't known meets no comparison, and one with no number refuses it" {
   condition = "if age {each(Sign.all).written} 2 years"
   expect answer(each("", "age:", "born: unknown"), condition) == ""

@@ -87,6 +87,11 @@ test "the main noun takes the number and the gender, and the words around it sta
   expect built_in().noun(phrase, going_by([:he, :he])) == "{before}{two_hes}{after}"
 }
 
+test "a phrase with no word before its \"of\" or \"with\" has nothing to make plural" {
+  phrase = each("- with toys", ", of joy")
+  expect built_in().noun(phrase, going_by([:she, :he])) == phrase
+}
+
 expect nouns(`"mouse",Husky (mix)`, [:she, :he]) == `"mice",Husky (mixes)`
 
 test "punctuation around a noun changes nothing else" {

@@ -49,6 +49,46 @@ test "every kind of row reaches the profile, and a later file's row wins" with s
   })
 }
 
+test "rows from --forms apply to the words of a detail, and to a past form" with scenarios {
+  with_tool(() => {
+    write_file(
+      "pets",
+      "[Clover]\npronoun: she\nspecies: rabbit\n[Daisy]\npronoun: she\nspecies: rabbit\n"
+        + "[Finn]\npronoun: he\nspecies: fish\n[Gil]\npronoun: he\nspecies: fish",
+    )
+    write_file(
+      "notes",
+      [
+        `each: {They} {verb are} {a $species}.`,
+        `Finn: {They} {verb swam} past {a herb garden}.`,
+      ].join("\n"),
+    )
+    write_file("table", "gendered rabbit doe buck\nnoun fish fishes\nverb swam swam\nan herb")
+    expect run_command("pets notes --forms table") == CommandResult {
+      stdout: "Clover and Daisy are does. Finn and Gil are fishes. Finn swam past an herb garden.\n",
+    }
+  })
+}
+
+test "a lone animal that goes by \"it\" gets its own forms, and no note for several"
+    with scenarios {
+  lines = [
+    `all: Meet {name}!`,
+    `solo: {They} {verb keep} {their} shell to {themselves}.`,
+    `together: {They} must be adopted together.`,
+    `all: {|Adopt both!}`,
+    `all: The tank is {theirs}.`,
+    `all: Quote {{A12}} and bring $50.`,
+  ]
+  with_tool(() => {
+    write_file("pets", "[Dot]\npronoun: it\n[Pip]\npronoun: they")
+    write_file("notes", lines.join("\n"))
+    expect run_command("pets notes --for dot") == CommandResult {
+      stdout: "Meet Dot! It keeps its shell to itself. The tank is its own. Quote \{A12} and bring $50.\n",
+    }
+  })
+}
+
 test "a condition on a detail that no animal lists gets a warning" with scenarios {
   with_tool(() => {
     write_file("notes", "all (if shy): Shy.\nall (if vacinated): Done.")
@@ -89,6 +129,18 @@ test "a born line lists an age, and only years with no unit can be warned of" wi
     write_file("pets", "[Luna]\npronoun: she\nborn: 2025-01-07\n[Gus]\npronoun: he\nage: 18 months")
     expect run_command("pets notes --on 2027-01-07").stderr
       == "profile: warning: notes:5: no animal's \"age\" is \"3\", so every known value meets this !=\n"
+  })
+}
+
+test "a warning about an age quotes it as it was written, even if all ages are birth dates"
+    with scenarios {
+  with_tool(() => {
+    write_file("pets", "[Luna]\npronoun: she\nborn: 2025-01-07")
+    write_file("notes", "all: Hi.\nall (if age != 02, if age != 03, if age != adult): Bye.")
+    expect run_command("pets notes --on 2027-01-07").stderr.lines() == [
+      `profile: warning: notes:2: no animal's "age" is "03", so every known value meets this !=`,
+      `profile: warning: notes:2: no animal's "age" is "adult", so every known value meets this !=`,
+    ]
   })
 }
 
@@ -141,8 +193,11 @@ test "a run that fails says why, and prints no profile" with scenarios {
     write_file("pairs", `all: {|Adopt both!}`)
     expect run_command("animals pairs --for Pip")
       == refusal(1, "none of the notes applies to this profile")
-    expect run_command("animals stock --for Rex")
-      == refusal(2, "--for: no animal or group is called \"Rex\"")
+    for names in ["Rex", "Pip,Rex"] {
+      expect run_command("animals stock --for {names}")
+        == refusal(2, "--for: no animal or group is called \"Rex\"")
+    }
+
     expect run_command("animals x") == refusal(2, "\"x\": no such file or folder")
     expect run_command("animals latin1").exit_code == 2
     expect run_command("animals").exit_code == 2
@@ -382,6 +437,20 @@ test "a profile that's too long says which optional notes had to stay, and why" 
       `profile: warning: notes:4: this optional note has to stay, since a note below leans on it, by a word such as "it" or "her"`,
       `profile: this profile can't be made to fit in --max 5`,
     ]
+  })
+}
+
+test "a refusal names just the printed note of a set that had to stay" with scenarios {
+  lines = [
+    `each (if age < 1, optional): {They} {verb eat} kitten food.`,
+    `each (otherwise, optional): {They} {verb eat} dry food.`,
+    `each: {They} {verb get} it twice a day.`,
+  ]
+  with_tool(() => {
+    write_file("notes", lines.join("\n"))
+    run = run_command("animals notes --for Luna --max 30")
+    expect run.exit_code == 1 and run.stdout == ""
+    expect run.stderr.starts_with("profile: warning: notes:2: this optional note has to stay")
   })
 }
 

@@ -272,6 +272,34 @@ test with_detail {
 expect profile("sisters", [`all: {They} {verb are} {a good cat!} {They} ran.`])
   == "Luna and Mia are good cats! They ran."
 
+test "the stops in details, nouns and abbreviations decide how far back a pronoun reaches" {
+  file = "[Gus]\npronoun: he\nbreed: St. Bernard\nstory: dad barks too.\n[Luna]\npronoun: she\n[Mia]\npronoun: she"
+  (note, printed) = each(
+    (
+      `Gus: {They} {verb are} a {$breed}. {They} {verb drool}.`,
+      "Gus is a St. Bernard. Gus drools.",
+    ),
+    (`Gus: {They} {verb are} {a $breed}. {They} {verb nap}.`, "Gus is a St. Bernard. He naps."),
+    (
+      `Gus: {They} {verb bark}. {$story} {They} {verb snore}.`,
+      "Gus barks. dad barks too. Gus snores.",
+    ),
+    (
+      `Luna, Mia: {They} {verb are} {a good cat!} {They} {verb purr}.`,
+      "Luna and Mia are good cats! They purr.",
+    ),
+    (
+      `Luna: {They} {verb have} {a sibling!@Mia} {They} {verb play}.`,
+      "Luna has a sister! Luna plays.",
+    ),
+    (
+      `Mia: {They} {verb see} Dr. Lee at 9 a.m. sharp. {They} {verb hiss}.`,
+      "Mia sees Dr. Lee at 9 a.m. sharp. She hisses.",
+    ),
+  )
+  expect profile("Gus, Luna, Mia", [note], file) == printed
+}
+
 test "a verb follows the name that a detail's sentence calls for" {
   file = "[Pip]\npronoun: they\nstory: The mother is here."
   expect profile("Pip", [`Pip: Meet {name}! {$story} {They} {verb have} FIV.`], file)
