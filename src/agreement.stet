@@ -36,7 +36,8 @@ pub fn is_adverb(word: Str) -> Bool {
 
 fn is_subject_mark(part: Part, group: [Animal], own: [Animal]) -> Bool {
   :mark(mark) = part else return false
-  mark.word is :name | :pronoun(:they) | :noun(_) | :a_noun(_) and mark.about(own) == group
+  mark.word is :name | :pronoun(:they) | :noun(_) | :a_noun(_) | :silent(:noun)
+    and mark.about(own) == group
 }
 
 fn could_be_subject(part: Part, group: [Animal], own: [Animal]) -> Bool {
@@ -109,7 +110,7 @@ spec fn word_at(parts: [Part], own: [Animal], at: Int, group: [Animal]) -> Word?
 }
 
 spec fn is_subject_word(word: Word?) -> Bool {
-  word is some(:name | :pronoun(:they) | :noun(_) | :a_noun(_))
+  word is some(:name | :pronoun(:they) | :noun(_) | :a_noun(_) | :silent(:noun))
 }
 
 // Returns true if a reader could take the part at `subject` for the subject of the verb at `verb`.

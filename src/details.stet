@@ -154,7 +154,7 @@ pub fn fill(parts: [Part], own: [Animal], roster: Roster, place: Place) -> List<
       :detail(text) => :detail(fill_text(text, false, group, roster, place))
       :noun(text) => :noun(fill_text(text, true, group, roster, place))
       :a_noun(text) => :a_noun(fill_text(text, true, group, roster, place))
-      :name | :pronoun(_) | :verb(_) | :choice(_) => mark.word
+      :name | :pronoun(_) | :verb(_) | :choice(_) | :silent(_) => mark.word
     }
 
     :mark(Mark { ..mark, word })

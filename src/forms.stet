@@ -221,7 +221,7 @@ fn Forms.plural(self, word: Str) -> Text {
   form = if @plurals.get(key(last)) is some(listed) {
     in_place_of(last, listed)
   } else if word.is_empty() {
-    ""  // `stops.typed_in` makes noun marks that print nothing.
+    ""  // A phrase such as "- with toys" has no main noun.
   } else {
     regular_plural(last)
   }

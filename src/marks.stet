@@ -16,6 +16,13 @@ pub type Word =
   | a_noun(Text)  // with "a" or "an" before it, if it's singular
   | choice(Pair)  // both forms are written out in the mark
   | detail(Text)
+  | silent(Cue)  // never written in a note
+
+// What a mark that prints nothing tells the reader. `stops.typed_in` leaves one where it turns a
+// mark into plain text, if the text alone wouldn't show this.
+pub type Cue =
+  | noun     // the next words are a noun, so they mention the mark's animals and may be a subject
+  | opening  // a sentence may begin here, even though the next word is in lower case
 
 // `tied_to` is none for a mark that's about the note's own animals.
 pub data Mark { word: Word, tied_to: List<Animal>?, is_capital: Bool }

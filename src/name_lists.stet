@@ -19,6 +19,7 @@ fn tokens(
       :verb(verb) => return [:word(verb.several)]
       :noun(phrase) | :a_noun(phrase) | :detail(phrase) => phrase
       :choice(pair) => pair.choose(mark.about(own).size > 1)
+      :silent(_) => return []
     }
   }
 

@@ -77,14 +77,15 @@ spec fn free_text(part: Part, own: [Animal]) -> Text? {
     :mark(mark) => match mark.word {
       :noun(text) | :a_noun(text) | :detail(text) => text
       :choice(pair) => if mark.about(own).size > 1 { pair.several } else { pair.one }
-      :name | :pronoun(_) | :verb(_) => none
+      :name | :pronoun(_) | :verb(_) | :silent(_) => none
     }
   }
 }
 
 fn mentions_in(part: Part, own: [Animal], finder: NameFinder) -> List<Mention> {
   // Every name, pronoun and noun is a mention of its animals.
-  claim if part is :mark(mark) and mark.word is :name | :pronoun(_) | :noun(_) | :a_noun(_) {
+  claim if part is :mark(mark)
+      and mark.word is :name | :pronoun(_) | :noun(_) | :a_noun(_) | :silent(:noun) {
     any mention in result { mention.animals == mark.about(own) }
   }
 
@@ -113,7 +114,8 @@ fn mentions_in(part: Part, own: [Animal], finder: NameFinder) -> List<Mention> {
         [Mention { animals: mark.about(own), is_passing: true }] + in_passing(finder.find(phrase))
       :choice(pair) => in_passing(finder.find(pair.choose(mark.about(own).size > 1)))
       :detail(text) => in_passing(finder.find(text))
-      :verb(_) => []
+      :silent(:noun) => [Mention { animals: mark.about(own), is_passing: true }]
+      :verb(_) | :silent(:opening) => []
     }
   }
 }
@@ -253,6 +255,28 @@ spec fn is_printed_as(word: Str, mark: Mark, printed: Str) -> Bool {
   if mark.is_capital { printed == letters.capitalized(word) } else { printed == word }
 }
 
+fn in_case_of(mark: Mark, take words: Text) -> Text {
+  if mark.is_capital { letters.capitalized(words) } else { words }
+}
+
+// Returns the words that a mark takes from its note or from a detail. A name, a pronoun or a verb
+// has none.
+fn write_phrase(mark: Mark, own: [Animal], known: Forms) -> Text? {
+  words: Text = match mark.word {
+    :name | :pronoun(_) | :verb(_) => return none
+    :noun(phrase) | :a_noun(phrase) => {
+      group = mark.about(own)
+      noun = known.noun(phrase, group)
+      if mark.word is :a_noun(_) and group.size == 1 { with_article(noun, known) } else { noun }
+    }
+    :choice(pair) => pair.choose(mark.about(own).size > 1)
+    :detail(text) => text
+    :silent(_) => ""
+  }
+
+  in_case_of(mark, words)
+}
+
 fn Sentence.write_mark(self, at: Size, mark: Mark, is_pronoun: [Bool], known: Forms) -> Text {
   // Where a pronoun wasn't chosen, the names are printed.
   claim if mark.word is :name { result == names(mark.about(@own)) }
@@ -280,19 +304,17 @@ fn Sentence.write_mark(self, at: Size, mark: Mark, is_pronoun: [Bool], known: Fo
     is_printed_as(if has_article { with_article(form, known) } else { form }, mark, result)
   }
 
+  if write_phrase(mark, @own, known) is some(phrase) { return phrase }
+
   group = mark.about(@own)
   words: Text = match mark.word {
+    :verb(verb) => verb.choose(agreement.is_plural(@parts, @own, at, group, is_pronoun))
     :pronoun(case) if is_pronoun[at] => pronoun_form(mentions.pronoun_for(group), case)
     :pronoun(:their | :theirs) => return "{names(group)}'s"
-    :pronoun(_) | :name => return names(group)
-    :verb(verb) => verb.choose(agreement.is_plural(@parts, @own, at, group, is_pronoun))
-    :a_noun(phrase) if group.size == 1 => with_article(known.noun(phrase, group), known)
-    :noun(phrase) | :a_noun(phrase) => known.noun(phrase, group)
-    :choice(pair) => pair.choose(group.size > 1)
-    :detail(text) => text
+    else => return names(group)
   }
 
-  if mark.is_capital { letters.capitalized(words) } else { words }
+  in_case_of(mark, words)
 }
 
 spec fn Sentence.text_before(self, end: Int, is_pronoun: List<Bool>, known: Forms) -> [u8] {
@@ -341,12 +363,11 @@ pub fn prints_nothing(parts: [Part], own: [Animal]) -> Bool {
   parts.all(part => part.as_written(own) is some(text) and text.is_blank())
 }
 
-// Returns the text of the part at `at`, unless it's a name, a pronoun or a verb.
-fn Sentence.printed_text(self, at: Size, known: Forms) -> Text? {
-  match @parts[at] {
+// Returns the text of a part, unless it's a name, a pronoun or a verb.
+fn printed_text(part: Part, own: [Animal], known: Forms) -> Text? {
+  match part {
     :plain(text) => text
-    :mark(mark) if mark.word is :name | :pronoun(_) | :verb(_) => none
-    :mark(mark) => @write_mark(at, mark, [], known)
+    :mark(mark) => write_phrase(mark, own, known)
   }
 }
 
@@ -372,9 +393,8 @@ fn write_paragraph(paragraph: [Statement], known: Forms, finder: NameFinder) -> 
     if prints_nothing(statement.parts, own) { continue }
 
     if not text.is_empty() { text.push(' ') }
-    whole = Sentence { parts: statement.parts, own }
-    printed = List.filled_by(whole.parts.size, at => whole.printed_text(at, known))
-    parts = stops.typed_in(whole.parts, printed)
+    printed = statement.parts.map(part => printed_text(part, own, known))
+    parts = stops.typed_in(statement.parts, printed)
     for sentence in sentences(parts, own) {
       permitted = sentence.clear_at_every_stop(finder, edit short_memory)
       text.add(sentence.write(permitted, known, finder, edit memory))

@@ -1,7 +1,7 @@
 // Finds every place in a wording where a reader may take a sentence to end.
 import unicode
 import ./letters
-import ./marks { Mark, Part, Word }
+import ./marks { Cue, Mark, Part }
 
 // `start` is the index of its first part in the whole wording. Plain text that runs over a stop is
 // cut there, and shared between two stretches.
@@ -32,7 +32,8 @@ pub fn openings(text: Str, next: Part?) -> List<Size> {
   found
 }
 
-// No sentence begins in lower case, as what follows "5 a.m." does.
+// No typed sentence begins in lower case, as what follows "5 a.m." does. Any mark may begin one,
+// even a silent one, except for a pronoun in lower case.
 fn may_open(text: Str, next: Part?) -> Bool {
   var rest = text
   if rest.next_char() is some(first) { return not unicode.is_lower(first) }
@@ -112,19 +113,17 @@ pub fn typed_in(parts: [Part], printed: [Text?]) -> List<Part> {
     match (part, printed[at]) {
       (:plain(text), _) => add_plain(edit typed, text)
       (:mark(mark), some(text)) if prints_part_of_stop(mark, text, before) => {
-        // A mark with no words stays behind where one is needed. A noun mentions its animals, and a
-        // stop just before any mark counts even if a word in lower case follows.
         (gap, words) = unicode.split_prefix_where(text, is_in_gap)
-        silent: Word? = if is_noun(mark) and not words.is_empty() {
-          :noun("")
+        needed: Cue? = if is_noun(mark) and not words.is_empty() {
+          :noun
         } else if ends_in_stop(before) and begins_in_lower_case(parts[at..], printed[at..]) {
-          :detail("")
+          :opening
         } else {
           none
         }
 
         add_plain(edit typed, gap)
-        if silent is some(word) { typed.push(:mark(Mark { ..mark, word })) }
+        if needed is some(cue) { typed.push(:mark(Mark { ..mark, word: :silent(cue) })) }
         add_plain(edit typed, words)
       }
       else => typed.push(part)
