@@ -8,6 +8,7 @@ import ./letters
 import ./marks { Mark, Part, Word }
 import ./name_finder { NameFinder }
 import ./source { Place }
+import ./stops
 
 // The verbs that come before their subject in a question.
 const auxiliaries: List<Text> = [
@@ -25,7 +26,6 @@ const adverbs: List<Text> = [
 ]
 
 const stress = ascii_set(" *_")
-const stops = ascii_set(".;:!?")
 const punctuation = ascii_set(".,;:!?")
 
 fn is_among(word: Str, listed: [Text]) -> Bool { listed.has(word.lower_ascii()) }
@@ -81,15 +81,11 @@ fn is_distant_verb(parts: [Part], own: [Animal], at: Size, group: [Animal]) -> B
 
 fn is_they(part: Part) -> Bool { part is :mark(Mark { word: :pronoun(:they), .. }) }
 
-fn has_stop(part: Part) -> Bool {
-  part is :plain(text) and text.bytes.find_in(stops) is not none
-}
-
 // Returns true if the words before the verb at `at` could be a subject of its own, as in "a cat who
 // purrs". They can't if they're only adverbs after a "they", or go on from one by "and" or a list.
 fn may_have_unmarked_subject(parts: [Part], own: [Animal], at: Size) -> Bool {
   they = parts[..at].find_last_where(is_they) else return true
-  if parts[they..at].any(has_stop) { return true }
+  if parts[they..at].any(stops.has_clause_stop) { return true }
 
   last_mark = parts[..at].find_last_where(part => part.as_written(own) is none)
     else panic("a pronoun isn't printed as written")

@@ -37,17 +37,7 @@ fn pronoun_form(pronoun: Pronoun, case: Case) -> Str {
 // One sentence of a statement about `own`.
 type Sentence { parts: [Part], own: [Animal] }
 
-fn ends_sentence(text: Str) -> Bool {
-  var rest = text
-  while rest.next_back() is some(c) {
-    if c is not ' ' | '"' | '\'' | '“' | '”' | '’' | '(' | ')' { return c is '.' | '!' | '?' }
-  }
-
-  false
-}
-
-// A full stop may only be an abbreviation's, so it takes a capital pronoun to begin a new sentence.
-// `clear_at_every_stop` allows for the breaks that this misses.
+// Splits at the sure stops. `clear_at_possible_stops` allows for the breaks that this misses.
 fn sentences(parts: [Part], own: [Animal]) -> List<Sentence> {
   // No word is lost or repeated, or said of anyone else.
   claim result.flat_map(sentence => sentence.parts) == parts
@@ -55,8 +45,7 @@ fn sentences(parts: [Part], own: [Animal]) -> List<Sentence> {
 
   var found = List<Sentence>(), start = 0
   for at in 1..parts.size {
-    is_opening = parts[at] is :mark(Mark { word: :pronoun(_), is_capital: true, .. })
-    if is_opening and parts[at - 1] is :plain(before) and ends_sentence(before) {
+    if stops.is_sure_stop(parts[at - 1], parts[at]) {
       found.push(Sentence { parts: parts[start..at], own })
       start = at
     }
@@ -233,11 +222,11 @@ fn Sentence.choose_pronouns(self, finder: NameFinder, edit memory: Memory) -> Li
   is_pronoun
 }
 
-// Like `choose_pronouns`, for a reader who takes every stop for the end of a sentence, and so
-// forgets sooner. `memory` is that reader's.
-fn Sentence.clear_at_every_stop(self, finder: NameFinder, edit memory: Memory) -> List<Bool> {
+// Like `choose_pronouns`, for a reader who takes every possible stop for the end of a sentence, and
+// so forgets sooner. `memory` is that reader's.
+fn Sentence.clear_at_possible_stops(self, finder: NameFinder, edit memory: Memory) -> List<Bool> {
   var is_clear = List.filled(@parts.size, false)
-  for stretch in stops.split(@parts) {
+  for stretch in stops.split_at_possible_stops(@parts) {
     chosen = Sentence { parts: stretch.parts, own: @own }.choose_pronouns(finder, edit memory)
     for at, is_pronoun in chosen { is_clear[stretch.start + at] = is_pronoun }
   }
@@ -396,7 +385,7 @@ fn write_paragraph(paragraph: [Statement], known: Forms, finder: NameFinder) -> 
     printed = statement.parts.map(part => printed_text(part, own, known))
     parts = stops.typed_in(statement.parts, printed)
     for sentence in sentences(parts, own) {
-      permitted = sentence.clear_at_every_stop(finder, edit short_memory)
+      permitted = sentence.clear_at_possible_stops(finder, edit short_memory)
       text.add(sentence.write(permitted, known, finder, edit memory))
     }
   }
