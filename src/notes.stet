@@ -1,11 +1,12 @@
 // The notes files. A note says who it's about, and then has a colon and its wording.
-import unicode
 import ./agreement
 import ./animals { Animal, Roster }
 import ./conditions { Condition }
+import ./leaning
 import ./letters
 import ./marks { Part, Vocabulary }
 import ./source { Line, Place }
+import ./sets
 
 pub type Who =
   | each      // every animal in the profile, one by one
@@ -20,10 +21,10 @@ pub data Note {
   paragraph: Place,
   who: Who,
   conditions: List<Condition>,
-  is_otherwise: Bool,   // in one set with the note just above it
-  is_optional: Bool,    // it may be left out to make room
-  is_apart: Bool,       // never to be joined with a companion's
-  leans: Bool = false,  // it begins a set, maybe of one, that leans on the one above
+  is_otherwise: Bool,                // in one set with the note just above it
+  is_optional: Bool,                 // it may be left out to make room
+  is_apart: Bool,                    // never to be joined with a companion's
+  begins_leaning_set: Bool = false,  // its set leans on the one above
   parts: List<Part>,
 }
 
@@ -88,51 +89,6 @@ fn parse_note(line: Line, paragraph: Place, vocabulary: Vocabulary) -> Note {
   Note { place, paragraph, who, conditions: limits, is_otherwise, is_optional, is_apart, parts }
 }
 
-// A set is a note and the `otherwise` notes under it.
-pub spec fn are_in_one_set(notes: [Note], first: Int, last: Int) -> Bool {
-  0 <= first <= last < notes.size and every at in first + 1..last + 1 { notes[at].is_otherwise }
-}
-
-pub spec fn is_flagged_set(notes: [Note], flags: [Bool], at: Int) -> Bool {
-  any other in 0..flags.size {
-    flags[other] and (are_in_one_set(notes, other, at) or are_in_one_set(notes, at, other))
-  }
-}
-
-// Takes a flag for each note, and returns for each whether any note of its set is flagged.
-pub fn any_in_set(notes: [Note], flags: [Bool]) -> List<Bool> {
-  require flags.size == notes.size
-  claim result.size == notes.size
-  claim every at in 0..notes.size { result[at] == is_flagged_set(notes, flags, at) }
-
-  var found = List<Bool>()
-  for end in 1..notes.size + 1 {
-    // Whole sets are done, and the notes after them up to `end` are in one more.
-    invariant found.size < end
-      and (found.size == 0 or found.size == notes.size or not notes[found.size].is_otherwise)
-    invariant every at in found.size + 1..end { at < notes.size and notes[at].is_otherwise }
-    invariant every at in 0..found.size { found[at] == is_flagged_set(notes, flags, at) }
-
-    if end < notes.size and notes[end].is_otherwise { continue }
-
-    found.grow_to(end, flags[found.size..end].has(true))
-  }
-
-  found
-}
-
-// `above` has the notes before this one in its paragraph.
-fn check_otherwise(note: Note, above: [Note]) {
-  if not note.is_otherwise { return }
-  if above.last() is some(last) and last.who == note.who and not last.conditions.is_empty() {
-    return
-  }
-
-  fail note.place.mistake(
-    "\"otherwise\" needs a note just above it with the same heading and a condition"
-  )
-}
-
 fn begins_like_note(line: Line, roster: Roster) -> Bool {
   (head, some(_)) = line.text.cut(':') else return false
   _ = parse_who(head.cut('(').0.trim(), roster, line.place) catch _ { return false }
@@ -183,53 +139,6 @@ fn unfolded(lines: [Line], roster: Roster) -> List<Line> {
   whole
 }
 
-const leaning_words: List<Text> = [
-  "it", "its", "itself", "them", "she", "her", "hers", "herself", "he", "him", "his", "himself",
-]
-
-// Returns true for wording like "{They} {verb get} it twice a day", which needs the note above.
-pub fn leans_on_note_above(parts: [Part]) -> Bool {
-  parts.any(part => {
-    :plain(text) = part else return false
-    words = unicode.split_where(text, c => not letters.is_word_character(c))
-    words.any(word => leaning_words.any(leaning => word.equals_no_case_ascii(leaning)))
-  })
-}
-
-spec fn set_leans(paragraph: [Note], at: Int) -> Bool {
-  any other, note in paragraph {
-    leans_on_note_above(note.parts)
-      and (are_in_one_set(paragraph, other, at) or are_in_one_set(paragraph, at, other))
-  }
-}
-
-// Joining either of two such notes could put another sentence before the "it". A set counts as one
-// note, with the words of them all.
-fn keep_leaning_notes_apart(edit paragraph: [Note]) {
-  // Just those sets and the ones above them are newly kept apart, and nothing else changes but
-  // `leans`.
-  spec written = old paragraph
-  claim every at, note in written {
-    is_leaned_on = any last in at..written.size - 1 {
-      are_in_one_set(written, at, last) and set_leans(written, last + 1)
-    }
-
-    paragraph[at] == Note {
-      ..note,
-      is_apart: note.is_apart or set_leans(written, at) or is_leaned_on,
-      leans: note.leans or (set_leans(written, at) and at > 0 and not note.is_otherwise),
-    }
-  }
-
-  leaning = any_in_set(paragraph, paragraph.map(note => leans_on_note_above(note.parts)))
-  leaned_on =
-    any_in_set(paragraph, List.filled_by(paragraph.size, at => leaning.get(at + 1) == true))
-  for at, edit note in paragraph {
-    if leaning[at] or leaned_on[at] { note.is_apart = true }
-    if leaning[at] and at > 0 and not note.is_otherwise { note.leans = true }
-  }
-}
-
 pub fn parse(file: Str, contents: Str, vocabulary: Vocabulary) -> List<Note> {
   var notes = List<Note>()
   whole = unfolded(source.lines_with_comments(file, contents), vocabulary.roster)
@@ -237,11 +146,11 @@ pub fn parse(file: Str, contents: Str, vocabulary: Vocabulary) -> List<Note> {
     start = notes.size
     for line in lines {
       note = parse_note(line, lines[0].place, vocabulary)
-      check_otherwise(note, notes[start..])
+      sets.check_otherwise(note, notes[start..])
       notes.push(note)
     }
 
-    keep_leaning_notes_apart(edit notes[start..])
+    leaning.mark_paragraph(edit notes[start..])
   }
 
   notes

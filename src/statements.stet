@@ -1,11 +1,13 @@
 // What a profile has to say, and of whom, before any words are chosen.
 import ./animals { Animal, Roster }
 import ./details
+import ./leaning
 import ./marks { Part }
 import ./name_finder { NameFinder }
 import ./name_lists
 import ./notes { Note, Who }
 import ./source { Mistake, Place }
+import ./sets
 
 pub data Statement {
   animals: List<Animal>,
@@ -58,7 +60,7 @@ spec fn is_served(
 ) -> Bool {
   opaque
   any earlier in 0..at {
-    notes.are_in_one_set(all_notes, earlier, at)
+    sets.are_in_one_set(all_notes, earlier, at)
       and fits(all_notes[earlier], subject, featured, roster)
   }
 }
@@ -282,72 +284,6 @@ fn note_by_note(all_notes: [Note], featured: [Animal], roster: Roster) -> List<S
   said
 }
 
-// A chain is an `each` note and the `each` notes that follow it, each leaning on the one before. A
-// set counts as one note, so it's in a chain whole or not at all.
-fn follows_each(all_notes: [Note], at: Size) -> Bool {
-  0 < at < all_notes.size and all_notes[at].who is :each and all_notes[at - 1].who is :each
-}
-
-fn continues_chain(all_notes: [Note], at: Size) -> Bool {
-  follows_each(all_notes, at) and all_notes[at].leans
-}
-
-spec fn is_link(all_notes: [Note], at: Int) -> Bool {
-  0 < at < all_notes.size
-    and all_notes[at].leans
-    and all_notes[at].who == :each
-    and all_notes[at - 1].who == :each
-}
-
-spec fn is_in_linked_set(all_notes: [Note], at: Int) -> Bool {
-  opaque
-  any other in 0..all_notes.size {
-    (is_link(all_notes, other) or is_link(all_notes, other + 1))
-      and (notes.are_in_one_set(all_notes, other, at) or notes.are_in_one_set(all_notes, at, other))
-  }
-}
-
-spec fn are_chained(all_notes: [Note], first: Int, last: Int) -> Bool {
-  0 <= first <= last < all_notes.size and every at in first + 1..last + 1 {
-    (all_notes[at].leans or (all_notes[at].is_otherwise and is_in_linked_set(all_notes, at)))
-      and all_notes[at].who == :each
-      and all_notes[at - 1].who == :each
-  }
-}
-
-// Returns true if the starts never go down, and two notes share one just if they're in one chain.
-spec fn are_chain_starts(starts: [Size], all_notes: [Note]) -> Bool {
-  every last in 0..starts.size {
-    every first in 0..last {
-      starts[first] <= starts[last]
-        and (starts[first] == starts[last]) == are_chained(all_notes, first, last)
-    }
-  }
-}
-
-// Returns, for each note, the index of the one that begins its chain, or else its own.
-fn chain_starts(all_notes: [Note]) -> List<Size> {
-  claim result.size == all_notes.size
-  claim are_chain_starts(result, all_notes)
-
-  is_linked = notes.any_in_set(
-    all_notes,
-    List.filled_by(
-      all_notes.size,
-      at => continues_chain(all_notes, at) or continues_chain(all_notes, at + 1),
-    ),
-  )
-  var starts = List<Size>()
-  for at, note in all_notes {
-    invariant every start in starts { start < at }
-
-    goes_on = follows_each(all_notes, at) and (note.leans or (note.is_otherwise and is_linked[at]))
-    starts.push(if goes_on { starts[at - 1] } else { at })
-  }
-
-  starts
-}
-
 fn Statement.has_wrong_verb(self, finder: NameFinder) -> Bool {
   name_lists.has_singular_verb_after_list(@parts, @animals, finder)
 }
@@ -370,7 +306,7 @@ pub fn select(all_notes: [Note], featured: [Animal], roster: Roster) -> List<Sta
     every at, later in result {
       every earlier in result[..at] {
         if earlier.origin > later.origin {
-          are_chained(all_notes, later.origin, earlier.origin)
+          leaning.are_chained(all_notes, later.origin, earlier.origin)
             and earlier.animals is [a]
             and later.animals is [b]
             and a.position < b.position
@@ -386,7 +322,7 @@ pub fn select(all_notes: [Note], featured: [Animal], roster: Roster) -> List<Sta
         if from < to
             and first.animals == last.animals
             and first.origin < last.origin
-            and are_chained(all_notes, first.origin, last.origin) {
+            and leaning.are_chained(all_notes, first.origin, last.origin) {
           every at in from..to {
             result[at].animals is [one] and first.animals is [own] and one.position == own.position
           }
@@ -425,7 +361,7 @@ pub fn select(all_notes: [Note], featured: [Animal], roster: Roster) -> List<Sta
     if all_notes[statement.origin].who == :each { statement.animals.size == 1 }
   }
 
-  starts = chain_starts(all_notes)
+  starts = leaning.chain_starts(all_notes)
   said.sort_by(
     statement => (starts[statement.origin], statement.animals[0].position, statement.origin)
   )
@@ -441,7 +377,7 @@ pub proof fn nobody_gets_two(
   second: Statement,
 ) {
   require first.origin < second.origin
-    and notes.are_in_one_set(all_notes, first.origin, second.origin)
+    and sets.are_in_one_set(all_notes, first.origin, second.origin)
   require all_notes[first.origin].who == all_notes[second.origin].who  // Any other set is refused.
 
   claim if select(all_notes, featured, roster) returns said {
@@ -464,7 +400,7 @@ pub proof fn everyone_gets_one(
 
   claim if select(all_notes, featured, roster) returns said {
     any statement in said {
-      statement.animals == subject and notes.are_in_one_set(all_notes, statement.origin, last)
+      statement.animals == subject and sets.are_in_one_set(all_notes, statement.origin, last)
     }
   }
 
@@ -483,7 +419,7 @@ proof fn one_applies(
     or is_served(all_notes, last, subject, featured, roster)
 
   claim any at in 0..last + 1 {
-    notes.are_in_one_set(all_notes, at, last) and applies(all_notes, at, subject, featured, roster)
+    sets.are_in_one_set(all_notes, at, last) and applies(all_notes, at, subject, featured, roster)
   }
 
   if is_served(all_notes, last, subject, featured, roster) {
