@@ -190,6 +190,8 @@ pub fn Roster.age(self, animal: Animal) -> Age? {
   ages.since(try Date.parse(try @written(animal, "born")), @day)
 }
 
+pub fn Roster.whole_years(self, animal: Animal) -> i128? { @age(animal)?.completed(:year) }
+
 // Returns none for a detail that isn't known. With a birth date, "age" is the whole years.
 pub fn Roster.detail(self, animal: Animal, key: Str) -> Text? {
   // Other modules have no other way to a detail, so none of them can print one that isn't known.

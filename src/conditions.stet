@@ -27,6 +27,9 @@ fn Sign.holds(self, left: i128, right: i128) -> Bool {
   }
 }
 
+// A number of years with no unit, as in "age = 2".
+pub data Years { count: Int, digits: Text } where digits.parse_digits(10) == count
+
 // The texts have been through `unicode.name_key`.
 pub type Test =
   | yes
@@ -34,7 +37,9 @@ pub type Test =
   | present
   | equals(Text)
   | differs(Text)
-  | age(Sign, Span)
+  | equals_years(Years)   // false of an age such as "adult"
+  | differs_years(Years)  // true of such an age
+  | age(Sign, Span)       // refuses such an age
   | amount(Sign, Amount)
 
 pub data Condition { key: Text, test: Test }
@@ -88,32 +93,8 @@ fn parse_amount(written: Str) -> Amount? {
   if has_sign(value) or goes_on(value) { none } else { amounts.parse(value) }
 }
 
-fn expected_after(key: Str, sign: Sign) -> Text {
-  expected = if key == "age" {
-    "an age such as 3 or 6 months"
-  } else {
-    "one number such as 3 or 4.5 kg"
-  }
-
-  "expected {expected} after the {sign.written}"
-}
-
-fn parse_comparison(key: Str, sign: Sign, written: Str, roster: Roster, place: Place) -> Test {
-  span = if key == "age" { ages.parse(written.trim()) } else { none }
-  if sign is not :equal | :unequal {
-    if span is some(wanted) { return :age(sign, wanted) }
-    if key != "age" and parse_amount(written) is some(wanted) { return :amount(sign, wanted) }
-
-    fail place.mistake(expected_after(key, sign))
-  }
-
-  has_unit = not written.trim().bytes.all(byte => byte.is_digit())
-  if span is some(wanted) and has_unit { return :age(sign, wanted) }
-
-  value = parse_value(key, written, roster, place)
-  if key == "age" and span is none and value[0].is_digit() {
-    fail place.mistake(expected_after(key, sign))
-  }
+fn text_test(sign: Sign, value: Str, place: Place) -> Test {
+  require sign is :equal | :unequal
 
   if sign == :unequal { return :differs(value) }
   if value == "unknown" {
@@ -123,6 +104,35 @@ fn parse_comparison(key: Str, sign: Sign, written: Str, roster: Roster, place: P
   }
 
   :equals(value)
+}
+
+fn parse_detail_test(key: Str, sign: Sign, written: Str, roster: Roster, place: Place) -> Test {
+  if sign is :equal | :unequal {
+    return text_test(sign, parse_value(key, written, roster, place), place)
+  }
+
+  wanted = parse_amount(written)
+    else fail place.mistake("expected one number such as 3 or 4.5 kg after the {sign.written}")
+  :amount(sign, wanted)
+}
+
+fn parse_years(digits: Str) -> Years? { Years { count: try digits.parse_digits(10), digits } }
+
+fn parse_age_test(sign: Sign, written: Str, roster: Roster, place: Place) -> Test {
+  if parse_years(written.trim()) is some(years) {
+    if sign == :equal { return :equals_years(years) }
+    if sign == :unequal { return :differs_years(years) }
+  }
+
+  if ages.parse(written.trim()) is some(span) { return :age(sign, span) }
+
+  // "Adult" is compared as text, but "8 wks" is a slip.
+  if sign is :equal | :unequal {
+    value = parse_value("age", written, roster, place)
+    if not value[0].is_digit() { return text_test(sign, value, place) }
+  }
+
+  fail place.mistake("expected an age such as 3 or 6 months after the {sign.written}")
 }
 
 // Returns the first sign, between what comes before and after it.
@@ -140,23 +150,19 @@ fn parse_key(name: Str, place: Place) -> Text {
 pub fn parse(written: Str, roster: Roster, place: Place) -> Condition {
   if cut_sign(written) is some((name, sign, value)) {
     key = parse_key(name, place)
-    Condition { key, test: parse_comparison(key, sign, value, roster, place) }
+    test = if key == "age" {
+      parse_age_test(sign, value, roster, place)
+    } else {
+      parse_detail_test(key, sign, value, roster, place)
+    }
+
+    Condition { key, test }
   } else if written.strip_prefix("not ") is some(name) {
     Condition { key: parse_key(name, place), test: :no }
   } else if written.strip_prefix("has ") is some(name) {
     Condition { key: parse_key(name, place), test: :present }
   } else {
     Condition { key: parse_key(written, place), test: :yes }
-  }
-}
-
-// Returns the years in "age = 3" or "age != 3". An age that has no number is compared as text
-// there.
-pub fn Condition.bare_years(self) -> Int? {
-  if @key == "age" and @test is :equals(value) | :differs(value) {
-    value.parse_digits(10)
-  } else {
-    none
   }
 }
 
@@ -168,10 +174,6 @@ spec fn is_true(left: Int, sign: Sign, right: Int) -> Bool {
 
 pub spec fn Condition.is_met_by(self, animal: Animal, roster: Roster) -> Bool {
   recorded = roster.detail(animal, @key) else return false
-  if @bare_years() is some(years) and roster.age(animal) is some(age) {
-    return is_true(age.completed(:year), if @test is :equals(_) { :equal } else { :unequal }, years)
-  }
-
   value = unicode.name_key(recorded)
   match @test {
     :yes => value == "yes"
@@ -179,6 +181,9 @@ pub spec fn Condition.is_met_by(self, animal: Animal, roster: Roster) -> Bool {
     :present => value != "no" and value != "none"
     :equals(wanted) => value == wanted
     :differs(unwanted) => value != unwanted
+    :equals_years(years) => roster.age(animal) is some(age) and age.completed(:year) == years.count
+    :differs_years(years) =>
+      not (roster.age(animal) is some(age) and age.completed(:year) == years.count)
     :age(sign, span) =>
       roster.age(animal) is some(age) and is_true(age.completed(span.unit), sign, span.count)
     :amount(sign, wanted) =>
@@ -195,30 +200,18 @@ pub spec fn Condition.is_unanswered_by(self, animal: Animal, roster: Roster) -> 
     :age(_, _) => roster.age(animal) is none
     :amount(_, wanted) =>
       not (amounts.parse(recorded) is some(amount) and amount.words == wanted.words)
-    :present | :equals(_) | :differs(_) => false
+    :present | :equals(_) | :differs(_) | :equals_years(_) | :differs_years(_) => false
   }
 }
 
 // What isn't known meets no condition, not even a negative one.
 pub fn Condition.holds(self, animal: Animal, roster: Roster, place: Place) -> Bool {
   claim if roster.detail(animal, @key) is none { succeeds and not result }
-  claim if succeeds and roster.detail(animal, @key) is some(recorded) {
-    if @test == :yes { result == (unicode.name_key(recorded) == "yes") }
-  }
-
-  claim if succeeds and roster.detail(animal, @key) is some(recorded) {
-    if @test == :no { result == (unicode.name_key(recorded) == "no") }
-  }
-
   claim if succeeds { result == @is_met_by(animal, roster) }
   claim fails == @is_unanswered_by(animal, roster)
   claim if fails Mistake(mistake) { mistake.place == place }
 
   written = roster.detail(animal, @key) else return false
-  if @bare_years() is some(years) and roster.age(animal) is some(age) {
-    return (age.completed(:year) == years) == (@test is :equals(_))
-  }
-
   value = unicode.name_key(written)
   if @test is :yes | :no and value is not "yes" | "no" {
     fail place.mistake("{animal.name}'s \"{@key}\" has to be yes, no or unknown, not \"{written}\"")
@@ -230,6 +223,8 @@ pub fn Condition.holds(self, animal: Animal, roster: Roster, place: Place) -> Bo
     :present => value is not "no" | "none"
     :equals(wanted) => value == wanted
     :differs(unwanted) => value != unwanted
+    :equals_years(years) => roster.whole_years(animal) == years.count
+    :differs_years(years) => roster.whole_years(animal) != years.count
     :age(sign, span) => {
       age = roster.age(animal) else fail place.mistake(ages.misfit(animal.name, written))
       sign.holds(age.completed(span.unit), span.count)
@@ -249,7 +244,13 @@ pub fn Condition.holds(self, animal: Animal, roster: Roster, place: Place) -> Bo
 
 // Stock sentences come in pairs, such as "has had her shots" and "still needs her shots". No animal
 // gets both of a pair, and one whose detail is known gets one of `=` and `!=`.
-pub proof fn opposites_never_both_hold(key: Text, value: Text, animal: Animal, roster: Roster) {
+pub proof fn opposites_never_both_hold(
+  key: Text,
+  value: Text,
+  years: Years,
+  animal: Animal,
+  roster: Roster,
+) {
   require roster.animals.has(animal)
 
   spec is_yes = Condition { key, test: :yes }.is_met_by(animal, roster)
@@ -257,33 +258,37 @@ pub proof fn opposites_never_both_hold(key: Text, value: Text, animal: Animal, r
   spec is_present = Condition { key, test: :present }.is_met_by(animal, roster)
   spec is_equal = Condition { key, test: :equals(value) }.is_met_by(animal, roster)
   spec is_different = Condition { key, test: :differs(value) }.is_met_by(animal, roster)
+  spec has_years = Condition { key, test: :equals_years(years) }.is_met_by(animal, roster)
+  spec lacks_years = Condition { key, test: :differs_years(years) }.is_met_by(animal, roster)
 
   claim not (is_no and (is_yes or is_present))
   claim not (is_equal and is_different)
   claim (is_equal or is_different) == (roster.detail(animal, key) is not none)
+  claim not (has_years and lacks_years)
+  claim (has_years or lacks_years) == (roster.detail(animal, key) is not none)
 }
 
 // No condition disagrees with the number that `$aged` prints, or with the years that `$age` does.
 pub proof fn agrees_with_printed_age(
   sign: Sign,
   span: Span,
-  digits: Text,
+  years: Years,
   animal: Animal,
   roster: Roster,
 ) {
   require roster.animals.has(animal) and roster.detail(animal, "age") is not none
 
   spec compared = Condition { key: "age", test: :age(sign, span) }
-  spec equal = Condition { key: "age", test: :equals(digits) }
-  spec unequal = Condition { key: "age", test: :differs(digits) }
+  spec equal = Condition { key: "age", test: :equals_years(years) }
+  spec unequal = Condition { key: "age", test: :differs_years(years) }
 
   claim if roster.age(animal) is some(age) {
     not compared.is_unanswered_by(animal, roster)
       and compared.is_met_by(animal, roster) == is_true(age.completed(span.unit), sign, span.count)
   }
 
-  claim if roster.age(animal) is some(age) and digits.parse_digits(10) is some(years) {
-    equal.is_met_by(animal, roster) == (age.completed(:year) == years)
-      and unequal.is_met_by(animal, roster) == (age.completed(:year) != years)
+  claim if roster.age(animal) is some(age) and years.digits.parse_digits(10) is some(count) {
+    equal.is_met_by(animal, roster) == (age.completed(:year) == count)
+      and unequal.is_met_by(animal, roster) == (age.completed(:year) != count)
   }
 }

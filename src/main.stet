@@ -7,6 +7,7 @@ import system
 import time { Date }
 import zone
 import ./animals { Animal, Roster, UnknownName }
+import ./conditions { Years }
 import ./fitting
 import ./forms { Forms }
 import ./joining
@@ -95,10 +96,11 @@ fn warn_of_conditions(all_notes: [Note], roster: Roster) {
       key = condition.key
       if not roster.lists_detail(key) {
         warn(note.place, "no animal has \"{key}\", so this note is left out")
-      } else if condition.test is :differs(value) and value != "unknown" {
+      } else if condition.test is :differs(value) | :differs_years(Years { digits: value, .. })
+          and value != "unknown" {
         known = values_by_key.get_or_insert_by(key, () => roster.known_values(key))
         if known.is_empty() or known.has(value) { continue }
-        if condition.bare_years() is some(years) and known_years.has(years) { continue }
+        if condition.test is :differs_years(years) and known_years.has(years.count) { continue }
 
         warn(note.place, "no animal's \"{key}\" is \"{value}\", so every known value meets this !=")
       }
