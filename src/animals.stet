@@ -21,7 +21,7 @@ pub type Roster {
   pub readonly animals: List<Animal> = [],
   details: List<Map<Text, Text>> = [],       // by position
   by_name: Map<Text, List<Animal>> = Map(),  // both animals and groups, by `unicode.name_key`
-  values: Map<Text, Set<Text>> = Map(),      // all that's written for each detail, likewise
+  values: Map<Text, Set<Text>> = Map(),      // the known values of each listed detail, likewise
 }
   // An animal's position leads to details of its own.
   claim @details.size == @animals.size
@@ -124,6 +124,20 @@ fn Section.check_age(self, day: Date) {
   }
 }
 
+// A "born" line lists "age" too, and an age counts as its whole years as well as its text.
+fn Roster.index_values(edit self, animal: Animal, details: Map<Text, Text>) {
+  for key, value in details {
+    edit known = @values.get_or_insert(key, Set())
+    if is_known(value) { known.add(unicode.name_key(value)) }
+  }
+
+  if details.has("age") or details.has("born") {
+    years = @whole_years(animal)
+    edit known = @values.get_or_insert("age", Set())
+    if years is some(count) { known.add("{count}") }
+  }
+}
+
 fn Roster.add_animal(edit self, section: Section) {
   check_name(section.name, section.place)
   key = unicode.name_key(section.name)
@@ -138,11 +152,8 @@ fn Roster.add_animal(edit self, section: Section) {
   animal = Animal { position: @animals.size, name: section.name, pronoun }
   @animals.push(animal)
   @details.push(section.details)
-  for detail, value in section.details {
-    _ = @values.get_or_insert(detail, Set()).add(unicode.name_key(value))
-  }
-
   @by_name[key] = [animal]
+  @index_values(animal, section.details)
 }
 
 pub fn parse(file: Str, contents: Str, day: Date) -> Roster {
@@ -218,20 +229,17 @@ pub fn Roster.detail(self, animal: Animal, key: Str) -> Text? {
   if is_known(value) { value } else { none }
 }
 
-// Returns true if any animal has a line for this detail, even a blank one. A "born" line lists
-// "age" too.
-pub fn Roster.lists_detail(self, key: Str) -> Bool {
-  @values.has(key) or (key == "age" and @values.has("born"))
+// Returns true if any animal has a line for this detail, even a blank one.
+pub fn Roster.lists_detail(self, key: Str) -> Bool { @values.has(key) }
+
+// Returns true if this detail is known of any animal.
+pub fn Roster.knows_detail(self, key: Str) -> Bool {
+  @values.get(key) is some(known) and not known.is_empty()
 }
 
-// Returns the values that the animals are known to have for this detail, by `unicode.name_key`.
-pub fn Roster.known_values(self, key: Str) -> Set<Text> {
-  Set.of(@animals.filter_map(animal => @detail(animal, key)).map(value => unicode.name_key(value)))
-}
-
-// Returns true if any animal's line for this detail has `value`, by `unicode.name_key`.
+// Returns true if any animal is known to have `value` for this detail, by `unicode.name_key`.
 pub fn Roster.has_value(self, key: Str, value: Str) -> Bool {
-  @values.get(key) is some(written) and written.has(value)
+  @values.get(key) is some(known) and known.has(value)
 }
 
 // Returns each of the animals once, in the file's order, so that equal groups are equal lists.

@@ -242,6 +242,23 @@ pub fn Condition.holds(self, animal: Animal, roster: Roster, place: Place) -> Bo
   }
 }
 
+// A misspelled detail would drop its note without a word, and a misspelled value after != would
+// have it said of everyone. These are only warnings, because a file of stock sentences may well ask
+// about more than these animals' file records.
+pub fn Condition.warning(self, roster: Roster) -> Text? {
+  if not roster.lists_detail(@key) { return "no animal has \"{@key}\", so this note is left out" }
+
+  unmatched = match @test {
+    :differs(value) if value != "unknown" and not roster.has_value(@key, value) => value
+    :differs_years(years) if not roster.has_value(@key, "{years.count}") => years.digits
+    else => return none
+  }
+
+  if not roster.knows_detail(@key) { return none }
+
+  "no animal's \"{@key}\" is \"{unmatched}\", so every known value meets this !="
+}
+
 // Stock sentences come in pairs, such as "has had her shots" and "still needs her shots". No animal
 // gets both of a pair, and one whose detail is known gets one of `=` and `!=`.
 pub proof fn opposites_never_both_hold(

@@ -7,7 +7,6 @@ import system
 import time { Date }
 import zone
 import ./animals { Animal, Roster, UnknownName }
-import ./conditions { Years }
 import ./fitting
 import ./forms { Forms }
 import ./joining
@@ -61,7 +60,7 @@ fn read_animals(file: cli.File, on: Date?) -> Roster {
   day = (on else today()) catch unknown_zone {
     // Only a birth date is worth refusing the run for.
     roster = animals.parse(file.text(), contents, time.date(Clock.now()))
-    if roster.known_values("born").is_empty() { return roster }
+    if not roster.knows_detail("born") { return roster }
 
     fail unknown_zone
   }
@@ -83,27 +82,10 @@ fn warn(place: Place, message: Str) {
   Log.line("profile: warning: {system.unquoted_line(place.mistake(message).text())}")
 }
 
-// A misspelled detail would drop its note without a word, and a misspelled value after != would
-// have it said of everyone. These are only warnings, because a file of stock sentences may well ask
-// about more than these animals' file records.
 fn warn_of_conditions(all_notes: [Note], roster: Roster) {
-  var values_by_key = Map<Text, Set<Text>>()
-  known_years = Set.of(
-    roster.animals.filter_map(animal => roster.age(animal)).map(age => Int(age.completed(:year)))
-  )
   for note in all_notes {
     for condition in note.conditions {
-      key = condition.key
-      if not roster.lists_detail(key) {
-        warn(note.place, "no animal has \"{key}\", so this note is left out")
-      } else if condition.test is :differs(value) | :differs_years(Years { digits: value, .. })
-          and value != "unknown" {
-        known = values_by_key.get_or_insert_by(key, () => roster.known_values(key))
-        if known.is_empty() or known.has(value) { continue }
-        if condition.test is :differs_years(years) and known_years.has(years.count) { continue }
-
-        warn(note.place, "no animal's \"{key}\" is \"{value}\", so every known value meets this !=")
-      }
+      if condition.warning(roster) is some(message) { warn(note.place, message) }
     }
   }
 }
