@@ -44,15 +44,15 @@ pub type Test =
 
 pub data Condition { key: Text, test: Test }
 
+// The options that can stand beside the conditions in a note's brackets.
+pub type Flag = otherwise | optional | apart
+
 fn has_sign(value: Str) -> Bool { value.bytes.any(byte => byte is '<' | '>' | '=') }
 
 // Returns true if a value goes on into another option or another value.
 fn goes_on(value: Str) -> Bool {
-  runs_on = value.cut('(').0.has(')')
-    or value.contains(" if ")
-    or value.ends_with(" apart")
-    or value.ends_with(" otherwise")
-    or value.ends_with(" optional")
+  ends_in_flag = value.cut_last(' ').1 is some(last) and Flag.from_name(last) is not none
+  runs_on = value.cut('(').0.has(')') or value.contains(" if ") or ends_in_flag
   runs_on or [" or ", " nor ", "/or ", "|", ";"].any(link => value.contains(link))
 }
 

@@ -1,7 +1,7 @@
 // The notes files. A note says who it's about, and then has a colon and its wording.
 import ./agreement
 import ./animals { Animal, Roster }
-import ./conditions { Condition }
+import ./conditions { Condition, Flag }
 import ./leaning
 import ./letters
 import ./marks { Part, Vocabulary }
@@ -65,8 +65,9 @@ fn parse_note(line: Line, paragraph: Place, vocabulary: Vocabulary) -> Note {
   (names, bracketed) = head.cut('(')
   who = parse_who(names.trim(), vocabulary.roster, place)
   chosen = if bracketed is some(written) { options(written, place) } else { [] }
+  flags = chosen.filter_map(option => Flag.from_name(option))
   limits = chosen
-    .filter(option => option is not "apart" | "otherwise" | "optional")
+    .filter(option => Flag.from_name(option) is none)
     .map(option => parse_condition(option, vocabulary.roster, place))
   parts = marks.parse(wording.trim(), vocabulary, place)
   if parts.is_empty() { fail place.mistake("there's nothing after the colon") }
@@ -80,12 +81,12 @@ fn parse_note(line: Line, paragraph: Place, vocabulary: Vocabulary) -> Note {
     )
   }
 
-  is_apart = chosen.has("apart")
+  is_apart = flags.has(:apart)
     or who is :all | :together | :solo
     or agreement.may_have_unmarked_verb(parts)
     or agreement.has_singular_verb_before_subject(parts)
-  is_otherwise = chosen.has("otherwise")
-  is_optional = chosen.has("optional")
+  is_otherwise = flags.has(:otherwise)
+  is_optional = flags.has(:optional)
   Note { place, paragraph, who, conditions: limits, is_otherwise, is_optional, is_apart, parts }
 }
 
