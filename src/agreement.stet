@@ -2,12 +2,9 @@
 //
 // Mostly the number of animals settles it. The hard case is one animal that goes by "they", since
 // "Pip is" but "they are".
-import unicode
 import ./animals { Animal }
-import ./letters
 import ./marks { Mark, Part, Word }
 import ./name_finder { NameFinder }
-import ./source { Place }
 import ./stops
 
 // The verbs that come before their subject in a question.
@@ -25,8 +22,7 @@ const adverbs: List<Text> = [
   "quite", "rather", "seldom", "sometimes", "soon", "still", "then", "too",
 ]
 
-const stress = ascii_set(" *_")
-const punctuation = ascii_set(".,;:!?")
+pub const stress = ascii_set(" *_")
 
 fn is_among(word: Str, listed: [Text]) -> Bool { listed.has(word.lower_ascii()) }
 
@@ -79,7 +75,7 @@ fn is_distant_verb(parts: [Part], own: [Animal], at: Size, group: [Animal]) -> B
     and adjacent_subject(parts, own, at, group) is none
 }
 
-fn is_they(part: Part) -> Bool { part is :mark(Mark { word: :pronoun(:they), .. }) }
+pub fn is_they(part: Part) -> Bool { part is :mark(Mark { word: :pronoun(:they), .. }) }
 
 // Returns true if the words before the verb at `at` could be a subject of its own, as in "a cat who
 // purrs". They can't if they're only adverbs after a "they", or go on from one by "and" or a list.
@@ -215,24 +211,19 @@ pub fn would_leave_verb_in_doubt(parts: [Part], own: [Animal], at: Size, group: 
     if parts[at - 4] is not :mark(Mark { word: :pronoun(:they), .. }) { return true }
   }
 
-  for later in at + 1..parts.size {
-    :mark(mark) = parts[later] else continue
-    is_its_verb = mark.word is :verb(_) and mark.about(own) == group
-    if is_its_verb and adjacent_subject(parts, own, later, group) is none {
-      has_other = any other, part in parts { other != at and could_be_subject(part, group, own) }
-      prove if not has_other {
-        every verb in 0..parts.size {
-          every other in 0..parts.size {
-            other == at or not may_govern(parts, own, other, verb, group)
-          }
-        }
-      }
+  has_distant_verb = any later in at + 1..parts.size { is_distant_verb(parts, own, later, group) }
+  if not has_distant_verb { return false }
 
-      return has_other
+  has_other = any other, part in parts { other != at and could_be_subject(part, group, own) }
+  prove if not has_other {
+    every verb in 0..parts.size {
+      every other in 0..parts.size {
+        other == at or not may_govern(parts, own, other, verb, group)
+      }
     }
   }
 
-  false
+  has_other
 }
 
 // Returns true for a singular "they" at `at` that would give "They are a cat who purr".
@@ -295,84 +286,4 @@ pub proof fn agrees_with_unmarked_subject(
   require leaves_no_doubt(parts, own, is_pronoun)
 
   claim not is_plural(parts, own, verb, group, is_pronoun)
-}
-
-fn looks_singular(word: Str) -> Bool {
-  bare = word.trim_end_chars(punctuation).replace("’", "'")
-  bare.ends_with("s") or bare.ends_with("sn't")
-}
-
-// Returns true for wording like "{name} really loves string", which is only right for one animal.
-pub fn may_have_unmarked_verb(parts: [Part]) -> Bool {
-  has_verb_mark = parts.any(part => part is :mark(Mark { word: :verb(_), tied_to: none, .. }))
-  for at in 1..parts.size {
-    :mark(Mark { word: :name | :pronoun(:they), tied_to: none, .. }) = parts[at - 1] else continue
-    :plain(text) = parts[at] else continue
-    words = text.words().list()
-
-    // With no verb mark, the verb is here somewhere, maybe after an adverb that isn't listed.
-    if not has_verb_mark and words.first_items(2).any(looks_singular) { return true }
-
-    first = words.first_where(word => not is_adverb(word)) else continue
-    is_possessive =
-      first is "'s" | "’s" and parts.get(at + 1) is some(:mark(Mark { word: :noun(_), .. }))
-    if looks_singular(first) and not is_possessive { return true }
-  }
-
-  false
-}
-
-fn is_in_word(c: Char) -> Bool { letters.is_word_character(c) or c is '\'' | '’' }
-
-// Returns a word in lower case, with its apostrophe straightened and no quotes around it.
-fn bare_word(word: Str) -> Text { word.lower_ascii().replace("’", "'").trim_chars("'") }
-
-// Each of these returns "" if there's punctuation at that end of `text`.
-fn first_word(text: Str) -> Text {
-  bare_word(unicode.split_prefix_where(text.trim_chars(stress), is_in_word).0)
-}
-
-fn last_word(text: Str) -> Text {
-  bare_word(unicode.split_suffix_where(text.trim_chars(stress), is_in_word).1)
-}
-
-// Returns true for wording like "Is {name} shy?", which is only right for one animal.
-pub fn has_singular_verb_before_subject(parts: [Part]) -> Bool {
-  any at in 1..parts.size {
-    parts[at] is :mark(Mark { word: :name | :pronoun(:they), tied_to: none, .. })
-      and parts[at - 1] is :plain(text)
-      and last_word(text).trim_suffix("n't") is "is" | "was" | "has" | "does"
-  }
-}
-
-// Returns the form that follows "they", for a form of be, have or do that shows its number.
-table plural_auxiliary(word: Str) -> Str? {
-  "is" or "are"         => "are"
-  "isn't" or "aren't"   => "aren't"
-  "was" or "were"       => "were"
-  "wasn't" or "weren't" => "weren't"
-  "has" or "have"       => "have"
-  "hasn't" or "haven't" => "haven't"
-  "does" or "do"        => "do"
-  "doesn't" or "don't"  => "don't"
-  else                  => none
-}
-
-// A `{they}` may be printed as "she", "they" or a name, so neither "is" nor "are" always fits it.
-pub fn check_verbs_are_marked(parts: [Part], place: Place) {
-  for at in 1..parts.size {
-    :plain(text) = parts[at] else continue
-    if not is_they(parts[at - 1]) { continue }
-
-    word = first_word(text)
-    verb = plural_auxiliary(word) else continue
-    var message = "\"{word}\" can't agree without a mark, so write \{verb {verb}}"
-
-    // The verb mark would give "Can she has toys?"
-    if word is "have" | "do" {
-      message.add(", or \{{word}|{word}} as in \"can she {word}\"")
-    }
-
-    fail place.mistake(message)
-  }
 }

@@ -188,54 +188,3 @@ test "the \"of\" can come from a detail" {
   dogs = "[A]\npronoun: he\nbreed: hound of Artois\n[B]\npronoun: he\nbreed: hound of Artois"
   expect profile("A, B", [`all: Two {noun $breed}.`], dogs) == "Two hounds of Artois."
 }
-
-test "a verb that has lost its mark after a \"they\" is refused" {
-  expect profile("sisters", [`all: Meet {name}!`, `Luna: {They} aren't shy.`])
-    == `notes:2: "aren't" can't agree without a mark, so write {verb aren't}`
-}
-
-test "so is every form of be, have and do, and the mark in the message mends it" {
-  (one, several) = each(("is", "are"), ("was", "were"), ("has", "have"), ("does", "do"))
-  negative = each("", "n't")
-  verb = each(one, several) + negative
-  typed = each(verb, verb.upper_ascii(), verb.replace("'", "’"))
-  refusal = profile("Luna", ["all: \{They} {typed}."])
-  expect refusal.starts_with("notes:1: ")
-
-  (_, some(advice)) = refusal.cut_text(" so write ") else panic("the message gives a mark")
-  mended = [`all: Hi, {name}.`, "all: \{They} {advice.cut('}').0}}."]
-  expect profile("Luna", mended) == "Hi, Luna. She {one}{negative}."
-  expect profile("Pip", mended) == "Hi, Pip. They {several}{negative}."
-}
-
-test "it's refused wherever it stands, and whoever the note is about" {
-  who = each("Luna", "Gus", "sisters", "each (if shy)", "together")
-  wording = each(
-    `{They} is`,
-    `so {they} is, too`,
-    `{they@Pip} is`,
-    `*{they}* _is_`,
-    `'{they} is'`,
-    "\{they}\n is",
-  )
-  expect profile("Luna", ["all: Hi.", "{who}: \{name} hid. {wording}"])
-    == `notes:2: "is" can't agree without a mark, so write {verb are}`
-}
-
-test "any other unmarked verb is printed as it was written" {
-  (written, printed) = each(
-    (`{name} is shy.`, "Luna is shy."),
-    (`{They} really is shy.`, "Luna really is shy."),
-    (`{They} dozed.`, "Luna dozed."),
-    (`Can {they}? Do ask.`, "Can Luna? Do ask."),
-    (`Life with {them} is fun.`, "Life with Luna is fun."),
-    (`{Theirs} is red.`, "Luna's is red."),
-  )
-  expect profile("Luna", ["all: {written}"]) == printed
-}
-
-test "a question's second verb has a mark that keeps it from changing" {
-  expect profile("Luna", [`all: {verb do} {they} have toys?`])
-    == `notes:1: "have" can't agree without a mark, so write {verb have}, or {have|have} as in "can she have"`
-  expect profile("Luna", [`all: {verb do} {they} {have|have} toys?`]) == "Does Luna have toys?"
-}

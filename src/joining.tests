@@ -47,35 +47,6 @@ test "a note that's marked apart is never joined" {
     == "Luna needs a room. Gus needs a room."
 }
 
-test "a note whose verb has no mark isn't joined into bad grammar" {
-  verb = each(" loves it.", " really is shy.", " doesn't.", "'s shy.")
-  expect profile("sisters", ["each: \{name}{verb}"]) == "Luna{verb} Mia{verb}"
-  expect profile("sisters", [`each: {They} came from farms.`]) == "Luna and Mia came from farms."
-  expect profile("sisters", [`each: {They} always {verb purr}.`]) == "Luna and Mia always purr."
-}
-
-test "nor is one that has a marked verb as well" {
-  expect profile("sisters", [`each: {name} loves string and {verb purr}.`])
-    == "Luna loves string and purrs. Mia loves string and purrs."
-}
-
-test "a subject's own verb decides whether it's joined, whatever else the note has" {
-  frame = each(
-    `{name} V.`,
-    `{They} V and {verb nap}.`,
-    `{They} {verb nap} when {they} V.`,
-    `{They} {verb nap}. {name} V.`,
-  )
-  adverbs = each("", "often ", "really truly ", "almost always ")
-  (unmarked, marked) = each(("purrs", `{verb purr}`), ("doesn’t", `{verb don't}`))
-  note = "each: {frame}"
-  expect not profile("sisters", [note.replace("V", adverbs + unmarked)]).contains("Luna and Mia")
-  expect profile("sisters", [note.replace("V", adverbs + marked)]).starts_with("Luna and Mia")
-}
-
-expect profile("sisters", [`each: {name}'s {noun coat} {verb are} soft.`])
-  == "Luna and Mia's coats are soft."
-
 test "a note about the whole profile can be repeated, even for one animal" {
   lines = [`all: Call us.`, "", `all: Call us.`]
   expect profile(each("Luna", "sisters"), lines) == "Call us.\n\nCall us."
@@ -160,46 +131,4 @@ test "so is one with any form of any pronoun that only fits one animal" {
     expect profile("sisters", [hid, "each: \{name} \{verb ran} {word}."])
       == "Luna and Mia hid. Luna and Mia ran {word}."
   }
-}
-
-test "a question whose verb has no mark isn't joined" {
-  lines = [
-    `each: Is {name} shy?`,
-    `each: Doesn't {name} look sweet?`,
-    "",
-    `each: {They} came from farms.`,
-  ]
-  expect profile("sisters", lines).lines() == [
-    "Is Luna shy? Is Mia shy? Doesn't Luna look sweet? Doesn't Mia look sweet?",
-    "",
-    "Luna and Mia came from farms.",
-  ]
-}
-
-test "however a question is typed, its singular verb never gets two names" {
-  verb = each("is", "was", "has", "does") + each("", "n't", "n’t")
-  frames = ["V N?", "So, V N?", "'V N?'", "“V N?”", "*V* N?", "V _N_?", `{name} {verb nap}. V N?`]
-  for frame in frames {
-    for typed in [verb, verb.upper_ascii()] {
-      for subject in [`{name}`, `{they}`] {
-        wording = frame.replace("N", subject).replace("V", typed)
-        text = profile("sisters", ["each: {wording}"])
-        expect text.contains(typed) and text == profile("sisters", ["each (apart): {wording}"])
-      }
-    }
-  }
-}
-
-test "a verb that isn't straight before the note's own subject doesn't stop a join" {
-  wording = each(
-    `The truth is, {name} hid.`,
-    `After this {name} hid.`,
-    `Sometimes {they} hid.`,
-    `Did {name} hide?`,
-    `{verb are} {name} shy?`,
-    `{verb do}n't {name} purr?`,
-    `Here is {their} bed.`,
-    `Is {name@Gus} fond of {name}?`,
-  )
-  expect profile("sisters", ["each: {wording}"]).contains("Luna and Mia")
 }

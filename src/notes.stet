@@ -7,6 +7,7 @@ import ./letters
 import ./marks { Part, Vocabulary }
 import ./source { Line, Place }
 import ./sets
+import ./unmarked_verbs
 
 pub type Who =
   | each      // every animal in the profile, one by one
@@ -72,7 +73,7 @@ fn parse_note(line: Line, paragraph: Place, vocabulary: Vocabulary) -> Note {
   parts = marks.parse(wording.trim(), vocabulary, place)
   if parts.is_empty() { fail place.mistake("there's nothing after the colon") }
 
-  agreement.check_verbs_are_marked(parts, place)
+  unmarked_verbs.check_verbs_are_marked(parts, place)
 
   // A bare "Needs insulin." would read as true of everyone in a group's profile.
   if who is :each | :named(_) and not parts.any(part => says_who(part, who)) {
@@ -83,8 +84,8 @@ fn parse_note(line: Line, paragraph: Place, vocabulary: Vocabulary) -> Note {
 
   is_apart = flags.has(:apart)
     or who is :all | :together | :solo
-    or agreement.may_have_unmarked_verb(parts)
-    or agreement.has_singular_verb_before_subject(parts)
+    or unmarked_verbs.may_have_unmarked_verb(parts)
+    or unmarked_verbs.has_singular_verb_before_subject(parts)
   is_otherwise = flags.has(:otherwise)
   is_optional = flags.has(:optional)
   Note { place, paragraph, who, conditions: limits, is_otherwise, is_optional, is_apart, parts }
