@@ -64,12 +64,12 @@ test "a question never prints \"is they\"" {
     == "Hi, Pip. Are{negative} they sweet?"
 }
 
-test "nor if the pronoun is stressed" {
+test "a question's verb agrees with a stressed pronoun" {
   expect profile("Pip", [`all: Hi, {name}.`, `all: {verb do} *{they}* bite?`])
     == "Hi, Pip. Do *they* bite?"
 }
 
-test "nor however the question or its verb's row is typed" {
+test "a question's verb agrees however the question or the verb's row is typed" {
   (one, several) = each(("isn't", "aren't"), ("isn’t", "aren’t"), ("IS", "ARE"))
   gap = each(" ", " *", " **", " _", " NOT ", " *not* ", "N’T ")
   lines = [`all: Hi, {name}.`, "all: Why \{verb {several}}{gap}\{they}?"]
@@ -84,7 +84,7 @@ test "a name without a mark can be a verb's subject" {
     == "Hi, Pip. They climb pipes and love naps."
 }
 
-test "so can a noun without a mark" {
+test "a noun without a mark can be a verb's subject" {
   hello = `all: Hi, {name}.`
   expect profile("Pip", [hello, `all: {They} {verb are} a cat who {verb purr}.`])
     == "Hi, Pip. Pip is a cat who purrs."
@@ -184,7 +184,7 @@ test "a noun with \"of\" or \"with\" changes the word before that" {
   expect profile("sisters", [`all: {a cat with three legs}`]) == "Cats with three legs"
 }
 
-test "the \"of\" can come from a detail" {
+test "the \"of\" after a main noun can come from a detail" {
   dogs = "[A]\npronoun: he\nbreed: hound of Artois\n[B]\npronoun: he\nbreed: hound of Artois"
   expect profile("A, B", [`all: Two {noun $breed}.`], dogs) == "Two hounds of Artois."
 }

@@ -245,7 +245,7 @@ test "an age that begins with a digit means what it seems to, or is refused in a
   expect profile("A", lines, file) == meant or profile("B", lines, file).starts_with("notes:1: ")
 }
 
-test "one that isn't an age is refused even if an animal has it" {
+test "a condition on a misspelled age is refused even if an animal has that age" {
   (sign, age) = (each("=", "!="), each("1.5 years", "3 old", "2-3", "99999999999999999999"))
   expect answer("age: {age}", "if age {sign} {age}")
     == "notes:1: expected an age such as 3 or 6 months after the {sign}"
@@ -282,14 +282,14 @@ test "an age that isn't known meets no comparison, and one with no number refuse
     == `notes:1: A's "age" has to be like 3 or 18 months, not "adult"`
 }
 
-test "a new sign with no age after it is refused, even in a note that's left out" {
+test "<, <=, > or >= with no age after it is refused, even in a note that's left out" {
   sign = each("<", "<=", ">", ">=")
   value = each("", "adult", "unknown", "1.5", "-1", "3 kg", "= 3", "3 or 4", "3 years apart", `"3"`)
   expect profile("Pip", ["Gus (if age {sign} {value}): \{name}"])
     == "notes:1: expected an age such as 3 or 6 months after the {sign}"
 }
 
-// Returns the new signs that hold between this weight and 4.5 kg.
+// Returns which of <, <=, >= and > hold between this weight and 4.5 kg.
 fn signs_met(weight: Str) -> Text {
   ["<", "<=", ">=", ">"]
     .filter(sign => answer("weight: {weight}", "if weight{sign}4.5 kg") == "Yes.")
@@ -313,7 +313,7 @@ test "a detail that isn't a number in the same words refuses a note that needs i
 expect answer("stay: 2 weeks", "if stay > 3")
   == `notes:1: A's "stay" has to be a number alone, not "2 weeks"`
 
-test "a new sign with anything but one number after it is refused in any note" {
+test "a < with anything but one number after it is refused in any note" {
   value = each(
     "",
     " heavy",

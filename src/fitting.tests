@@ -13,7 +13,7 @@ fn fitted(featured: Str, lines: [Str], limit: Int) -> (Text, List<Int>)? {
   (found.profile.trim_suffix("\n"), found.left_out.map(at => all_notes[at].place.line))
 }
 
-test "what's left is joined and worded afresh" {
+test "once notes are left out, the rest are joined and worded afresh" {
   lines = [
     `all (optional): Meet {name}!`,
     `Luna: {They} {verb love} string.`,
@@ -23,7 +23,7 @@ test "what's left is joined and worded afresh" {
   expect fitted("sisters", lines, 35) == ("Luna loves string.", [3, 1])
 }
 
-test "it stops at the first draft that fits, even if the next one wouldn't" {
+test "fitting stops at the first draft that fits, even if the next one wouldn't" {
   lines = [
     `all: Meet {name}!`,
     `Luna: {They} ran.`,
@@ -256,7 +256,7 @@ test "the profile is the first draft that fits, at every limit that could matter
   check_every_limit(steps)
 }
 
-test "so it is for any three notes or sets under an optional note, leaning or not" {
+test "the first draft that fits is chosen for any three notes or sets under an optional note" {
   set_time_limit(120s)
   spare = Drawn { wording: :purr, is_optional: true }
   leaning = Drawn { wording: :like_it, is_optional: false }

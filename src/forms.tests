@@ -112,7 +112,7 @@ test "punctuation around a noun changes nothing else" {
     == "big {open}{built_in().noun(word, group)}{close}{rest}"
 }
 
-test "nor does it hide a row" {
+test "punctuation around a word doesn't hide its row" {
   var forms = built_in()
   forms.add_rows("mine", "noun sister-in-law sisters-in-law\nnoun Mr. Messrs.\nan X-ray")
   expect nouns("*sister-in-law*,Mr.", [:she, :he], forms) == "*sisters-in-law*,Messrs."
@@ -144,7 +144,7 @@ test "\"a\" or \"an\" goes by the sound" {
   expect built_in().article(each("cat", "one-eyed cat", "European", "1-year-old", "110", "")) == "a"
 }
 
-test "nouns and articles can be changed too" {
+test "rows of one's own change nouns and articles" {
   var forms = built_in()
   forms.add_rows("mine", "noun fish fishes\ngendered rabbit doe buck\nan herb\na hour")
   expect nouns("fish,rabbit", [:he, :he], forms) == "fishes,bucks"

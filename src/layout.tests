@@ -61,7 +61,7 @@ test "putting sentences in one note never turns a name into a pronoun" (
   check_one_note([first] + rest)
 }
 
-test "nor does it for any three sentences about one animal" {
+test "no name becomes a pronoun when any three sentences about one animal share a note" {
   set_time_limit(120s)
   (second, ending) = (each([Party.luna, :mia]), each(Ending.all))
   shapes = [Shape.name, each(Shape.all), each(Shape.all)]

@@ -102,7 +102,7 @@ test "a condition on a detail that no animal lists gets a warning" with scenario
 const cat_and_dog =
   "[Luna]\npronoun: she\nspecies: cat\nage: unknown\n[Gus]\npronoun: he\nspecies: dog\nage: 2"
 
-test "so does a value after != that no animal has" with scenarios {
+test "a value after != that no animal has gets a warning" with scenarios {
   with_tool(() => {
     write_file("pets", cat_and_dog)
     write_file(
@@ -399,7 +399,7 @@ test "a later file's notes go first, and none is put back" with scenarios {
   })
 }
 
-test "a note goes whole, with one warning" with scenarios {
+test "--max leaves a note out whole, with one warning" with scenarios {
   lines = [
     `all: Meet {name}!`,
     `each: {They} {verb are} {a $aged $species}.`,

@@ -111,7 +111,7 @@ test "a list of names is a group" {
     == "Gus sits and watches Otis. Luna and Mia love their tree."
 }
 
-test "so is a list in a detail, a noun or a choice" {
+test "a list of names in a detail, a noun or a choice is a group" {
   file = two_pairs.replace("groups: sisters", "groups: sisters\nfriends: Gus and Otis")
   mark = each(`{$friends}`, `{a fan of Gus and Otis}`, `{nobody|Gus and Otis}`)
   lines = ["all: We saw {mark}.", `sisters: {They} {verb love} {their} tree.`]
@@ -171,7 +171,7 @@ test "\"they\" isn't used for a group once the sentence has singled out two of i
     == "Luna and Mia ran. Luna chased Mia, and they fell."
 }
 
-test "nor if the sentence that singles them out has named the whole group too" {
+test "naming a whole group doesn't allow \"they\" once the sentence has singled out two of it" {
   expect profile("litter", [`all: {They} ran, but Luna chased Mia until {they} fell.`])
     == "Luna, Mia and Gus ran, but Luna chased Mia until Luna, Mia and Gus fell."
   expect profile("litter", [`all: {They} ran, and Luna chased Mia.`, `all: {They} fell.`])
@@ -192,7 +192,7 @@ test "a pronoun isn't used where it could point ahead to another animal" {
     == "Luna hid. When she slept, Gus purred."
 }
 
-test "nor where it could point ahead to a name without a mark, a detail or a tied noun" {
+test "no pronoun points ahead to a name without a mark, a detail or a tied noun" {
   (written, printed) = each(("Mia", "Mia"), (`{$friend}`, "Mia"), (`{a cat@Mia}`, "a cat"))
   expect profile("Luna", [`Luna: {They} hid.`, "Luna: When \{they} slept, {written} purred."])
     == "Luna hid. When Luna slept, {printed} purred."
@@ -202,7 +202,7 @@ test "nor where it could point ahead to a name without a mark, a detail or a tie
     == "Luna hid. Then she chased Mia."
 }
 
-test "nor where it could point ahead to an object or an owner outside its own clause" {
+test "no pronoun points ahead to an object or an owner outside its own clause" {
   hid = `Luna: {They} hid.`
   expect profile("Luna", [hid, `Luna: As {they} {verb are} diabetic, we watch {them@Mia}.`])
     == "Luna hid. As Luna is diabetic, we watch Mia."

@@ -12,7 +12,7 @@ test "one animal's verb is refused after a list of names" {
   expect profile("sisters", [`all: Meet {name}!`, note]) == "notes:2: {advice}"
 }
 
-test "but not if it's tied to them all, has no mark, or is in a note that's left out" {
+test "a verb can follow a list if it's tied to them all, has no mark, or its note is left out" {
   expect profile("Luna", [
     `Luna: {They} and {name@Mia} {verb play@Luna, Mia} all day.`,
     "",

@@ -53,7 +53,7 @@ test "a note that's indented by mistake isn't said of the animal above" {
   expect profile("Luna", [`Luna: {They} {verb purr}.`, ` Tip: sing.`]) == "Luna purrs. Tip: sing."
 }
 
-test "nor is one that follows a lone carriage return" {
+test "a note that follows a lone carriage return isn't said of the animal above" {
   expect profile("Luna", ["Luna: \{They} \{verb purr}.\rMia: \{They} \{verb need} insulin."])
     == "notes:1: this line has a control character in it"
 }

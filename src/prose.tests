@@ -458,7 +458,7 @@ test "a reader learns just what the notes say, with no guessing" (
   check_read_back(steps, members(featured))
 }
 
-test "the same holds when many notes share two wordings" (
+test "a profile reads back as its notes when many of them share two wordings" (
   first: Wording,
   second: Wording,
   notes: List<(Heading, Bool)?>,
@@ -469,7 +469,7 @@ test "the same holds when many notes share two wordings" (
   }))
 }
 
-test "the same holds for every heading and condition, in profiles of every size" {
+test "a profile of any size reads back as its notes, for every heading and condition" {
   set_time_limit(120s)
   whos: List<Who> = [
     :each,
@@ -491,7 +491,7 @@ test "the same holds for every heading and condition, in profiles of every size"
   }
 }
 
-test "the same holds for every pair of sentences" {
+test "every pair of sentences reads back as its notes" {
   set_time_limit(120s)
   parties: List<Party> = [
     :one(:luna),
@@ -513,7 +513,7 @@ test "the same holds for every pair of sentences" {
   }
 }
 
-test "the same holds for a sentence of two clauses, after one about any of its animals" {
+test "a sentence of two clauses reads back as its note, after one about any of its animals" {
   set_time_limit(120s)
   parties: List<Party> = [
     :one(:luna),
@@ -528,7 +528,7 @@ test "the same holds for a sentence of two clauses, after one about any of its a
   check_read_back([note(each(parties), Wording { deed: :purr }), note(each(parties), wording)])
 }
 
-test "the same holds for any four notes about two animals, some with \"it\"" {
+test "any four notes about two animals, some with \"it\", read back as they were meant" {
   set_time_limit(120s)
   var steps: List<Step> = [:paragraph]
   for pet in [Pet.luna, :mia] {
@@ -538,7 +538,7 @@ test "the same holds for any four notes about two animals, some with \"it\"" {
   check_read_back([each(steps), each(steps), each(steps), each(steps)])
 }
 
-test "the same holds for chains of each notes, whichever animals each link applies to" (
+test "a chain reads back as its notes, whichever animals each link applies to" (
   links: List<(Limit?, Deed?)>,
   featured: Party,
 ) {
@@ -550,7 +550,7 @@ test "the same holds for chains of each notes, whichever animals each link appli
   check_read_back(steps, members(featured))
 }
 
-test "the same holds for sets, in and out of chains" (
+test "a set reads back as its notes, in or out of a chain" (
   links: List<(Limit?, Bool, Deed?)>,
   featured: Party,
 ) {
@@ -565,7 +565,7 @@ test "the same holds for sets, in and out of chains" (
   check_read_back(steps, members(featured))
 }
 
-test "the same holds whatever comes before, after or in the middle of a chain" {
+test "a chain reads back as its notes, whatever comes before, after or in the middle of it" {
   set_time_limit(120s)
   var steps: List<Step> = [:paragraph]
   for who in [Who.each, :named(:one(:luna))] {

@@ -1,33 +1,5 @@
 import ./shelter { profile }
 
-const patients = """
-  [Luna]
-  pronoun: she
-  medication: insulin
-  fussy: no
-  [Gus]
-  pronoun: he
-  medication: none
-  [Mia]
-  pronoun: she
-  medication: fish oil
-  fussy: yes
-  """
-
-test "each notes that lean on one another are said of one animal before the next" {
-  lines = [
-    `all: Meet {name}!`,
-    `each (if has medication): {They} {verb take} {$medication}.`,
-    `each (if has medication): {They} {verb get} it twice a day.`,
-    `each (if fussy): {They} {verb need} it mixed with food.`,
-    `each: {They} {verb love} naps.`,
-  ]
-  expect profile("Luna, Gus, Mia", lines, patients)
-    == "Meet Luna, Gus and Mia! Luna takes insulin. She gets it twice a day. "
-      + "Mia takes fish oil. She gets it twice a day. She needs it mixed with food. "
-      + "Luna, Gus and Mia love naps."
-}
-
 fn pets(details: [(Str, Str)]) -> Text {
   details.map(((name, lines)) => "[{name}]\n{lines.replace("; ", "\n")}").join("\n")
 }
@@ -81,28 +53,4 @@ test "a note without \"otherwise\" begins a new set, and \"apart\" is only about
     `each (otherwise, apart): {name} ate.`,
   ]
   expect profile("litter", lines) == "Gus slept. Luna and Mia ran. Mia hid. Luna ate. Gus ate."
-}
-
-test "a note leans on the whole set above it" {
-  file = pets([
-    ("Luna", "pronoun: she; born: 2022-05-01"),
-    ("Gus", "pronoun: he; born: 2026-09-01"),
-    ("Otis", "pronoun: he; age: 4"),
-  ])
-  lines = [
-    `each (if age < 1): {They} {verb eat} kitten food.`,
-    `each (otherwise): {They} {verb eat} dry food.`,
-    `each: {They} {verb get} it twice a day.`,
-  ]
-  expect profile("Luna, Gus, Otis", lines, file)
-    == "Luna eats dry food. She gets it twice a day. Gus eats kitten food. He gets it twice a day. "
-      + "Otis eats dry food. He gets it twice a day."
-}
-
-test "an \"it\" anywhere in a set leans on the note above the set, and not on its own first note" {
-  set = `each (if fussy): {They} hid.` + "\n" + `each (otherwise): {They} ate it.`
-  expect profile("Luna, Gus, Mia", [`each: {They} got a pill.`, set], patients)
-    == "Luna got a pill. She ate it. Gus got a pill. He ate it. Mia got a pill. She hid."
-  expect profile("Luna, Gus, Mia", [`all: We tried a pill.`, set], patients)
-    == "We tried a pill. Mia hid. Luna ate it. Gus ate it."
 }

@@ -5,7 +5,7 @@ test "a verb that has lost its mark after a \"they\" is refused" {
     == `notes:2: "aren't" can't agree without a mark, so write {verb aren't}`
 }
 
-test "so is every form of be, have and do, and the mark in the message mends it" {
+test "any unmarked be, have or do after a \"they\" is refused, and the message's mark mends it" {
   (one, several) = each(("is", "are"), ("was", "were"), ("has", "have"), ("does", "do"))
   negative = each("", "n't")
   verb = each(one, several) + negative
@@ -19,7 +19,7 @@ test "so is every form of be, have and do, and the mark in the message mends it"
   expect profile("Pip", mended) == "Hi, Pip. They {several}{negative}."
 }
 
-test "it's refused wherever it stands, and whoever the note is about" {
+test "an unmarked \"is\" after a \"they\" is refused anywhere in any note" {
   who = each("Luna", "Gus", "sisters", "each (if shy)", "together")
   wording = each(
     `{They} is`,
@@ -33,7 +33,7 @@ test "it's refused wherever it stands, and whoever the note is about" {
     == `notes:2: "is" can't agree without a mark, so write {verb are}`
 }
 
-test "any other unmarked verb is printed as it was written" {
+test "an unmarked verb that isn't refused is printed as it was written" {
   (written, printed) = each(
     (`{name} is shy.`, "Luna is shy."),
     (`{They} really is shy.`, "Luna really is shy."),
@@ -58,7 +58,7 @@ test "a note whose verb has no mark isn't joined into bad grammar" {
   expect profile("sisters", [`each: {They} always {verb purr}.`]) == "Luna and Mia always purr."
 }
 
-test "nor is one that has a marked verb as well" {
+test "a note with an unmarked verb isn't joined even if it has a marked one too" {
   expect profile("sisters", [`each: {name} loves string and {verb purr}.`])
     == "Luna loves string and purrs. Mia loves string and purrs."
 }
