@@ -1,4 +1,4 @@
-import ./shelter { profile }
+import ./shelter { listing, profile }
 
 // A calendar that only knows how to turn its page.
 fn next_day(date: Date) -> Date {
@@ -21,20 +21,20 @@ test "an age is what crossing off each day on a calendar gives" {
 }
 
 // Returns the profile of Luna and Mia, who have these details.
-fn said(luna: Str, mia: Str, note: Str) -> Text {
-  profile("Luna, Mia", [note], "[Luna]\npronoun: she\n{luna}\n[Mia]\npronoun: she\n{mia}")
+fn profile_of_pair(luna: Str, mia: Str, note: Str) -> Text {
+  profile("Luna, Mia", [note], listing("Luna", :she, [luna]) + listing("Mia", :she, [mia]))
 }
 
 test "the age of an animal with a birth date is its whole years" {
   luna = "born: 2023-01-08" + each("", "\nage:", "\nage: Unknown")
-  expect said(luna, "age: 3", `each: {They} {verb are} {$age}.`) == "Luna and Mia are 3."
-  expect said(luna, "born: 2023-01-07", `each (if age = 3): {name}`) == "Luna"
-  expect said("born: 2027-01-07", "born: unknown", `each (if has age): {name}`) == "Luna"
+  expect profile_of_pair(luna, "age: 3", `each: {They} {verb are} {$age}.`) == "Luna and Mia are 3."
+  expect profile_of_pair(luna, "born: 2023-01-07", `each (if age = 3): {name}`) == "Luna"
+  expect profile_of_pair("born: 2027-01-07", "born: unknown", `each (if has age): {name}`) == "Luna"
 }
 
 // Returns what `$aged` prints for an animal with this detail, alone and in a noun mark.
 fn aged(detail: Str) -> Text {
-  said(detail, "", `Luna: {name}: {$aged}, {a $Aged cat}`).trim_prefix("Luna: ")
+  profile_of_pair(detail, "", `Luna: {name}: {$aged}, {a $Aged cat}`).trim_prefix("Luna: ")
 }
 
 test aged {
@@ -72,24 +72,24 @@ test "an age that isn't a whole number and a unit can only be printed as it's wr
   )
   expect aged("age: {typed}")
     == "notes:1: Luna's \"age\" has to be like 3 or 18 months, not \"{typed}\""
-  expect said("age: {typed}", "", `Luna: {name}: {$age}`) == "Luna: {typed}"
+  expect profile_of_pair("age: {typed}", "", `Luna: {name}: {$age}`) == "Luna: {typed}"
 }
 
-expect said("age: 3 years old", "", `Luna: {name}: {$age}`) == "Luna: 3 years old"
+expect profile_of_pair("age: 3 years old", "", `Luna: {name}: {$age}`) == "Luna: 3 years old"
 
 test "a group's ages have to print the same" {
   note = `all: {They} {verb are} {a $aged}.`
-  expect said("born: 2026-11-12", each("born: 2026-11-06", "age: 8 weeks"), note)
+  expect profile_of_pair("born: 2026-11-12", each("born: 2026-11-06", "age: 8 weeks"), note)
     == "Luna and Mia are 8-week-olds."
-  expect said("born: 2026-11-12", each("born: 2026-11-05", "age: 56 days"), note)
+  expect profile_of_pair("born: 2026-11-12", each("born: 2026-11-05", "age: 56 days"), note)
     == `notes:1: Luna and Mia differ in "aged", so this can't be said of both`
 }
 
 test "no mark prints a birth date's years as 0" {
   note = `Mia: {name} ` + each(`{$age@Luna}`, `{a $age-year-old@Luna}`, `{noun $AGE cat@Luna, Mia}`)
-  expect said("born: 2026-01-08", "age: 0", note)
+  expect profile_of_pair("born: 2026-01-08", "age: 0", note)
     == "notes:1: Luna is under a year old, so write $aged in place of $age"
-  expect said("born:\nage: 0", "age: 0", note).starts_with("Mia ")
+  expect profile_of_pair("born:\nage: 0", "age: 0", note).starts_with("Mia ")
 }
 
 test "a typed age is that of an animal born so long before the day" (

@@ -1,4 +1,4 @@
-import ./shelter { profile }
+import ./shelter { listing, profile }
 
 test "one sentence fits one animal, two or a litter" {
   lines = [`all: {They} {verb are} shy and {verb don't} bite.`, `all: {They} {verb carry} toys.`]
@@ -171,7 +171,8 @@ test "a noun can be a subject, and stays singular beside a singular \"they\"" {
 }
 
 test "a noun with \"of\" or \"with\" changes the word before that" {
-  mice = "[Luna]\npronoun: she\nspecies: mouse\nage: unknown\n[Mia]\npronoun: she\nspecies: mouse\nage: 2"
+  mice = listing("Luna", :she, ["species: mouse", "age: unknown"])
+    + listing("Mia", :she, ["species: mouse", "age: 2"])
   lines = [
     `all: {They} {verb are} {a ball of energy}.`,
     `all: {They} {verb are} {a $species with a love of seeds}.`,
@@ -185,6 +186,7 @@ test "a noun with \"of\" or \"with\" changes the word before that" {
 }
 
 test "the \"of\" after a main noun can come from a detail" {
-  dogs = "[A]\npronoun: he\nbreed: hound of Artois\n[B]\npronoun: he\nbreed: hound of Artois"
+  dogs =
+    listing("A", :he, ["breed: hound of Artois"]) + listing("B", :he, ["breed: hound of Artois"])
   expect profile("A, B", [`all: Two {noun $breed}.`], dogs) == "Two hounds of Artois."
 }

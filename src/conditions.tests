@@ -1,4 +1,4 @@
-import ./shelter { profile }
+import ./shelter { listing, profile }
 
 fn chosen(conditions: Str) -> Text { profile("litter, Pip", ["each ({conditions}): \{name}"]) }
 
@@ -14,7 +14,7 @@ test "a condition picks out the animals that it's known to be true of" {
 
 // Returns the conditions that are met by an animal whose "meds" are written as `value`.
 fn met_with(value: Str) -> List<Text> {
-  file = "[Luna]\npronoun: she\nmeds: {value}"
+  file = listing("Luna", :she, ["meds: {value}"])
   written: List<Text> = ["has meds", "meds = fish oil", "meds != FISH OIL", "meds=no"]
   written.filter(condition => profile("Luna", ["all (if {condition}): Yes."], file) == "Yes.")
 }
@@ -85,7 +85,7 @@ test "a choice of values means what it seems to or is refused" {
 }
 
 test "a kitten doesn't get adult food for want of a comma" {
-  file = "[Luna]\npronoun: she\nspecies: cat\nborn: 2026-11-12\nfussy: no"
+  file = listing("Luna", :she, ["species: cat", "born: 2026-11-12", "fussy: no"])
   lines = [
     "each (if species = cat and {each("age < 1", "not fussy")}): \{They} \{verb eat} kitten food.",
     `each (otherwise): {They} {verb eat} adult food.`,
@@ -114,20 +114,21 @@ test "any two conditions that are joined by \"and\" mean both, or are refused" {
 
 test "a value can still have brackets, signs and several words" {
   value = each("lab (mix)", "black and white", "FIV+", "Pallas's cat", "indoor Labrador mix")
-  expect profile("A", ["all (if kind = {value}): Yes."], "[A]\npronoun: he\nkind: {value}")
+  expect profile("A", ["all (if kind = {value}): Yes."], listing("A", :he, ["kind: {value}"]))
     == "Yes."
 }
 
 test "a value with < or > is refused in any profile, even if an animal has it" {
   (sign, value) = (each("=", "!="), each("<5 kg", "a > b", "cats<"))
-  file = "[A]\npronoun: he\nkind: {value}\n[B]\npronoun: he"
+  file = listing("A", :he, ["kind: {value}"]) + listing("B", :he)
   expect profile(each("A", "B"), ["A (if kind {sign} {value}): \{name}"], file)
     .starts_with("notes:1: a condition compares")
 }
 
 // Returns true if a note about B with this condition is refused in A's profile.
 fn is_refused(condition: Str) -> Bool {
-  file = "[A]\npronoun: he\n[B]\npronoun: he\nmood: Sweet and Fussy\nfussy:\nlikes_dogs: no\nborn:"
+  file = listing("A", :he)
+    + listing("B", :he, ["mood: Sweet and Fussy", "fussy:", "likes_dogs: no", "born:"])
   profile("A", ["B (if {condition}): \{name}"], file).starts_with("notes:1: ")
 }
 
@@ -148,13 +149,16 @@ test is_refused {
 
 test "a note for animals whose age is unknown isn't lost without a word" {
   lines = [`all: Meet {name}!`, `each (if age = Unknown): We can only guess {their} age.`]
-  expect profile("Luna", lines, "[Luna]\npronoun: she\nage: unknown\n[Gus]\npronoun: he\nage: 2")
-    == "notes:2: \"= unknown\" is never true, since a detail that isn't known meets no condition"
+  expect profile(
+    "Luna",
+    lines,
+    listing("Luna", :she, ["age: unknown"]) + listing("Gus", :he, ["age: 2"]),
+  ) == "notes:2: \"= unknown\" is never true, since a detail that isn't known meets no condition"
 }
 
 test "a value that's copied from an animal's details picks that animal, or is always refused" {
   value = each("unknown", "UNKNOWN", " Unknown ", "", "none", "no", "?", "unknown mix", "3")
-  (sign, file) = (each("=", " = "), "[Luna]\npronoun: she\nage: {value}\n[Gus]\npronoun: he")
+  (sign, file) = (each("=", " = "), listing("Luna", :she, ["age: {value}"]) + listing("Gus", :he))
   lines = ["Luna (if age{sign}{value}): \{name}"]
   expect profile("Luna", lines, file) == "Luna"
     or profile("Gus", lines, file).starts_with("notes:1: ")
@@ -204,10 +208,10 @@ test "ages are compared in completed units" {
     ]
 }
 
-// Returns "Yes." if an animal with these details meets the conditions, and otherwise "" or a
+// Returns "Yes." if an animal with this detail meets the conditions, and otherwise "" or a
 // mistake.
-fn answer(details: Str, conditions: Str) -> Text {
-  profile("A", ["all ({conditions}): Yes."], "[A]\npronoun: he\n{details}")
+fn answer(detail: Str, conditions: Str) -> Text {
+  profile("A", ["all ({conditions}): Yes."], listing("A", :he, [detail]))
 }
 
 test "a kitten that's 8 weeks old doesn't lose the note about her shots" {
@@ -219,9 +223,9 @@ test "a kitten that's 8 weeks old doesn't lose the note about her shots" {
 test "no condition disagrees with the age that's printed" (days: u16, typed: (u8, ages.Unit)?) {
   born = shelter.test_day.plus_days(-Int(days % 1200)) else panic("that's a date")
   detail = if typed is some((count, unit)) { "age: {count} {unit}" } else { "born: {born}" }
-  printed = profile("A", [`all: {$aged}`], "[A]\npronoun: he\n{detail}")
+  printed = profile("A", [`all: {$aged}`], listing("A", :he, [detail]))
   expect answer(detail, "if aged = {printed}") == "Yes."
-  expect profile("A", [`all: {$aged}`], "[A]\npronoun: he\nage: {printed}") == printed
+  expect profile("A", [`all: {$aged}`], listing("A", :he, ["age: {printed}"])) == printed
   [digits, word, "old"] = printed.words().list() else panic("that's how an age is printed")
   number = digits.to_int() else panic("it begins with a number")
   for unit in [word, "{word} OLD", if word.starts_with("year") { "" } else { word }] {
@@ -241,7 +245,7 @@ test "an age that begins with a digit means what it seems to, or is refused in a
   number = each("8", "08", "8.0") + each("", " ", "-")
   unit = each("week", "Weeks", "wks", "w") + each("", " old", "-old", "old", " old.", " of age")
   lines = ["A (if {each("age", "aged")} {sign} {number}{unit}): \{name}"]
-  file = "[A]\npronoun: he\nborn: 2026-11-12\n[B]\npronoun: he"
+  file = listing("A", :he, ["born: 2026-11-12"]) + listing("B", :he)
   expect profile("A", lines, file) == meant or profile("B", lines, file).starts_with("notes:1: ")
 }
 
@@ -260,8 +264,10 @@ test "with no unit, = and != go by whole years, or by the text of an age that ha
 }
 
 test "\"adult\" differs from a bare number of years, and refuses a number with a unit" {
-  file = "[Luna]\npronoun: she\nage: 30 months\n[Mia]\npronoun: she\nage: adult\n"
-    + "[Gus]\npronoun: he\nborn: 2024-01-08\n[Otis]\npronoun: he\nage: 3"
+  file = listing("Luna", :she, ["age: 30 months"])
+    + listing("Mia", :she, ["age: adult"])
+    + listing("Gus", :he, ["born: 2024-01-08"])
+    + listing("Otis", :he, ["age: 3"])
   (note, printed) = each(
     (`each (if age = 2): {They} {verb are} two.`, "Luna and Gus are two."),
     (`each (if age != 2): Ask us about {name}.`, "Ask us about Mia and Otis."),

@@ -1,4 +1,4 @@
-import ./shelter { profile }
+import ./shelter { listing, profile }
 
 test "a detail can stand alone or be part of a noun" {
   expect profile("Gus", [`Gus: {They} {verb are} {a $Age-year-old $species}, and {$age}.`])
@@ -24,10 +24,10 @@ test "a detail that's missing, or isn't true of everyone, is never guessed" {
     == `notes:1: Luna and Gus differ in "age", so this can't be said of both`
 }
 
-fn with_age(line: Str) -> Text { "[Luna]\npronoun: she\n{line}\n[Gus]\npronoun: he\n{line}" }
+fn pair_with(line: Str) -> Text { listing("Luna", :she, [line]) + listing("Gus", :he, [line]) }
 
 test "no mark prints a detail that isn't known, of any animal" {
-  file = with_age(each("", "age:", "age: unknown", "age: UNKNOWN", "Age:  Unknown "))
+  file = pair_with(each("", "age:", "age: unknown", "age: UNKNOWN", "Age:  Unknown "))
   mark = each(`{$age}`, `{noun $age cat}`, `{a $age-year-old}`, `{a cat of $age}`, `{$age@Luna}`)
   who = each("all", "each", "Luna")
   expect profile("Luna, Gus", ["all: Hi.", "{who}: \{name} {mark}"], file)
@@ -36,7 +36,7 @@ test "no mark prints a detail that isn't known, of any animal" {
 }
 
 test "a detail that only has \"unknown\" in it is printed" {
-  expect profile("Luna", [`all: Age: {$age}.`], with_age("age: unknown, but young"))
+  expect profile("Luna", [`all: Age: {$age}.`], pair_with("age: unknown, but young"))
     == "Age: unknown, but young."
 }
 

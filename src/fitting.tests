@@ -1,14 +1,9 @@
-import ./animals
-import ./forms
-import ./notes
-import ./shelter { profile, shelter, test_day }
+import ./shelter { profile, selected, vocabulary_of }
 
 // Returns the profile without its last newline, and the lines of the notes that were left out.
 fn fitted(featured: Str, lines: [Str], limit: Int) -> (Text, List<Int>)? {
-  roster = animals.parse("animals", shelter, test_day)
-  vocabulary = Vocabulary { roster, forms: forms.built_in() }
-  all_notes = notes.parse("notes", lines.join("\n"), vocabulary)
-  said = statements.select(all_notes, roster.find(featured), roster)
+  vocabulary = vocabulary_of()
+  (all_notes, said) = selected(featured, lines, vocabulary)
   found = try fit(said, standings.find(all_notes, said), limit, vocabulary)
   (found.profile.trim_suffix("\n"), found.left_out.map(at => all_notes[at].place.line))
 }

@@ -1,6 +1,6 @@
 // A visitor can't see how a profile's notes were laid out or marked. So where two ways of writing
 // it give the same words, a pronoun that's ruled out by one is ruled out by the other.
-import ./shelter { profile }
+import ./shelter { listing, profile }
 
 table Party | tie: Str  | written: Str {
   luna      | "Luna"    | "Luna"
@@ -81,7 +81,7 @@ fn carried(text: Str, carrier: Carrier, edit details: Text) -> Text {
 }
 
 fn profile_with_ann(lines: [Text], details: Str) -> Text {
-  text = profile("Luna", [lines.join("\n")], "{shelter.shelter}\n[Ann]\npronoun: it\n{details}")
+  text = profile("Luna", [lines.join("\n")], "{shelter.shelter}\n" + listing("Ann", :it, [details]))
   expect not text.starts_with("notes:")
   text
 }

@@ -1,5 +1,5 @@
 import ./animals { Pronoun }
-import ./shelter { profile }
+import ./shelter { listing, profile }
 
 test "a note with \"it\" stays with the note that it leans on" {
   expect profile("sisters", [
@@ -111,8 +111,9 @@ test "each notes that lean on one another are said of one animal before the next
 }
 
 test "a note leans on the whole set above it" {
-  file = "[Luna]\npronoun: she\nborn: 2022-05-01\n[Gus]\npronoun: he\nborn: 2026-09-01\n"
-    + "[Otis]\npronoun: he\nage: 4"
+  file = listing("Luna", :she, ["born: 2022-05-01"])
+    + listing("Gus", :he, ["born: 2026-09-01"])
+    + listing("Otis", :he, ["age: 4"])
   lines = [
     `each (if age < 1): {They} {verb eat} kitten food.`,
     `each (otherwise): {They} {verb eat} dry food.`,

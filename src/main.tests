@@ -1,6 +1,6 @@
 // These tests run the real main on a simulated machine.
 import server/scenarios { CommandResult, run_command, start_command, write_file }
-import ./shelter { shelter }
+import ./shelter { listing, shelter }
 
 fn with_tool(scene: fn()) {
   files: [(Str, [u8])] = [
@@ -53,8 +53,10 @@ test "rows from --forms apply to the words of a detail, and to a past form" with
   with_tool(() => {
     write_file(
       "pets",
-      "[Clover]\npronoun: she\nspecies: rabbit\n[Daisy]\npronoun: she\nspecies: rabbit\n"
-        + "[Finn]\npronoun: he\nspecies: fish\n[Gil]\npronoun: he\nspecies: fish",
+      listing("Clover", :she, ["species: rabbit"])
+        + listing("Daisy", :she, ["species: rabbit"])
+        + listing("Finn", :he, ["species: fish"])
+        + listing("Gil", :he, ["species: fish"]),
     )
     write_file(
       "notes",
@@ -81,7 +83,7 @@ test "a lone animal that goes by \"it\" gets its own forms, and no note for seve
     `all: Quote {{A12}} and bring $50.`,
   ]
   with_tool(() => {
-    write_file("pets", "[Dot]\npronoun: it\n[Pip]\npronoun: they")
+    write_file("pets", listing("Dot", :it) + listing("Pip", :they))
     write_file("notes", lines.join("\n"))
     expect run_command("pets notes --for dot") == CommandResult {
       stdout: "Meet Dot! It keeps its shell to itself. The tank is its own. Quote \{A12} and bring $50.\n",
@@ -99,8 +101,8 @@ test "a condition on a detail that no animal lists gets a warning" with scenario
   })
 }
 
-const cat_and_dog =
-  "[Luna]\npronoun: she\nspecies: cat\nage: unknown\n[Gus]\npronoun: he\nspecies: dog\nage: 2"
+const cat_and_dog = listing("Luna", :she, ["species: cat", "age: unknown"])
+  + listing("Gus", :he, ["species: dog", "age: 2"])
 
 test "a value after != that no animal has gets a warning" with scenarios {
   with_tool(() => {
@@ -124,9 +126,12 @@ test "a born line lists an age, and only years with no unit can be warned of" wi
         .map(condition => "all (if {condition}): Hi.")
         .join("\n"),
     )
-    write_file("pets", "[Luna]\npronoun: she\nborn:")
+    write_file("pets", listing("Luna", :she, ["born:"]))
     expect run_command("pets stock notes") == CommandResult { stdout: "Meet Luna!\n" }
-    write_file("pets", "[Luna]\npronoun: she\nborn: 2025-01-07\n[Gus]\npronoun: he\nage: 18 months")
+    write_file(
+      "pets",
+      listing("Luna", :she, ["born: 2025-01-07"]) + listing("Gus", :he, ["age: 18 months"]),
+    )
     expect run_command("pets notes --on 2027-01-07").stderr
       == "profile: warning: notes:5: no animal's \"age\" is \"3\", so every known value meets this !=\n"
   })
@@ -135,7 +140,7 @@ test "a born line lists an age, and only years with no unit can be warned of" wi
 test "a warning about an age quotes it as it was written, even if all ages are birth dates"
     with scenarios {
   with_tool(() => {
-    write_file("pets", "[Luna]\npronoun: she\nborn: 2025-01-07")
+    write_file("pets", listing("Luna", :she, ["born: 2025-01-07"]))
     write_file("notes", "all: Hi.\nall (if age != 02, if age != 03, if age != adult): Bye.")
     expect run_command("pets notes --on 2027-01-07").stderr.lines() == [
       `profile: warning: notes:2: no animal's "age" is "03", so every known value meets this !=`,
@@ -173,7 +178,8 @@ test "a comparison is warned of just if it's a != that no known value in the fil
     write_file("notes", text)
     write_file(
       "pets",
-      "[Luna]\npronoun: she\nkind: {luna?.written else ""}\n[Gus]\npronoun: he\nkind: {gus?.written else ""}",
+      listing("Luna", :she, ["kind: {luna?.written else ""}"])
+        + listing("Gus", :he, ["kind: {gus?.written else ""}"]),
     )
     run = run_command("pets notes --for Luna")
     expect run.exit_code == 0 and run.stdout == "Hi.\n"
@@ -255,7 +261,8 @@ test "a detail that's unknown is refused by the note that would print it" with s
   })
 }
 
-const kittens = "[Luna]\npronoun: she\nborn: 2026-11-12\n[Mia]\npronoun: she\nborn: 2027-01-08"
+const kittens =
+  listing("Luna", :she, ["born: 2026-11-12"]) + listing("Mia", :she, ["born: 2027-01-08"])
 
 test "--on gives the day, and a birth after it is refused in any profile" with scenarios {
   with_tool(() => {
@@ -286,7 +293,7 @@ test "ages are rounded down, and February's last day completes a month" with sce
     ("Jo", "age: 18 Months"),
   ]
   with_tool(() => {
-    write_file("pets", details.map(((name, age)) => "[{name}]\npronoun: it\n{age}").join("\n"))
+    write_file("pets", details.map(((name, age)) => listing(name, :it, [age])).join("\n"))
     write_file("notes", `each: {They} {verb are} {$aged}.`)
     expect run_command("pets notes --on 2027-02-28") == CommandResult {
       stdout: "Ann is 1 day old. Bo is 6 days old. Cy is 1 week old. Di is 17 weeks old. "
@@ -300,8 +307,8 @@ test "without --on, the day is the local one" with scenarios {
   with_tool(
     () => for (setting, ahead) in [("EAST-14", 14h), ("WEST12", -12h)] {
       local = Clock.now() + ahead
-      write_file("newborn", "[Luna]\npronoun: she\nborn: {time.date(local)}")
-      write_file("unborn", "[Luna]\npronoun: she\nborn: {time.date(local + 24h)}")
+      write_file("newborn", listing("Luna", :she, ["born: {time.date(local)}"]))
+      write_file("unborn", listing("Luna", :she, ["born: {time.date(local + 24h)}"]))
       expect run_command("TZ={setting} newborn stock") == CommandResult { stdout: "Meet Luna!\n" }
       expect run_command("TZ={setting} unborn stock").stderr.starts_with("profile: unborn:3: ")
     }
@@ -310,7 +317,7 @@ test "without --on, the day is the local one" with scenarios {
 
 test "an unknown time zone only stops a run that counts from a birth date to today" with scenarios {
   with_tool(() => {
-    write_file("old", "[Luna]\npronoun: she\nborn: 1960-01-01")
+    write_file("old", listing("Luna", :she, ["born: 1960-01-01"]))
     expect run_command("TZ=No/Where animals gus") == CommandResult { stdout: "Ask for Gus.\n" }
     expect run_command("TZ=No/Where old stock --on 2027-01-07")
       == CommandResult { stdout: "Meet Luna!\n" }

@@ -1,11 +1,11 @@
-import ./shelter { profile }
+import ./shelter { listing, profile }
 
 test "every form of each pronoun" {
   lines = [`all: {name}: {they}, {them}, {their}, {theirs}, {Themselves}.`]
   expect profile("Luna", lines) == "Luna: she, her, her, hers, Herself."
   expect profile("Gus", lines) == "Gus: he, him, his, his, Himself."
   expect profile("Pip", lines) == "Pip: they, them, their, theirs, Themselves."
-  expect profile("Dot", lines, "[Dot]\npronoun: it") == "Dot: it, it, its, its own, Itself."
+  expect profile("Dot", lines, listing("Dot", :it)) == "Dot: it, it, its, its own, Itself."
   expect profile("sisters", lines) == "Luna and Mia: they, them, their, theirs, Themselves."
 }
 
@@ -241,7 +241,7 @@ test "Luna's illness doesn't read as that of the mother cat in her story" {
     "",
     `Luna: {They} {verb take} {$medication}. {They} {verb love} string.`,
   ]
-  text = profile("Luna", lines, "[Luna]\npronoun: she\nmedication: insulin\nstory: {story}")
+  text = profile("Luna", lines, listing("Luna", :she, ["medication: insulin", "story: {story}"]))
   expect text.split_text("\n\n").list() == [
     "Meet Luna! {story} Luna has FIV.",
     "About Luna: {story} Luna needs a quiet home.",
@@ -252,7 +252,7 @@ test "Luna's illness doesn't read as that of the mother cat in her story" {
 
 // Returns the profile of a note for Luna, whose detail `x` is `value`.
 fn with_detail(wording: Str, value: Str) -> Text {
-  profile("Luna", ["Luna: {wording}"], "[Luna]\npronoun: she\nx: {value}\n[Mia]\npronoun: she")
+  profile("Luna", ["Luna: {wording}"], listing("Luna", :she, ["x: {value}"]) + listing("Mia", :she))
 }
 
 test with_detail {
@@ -273,7 +273,9 @@ expect profile("sisters", [`all: {They} {verb are} {a good cat!} {They} ran.`])
   == "Luna and Mia are good cats! They ran."
 
 test "the stops in details, nouns and abbreviations decide how far back a pronoun reaches" {
-  file = "[Gus]\npronoun: he\nbreed: St. Bernard\nstory: dad barks too.\n[Luna]\npronoun: she\n[Mia]\npronoun: she"
+  file = listing("Gus", :he, ["breed: St. Bernard", "story: dad barks too."])
+    + listing("Luna", :she)
+    + listing("Mia", :she)
   (note, printed) = each(
     (
       `Gus: {They} {verb are} a {$breed}. {They} {verb drool}.`,
@@ -301,7 +303,7 @@ test "the stops in details, nouns and abbreviations decide how far back a pronou
 }
 
 test "a verb follows the name that a detail's sentence calls for" {
-  file = "[Pip]\npronoun: they\nstory: The mother is here."
+  file = listing("Pip", :they, ["story: The mother is here."])
   expect profile("Pip", [`Pip: Meet {name}! {$story} {They} {verb have} FIV.`], file)
     == "Meet Pip! The mother is here. Pip has FIV."
 }
@@ -331,7 +333,7 @@ test "a pronoun that opens its sentence can't point ahead" {
 }
 
 test "a name keeps its spelling at the start of a sentence" {
-  expect profile("iPaw", [each(`all: {They} ran.`, `all: {Name} ran.`)], "[iPaw]\npronoun: he")
+  expect profile("iPaw", [each(`all: {They} ran.`, `all: {Name} ran.`)], listing("iPaw", :he))
     == "iPaw ran."
 }
 

@@ -1,9 +1,9 @@
-import ./shelter { test_day }
+import ./shelter { listing, test_day }
 
 test "a name is found as whole words, in any case" {
   roster = animals.parse(
     "f",
-    "[Mr. Zoë]\npronoun: he\n[Mr. Big]\npronoun: he\n[Mia]\npronoun: she",
+    listing("Mr. Zoë", :he) + listing("Mr. Big", :he) + listing("Mia", :she),
     test_day,
   )
   finder = NameFinder.new(roster.animals)
@@ -12,14 +12,14 @@ test "a name is found as whole words, in any case" {
 }
 
 test "a character that can't be seen hides no name, wherever it is" {
-  known = animals.parse("f", "[Mia]\npronoun: she", test_day).animals
+  known = animals.parse("f", listing("Mia", :she), test_day).animals
   (text, at) = ("saw Mia run", each(0..11))
   unseen = each("\u{ad}", "\u{200b}", "\u{200c}", "\u{200d}", "\u{200e}", "\u{2060}", "\u{feff}")
   expect NameFinder.new(known).find("{text[..at]}{unseen}{text[at..]}") == known
 }
 
 test "names that begin alike are all found" {
-  roster = animals.parse("f", "[Mia]\npronoun: she\n[Mia Bella]\npronoun: they", test_day)
+  roster = animals.parse("f", listing("Mia", :she) + listing("Mia Bella", :they), test_day)
   expect NameFinder.new(roster.animals).find("Mia Bella") == roster.animals
   expect NameFinder.new(roster.animals).tokens("Mia Bella & Mia ran")
     == [:name([roster.animals[1]]), :conjunction, :name([roster.animals[0]]), :word("ran")]

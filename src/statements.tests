@@ -1,16 +1,10 @@
-import ./shelter { profile }
-
-fn pets(details: [(Str, Str)]) -> Text {
-  details.map(((name, lines)) => "[{name}]\n{lines.replace("; ", "\n")}").join("\n")
-}
+import ./shelter { listing, profile }
 
 test "one stock file serves animals of any age, or none" {
-  file = pets([
-    ("Luna", "pronoun: she; species: cat; born: 2026-11-12"),
-    ("Mia", "pronoun: she; species: cat; born: 2026-11-06; age:"),
-    ("Gus", "pronoun: he; species: dog; age: 11"),
-    ("Pip", "pronoun: they; species: mouse; born: unknown"),
-  ])
+  file = listing("Luna", :she, ["species: cat", "born: 2026-11-12"])
+    + listing("Mia", :she, ["species: cat", "born: 2026-11-06", "age:"])
+    + listing("Gus", :he, ["species: dog", "age: 11"])
+    + listing("Pip", :they, ["species: mouse", "born: unknown"])
   lines = [
     `each (if has age): {They} {verb are} {a $aged $species}.`,
     `each (otherwise): {They} {verb are} {a $species of unknown age}.`,
@@ -22,13 +16,11 @@ test "one stock file serves animals of any age, or none" {
 }
 
 test "an animal or a whole group gets the first note of a set that fits, and no more are tried" {
-  file = pets([
-    ("Gus", "pronoun: he; species: dog; weight: 25.0 KG; kids: yes"),
-    ("Otis", "pronoun: he; species: dog; weight: 9.75 kg; kids: yes"),
-    ("Bean", "pronoun: she; species: dog; weight: 10 kg; kids: no"),
-    ("Moss", "pronoun: he; species: dog; weight: unknown; kids: yes"),
-    ("Pip", "pronoun: they; species: mouse; weight: 30 g; kids: yes"),
-  ])
+  file = listing("Gus", :he, ["species: dog", "weight: 25.0 KG", "kids: yes"])
+    + listing("Otis", :he, ["species: dog", "weight: 9.75 kg", "kids: yes"])
+    + listing("Bean", :she, ["species: dog", "weight: 10 kg", "kids: no"])
+    + listing("Moss", :he, ["species: dog", "weight: unknown", "kids: yes"])
+    + listing("Pip", :they, ["species: mouse", "weight: 30 g", "kids: yes"])
   lines = [
     `each (if species = dog, if weight >= 25 kg): {They} {verb need} a yard.`,
     `each (otherwise, if species = mouse): {They} {verb need} a cage.`,
