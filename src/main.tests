@@ -15,6 +15,13 @@ fn refusal(exit_code: Int, message: Str) -> CommandResult {
   CommandResult { exit_code, stderr: "profile: {message}\n" }
 }
 
+// Runs a command that has to fail with `exit_code` and print no profile. Returns what it says.
+fn check_refused(command: Str, exit_code: Int) -> Text {
+  run = run_command(command)
+  expect run.exit_code == exit_code and run.stdout == ""
+  run.stderr
+}
+
 test "--for chooses the animals, and each file begins a paragraph" with scenarios {
   with_tool(() => {
     expect run_command("animals stock")
@@ -32,8 +39,7 @@ test "--forms adds to the built-in table" with scenarios {
     write_file("table", "verb hath have")
     expect run_command("animals notes --for Gus --forms table")
       == CommandResult { stdout: "Gus is glad he hath toys.\n" }
-    expect run_command("animals notes --forms notes").stderr
-      .starts_with("profile: notes:1: expected")
+    expect check_refused("animals notes --forms notes", 1).starts_with("profile: notes:1: expected")
   })
 }
 
@@ -205,8 +211,8 @@ test "a run that fails says why, and prints no profile" with scenarios {
     }
 
     expect run_command("animals x") == refusal(2, "\"x\": no such file or folder")
-    expect run_command("animals latin1").exit_code == 2
-    expect run_command("animals").exit_code == 2
+    _ = check_refused("animals latin1", 2)
+    _ = check_refused("animals", 2)
   })
 }
 
@@ -229,8 +235,7 @@ test "every kind of mistake in a note gives that note's line, and stops the whol
   with_tool(
     () => for mistake in mistakes {
       write_file("bad", "# aside\r\nall: One\r\n  two.\n\n{mistake}\nall: Fine.")
-      run = run_command("animals stock bad gus")
-      expect run.exit_code == 1 and run.stdout == "" and run.stderr.starts_with("profile: bad:5: ")
+      expect check_refused("animals stock bad gus", 1).starts_with("profile: bad:5: ")
     }
   )
 }
@@ -273,8 +278,7 @@ test "--on gives the day, and a birth after it is refused in any profile" with s
     expect run_command("kittens stock --for Luna --on 2027-01-07")
       == refusal(1, `kittens:6: Mia's "born" is after 2027-01-07, when ages are counted`)
     for day in ["2027-02-29", "2027-1-7", "today", "''", ""] {
-      run = run_command("animals stock --on {day}")
-      expect run.exit_code == 2 and run.stdout == ""
+      _ = check_refused("animals stock --on {day}", 2)
     }
   })
 }
@@ -310,7 +314,7 @@ test "without --on, the day is the local one" with scenarios {
       write_file("newborn", listing("Luna", :she, ["born: {time.date(local)}"]))
       write_file("unborn", listing("Luna", :she, ["born: {time.date(local + 24h)}"]))
       expect run_command("TZ={setting} newborn stock") == CommandResult { stdout: "Meet Luna!\n" }
-      expect run_command("TZ={setting} unborn stock").stderr.starts_with("profile: unborn:3: ")
+      expect check_refused("TZ={setting} unborn stock", 1).starts_with("profile: unborn:3: ")
     }
   )
 }
@@ -321,8 +325,7 @@ test "an unknown time zone only stops a run that counts from a birth date to tod
     expect run_command("TZ=No/Where animals gus") == CommandResult { stdout: "Ask for Gus.\n" }
     expect run_command("TZ=No/Where old stock --on 2027-01-07")
       == CommandResult { stdout: "Meet Luna!\n" }
-    run = run_command("TZ=No/Where old stock")
-    expect run.exit_code == 2 and run.stdout == "" and run.stderr.contains("--on")
+    expect check_refused("TZ=No/Where old stock", 2).contains("--on")
   })
 }
 
@@ -386,8 +389,7 @@ test "--max counts all but the last line break, and has to be from 1 up" with sc
     }
 
     for limit in ["0", "00", "-1", "2.5", "1e3", "1,000", "ten", "''", ""] {
-      run = run_command("cats notes --for Zoë --max {limit}")
-      expect run.exit_code == 2 and run.stdout == "" and run.stderr.contains("--max")
+      expect check_refused("cats notes --for Zoë --max {limit}", 2).contains("--max")
     }
   })
 }
@@ -438,9 +440,7 @@ test "a profile that's too long says which optional notes had to stay, and why" 
     `all: Sign it.`,
   ]
   with_seniors(lines, () => {
-    run = run_command("cats notes --max 5")
-    expect run.exit_code == 1 and run.stdout == ""
-    expect run.stderr.lines() == [
+    expect check_refused("cats notes --max 5", 1).lines() == [
       `profile: warning: notes:4: this optional note has to stay, since a note below leans on it, by a word such as "it" or "her"`,
       `profile: this profile can't be made to fit in --max 5`,
     ]
@@ -455,9 +455,8 @@ test "a refusal names just the printed note of a set that had to stay" with scen
   ]
   with_tool(() => {
     write_file("notes", lines.join("\n"))
-    run = run_command("animals notes --for Luna --max 30")
-    expect run.exit_code == 1 and run.stdout == ""
-    expect run.stderr.starts_with("profile: warning: notes:2: this optional note has to stay")
+    expect check_refused("animals notes --for Luna --max 30", 1)
+      .starts_with("profile: warning: notes:2: this optional note has to stay")
   })
 }
 
@@ -506,10 +505,8 @@ test "a slip that would change the facts is refused by its line, and its look-al
 
     for slip in slips {
       write_file("notes", "{lines.join("\n")}\n{slip}")
-      run = run_command("cats notes --on 2027-01-07 --for Luna")
-      expect run.exit_code == 1
-        and run.stdout == ""
-        and run.stderr.starts_with("profile: notes:10: ")
+      expect check_refused("cats notes --on 2027-01-07 --for Luna", 1)
+        .starts_with("profile: notes:10: ")
     }
   })
 }
