@@ -1,26 +1,58 @@
 # profile
 
-Prints the adoption profile of one pet or a bonded group, from stock sentences and volunteers'
-notes. It makes the marked words agree, joins matching sentences about companions, and uses a name
-wherever a pronoun would confuse.
+This command writes the adoption profile of one pet or a bonded group. It's for foster coordinators who
+put profiles together from stock sentences and volunteers' notes. You write a sentence once, with marks
+in braces, and it serves for one cat, two sisters or a whole litter. The command makes the marked words
+agree, joins matching sentences about companions, and uses a name wherever a pronoun would confuse.
 
-Build it with `stet build`, and then:
+Its main rules are proved, such as that joining gives no animal a sentence that no note says of it.
+Reading the files and understanding unmarked English are only tested. The last two sections give the
+[known limits](#known-limits) and [just what's proved](#whats-proved-and-whats-tested).
 
-    $ tmp/main example/animals.txt example/stock.txt example/notes.txt --for sisters
-    Meet Luna and Mia! They are 3-year-old cats. They must be adopted together. Luna has had her shots. Mia still needs Mia's shots.
+## A first profile
 
-    Luna and Mia are sisters from one farm. They love string. Luna grooms Mia every night. Luna is shy at first, but Luna warms up.
+The file example/cats.txt lists three animals:
 
-The first file has the animals, and the rest have notes. Try `--for Pip`, `--for litter` or
-`--for Otis,Bean` too. Without `--for`, the profile is of every animal in the file.
+    [Luna]
+    pronoun: she
+    age: 3
 
-Ages are counted on today's local date, or on the day that you give, as in `--on 2027-01-07`.
+    [Mia]
+    pronoun: she
+    age: 3
 
-It exits with 1 for a mistake in a file, if no note applies or if the profile can't fit in `--max`, 2
-for a wrong option or a file that can't be read, and 3 if output was lost. In every file, a line that
-begins with `#` is a comment.
+    [Gus]
+    pronoun: he
+    age: 8
+
+The file example/cat-notes.txt has four notes about them:
+
+    all: Meet {name}!
+    each: {They} {verb are} {a $aged cat}.
+    Gus: {They} {verb love} string.
+    Luna: {They} {verb groom} {them@Mia}. {They} {verb purr} all night.
+
+Build the command with `stet build`, and give it the animals and then one or more files of notes:
+
+    $ tmp/main example/cats.txt example/cat-notes.txt
+    Meet Luna, Mia and Gus! Luna and Mia are 3-year-old cats. Gus is an 8-year-old cat. He loves string. Luna grooms Mia. Luna purrs all night.
+
+Luna and Mia share a sentence, since their ages match. The last sentence names Luna, since "she" could
+mean Mia. To describe only some of the animals, list them or their groups after `--for`, with commas:
+
+    $ tmp/main example/cats.txt example/cat-notes.txt --for Gus
+    Meet Gus! He is an 8-year-old cat. He loves string.
+
+For a larger example, run `tmp/main example/animals.txt example/stock.txt example/notes.txt` with
+`--for sisters`, `--for Pip` or `--for Otis,Bean`.
+
+The command exits with 1 if a file has a mistake, no note applies or the profile can't fit in `--max`.
+It exits with 2 for a wrong option or a file that can't be read, and with 3 if output was lost. In every
+file, a line that begins with `#` is a comment.
 
 ## The animals
+
+Each animal has its name in square brackets, and then a line for each detail.
 
     [Luna]
     pronoun: she
@@ -33,26 +65,6 @@ Each animal needs a `pronoun`: she, he, they or it. `groups` lists names that ca
 their members. The other details are yours to choose. One that's missing, blank or `unknown` (in any
 case) is never printed: a note that would print it is refused, unless a condition such as
 `if has age` leaves the note out.
-
-## Ages
-
-In place of `age`, give `born: 2026-11-12`, and the age keeps up. A month or a year is complete on the
-same day of the month, or on the last day of a month too short for that. In any profile, a known `born`
-is refused if it isn't a real date in that form, is after the day, or comes with a known `age`.
-
-A typed age is a whole number and a unit: day, week, month or year, singular or plural, in any case. No
-unit means years. An age with a unit may end in "old", in any case, and means the same, both here and in
-conditions with any sign. It's taken as reached on the day itself.
-
-| Detail | `{$aged}` on 2027-01-07 | `{a $aged cat}` | `{$age}` |
-|-|-|-|-|
-| `born: 2026-11-12` | 8 weeks old | an 8-week-old cat | refused, as it would be 0 |
-| `born: 2025-03-01` | 1 year old | a 1-year-old cat | 1 |
-| `age: 18 months` | 18 months old | an 18-month-old cat | 18 months |
-| `age: adult` | refused | refused | adult |
-
-From a birth date, `$aged` rounds down: to days under a week, weeks under four months, months under a
-year, and then years. An `aged:` line is refused, and in a condition `aged` means `age`.
 
 ## The notes
 
@@ -72,8 +84,49 @@ a comment that's inside one.
 | `all` | the profile's animals as a whole |
 | `together`, `solo` | the same, but only if there are several, or only if there's one |
 
-Conditions go in brackets, with commas between them: `if vaccinated` and `if not vaccinated` for a
-yes or no, `if has medication`, `if species = cat` and `if species != cat`.
+## The marks
+
+A mark is a word in braces that changes to fit the animals. Everything else is printed as you wrote it.
+
+| Mark | One animal | Several |
+|-|-|-|
+| `{name}` | Luna | Luna and Mia |
+| `{they}` `{them}` | she, her, or Luna | they, them, or Luna and Mia |
+| `{their}` `{theirs}` | her, hers, or Luna's | their, theirs, or Luna and Mia's |
+| `{themselves}` | herself | themselves |
+| `{verb love}` `{verb are}` | loves, is | love, are |
+| `{noun puppy}` `{noun sibling}` | puppy, sister | puppies, sisters |
+| `{a eager $species}` | an eager cat | eager cats |
+| `{a ball of energy}` | a ball of energy | balls of energy |
+| `{$age}` | 3 | 3, if they all are |
+| `{this\|these}` | this | these |
+
+Write a verb as it would follow "they". A mark is about the note's own animals, unless it's tied to
+others, as in `{them@Mia}` or `{verb love@sisters}`. `{They}` gives a capital, and `{{` a brace.
+
+One word of a noun mark takes the number and the gender. Once the details are filled in, it's the
+word before the first "of" or "with" that has a space on both sides, or else the last word.
+
+## Names and pronouns
+
+A pronoun mark prints a pronoun only if all of these hold, and otherwise it prints the names. Name,
+pronoun and noun marks count as mentions, and so do unmarked names. `{themselves}` is exempt.
+
+- A name or pronoun mark has mentioned its animals, earlier in its sentence or in the one before.
+- Nobody else mentioned there goes by that pronoun, or could be taken in by a "they". If its own
+  sentence has mentioned its animals, the one before counts against it only for another single animal
+  with that pronoun, or for "they", another group. Two groups that share an animal don't count.
+- For a group's "they", its sentence hasn't singled out two members and left out a third. Nor has the
+  sentence that it refers back to.
+
+The sentences that a detail, a choice or a noun mark prints count as if they were typed into the note.
+So if the story is a sentence or more, `Meet {name}! {$story} {They} {verb have} FIV.` ends "Luna has FIV."
+
+## Conditions
+
+A condition limits a note to the animals that it's true of. Conditions go in brackets before the colon,
+with commas between them. For a yes or no, write `if vaccinated` or `if not vaccinated`. For other
+details, write `if has medication`, `if species = cat` or `if species != cat`.
 
 A comparison is with one value, so `!= cat and dog` is true of a cat. If no animal in the file has the
 value after a `!=`, you get a warning with the note's line, and the profile is still printed. There's
@@ -110,27 +163,27 @@ The note just above it in its paragraph needs the same heading and a condition. 
 `otherwise` notes under it form a set. Each animal, or each group as a whole, gets only the first whose
 conditions it meets, and later ones aren't tried. An animal of unknown age gets dry food here.
 
-| Mark | One animal | Several |
-|-|-|-|
-| `{name}` | Luna | Luna and Mia |
-| `{they}` `{them}` | she, her, or Luna | they, them, or Luna and Mia |
-| `{their}` `{theirs}` | her, hers, or Luna's | their, theirs, or Luna and Mia's |
-| `{themselves}` | herself | themselves |
-| `{verb love}` `{verb are}` | loves, is | love, are |
-| `{noun puppy}` `{noun sibling}` | puppy, sister | puppies, sisters |
-| `{a eager $species}` | an eager cat | eager cats |
-| `{a ball of energy}` | a ball of energy | balls of energy |
-| `{$age}` | 3 | 3, if they all are |
-| `{this\|these}` | this | these |
+## Ages
 
-Write a verb as it would follow "they". A mark is about the note's own animals, unless it's tied to
-others, as in `{them@Mia}` or `{verb love@sisters}`. `{They}` gives a capital, and `{{` a brace.
+In place of `age`, give `born: 2026-11-12`, and the age keeps up. A month or a year is complete on the
+same day of the month, or on the last day of a month too short for that. In any profile, a known `born`
+is refused if it isn't a real date in that form, is after the day, or comes with a known `age`.
 
-In choosing between a name and a pronoun, the sentences that a detail or a choice prints count as if
-they were typed into the note. So `Meet {name}! {$story} {They} {verb have} FIV.` ends "Luna has FIV."
+A typed age is a whole number and a unit: day, week, month or year, singular or plural, in any case. No
+unit means years. An age with a unit may end in "old", in any case, and means the same, both here and in
+conditions with any sign. It's taken as reached on the day itself.
 
-One word of a noun mark takes the number and the gender. Once the details are filled in, it's the
-word before the first "of" or "with" that has a space on both sides, or else the last word.
+| Detail | `{$aged}` on 2027-01-07 | `{a $aged cat}` | `{$age}` |
+|-|-|-|-|
+| `born: 2026-11-12` | 8 weeks old | an 8-week-old cat | refused, as it would be 0 |
+| `born: 2025-03-01` | 1 year old | a 1-year-old cat | 1 |
+| `age: 18 months` | 18 months old | an 18-month-old cat | 18 months |
+| `age: adult` | refused | refused | adult |
+
+From a birth date, `$aged` rounds down: to days under a week, weeks under four months, months under a
+year, and then years. An `aged:` line is refused, and in a condition `aged` means `age`.
+
+## Joining and leaning
 
 Notes about single animals are joined if they're the same once the details are filled in. The joined
 sentence stands where the first one did, so keep sentences that depend on each other in one note.
@@ -204,8 +257,8 @@ The table has common past forms, such as hid, sat and kept, and these never chan
 
 ## Known limits
 
-The program doesn't know English beyond its marks, so it prints unmarked words as they were written. It
-doesn't warn of the cases below, so read a profile before you post it.
+The program doesn't know English beyond its marks, and doesn't notice the cases below. So read a profile
+before you post it.
 
 **These can print a false fact.**
 
@@ -267,15 +320,15 @@ doesn't warn of the cases below, so read a profile before you post it.
 ## What's proved, and what's tested
 
 The proofs begin once the files are read into animals, notes and marks, and end at the text of each
-sentence. They hold for every input, but don't rule out a crash. These jobs are only tested, and the
-rules below rely on them:
+sentence. They hold for every input, but don't rule out a crash. They rely on the following, which is
+only tested:
 
-- Reading the files and the options, and finding the mistakes in them. A mistyped condition may be read
-  as something that you didn't mean.
-- Spotting things in unmarked words: names, lists of names, verbs and their subjects, the ends of
-  sentences, and words that lean, such as "it".
-- Turning the sentences that a detail, a choice or a noun mark prints into unmarked words.
-- Spelling the pronouns and the lists of names, leaving out a note that prints nothing, and putting the
+- The program reads the files and the options, and finds the mistakes in them. A mistyped condition may
+  be read as something that you didn't mean.
+- In unmarked words, it spots names, lists of names, verbs and their subjects, the ends of sentences, and
+  words that lean, such as "it".
+- It turns the sentences that a detail, a choice or a noun mark prints into unmarked words.
+- It spells the pronouns and the lists of names, leaves out a note that prints nothing, and puts the
   sentences together in paragraphs.
 
 This is what's proved:
@@ -303,18 +356,10 @@ This is what's proved:
   names only animals that it was said of one by one, and all such matches are joined. A note that's kept
   apart is left as it was, in its place. A note that leans is kept apart, with its set and the note or
   set above.
-- **Pronouns.** A pronoun is printed only if all of these hold, and otherwise the names are. Name,
-  pronoun and noun marks count as mentions, and so do unmarked names. `{themselves}` is exempt.
-  - A name or pronoun mark has mentioned its animals, earlier in its sentence or in the one before.
-  - Nobody else mentioned there goes by that pronoun, or could be taken in by a "they". If its own
-    sentence has mentioned its animals, the one before counts against it only for another single animal
-    with that pronoun, or for "they", another group. Two groups that share an animal don't count.
-  - For a group's "they", its sentence hasn't singled out two members and left out a third. Nor has the
-    sentence that it refers back to.
-
-  That a pronoun doesn't point ahead, and that one is printed at all where it may be, are only tested.
-  So is counting a sentence that begins inside a note with anything but a capital pronoun mark, as one
-  from a detail does.
+- **Pronouns.** A pronoun is printed only if the three conditions under "Names and pronouns" hold, and
+  otherwise the names are. That a pronoun doesn't point ahead, and that one is printed at all where it
+  may be, are only tested. So is counting a sentence that begins inside a note with anything but a
+  capital pronoun mark, as one from a detail does.
 - **Verbs.** The plural is printed for several animals, and the singular for one that goes by she, he
   or it. For one that goes by "they", the verb agrees with its subject as that's printed: "they are",
   but "Pip is". The subject is the mark just before the verb, or a question's `{they}` just after it.

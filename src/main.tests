@@ -521,7 +521,19 @@ test "a reader that goes away ends the tool with 141" with scenarios {
 
 const example: [(Str, [u8])] = embed "../example/"
 
-test "the example in README.md, on any day" with scenarios {
+test "the first example in README.md runs as it's shown" with scenarios {
+  scenarios.run(main, autostart: false, files: example, () => {
+    expect run_command("cats.txt cat-notes.txt") == CommandResult {
+      stdout: "Meet Luna, Mia and Gus! Luna and Mia are 3-year-old cats. Gus is an 8-year-old cat. "
+        + "He loves string. Luna grooms Mia. Luna purrs all night.\n",
+    }
+
+    expect run_command("cats.txt cat-notes.txt --for Gus")
+      == CommandResult { stdout: "Meet Gus! He is an 8-year-old cat. He loves string.\n" }
+  })
+}
+
+test "the larger example gives the same profile on any day" with scenarios {
   day = each("", "--on 1999-12-31", "--on 2040-02-29")
   scenarios.run(main, autostart: false, files: example, () => {
     expect run_command("animals.txt stock.txt notes.txt --for sisters {day}").stdout.lines() == [
