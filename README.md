@@ -171,7 +171,7 @@ is refused if it isn't a real date in that form, is after the day, or comes with
 
 A typed age is a whole number and a unit: day, week, month or year, singular or plural, in any case. No
 unit means years. An age with a unit may end in "old", in any case, and means the same, both here and in
-conditions with any sign. It's taken as reached on the day itself.
+conditions with any sign. It's taken as reached on the day itself. `{$age}` prints it as it was written.
 
 | Detail | `{$aged}` on 2027-01-07 | `{a $aged cat}` | `{$age}` |
 |-|-|-|-|
