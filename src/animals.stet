@@ -21,7 +21,7 @@ pub type Roster {
   pub readonly animals: List<Animal> = [],
   details: List<Map<Text, Text>> = [],       // by position
   by_name: Map<Text, List<Animal>> = Map(),  // both animals and groups, by `unicode.name_key`
-  values: Map<Text, Set<Text>> = Map(),      // the known values of each listed detail, likewise
+  values: Map<Text, Set<Text>> = Map(),      // every animal's value for each detail, likewise
 }
   // An animal's position leads to details of its own.
   claim @details.size == @animals.size
@@ -127,14 +127,13 @@ fn Section.check_age(self, day: Date) {
 // A "born" line lists "age" too, and an age counts as its whole years as well as its text.
 fn Roster.index_values(edit self, animal: Animal, details: Map<Text, Text>) {
   for key, value in details {
-    edit known = @values.get_or_insert(key, Set())
-    if is_known(value) { known.add(unicode.name_key(value)) }
+    @values.get_or_insert(key, Set()).add(unicode.name_key(value))
   }
 
   if details.has("age") or details.has("born") {
     years = @whole_years(animal)
-    edit known = @values.get_or_insert("age", Set())
-    if years is some(count) { known.add("{count}") }
+    edit listed = @values.get_or_insert("age", Set())
+    if years is some(count) { listed.add("{count}") }
   }
 }
 
@@ -234,12 +233,12 @@ pub fn Roster.lists_detail(self, key: Str) -> Bool { @values.has(key) }
 
 // Returns true if this detail is known of any animal.
 pub fn Roster.knows_detail(self, key: Str) -> Bool {
-  @values.get(key) is some(known) and not known.is_empty()
+  @values.get(key) is some(listed) and listed.any(value => is_known(value))
 }
 
-// Returns true if any animal is known to have `value` for this detail, by `unicode.name_key`.
+// Returns true if any animal has `value` for this detail, by `unicode.name_key`.
 pub fn Roster.has_value(self, key: Str, value: Str) -> Bool {
-  @values.get(key) is some(known) and known.has(value)
+  @values.get(key) is some(listed) and listed.has(value)
 }
 
 // Returns each of the animals once, in the file's order, so that equal groups are equal lists.

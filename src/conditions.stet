@@ -212,17 +212,17 @@ pub fn Condition.holds(self, animal: Animal, roster: Roster, place: Place) -> Bo
   claim if fails Mistake(mistake) { mistake.place == place }
 
   written = roster.detail(animal, @key) else return false
-  value = unicode.name_key(written)
-  if @test is :yes | :no and value is not "yes" | "no" {
-    fail place.mistake("{animal.name}'s \"{@key}\" has to be yes, no or unknown, not \"{written}\"")
-  }
-
   match @test {
-    :yes => value == "yes"
-    :no => value == "no"
-    :present => value is not "no" | "none"
-    :equals(wanted) => value == wanted
-    :differs(unwanted) => value != unwanted
+    :yes | :no => match unicode.name_key(written) {
+      "yes" => @test is :yes
+      "no" => @test is :no
+      else => fail place.mistake(
+        "{animal.name}'s \"{@key}\" has to be yes, no or unknown, not \"{written}\""
+      )
+    }
+    :present => unicode.name_key(written) is not "no" | "none"
+    :equals(wanted) => unicode.name_key(written) == wanted
+    :differs(unwanted) => unicode.name_key(written) != unwanted
     :equals_years(years) => roster.whole_years(animal) == years.count
     :differs_years(years) => roster.whole_years(animal) != years.count
     :age(sign, span) => {
