@@ -119,6 +119,9 @@ pronoun and noun marks count as mentions, and so do unmarked names. `{themselves
 - For a group's "they", its sentence hasn't singled out two members and left out a third. Nor has the
   sentence that it refers back to.
 
+The names are also printed where a pronoun could point ahead to another animal, or leave a verb in doubt.
+NOTES.md has those rules.
+
 The sentences that a detail, a choice or a noun mark prints count as if they were typed into the note.
 So if the story is a sentence or more, `Meet {name}! {$story} {They} {verb have} FIV.` ends "Luna has FIV."
 
